@@ -1,0 +1,9 @@
+// Readings, and the times that they can have.
+
+// About 36,000 years in microseconds. It leaves room to add a few times and spans in an Int.
+pub const time_limit = 1 << 60
+
+// Microseconds since 1970.
+pub type Time = Int where -time_limit <= it <= time_limit
+
+pub data Reading { time: Time, value: Int }
