@@ -1,0 +1,99 @@
+// How much a counter grew, worked out from readings of it that drop when it resets.
+
+import ./reading { Time }
+
+pub type Level = Int where it >= 0
+pub data Sample { time: Time, level: Level }
+
+pub data Growth {
+  increase: i128 where it >= 0 = 0,
+  resets: Int where it >= 0 = 0,
+  // If this is false, a late reading came between two others, and both figures are lower bounds.
+  is_exact: Bool = true,
+}
+
+// What's kept of a run of samples: its two ends, and the growth between them.
+pub data Trace { first: Sample, last: Sample, growth: Growth } where first.time <= last.time
+
+// The growth from the reading at `since` to the one at `until`.
+pub data Rate {
+  growth: Growth,
+  since: Time,
+  until: Time,
+  // This is none if no time passed between them, as with a counter's very first reading.
+  per_second: F64?,
+}
+
+// A drop means that the counter began again at 0, so all that it shows now is new.
+fn step(from: Sample, to: Sample) -> Growth {
+  if to.level >= from.level { return Growth { increase: to.level - from.level } }
+  Growth { increase: to.level, resets: 1 }
+}
+
+fn Growth.plus(self, other: Growth) -> Growth {
+  Growth {
+    increase: @increase + other.increase,
+    resets: @resets + other.resets,
+    is_exact: @is_exact and other.is_exact,
+  }
+}
+
+pub fn Trace.of(sample: Sample) -> Trace {
+  Trace { first: sample, last: sample, growth: Growth {} }
+}
+
+// Returns the trace of both runs together. Where times tie, this run's samples come first.
+pub fn Trace.merged(self, other: Trace) -> Trace {
+  // Nothing that was already counted is lost.
+  claim result.growth.increase >= max(@growth.increase, other.growth.increase)
+
+  if other.first.time < @first.time { join(other, self) } else { join(self, other) }
+}
+
+fn join(early: Trace, late: Trace) -> Trace {
+  require early.first.time <= late.first.time
+
+  if early.last.time <= late.first.time {
+    growth = early.growth.plus(step(early.last, late.first)).plus(late.growth)
+    return Trace { first: early.first, last: late.last, growth }
+  }
+
+  // The runs overlap, and the samples that would interleave are gone. Leaving samples out can only
+  // hide growth, so each of these two paths gives a lower bound.
+  last = if early.last.time > late.last.time { early.last } else { late.last }
+  via_late = step(early.first, late.first).plus(late.growth).plus(step(late.last, last))
+  growth = Growth {
+    increase: max(early.growth.increase, via_late.increase),
+    resets: max(early.growth.resets, via_late.resets),
+    is_exact: false,
+  }
+
+  Trace { first: early.first, last, growth }
+}
+
+// Returns the rate up to the end of this run. It's measured from the sample before the run, if
+// there's one, so that growth between buckets is counted once, and over the time that it took.
+pub fn Trace.rate(self, previous: Sample?) -> Rate {
+  claim if result.per_second is some(rate) { rate >= 0.0 }
+
+  Trace { first, last, growth } = if previous is some(sample) {
+    Trace.of(sample).merged(self)
+  } else {
+    self
+  }
+
+  micros = last.time - first.time
+  Rate { growth, since: first.time, until: last.time, per_second: per_second(growth, micros) }
+}
+
+fn per_second(growth: Growth, micros: Int) -> F64? {
+  claim if result is some(rate) { rate >= 0.0 }
+
+  if micros <= 0 { return none }
+
+  // It's converted as two Ints, since the prover doesn't know the sign of a converted i128.
+  base: i128 = 1 << 63
+  high = Int(growth.increase / base)
+  low = Int(growth.increase % base)
+  (F64(high) * 9223372036854775808.0 + F64(low)) * 1e6 / F64(micros)
+}
