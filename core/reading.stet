@@ -7,3 +7,6 @@ pub const time_limit = 1 << 60
 pub type Time = Int where -time_limit <= it <= time_limit
 
 pub data Reading { time: Time, value: Int }
+
+// A gauge's readings go up and down. A counter's only rise, until it resets to zero.
+pub type Kind = gauge | counter

@@ -1,0 +1,76 @@
+// All that's kept about the readings in one stretch of time.
+
+import ./counter { Sample, Trace }
+import ./histogram { Histogram }
+import ./reading { Kind, Reading }
+import ./summary { Summary, merging_is_exact }
+
+pub type Bucket {
+  pub readonly summary: Summary = Summary {},
+  pub readonly histogram: Histogram,
+  // This is none for a gauge, and in an empty bucket.
+  pub readonly trace: Trace? = none,
+  // The readings that the bucket stands for. They're only for claims, and take no memory.
+  pub readonly readings: ProofOnly<List<Reading>> = proof_only([]),
+}
+  // However a bucket was filled or folded, its count, total and extremes are exact.
+  claim @summary.describes(@readings)
+
+pub spec fn Bucket.has_histogram(self, edges: [Int]) -> Bool {
+  @histogram.describes(edges, @readings)
+}
+
+pub fn Bucket.new(edges: [Int]) -> Bucket {
+  claim result.readings.is_empty() and result.has_histogram(edges)
+
+  Bucket { histogram: Histogram.new(edges) }
+}
+
+pub fn Bucket.is_empty(self) -> Bool { @summary.is_empty() }
+
+pub fn Bucket.add(edit self, kind: Kind, edges: [Int], reading: Reading) {
+  require kind == :gauge or reading.value >= 0
+
+  claim @readings == old @readings + [reading]
+  claim @summary == (old @summary).merged(Summary.of(reading))
+  claim if (old self).has_histogram(edges) { @has_histogram(edges) }
+
+  proof merging_is_exact(@summary, @readings, Summary.of(reading), [reading])
+  @summary = @summary.merged(Summary.of(reading))
+  @histogram.add(edges, reading.value)
+  @readings = proof_only(@readings + [reading])
+  if kind == :counter {
+    @trace = extended(@trace, Trace.of(Sample { time: reading.time, level: reading.value }))
+  }
+}
+
+pub fn Bucket.merge(edit self, other: Bucket) {
+  claim @readings == old @readings + other.readings
+  claim @summary == (old @summary).merged(other.summary)
+  claim every edges: List<Int> {
+    if (old self).has_histogram(edges) and other.has_histogram(edges) { @has_histogram(edges) }
+  }
+
+  proof merging_is_exact(@summary, @readings, other.summary, other.readings)
+  @summary = @summary.merged(other.summary)
+  @histogram.merge(other.histogram)
+  @readings = proof_only(@readings + other.readings)
+  if other.trace is some(trace) { @trace = extended(@trace, trace) }
+}
+
+// Empties the bucket, and keeps its memory for reuse.
+pub fn Bucket.clear(edit self) {
+  claim @readings.is_empty()
+  claim every edges: List<Int> {
+    if (old self).has_histogram(edges) { @has_histogram(edges) }
+  }
+
+  @summary = Summary {}
+  @histogram.clear()
+  @trace = none
+  @readings = proof_only([])
+}
+
+fn extended(so_far: Trace?, more: Trace) -> Trace {
+  if so_far is some(trace) { trace.merged(more) } else { more }
+}
