@@ -10,3 +10,6 @@ pub data Reading { time: Time, value: Int }
 
 // A gauge's readings go up and down. A counter's only rise, until it resets to zero.
 pub type Kind = gauge | counter
+
+// A length of time in microseconds, up to about 570 years.
+pub type Span = Int where 1 <= it <= 1 << 54

@@ -1,0 +1,86 @@
+// One tier of a history: a fixed number of buckets of one width, reused as time moves on.
+
+import ./bucket { Bucket }
+import ./reading { Kind, Reading, Span, Time, time_limit }
+
+pub type Ring {
+  pub readonly width: Span,
+  // How far back from the newest reading the ring has to reach.
+  keep: Span,
+  // The width of the buckets that this ring folds into. It gives up that much time at once, so that
+  // a wider bucket never shares its stretch of time with one that's still here.
+  fold_width: Span,
+  // Where the oldest bucket begins. That bucket is slots[head], and later ones follow it around.
+  pub readonly start: Int,
+  head: Size,
+  slots: List<Bucket>,
+} where head < slots.size
+
+pub fn Ring.new(width: Span, keep: Span, fold_width: Span, edges: [Int]) -> Ring {
+  require fold_width % width == 0
+
+  size = keep.ceil_div(width) + fold_width / width
+  slots = List.filled_by(size, _ => Bucket.new(edges))
+  Ring { width, keep, fold_width, start: start_for(-time_limit, keep, fold_width), head: 0, slots }
+}
+
+fn start_for(newest: Time, keep: Span, fold_width: Span) -> Int {
+  (newest - keep).round_down(fold_width)
+}
+
+pub fn Ring.size(self) -> Size { @slots.size }
+
+// Returns the bucket that's this many places after the oldest.
+pub fn Ring.bucket(self, place: Int) -> read Bucket { @slots[@slot_at(place)] }
+
+fn Ring.slot_at(self, place: Int) -> Size {
+  require 0 <= place < @slots.size
+
+  if @head + place < @slots.size { @head + place } else { @head + place - @slots.size }
+}
+
+fn Ring.slot_for(self, time: Time) -> Size {
+  require time >= @start
+
+  @slot_at((time - @start) / @width)
+}
+
+// The ring has to have been advanced to the reading's time, or beyond it.
+pub fn Ring.add(edit self, kind: Kind, edges: [Int], reading: Reading) {
+  slot = @slot_for(reading.time)
+  @slots[slot].add(kind, edges, reading)
+}
+
+// Makes room for a reading at `newest`, by folding the buckets that are now too old into the wider
+// rings. Those have to have been advanced already. What's too old for them all goes to `forgotten`.
+pub fn Ring.advance(edit self, newest: Time, edit wider: [Ring], edit forgotten: Bucket) {
+  start = start_for(newest, @keep, @fold_width)
+  if start <= @start { return }
+
+  // After a long silence, one turn of the ring empties it.
+  for _ in 0..min((start - @start) / @width, @slots.size) {
+    if not @slots[@head].is_empty() {
+      fold_into(edit wider, edit forgotten, @slots[@head])
+      @slots[@head].clear()
+    }
+
+    @head = if @head + 1 < @slots.size { @head + 1 } else { 0 }
+  }
+
+  @start = start
+}
+
+fn fold_into(edit rings: [Ring], edit forgotten: Bucket, bucket: Bucket) {
+  time = bucket.summary.earliest
+  if finest_for(rings, time) is some(at) {
+    slot = rings[at].slot_for(time)
+    rings[at].slots[slot].merge(bucket)
+  } else {
+    forgotten.merge(bucket)
+  }
+}
+
+// Returns the position of the ring that a time belongs to, among rings that go from fine to wide.
+pub fn finest_for(rings: [Ring], time: Time) -> Size? {
+  rings.find_where(ring => ring.start <= time)
+}
