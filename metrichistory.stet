@@ -1,1 +1,62 @@
-// A history of one metric, of fixed size, that folds older readings into wider buckets.
+// A history of one metric, of fixed size, that folds older readings into wider buckets. Times are
+// in microseconds since 1970.
+
+import ./core/bucket { Bucket }
+import ./core/config { Config, ConfigProblem }
+import ./core/reading { Kind, Reading, Time }
+import ./core/ring { Ring, finest_for }
+
+// Why a reading wasn't recorded.
+pub type Refusal = time_out_of_range | in_the_future | too_old | negative_counter
+
+pub type History {
+  kind: Kind,
+  edges: List<Int>,
+  max_lead: Int,
+  // From the finest to the widest. Each has the time from its start to that of the one before it.
+  rings: List<Ring>,
+  // All that has aged out of the widest ring.
+  forgotten: Bucket,
+}
+
+// Makes an empty history, with all the memory that it will ever hold.
+export fn History.new(config: Config) -> History fails ConfigProblem {
+  config.check()
+
+  Config { kind, tiers, edges, max_lead } = config
+  var rings = List<Ring>()
+  for at, tier in tiers {
+    wider = tiers.get(at + 1) else tier
+    rings.push(Ring.new(tier.width, tier.keep, wider.width, edges))
+  }
+
+  History { kind, edges, max_lead, rings, forgotten: Bucket.new(edges) }
+}
+
+export fn explain(problem: ConfigProblem) -> Text { "{problem}" }
+
+// Adds a reading to the bucket for its own time. `now` is the caller's clock, and only serves to
+// refuse a reading from the future. It's the newest reading that ages the others.
+export fn History.record(edit self, time: Int, value: Int, now: Int) fails Refusal {
+  claim never allocates
+  claim if fails { identical(self, old self) }
+
+  reading = Reading { time: Time.of(time) else fail :time_out_of_range, value }
+  if @refusal(reading, now) is some(refusal) { fail refusal }
+
+  // The widest goes first, so that each ring has room for what the finer ones fold into it.
+  for at in reverse 0..@rings.size {
+    @rings[at].advance(reading.time, edit @rings[at + 1..], edit @forgotten)
+  }
+
+  at = finest_for(@rings, reading.time) else panic("a reading that isn't too old has a ring")
+  @rings[at].add(@kind, @edges, reading)
+}
+
+fn History.refusal(self, reading: Reading, now: Int) -> Refusal? {
+  // One wild timestamp would otherwise age the whole history away.
+  if i128(reading.time) - now > @max_lead { return :in_the_future }
+  if finest_for(@rings, reading.time) is none { return :too_old }
+  if @kind == :counter and reading.value < 0 { return :negative_counter }
+  none
+}
