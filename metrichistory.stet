@@ -1,13 +1,17 @@
 // A history of one metric, of fixed size, that folds older readings into wider buckets. Times are
 // in microseconds since 1970.
 
+import ./core/answer { Answer, Range, answer }
 import ./core/bucket { Bucket }
 import ./core/config { Config, ConfigProblem }
+import ./core/histogram { Quantile }
 import ./core/reading { Kind, Reading, Time }
 import ./core/ring { Ring, finest_for }
 
 // Why a reading wasn't recorded.
 pub type Refusal = time_out_of_range | in_the_future | too_old | negative_counter
+
+pub type QueryProblem = time_out_of_range | empty_range
 
 pub type History {
   kind: Kind,
@@ -59,4 +63,12 @@ fn History.refusal(self, reading: Reading, now: Int) -> Refusal? {
   if finest_for(@rings, reading.time) is none { return :too_old }
   if @kind == :counter and reading.value < 0 { return :negative_counter }
   none
+}
+
+// Describes the times from `start` up to, but not including, `end`.
+export fn History.query(self, start: Int, end: Int, quantiles: [Quantile]) -> Answer
+    fails QueryProblem {
+  if end <= start { fail :empty_range }
+  if Time.of(start) is none or Time.of(end - 1) is none { fail :time_out_of_range }
+  answer(@rings, @forgotten, @edges, Range { start, end }, quantiles)
 }

@@ -45,3 +45,63 @@ test "times have a range" {
 }
 
 expect explain(:keeps_less(2)) == "tier 2 keeps less time than the one before"
+
+// Writes each point as its times and then its total, or its increase for a counter.
+fn graph(history: History, start: Int, end: Int) -> Text {
+  found = history.query(start, end, [])
+  points = found.points.map(point => {
+    content = match point.content {
+      :missing => "missing"
+      :expired => "expired"
+      :readings(figures) => "{figures.rate?.growth.increase else figures.summary.total}"
+    }
+
+    "{point.start}..{point.end} {content}"
+  })
+
+  "by {found.resolution}: {points.join(", ")}"
+}
+
+test "a stretch with no readings is missing, and a zero isn't" {
+  expect graph(history_of(:gauge, []), 3, 1001) == "by 10: 0..1010 missing"
+  history = history_of(:gauge, [(-11, 7), (19, 0)])
+  expect graph(history, -25, 21)
+    == "by 10: -30..-20 missing, -20..-10 7, -10..10 missing, 10..20 0, 20..30 missing"
+}
+
+test "an answer has the finest resolution that its range still has" {
+  history = history_of(:gauge, [(100, 1), (215, 2), (275, 4), (285, 8), (290, 16)])
+  expect graph(history, 270, 300) == "by 10: 270..280 4, 280..290 8, 290..300 16"
+  expect graph(history, 239, 280) == "by 30: 210..240 2, 240..270 missing, 270..300 28"
+  expect graph(history, 179, 300) == "by 90: 90..180 1, 180..270 2, 270..360 28"
+  expect graph(history, 240, 280) == "by 10: 240..270 missing, 270..280 4"
+}
+
+test "a late reading goes into the bucket for its own time" {
+  history = history_of(:gauge, [(290, 1), (271, 2), (211, 4), (95, 8)])
+  expect graph(history, 270, 300) == "by 10: 270..280 2, 280..290 missing, 290..300 1"
+  expect graph(history, 210, 240) == "by 30: 210..240 4"
+  expect graph(history, 90, 180) == "by 90: 90..180 8"
+}
+
+test "what has aged out is expired, and not missing" {
+  history = history_of(:gauge, [(15, 1), (40, 1), (1000, 5)])
+  expect graph(history, 0, 1010)
+    == "by 10: 0..10 missing, 10..50 expired, 50..1000 missing, 1000..1010 5"
+}
+
+test "a counter's increase is the same after a reset has been folded" {
+  readings = [(0, 100), (10, 130), (20, 4), (30, 10)]
+  expect graph(history_of(:counter, readings), 10, 40) == "by 10: 10..20 30, 20..30 4, 30..40 6"
+  expect graph(history_of(:counter, readings + [(200, 11)]), 0, 90) == "by 90: 0..90 40"
+  expect graph(history_of(:counter, readings + [(900, 11)]), 900, 910) == "by 10: 900..910 1"
+}
+
+test "a query's range has to hold a time" {
+  history = history_of(:gauge, [(time_limit, 1)])
+  expect history.query(5, 5, []) fails :empty_range
+  expect history.query(5, 4, []) fails :empty_range
+  expect history.query(Int.min_value(), 0, []) fails :time_out_of_range
+  expect history.query(0, time_limit + 2, []) fails :time_out_of_range
+  expect history.query(-time_limit, time_limit + 1, []).points.size == 2
+}

@@ -1,0 +1,136 @@
+// What a query returns, and how it's drawn up from a history's buckets.
+
+import ./bucket { Bucket }
+import ./counter { Rate, Sample }
+import ./histogram { Bounds, Histogram, Quantile, nearest_rank }
+import ./reading { Span }
+import ./ring { Ring }
+import ./summary { Summary }
+
+// The points follow one another with no holes, and cover the range that was asked for, widened to
+// multiples of the resolution.
+pub data Answer { resolution: Int, points: List<Point> }
+
+// It covers the times from `start` up to, but not including, `end`. A point that has readings is as
+// wide as the resolution. A gap is one point however long it is, so an answer's size is bounded.
+pub data Point { start: Int, end: Int, content: Content }
+
+pub type Content =
+  | missing  // No reading was recorded here.
+  | expired  // It's between the first and the last of the readings that have aged out.
+  | readings(Figures)
+
+pub data Figures {
+  summary: Summary,
+  histogram: Histogram,
+  // One for each quantile that was asked for.
+  percentiles: List<Bounds>,
+  // This is none for a gauge.
+  rate: Rate?,
+}
+
+// The times from `start` up to, but not including, `end`.
+pub data Range { start: Int, end: Int }
+
+pub fn answer(
+  rings: [Ring],
+  forgotten: Bucket,
+  edges: [Int],
+  asked: Range,
+  quantiles: [Quantile],
+) -> Answer {
+  resolution = resolution_for(rings, asked)
+  range = widened(asked, resolution)
+  var points = List<Point>()
+
+  if expired_part(forgotten.summary, range, resolution) is some(part) {
+    mark_missing(edit points, range.start, part.start)
+    points.push(Point { start: part.start, end: part.end, content: :expired })
+  }
+
+  var previous = sample_before(rings, range.start) else forgotten.trace?.last
+  for bucket in regrouped(rings, range, resolution) {
+    start = bucket.summary.earliest.round_down(resolution)
+    content: Content = :readings(figures(bucket, edges, quantiles, previous))
+    mark_missing(edit points, range.start, start)
+    points.push(Point { start, end: start + resolution, content })
+    previous = bucket.trace?.last
+  }
+
+  mark_missing(edit points, range.start, range.end)
+  Answer { resolution, points }
+}
+
+// A wide bucket can't be split, so the widest that has readings in the range sets the resolution.
+// An empty one has lost no detail, so a young history answers even a year's range finely.
+fn resolution_for(rings: [Ring], range: Range) -> Span {
+  ring = rings.last_where(each => has_readings_in(each, range)) else rings[0]
+  ring.width
+}
+
+fn has_readings_in(ring: Ring, range: Range) -> Bool {
+  ring.size().any_below(place => {
+    start = ring.start + place * ring.width
+    start < range.end and range.start < start + ring.width and not ring.bucket(place).is_empty()
+  })
+}
+
+fn widened(range: Range, width: Span) -> Range {
+  Range { start: range.start.round_down(width), end: range.end.round_up(width) }
+}
+
+fn expired_part(forgotten: Summary, range: Range, width: Span) -> Range? {
+  if forgotten.is_empty() { return none }
+  all = widened(Range { start: forgotten.earliest, end: forgotten.latest + 1 }, width)
+  part = Range { start: max(all.start, range.start), end: min(all.end, range.end) }
+  if part.start < part.end { part } else { none }
+}
+
+// Adds a gap from the last point, or from `start` if there are none yet, up to `end`.
+fn mark_missing(edit points: List<Point>, start: Int, end: Int) {
+  reached = points.last()?.end else start
+  if reached < end {
+    points.push(Point { start: reached, end, content: :missing })
+  }
+}
+
+// Returns the readings in the range as buckets of this width, oldest first, with no empty ones.
+fn regrouped(rings: [Ring], range: Range, width: Span) -> List<Bucket> {
+  var groups = List<Bucket>()
+  for ring in reverse rings {
+    for place in 0..ring.size() {
+      bucket = ring.bucket(place)
+      time = bucket.summary.earliest
+      if bucket.is_empty() or not range.start <= time < range.end { continue }
+
+      if groups.last() is some(group) and group.summary.earliest >= time.round_down(width) {
+        groups[groups.size - 1].merge(bucket)
+      } else {
+        groups.push(bucket)
+      }
+    }
+  }
+
+  groups
+}
+
+// Returns a counter's last sample before this time, among those that the rings still hold.
+fn sample_before(rings: [Ring], time: Int) -> Sample? {
+  for ring in rings {
+    for place in reverse 0..ring.size() {
+      if ring.bucket(place).trace is some(trace) and trace.last.time < time { return trace.last }
+    }
+  }
+
+  none
+}
+
+fn figures(bucket: Bucket, edges: [Int], quantiles: [Quantile], previous: Sample?) -> Figures {
+  summary = bucket.summary
+  percentiles = quantiles.map(quantile => {
+    bucket.histogram.bounds_at(edges, summary, nearest_rank(summary.count, quantile))
+  })
+
+  rate = bucket.trace.map(trace => trace.rate(previous))
+  Figures { summary, histogram: bucket.histogram, percentiles, rate }
+}
