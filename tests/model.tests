@@ -1,0 +1,200 @@
+// Compares a history with a model that keeps every reading, and works out each answer from those.
+// The model shares only the library's data types.
+
+import random
+import /core/answer { Figures, Point }
+import /core/config { Config, Tier }
+import /core/histogram { Quantile }
+import /core/reading { Kind, Reading }
+import /metrichistory { History, Refusal }
+
+const edges = [-5, 0, 3, 20, 100]
+const quantiles: List<Quantile> = [0, 1, 250_000, 500_000, 900_000, 1_000_000]
+
+// The readings are in the order that they arrived.
+type Model { kind: Kind, tiers: List<Tier>, readings: List<Reading> = [] }
+
+fn floor_to(time: Int, width: Int) -> Int { time - time.floor_mod(width) }
+
+// A time leaves a tier once all of the bucket that it would fold into is older than the tier keeps.
+fn Model.width_at(self, time: Int) -> Int? {
+  newest = @readings.map(each => each.time).max() else time
+  for at, tier in @tiers {
+    wider = @tiers[min(at + 1, @tiers.size - 1)].width
+    if floor_to(time, wider) + wider > newest - tier.keep { return tier.width }
+  }
+
+  none
+}
+
+fn Model.refusal(self, reading: Reading) -> Refusal? {
+  if @width_at(reading.time) is none { return :too_old }
+  if @kind == :counter and reading.value < 0 { return :negative_counter }
+  none
+}
+
+fn Model.resolution(self, start: Int, end: Int) -> Int {
+  var resolution = @tiers[0].width
+  for reading in @readings {
+    width = @width_at(reading.time) else continue
+    bucket = floor_to(reading.time, width)
+    if bucket < end and start < bucket + width { resolution = max(resolution, width) }
+  }
+
+  resolution
+}
+
+fn Model.check_query(self, history: History, start: Int, end: Int) {
+  found = history.query(start, end, quantiles)
+  width = @resolution(start, end)
+  expect found.resolution == width
+
+  var reached = floor_to(start, width)
+  for point in found.points {
+    expect point.start == reached and point.start < point.end and point.end % width == 0
+    @check_point(point, width)
+    reached = point.end
+  }
+
+  expect reached == floor_to(end - 1, width) + width
+  expect found.points.size <= 2 * @readings.size + 1
+}
+
+fn Model.check_point(self, point: Point, width: Int) {
+  inside = @readings.filter(each => point.start <= each.time < point.end)
+  lost = @readings.map(each => each.time).filter(time => @width_at(time) is none)
+  overlaps_lost = lost.any(time => time < point.end) and lost.any(time => time >= point.start)
+
+  match point.content {
+    :missing => expect inside.is_empty() and not overlaps_lost
+    :expired => {
+      expect inside.all(each => lost.has(each.time))
+      expect lost.any(time => time < point.start + width)
+      expect lost.any(time => time >= point.end - width)
+    }
+    :readings(figures) => {
+      expect point.end == point.start + width
+      check_figures(figures, inside)
+      if @kind == :gauge {
+        expect figures.rate is none
+      } else {
+        @check_rate(figures, point, inside)
+      }
+    }
+  }
+}
+
+fn check_figures(figures: Figures, readings: [Reading]) {
+  values = readings.map(each => each.value).sorted()
+  times = readings.map(each => each.time)
+  var total: i128 = 0
+  for value in values { total += value }
+
+  summary = figures.summary
+  expect summary.count == values.size and summary.total == total
+  expect summary.min == values.first() and summary.max == values.last()
+  expect summary.earliest == times.min() and summary.latest == times.max()
+  expect figures.histogram.at_most == edges.map(edge => values.count(value => value <= edge))
+
+  expect figures.percentiles.size == quantiles.size
+  for at, bounds in figures.percentiles {
+    var rank = 1
+    while rank * 1_000_000 < quantiles[at] * values.size { rank += 1 }
+    expect summary.min <= bounds.low <= values[rank - 1] <= bounds.high <= summary.max
+    expect not edges.any(edge => bounds.low <= edge < bounds.high)
+  }
+}
+
+fn Model.check_rate(self, figures: Figures, point: Point, inside: [Reading]) {
+  before = @readings.filter(each => each.time < point.start).sorted_by(each => each.time)
+  run = before.last_items(1) + inside.sorted_by(each => each.time)
+  var increase: i128 = 0, resets = 0
+  for i in 1..run.size {
+    if run[i].value < run[i - 1].value { resets += 1 } else { increase -= run[i - 1].value }
+    increase += run[i].value
+  }
+
+  rate = figures.rate else panic("a counter has a rate")
+  growth = rate.growth
+  expect rate.since == run[0].time and rate.until == run[run.size - 1].time
+  expect growth.increase <= increase and growth.resets <= resets
+  if growth.is_exact or resets == 0 {
+    expect growth.increase == increase and growth.resets == resets
+  }
+
+  if inside.map(each => each.time).is_sorted() { expect growth.is_exact }
+
+  expect (rate.per_second is none) == (rate.since == rate.until)
+  if rate.per_second is some(per_second) {
+    wanted = F64(growth.increase) / (F64(rate.until - rate.since) / 1e6)
+    expect per_second >= 0.0 and (per_second - wanted).abs() <= wanted * 1e-12
+  }
+}
+
+type Factor = Int where 1 <= it <= 4
+type Extra = Int where 0 <= it <= 30
+type Near = Int where -3 <= it <= 8
+type Far = Int where -200 <= it <= 200
+
+// Each time is counted from the newest reading's.
+type Step = soon(Near, Extra) | anywhen(Far, Int) | query(Far, Far)
+
+fn run(kind: Kind, shape: [(Factor, Extra)], steps: [Step]) {
+  var tiers = List<Tier>(), width = 1, keep = 1
+  for (factor, extra) in shape {
+    width *= factor
+    keep += extra
+    tiers.push(Tier { width, keep })
+  }
+
+  var history = History.new(Config { kind, tiers, edges, max_lead: 0 })
+  var model = Model { kind, tiers }
+  for step in steps {
+    newest = model.readings.map(each => each.time).max() else -20
+    match step {
+      :soon(by, value) => record(edit history, edit model, Reading { time: newest + by, value })
+      :anywhen(by, value) => record(edit history, edit model, Reading { time: newest + by, value })
+      :query(back, length) => {
+        start = newest - back.abs()
+        model.check_query(history, start, start + length.abs() + 1)
+      }
+    }
+  }
+
+  last = model.readings.map(each => each.time).max() else 0
+  for back in [0, 5, 20, 60, 100_000] { model.check_query(history, last - back, last + 1) }
+}
+
+fn record(edit history: History, edit model: Model, reading: Reading) {
+  wanted = model.refusal(reading)
+  history.record(reading.time, reading.value, reading.time) catch refusal {
+    expect wanted == refusal
+    return
+  }
+
+  expect wanted is none
+  model.readings.push(reading)
+}
+
+test "a history agrees with the model" (
+  kind: Kind,
+  finest: (Factor, Extra),
+  wider: List<(Factor, Extra)>,
+  steps: List<Step>,
+) {
+  run(kind, [finest] + wider.first_items(3), steps)
+}
+
+// Generated lists are short, so this one turns every ring many times.
+test "a long, steady run agrees with the model" {
+  var rng = random.new(each(1, 2, 3)), steps = List<Step>()
+  for _ in 0..400 {
+    steps.push(match rng.below(10) {
+      0 => :query(rng.below(200), rng.below(200))
+      1 => :anywhen(-rng.below(150), rng.below(200))
+      else => :soon(rng.below(9) - 3, rng.below(31))
+    })
+  }
+
+  run(each(Kind.all), [(2, 6), (3, 20), (2, 30), (2, 30)], steps)
+}
