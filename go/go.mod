@@ -1,0 +1,3 @@
+module metrichistory
+
+go 1.24

@@ -1,0 +1,85 @@
+package metrichistory
+
+import (
+	"errors"
+	"strings"
+	"testing"
+	"time"
+)
+
+const day = 24 * time.Hour
+
+// The clock in every test stands still, over a year after start.
+var start = time.Date(2026, 1, 1, 0, 0, 0, 0, time.UTC)
+var now = start.Add(500 * day)
+
+func newHistory(t testing.TB, kind Kind) *History {
+	t.Helper()
+	config := DefaultConfig(kind)
+	config.Now = func() time.Time { return now }
+	history, err := New(config)
+	wantError(t, err, nil)
+	t.Cleanup(history.Close)
+	return history
+}
+
+func wantError(t testing.TB, got, want error) {
+	t.Helper()
+	if !errors.Is(got, want) {
+		t.Fatalf("got error %v, want %v", got, want)
+	}
+}
+
+func TestBadConfigs(t *testing.T) {
+	for message, change := range map[string]func(*Config){
+		"at least one tier":               func(c *Config) { c.Tiers = nil },
+		"tier 0's width and keep":         func(c *Config) { c.Tiers[0].Width = 0 },
+		"tier 1's width isn't a multiple": func(c *Config) { c.Tiers[1].Width = 15 * time.Second },
+		"tier 2 keeps less":               func(c *Config) { c.Tiers[2].Keep = time.Hour },
+		"whole microseconds":              func(c *Config) { c.Tiers[0].Width = 1500 },
+		"lead can't be negative":          func(c *Config) { c.MaxLead = -time.Second },
+		"no kind 7":                       func(c *Config) { c.Kind = 7 },
+		"MaxBytes, which is 100000":       func(c *Config) { c.MaxBytes = 100000 },
+		"MaxBytes, which is 268435456": func(c *Config) {
+			c.Tiers = []Tier{{time.Microsecond, 290 * 365 * day}}
+		},
+	} {
+		config := DefaultConfig(Gauge)
+		change(&config)
+		_, err := New(config)
+		if !errors.Is(err, ErrConfig) || !strings.Contains(err.Error(), message) {
+			t.Errorf("got %v, want %q", err, message)
+		}
+	}
+}
+
+func TestRefusals(t *testing.T) {
+	history := newHistory(t, Counter)
+	wantError(t, history.Record(now.Add(time.Minute), 1), nil)
+	wantError(t, history.Record(now.Add(time.Minute+time.Microsecond), 1), ErrFuture)
+	wantError(t, history.Record(start, 1), ErrTooOld)
+	wantError(t, history.Record(now, -1), ErrNegativeCounter)
+	wantError(t, history.Record(now.AddDate(-40_000, 0, 0), 1), ErrTimeRange)
+	// In microseconds, this wraps around to the present.
+	wantError(t, history.Record(time.Unix(now.Unix()+1<<58, 0), 1), ErrTimeRange)
+
+	history.Close()
+	wantError(t, history.Record(now, 1), ErrClosed)
+}
+
+func TestTheDefaultClockIsTheRealOne(t *testing.T) {
+	history, err := New(DefaultConfig(Gauge))
+	wantError(t, err, nil)
+	defer history.Close()
+	wantError(t, history.Record(time.Now(), 1), nil)
+	wantError(t, history.Record(time.Now().Add(day), 1), ErrFuture)
+}
+
+func BenchmarkRecord(b *testing.B) {
+	history := newHistory(b, Gauge)
+	for i := int64(0); b.Loop(); i++ {
+		if err := history.Record(start.Add(time.Duration(i)*time.Second), i%1000); err != nil {
+			b.Fatal(err)
+		}
+	}
+}

@@ -1,0 +1,2 @@
+#include "lib/metrichistory_rt.c"
+#include "lib/metrichistory_try.c"

@@ -1,0 +1,8 @@
+#!/bin/sh
+# Builds the library for Go, and runs the Go package's tests. It runs in the package's folder.
+set -eu
+
+stet build metrichistory.stet --lib c -o go/lib
+cd go
+go vet ./...
+go test -race -count=1 ./...
