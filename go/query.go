@@ -1,0 +1,208 @@
+package metrichistory
+
+// #include <stdlib.h>
+// #include "lib/metrichistory.h"
+import "C"
+
+import (
+	"errors"
+	"fmt"
+	"math"
+	"math/big"
+	"slices"
+	"time"
+	"unsafe"
+)
+
+var (
+	ErrEmptyRange = errors.New("metrichistory: a range has to end after it starts")
+	ErrPercentile = errors.New("metrichistory: a percentile has to be from 0 to 100")
+)
+
+var queryProblems = map[C.metrichistory_QueryProblem]error{
+	C.metrichistory_QueryProblem_time_out_of_range: ErrTimeRange,
+	C.metrichistory_QueryProblem_empty_range:       ErrEmptyRange,
+}
+
+// An Answer's points follow one another with no holes. They cover the range that was asked for,
+// widened to multiples of the Resolution.
+type Answer struct {
+	Resolution time.Duration
+	Points     []Point
+}
+
+// A Point covers the times from Start up to, but not including, End. One that's Present is as wide
+// as the answer's Resolution. A gap is one point, however long it is.
+type Point struct {
+	Start, End time.Time
+	Status     Status
+	// Figures is nil in a gap, so that a gap can't be plotted as zero by mistake.
+	Figures *Figures
+}
+
+// Status says whether a point has readings, and if not, why.
+type Status string
+
+const (
+	Present Status = "present"
+	// Missing means that no reading was recorded.
+	Missing Status = "missing"
+	// Expired covers the time from the first to the last of the readings that have aged out.
+	Expired Status = "expired"
+)
+
+// Figures describe the readings in a point. For a counter, all but Rate are about its raw readings.
+type Figures struct {
+	Count, Min, Max int64
+	// Total is exact, and may not fit in an int64.
+	Total *big.Int
+	// Earliest and Latest are the times of the first and last readings.
+	Earliest, Latest time.Time
+	// AtMost[i] is how many readings were at most Config.Edges[i].
+	AtMost []int64
+	// Percentiles has bounds for each percentile that was asked for.
+	Percentiles []Bounds
+	// Rate is nil for a gauge.
+	Rate *Rate
+}
+
+// Mean returns Total divided by Count.
+func (f *Figures) Mean() float64 {
+	mean, _ := new(big.Rat).SetFrac(f.Total, big.NewInt(f.Count)).Float64()
+	return mean
+}
+
+// Bounds include both ends.
+type Bounds struct {
+	Low, High int64
+}
+
+// Rate is a counter's growth from the last reading before a point to the last one in it. So after a
+// gap, Since is before the gap.
+type Rate struct {
+	Since, Until time.Time
+	Increase     *big.Int
+	Resets       int64
+	// PerSecond is never negative. It's NaN if Since equals Until, as for the very first reading.
+	PerSecond float64
+	// If Exact is false, a late reading came between two others in a bucket, and Increase, Resets and
+	// PerSecond are lower bounds. They're only too low if the counter also reset in that bucket.
+	Exact bool
+}
+
+// Query describes the times from start up to, but not including, end. Percentiles go from 0 to 100,
+// are rounded to four decimal places, and follow the nearest-rank definition.
+func (h *History) Query(start, end time.Time, percentiles ...float64) (Answer, error) {
+	if !end.After(start) {
+		return Answer{}, ErrEmptyRange
+	}
+	first, firstOK := toMicros(start)
+	last, lastOK := toMicros(end.Add(-time.Nanosecond))
+	if !firstOK || !lastOK {
+		return Answer{}, ErrTimeRange
+	}
+
+	quantiles := make([]C.int64_t, len(percentiles))
+	for at, percentile := range percentiles {
+		if !(0 <= percentile && percentile <= 100) {
+			return Answer{}, ErrPercentile
+		}
+		quantiles[at] = C.int64_t(math.Round(percentile * 1e4))
+	}
+
+	// The answer has a heap of its own, so queries can run side by side, and can't harm the history.
+	heap := (*C.metrichistory_Heap)(C.calloc(1, C.sizeof_metrichistory_Heap))
+	if heap == nil {
+		return Answer{}, fmt.Errorf("%w: out of memory", ErrStopped)
+	}
+	defer C.free(unsafe.Pointer(heap))
+	defer C.metrichistory_free_heap(heap)
+
+	answer, err := h.query(heap, first, last+1, quantiles)
+	if err != nil {
+		return Answer{}, err
+	}
+	points := make([]Point, answer.points.size)
+	for at, point := range unsafe.Slice(answer.points.data, answer.points.size) {
+		points[at] = convertPoint(point)
+	}
+	return Answer{time.Duration(answer.resolution) * time.Microsecond, points}, nil
+}
+
+func (h *History) query(
+	heap *C.metrichistory_Heap, start, end C.int64_t, quantiles []C.int64_t,
+) (*C.metrichistory_Answer, error) {
+	h.mutex.RLock()
+	defer h.mutex.RUnlock()
+	if h.state == nil {
+		return nil, ErrClosed
+	}
+
+	asked := C.metrichistory_IntSlice{data: unsafe.SliceData(quantiles), size: C.size_t(len(quantiles))}
+	var result C.metrichistory_AnswerOrQueryProblem
+	if _, err := call(func() C.metrichistory_TryStatus {
+		return C.metrichistory_try_History_query(heap, &h.state.history, start, end, asked, &result)
+	}); err != nil {
+		return nil, err
+	}
+	if result.kind != C.metrichistory_AnswerOrQueryProblem_ok {
+		return nil, queryProblems[*(*C.metrichistory_QueryProblem)(unsafe.Pointer(&result.anon0))]
+	}
+	return (*C.metrichistory_Answer)(unsafe.Pointer(&result.anon0)), nil
+}
+
+func convertPoint(from C.metrichistory_Point) Point {
+	point := Point{Start: fromMicros(from.start), End: fromMicros(from.end)}
+	switch from.content.kind {
+	case C.metrichistory_Content_missing:
+		point.Status = Missing
+	case C.metrichistory_Content_expired:
+		point.Status = Expired
+	case C.metrichistory_Content_readings:
+		point.Status = Present
+		point.Figures = convertFigures((*C.metrichistory_Figures)(unsafe.Pointer(&from.content.anon0)))
+	}
+	return point
+}
+
+func convertFigures(from *C.metrichistory_Figures) *Figures {
+	atMost := from.histogram.at_most
+	figures := &Figures{
+		Count:    int64(from.summary.count),
+		Min:      int64(from.summary.min),
+		Max:      int64(from.summary.max),
+		Total:    fromI128(from.summary.total),
+		Earliest: fromMicros(from.summary.earliest),
+		Latest:   fromMicros(from.summary.latest),
+		AtMost:   slices.Clone(unsafe.Slice((*int64)(atMost.data), atMost.size)),
+	}
+	for _, bounds := range unsafe.Slice(from.percentiles.data, from.percentiles.size) {
+		figures.Percentiles = append(figures.Percentiles, Bounds{int64(bounds.low), int64(bounds.high)})
+	}
+	if from.rate.is_some {
+		figures.Rate = convertRate(from.rate.value)
+	}
+	return figures
+}
+
+func convertRate(from C.metrichistory_Rate) *Rate {
+	rate := &Rate{
+		Since:     fromMicros(from.since),
+		Until:     fromMicros(from.until),
+		Increase:  fromI128(from.growth.increase),
+		Resets:    int64(from.growth.resets),
+		PerSecond: math.NaN(),
+		Exact:     bool(from.growth.is_exact),
+	}
+	if from.per_second.is_some {
+		rate.PerSecond = float64(from.per_second.value)
+	}
+	return rate
+}
+
+func fromMicros(micros C.int64_t) time.Time { return time.UnixMicro(int64(micros)).UTC() }
+
+func fromI128(n C.metrichistory_I128) *big.Int {
+	result := big.NewInt(int64(n.high))
+	return result.Lsh(result, 64).Add(result, new(big.Int).SetUint64(uint64(n.low)))
+}

@@ -1,0 +1,176 @@
+package metrichistory
+
+import (
+	"fmt"
+	"math"
+	"reflect"
+	"sync"
+	"testing"
+	"time"
+)
+
+func second(n int) time.Time { return start.Add(time.Duration(n) * time.Second) }
+
+func record(t testing.TB, history *History, at time.Time, values ...int64) {
+	t.Helper()
+	for _, value := range values {
+		wantError(t, history.Record(at, value), nil)
+	}
+}
+
+func query(t testing.TB, history *History, from, to time.Time, percentiles ...float64) Answer {
+	t.Helper()
+	answer, err := history.Query(from, to, percentiles...)
+	wantError(t, err, nil)
+	return answer
+}
+
+func wantEqual(t testing.TB, got, want any) {
+	t.Helper()
+	if !reflect.DeepEqual(got, want) {
+		t.Fatalf("got %+v, want %+v", got, want)
+	}
+}
+
+func TestFiguresAndGaps(t *testing.T) {
+	history := newHistory(t, Gauge)
+	record(t, history, second(38), 7, 30, 40)
+	record(t, history, second(31), -1)
+
+	answer := query(t, history, second(5), second(40), 0, 50, 50.0001, 100)
+	wantEqual(t, answer.Resolution, 10*time.Second)
+	wantEqual(t, len(answer.Points), 2)
+	wantEqual(t, answer.Points[0], Point{second(0), second(30), Missing, nil})
+	figures := answer.Points[1].Figures
+	wantEqual(t, answer.Points[1], Point{second(30), second(40), Present, figures})
+	wantEqual(t, fmt.Sprint(figures.Count, figures.Total, figures.Min, figures.Max), "4 76 -1 40")
+	wantEqual(t, figures.Mean(), 19.0)
+	wantEqual(t, []time.Time{figures.Earliest, figures.Latest}, []time.Time{second(31), second(38)})
+	wantEqual(t, figures.AtMost[:7], []int64{1, 1, 1, 1, 2, 2, 4})
+	wantEqual(t, figures.Percentiles, []Bounds{{-1, -1}, {6, 10}, {21, 40}, {40, 40}})
+	wantEqual(t, figures.Rate, (*Rate)(nil))
+
+	record(t, history, now, 1)
+	answer = query(t, history, second(30), second(40))
+	wantEqual(t, answer.Points, []Point{{second(30), second(40), Expired, nil}})
+}
+
+func TestTotalsBeyondInt64(t *testing.T) {
+	history := newHistory(t, Gauge)
+	record(t, history, second(0), math.MaxInt64, math.MaxInt64, math.MaxInt64)
+	record(t, history, second(10), math.MinInt64, math.MinInt64, -1)
+	points := query(t, history, second(0), second(20)).Points
+	wantEqual(t, points[0].Figures.Total.String(), "27670116110564327421")
+	wantEqual(t, points[1].Figures.Total.String(), "-18446744073709551617")
+}
+
+func TestRatesAcrossAResetAndAGap(t *testing.T) {
+	history := newHistory(t, Counter)
+	for _, reading := range [][2]int{{0, 900}, {10, 950}, {20, 30}, {120, 230}, {128, 246}, {124, 240}} {
+		record(t, history, second(reading[0]), int64(reading[1]))
+	}
+
+	var rates []string
+	for _, point := range query(t, history, second(0), second(130)).Points {
+		if point.Status == Present {
+			r := point.Figures.Rate
+			rates = append(rates, fmt.Sprint(r.Increase, r.Until.Sub(r.Since), r.PerSecond, r.Resets, r.Exact))
+		}
+	}
+	wantEqual(t, rates, []string{"0 0s NaN 0 true", "50 10s 5 0 true", "30 10s 3 1 true", "216 1m48s 2 0 false"})
+}
+
+func TestQueryLimits(t *testing.T) {
+	history := newHistory(t, Gauge)
+	record(t, history, start, 1)
+	wantEqual(t, query(t, history, start, start.Add(1)).Points[0].Status, Present)
+	wantEqual(t, len(query(t, history, time.Time{}, start.AddDate(30_000, 0, 0)).Points), 3)
+
+	_, err := history.Query(start, start)
+	wantError(t, err, ErrEmptyRange)
+	_, err = history.Query(start, start.AddDate(40_000, 0, 0))
+	wantError(t, err, ErrTimeRange)
+	for _, percentile := range []float64{-1, 100.1, math.NaN()} {
+		_, err = history.Query(start, now, percentile)
+		wantError(t, err, ErrPercentile)
+	}
+	history.Close()
+	_, err = history.Query(start, now)
+	wantError(t, err, ErrClosed)
+}
+
+func countAndTotal(answer Answer) (count, total int64) {
+	for _, point := range answer.Points {
+		if point.Status == Present {
+			count += point.Figures.Count
+			total += point.Figures.Total.Int64()
+		}
+	}
+	return count, total
+}
+
+func TestAYearInFixedMemory(t *testing.T) {
+	history := newHistory(t, Gauge)
+	bytes := history.Bytes()
+	end := start.Add(366 * day)
+	var count, total int64
+	for at := start; at.Before(end); at = at.Add(10 * time.Second) {
+		if err := history.Record(at, count%977); err != nil {
+			t.Fatal(err)
+		}
+		count, total = count+1, total+count%977
+	}
+
+	for _, tier := range DefaultConfig(Gauge).Tiers {
+		answer := query(t, history, end.Add(-tier.Keep), end, 99)
+		wantEqual(t, answer.Resolution, tier.Width)
+		wantEqual(t, len(answer.Points), int(tier.Keep/tier.Width))
+	}
+	gotCount, gotTotal := countAndTotal(query(t, history, start, end))
+	wantEqual(t, []int64{gotCount, gotTotal}, []int64{count, total})
+	if bytes < 1<<20 || history.Bytes() != bytes {
+		t.Fatalf("it held %d bytes, and now holds %d", bytes, history.Bytes())
+	}
+}
+
+func TestGoroutinesShareAHistory(t *testing.T) {
+	const writers, each = 4, 2000
+	history := newHistory(t, Gauge)
+	var group sync.WaitGroup
+	for range writers {
+		group.Add(2)
+		go func() {
+			defer group.Done()
+			for i := range each {
+				if err := history.Record(second(i*600), 3); err != nil {
+					t.Error(err)
+				}
+			}
+		}()
+		go func() {
+			defer group.Done()
+			var seen int64
+			for range 20 {
+				answer, err := history.Query(start, now, 50)
+				count, total := countAndTotal(answer)
+				if err != nil || count < seen || total != 3*count {
+					t.Errorf("after %d readings, saw %d with total %d and error %v", seen, count, total, err)
+				}
+				seen = count
+			}
+		}()
+	}
+	group.Wait()
+	count, _ := countAndTotal(query(t, history, start, now))
+	wantEqual(t, count, int64(writers*each))
+}
+
+func BenchmarkQueryAYear(b *testing.B) {
+	history := newHistory(b, Gauge)
+	for at := now.Add(-366 * day); at.Before(now); at = at.Add(time.Minute) {
+		record(b, history, at, at.Unix()%1000)
+	}
+	for b.Loop() {
+		query(b, history, start, now, 50, 99)
+	}
+}
