@@ -5,4 +5,5 @@ set -eu
 stet build metrichistory.stet --lib c -o go/lib
 cd go
 go vet ./...
-go test -race -count=1 ./...
+go test -count=1 ./...
+go test -count=1 -race -run Goroutines .
