@@ -6,7 +6,7 @@ import ./core/bucket { Bucket }
 import ./core/config { Config, ConfigProblem }
 import ./core/histogram { Quantile }
 import ./core/reading { Kind, Reading, Time }
-import ./core/ring { Ring, finest_for }
+import ./core/ring { Ring, copies_in, finest_for }
 
 // Why a reading wasn't recorded.
 pub type Refusal = time_out_of_range | in_the_future | too_old | negative_counter
@@ -23,13 +23,22 @@ pub type History {
   forgotten: Bucket,
 }
 
+// How many times this reading is counted, in all of the history's buckets.
+spec fn History.copies_of(self, reading: Reading) -> Int { copies_in(@rings, @forgotten, reading) }
+
 // Makes an empty history, with all the memory that it will ever hold.
 export fn History.new(config: Config) -> History fails ConfigProblem {
+  claim if succeeds {
+    every each: Reading { result.copies_of(each) == 0 }
+  }
+
   config.check()
 
   Config { kind, tiers, edges, max_lead } = config
   var rings = List<Ring>()
   for at, tier in tiers {
+    invariant every each: Reading { rings.sum(ring => ring.copies_of(each)) == 0 }
+
     wider = tiers.get(at + 1) else tier
     rings.push(Ring.new(tier.width, tier.keep, wider.width, edges))
   }
@@ -45,11 +54,22 @@ export fn History.record(edit self, time: Int, value: Int, now: Int) fails Refus
   claim never allocates
   claim if fails { identical(self, old self) }
 
+  // The new reading is counted once, and whatever is folded, no other is lost or counted twice.
+  claim if succeeds {
+    every each: Reading {
+      @copies_of(each)
+        == (old self).copies_of(each)
+          + if each.time == time and each.value == value { 1 } else { 0 }
+    }
+  }
+
   reading = Reading { time: Time.of(time) else fail :time_out_of_range, value }
   if @refusal(reading, now) is some(refusal) { fail refusal }
 
   // The widest goes first, so that each ring has room for what the finer ones fold into it.
   for at in reverse 0..@rings.size {
+    invariant every each: Reading { @copies_of(each) == (old self).copies_of(each) }
+
     @rings[at].advance(reading.time, edit @rings[at + 1..], edit @forgotten)
   }
 

@@ -16,8 +16,19 @@ pub type Ring {
   slots: List<Bucket>,
 } where head < slots.size
 
+// How many times this reading is counted, in all of the ring's buckets.
+pub spec fn Ring.copies_of(self, reading: Reading) -> Int {
+  @slots.sum(bucket => bucket.readings.count_of(reading))
+}
+
+pub spec fn copies_in(rings: [Ring], forgotten: Bucket, reading: Reading) -> Int {
+  rings.sum(ring => ring.copies_of(reading)) + forgotten.readings.count_of(reading)
+}
+
 pub fn Ring.new(width: Span, keep: Span, fold_width: Span, edges: [Int]) -> Ring {
   require fold_width % width == 0
+
+  claim every each: Reading { result.copies_of(each) == 0 }
 
   size = keep.ceil_div(width) + fold_width / width
   slots = List.filled_by(size, _ => Bucket.new(edges))
@@ -47,6 +58,10 @@ fn Ring.slot_for(self, time: Time) -> Size {
 
 // The ring has to have been advanced to the reading's time, or beyond it.
 pub fn Ring.add(edit self, kind: Kind, edges: [Int], reading: Reading) {
+  claim every each: Reading {
+    @copies_of(each) == (old self).copies_of(each) + if each == reading { 1 } else { 0 }
+  }
+
   slot = @slot_for(reading.time)
   @slots[slot].add(kind, edges, reading)
 }
@@ -54,11 +69,21 @@ pub fn Ring.add(edit self, kind: Kind, edges: [Int], reading: Reading) {
 // Makes room for a reading at `newest`, by folding the buckets that are now too old into the wider
 // rings. Those have to have been advanced already. What's too old for them all goes to `forgotten`.
 pub fn Ring.advance(edit self, newest: Time, edit wider: [Ring], edit forgotten: Bucket) {
+  claim every each: Reading {
+    @copies_of(each) + copies_in(wider, forgotten, each)
+      == (old self).copies_of(each) + copies_in(old wider, old forgotten, each)
+  }
+
   start = start_for(newest, @keep, @fold_width)
   if start <= @start { return }
 
   // After a long silence, one turn of the ring empties it.
   for _ in 0..min((start - @start) / @width, @slots.size) {
+    invariant every each: Reading {
+      @copies_of(each) + copies_in(wider, forgotten, each)
+        == (old self).copies_of(each) + copies_in(old wider, old forgotten, each)
+    }
+
     if not @slots[@head].is_empty() {
       fold_into(edit wider, edit forgotten, @slots[@head])
       @slots[@head].clear()
@@ -71,6 +96,11 @@ pub fn Ring.advance(edit self, newest: Time, edit wider: [Ring], edit forgotten:
 }
 
 fn fold_into(edit rings: [Ring], edit forgotten: Bucket, bucket: Bucket) {
+  claim every each: Reading {
+    copies_in(rings, forgotten, each)
+      == copies_in(old rings, old forgotten, each) + bucket.readings.count_of(each)
+  }
+
   time = bucket.summary.earliest
   if finest_for(rings, time) is some(at) {
     slot = rings[at].slot_for(time)
