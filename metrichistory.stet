@@ -6,7 +6,7 @@ import ./core/bucket { Bucket }
 import ./core/config { Config, ConfigProblem }
 import ./core/histogram { Quantile }
 import ./core/reading { Kind, Reading, Time }
-import ./core/ring { Ring, copies_in, finest_for }
+import ./core/ring { Ring, copies_in, finest_for, have_same_widths, multiple_of_multiple }
 
 // Why a reading wasn't recorded.
 pub type Refusal = time_out_of_range | in_the_future | too_old | negative_counter
@@ -21,6 +21,13 @@ pub type History {
   rings: List<Ring>,
   // All that has aged out of the widest ring.
   forgotten: Bucket,
+}
+  claim widths_nest(@rings)
+
+spec fn widths_nest(rings: [Ring]) -> Bool {
+  every fine in 0..rings.size {
+    every wide in fine..rings.size { rings[wide].width % rings[fine].width == 0 }
+  }
 }
 
 // How many times this reading is counted, in all of the history's buckets.
@@ -38,6 +45,12 @@ export fn History.new(config: Config) -> History fails ConfigProblem {
   var rings = List<Ring>()
   for at, tier in tiers {
     invariant every each: Reading { rings.sum(ring => ring.copies_of(each)) == 0 }
+    invariant rings.size == at and widths_nest(rings)
+    invariant every done in 0..at { rings[done].width == tiers[done].width }
+
+    prove every fine in 0..at { tier.width % tiers[fine].width == 0 } by {
+      multiple_of_multiple(tier.width, tiers[at - 1].width, tiers[fine].width)
+    }
 
     wider = tiers.get(at + 1) else tier
     rings.push(Ring.new(tier.width, tier.keep, wider.width, edges))
@@ -69,6 +82,7 @@ export fn History.record(edit self, time: Int, value: Int, now: Int) fails Refus
   // The widest goes first, so that each ring has room for what the finer ones fold into it.
   for at in reverse 0..@rings.size {
     invariant every each: Reading { @copies_of(each) == (old self).copies_of(each) }
+    invariant have_same_widths(@rings, old @rings)
 
     @rings[at].advance(reading.time, edit @rings[at + 1..], edit @forgotten)
   }

@@ -20,6 +20,10 @@ pub spec fn Bucket.has_histogram(self, edges: [Int]) -> Bool {
   @histogram.describes(edges, @readings)
 }
 
+pub spec fn Bucket.is_within(self, start: Int, width: Int) -> Bool {
+  @summary.count == 0 or (start <= @summary.earliest and @summary.latest < start + width)
+}
+
 pub fn Bucket.new(edges: [Int]) -> Bucket {
   claim result.readings.is_empty() and result.has_histogram(edges)
 

@@ -37,6 +37,11 @@ pub ConfigProblem is Shown {
 }
 
 pub fn Config.check(self) fails ConfigProblem {
+  claim if succeeds {
+    @tiers.all(tier => tier.width > 0)
+      and every at in 1..@tiers.size { @tiers[at].width % @tiers[at - 1].width == 0 }
+  }
+
   if @tiers.is_empty() { fail :no_tiers }
   if @max_lead < 0 { fail :negative_lead }
 

@@ -15,6 +15,16 @@ pub type Ring {
   head: Size,
   slots: List<Bucket>,
 } where head < slots.size
+  claim @fold_width % @width == 0 and @start % @width == 0
+
+  // Each bucket only has readings from its own stretch of time.
+  claim every slot in 0..@slots.size {
+    @slots[slot].is_within(@start + place_of(slot, @head, @slots.size) * @width, @width)
+  }
+
+spec fn place_of(slot: Int, head: Int, size: Int) -> Int {
+  if slot >= head { slot - head } else { slot - head + size }
+}
 
 // How many times this reading is counted, in all of the ring's buckets.
 pub spec fn Ring.copies_of(self, reading: Reading) -> Int {
@@ -28,6 +38,7 @@ pub spec fn copies_in(rings: [Ring], forgotten: Bucket, reading: Reading) -> Int
 pub fn Ring.new(width: Span, keep: Span, fold_width: Span, edges: [Int]) -> Ring {
   require fold_width % width == 0
 
+  claim result.width == width
   claim every each: Reading { result.copies_of(each) == 0 }
 
   size = keep.ceil_div(width) + fold_width / width
@@ -53,11 +64,15 @@ fn Ring.slot_at(self, place: Int) -> Size {
 fn Ring.slot_for(self, time: Time) -> Size {
   require time >= @start
 
+  claim result < @slots.size
+  claim 0 <= time - (@start + place_of(result, @head, @slots.size) * @width) < @width
+
   @slot_at((time - @start) / @width)
 }
 
 // The ring has to have been advanced to the reading's time, or beyond it.
 pub fn Ring.add(edit self, kind: Kind, edges: [Int], reading: Reading) {
+  claim @width == old @width
   claim every each: Reading {
     @copies_of(each) == (old self).copies_of(each) + if each == reading { 1 } else { 0 }
   }
@@ -69,6 +84,9 @@ pub fn Ring.add(edit self, kind: Kind, edges: [Int], reading: Reading) {
 // Makes room for a reading at `newest`, by folding the buckets that are now too old into the wider
 // rings. Those have to have been advanced already. What's too old for them all goes to `forgotten`.
 pub fn Ring.advance(edit self, newest: Time, edit wider: [Ring], edit forgotten: Bucket) {
+  proved require wider.all(ring => ring.width % @width == 0)
+
+  claim @width == old @width and have_same_widths(wider, old wider)
   claim every each: Reading {
     @copies_of(each) + copies_in(wider, forgotten, each)
       == (old self).copies_of(each) + copies_in(old wider, old forgotten, each)
@@ -78,24 +96,44 @@ pub fn Ring.advance(edit self, newest: Time, edit wider: [Ring], edit forgotten:
   if start <= @start { return }
 
   // After a long silence, one turn of the ring empties it.
-  for _ in 0..min((start - @start) / @width, @slots.size) {
+  proof multiple_of_multiple(start, @fold_width, @width)
+  for done in 0..min((start - @start) / @width, @slots.size) {
+    invariant have_same_widths(wider, old wider)
+    invariant @head < @slots.size and @start == old @start + done * @width and @start % @width == 0
+    invariant every slot in 0..@slots.size {
+      spec place = place_of(slot, @head, @slots.size)
+      @slots[slot].is_within(@start + place * @width, @width)
+        and (place < @slots.size - done or @slots[slot].summary.count == 0)
+    }
+
     invariant every each: Reading {
       @copies_of(each) + copies_in(wider, forgotten, each)
         == (old self).copies_of(each) + copies_in(old wider, old forgotten, each)
     }
 
     if not @slots[@head].is_empty() {
-      fold_into(edit wider, edit forgotten, @slots[@head])
+      fold_into(edit wider, edit forgotten, @slots[@head], proof_only(@start), proof_only(@width))
       @slots[@head].clear()
     }
 
     @head = if @head + 1 < @slots.size { @head + 1 } else { 0 }
+    @start += @width
   }
 
   @start = start
 }
 
-fn fold_into(edit rings: [Ring], edit forgotten: Bucket, bucket: Bucket) {
+fn fold_into(
+  edit rings: [Ring],
+  edit forgotten: Bucket,
+  bucket: Bucket,
+  start: ProofOnly<Int>,
+  width: ProofOnly<Span>,
+) {
+  proved require start % width == 0 and bucket.is_within(start, width)
+  proved require rings.all(ring => ring.width % width == 0)
+
+  claim have_same_widths(rings, old rings)
   claim every each: Reading {
     copies_in(rings, forgotten, each)
       == copies_in(old rings, old forgotten, each) + bucket.readings.count_of(each)
@@ -104,6 +142,13 @@ fn fold_into(edit rings: [Ring], edit forgotten: Bucket, bucket: Bucket) {
   time = bucket.summary.earliest
   if finest_for(rings, time) is some(at) {
     slot = rings[at].slot_for(time)
+    proof nests(
+      start,
+      width,
+      rings[at].start,
+      place_of(slot, rings[at].head, rings[at].slots.size),
+      rings[at].width,
+    )
     rings[at].slots[slot].merge(bucket)
   } else {
     forgotten.merge(bucket)
@@ -113,4 +158,28 @@ fn fold_into(edit rings: [Ring], edit forgotten: Bucket, bucket: Bucket) {
 // Returns the position of the ring that a time belongs to, among rings that go from fine to wide.
 pub fn finest_for(rings: [Ring], time: Time) -> Size? {
   rings.find_where(ring => ring.start <= time)
+}
+
+pub spec fn have_same_widths(a: [Ring], b: [Ring]) -> Bool {
+  a.size == b.size and every at in 0..a.size { a[at].width == b[at].width }
+}
+
+pub proof fn multiple_of_multiple(a: Int, b: Int, c: Int) {
+  require b > 0, c > 0, a % b == 0, b % c == 0
+
+  claim a % c == 0
+
+  prove a == (a / b) * (b / c) * c
+}
+
+// A narrow bucket that begins before a wide one ends doesn't reach past that end.
+proof fn nests(start: Int, width: Int, wide_start: Int, place: Int, wide: Int) {
+  require width > 0, wide > 0, start % width == 0, wide % width == 0, wide_start % wide == 0
+
+  spec end = wide_start + place * wide + wide
+
+  claim if start < end { start + width <= end }
+
+  prove end == (wide_start / wide + place + 1) * wide
+  multiple_of_multiple(end, wide, width)
 }
