@@ -5,7 +5,7 @@ import ./core/answer { Answer, Range, answer }
 import ./core/bucket { Bucket }
 import ./core/config { Config, ConfigProblem }
 import ./core/histogram { Quantile }
-import ./core/reading { Kind, Reading, Time }
+import ./core/reading { Kind, Reading, Time, time_limit }
 import ./core/ring { Ring, copies_in, finest_for, have_same_widths, multiple_of_multiple }
 
 // Why a reading wasn't recorded.
@@ -67,6 +67,16 @@ export fn History.record(edit self, time: Int, value: Int, now: Int) fails Refus
   claim never allocates
   claim if fails { identical(self, old self) }
 
+  claim succeeds
+    == (-time_limit <= time <= min(time_limit, now + old @max_lead)
+      and (old @rings).any(ring => ring.start <= time)
+      and (old @kind == :gauge or value >= 0))
+
+  // It goes into a ring, and not straight to what's forgotten.
+  claim if succeeds {
+    @rings.any(ring => ring.copies_of(Reading { time, value }) > 0)
+  }
+
   // The new reading is counted once, and whatever is folded, no other is lost or counted twice.
   claim if succeeds {
     every each: Reading {
@@ -102,6 +112,9 @@ fn History.refusal(self, reading: Reading, now: Int) -> Refusal? {
 // Describes the times from `start` up to, but not including, `end`.
 export fn History.query(self, start: Int, end: Int, quantiles: [Quantile]) -> Answer
     fails QueryProblem {
+  claim if succeeds { result.points.all(point => point.is_honest()) }
+  claim succeeds == (-time_limit <= start < end <= time_limit + 1)
+
   if end <= start { fail :empty_range }
   if Time.of(start) is none or Time.of(end - 1) is none { fail :time_out_of_range }
   answer(@rings, @forgotten, @edges, Range { start, end }, quantiles)

@@ -32,6 +32,14 @@ pub data Figures {
 // The times from `start` up to, but not including, `end`.
 pub data Range { start: Int, end: Int }
 
+// A point never shows figures for no readings, or for readings from before it, or a negative rate.
+pub spec fn Point.is_honest(self) -> Bool {
+  :readings(figures) = @content else return true
+  figures.summary.count > 0
+    and @start <= figures.summary.earliest < @end
+    and if figures.rate is some(rate) { rate.is_not_negative() }
+}
+
 pub fn answer(
   rings: [Ring],
   forgotten: Bucket,
@@ -39,6 +47,8 @@ pub fn answer(
   asked: Range,
   quantiles: [Quantile],
 ) -> Answer {
+  claim result.points.all(point => point.is_honest())
+
   resolution = resolution_for(rings, asked)
   range = widened(asked, resolution)
   var points = List<Point>()
@@ -50,6 +60,8 @@ pub fn answer(
 
   var previous = sample_before(rings, range.start) else forgotten.trace?.last
   for bucket in regrouped(rings, range, resolution) {
+    invariant points.all(point => point.is_honest())
+
     start = bucket.summary.earliest.round_down(resolution)
     content: Content = :readings(figures(bucket, edges, quantiles, previous))
     mark_missing(edit points, range.start, start)
@@ -96,6 +108,8 @@ fn mark_missing(edit points: List<Point>, start: Int, end: Int) {
 
 // Returns the readings in the range as buckets of this width, oldest first, with no empty ones.
 fn regrouped(rings: [Ring], range: Range, width: Span) -> List<Bucket> {
+  claim result.all(group => group.summary.count > 0)
+
   var groups = List<Bucket>()
   for ring in reverse rings {
     for place in 0..ring.size() {

@@ -24,6 +24,10 @@ pub data Rate {
   per_second: F64?,
 }
 
+pub spec fn Rate.is_not_negative(self) -> Bool {
+  @growth.increase >= 0 and if @per_second is some(rate) { rate >= 0.0 }
+}
+
 // A drop means that the counter began again at 0, so all that it shows now is new.
 fn step(from: Sample, to: Sample) -> Growth {
   if to.level >= from.level { return Growth { increase: to.level - from.level } }
@@ -74,7 +78,7 @@ fn join(early: Trace, late: Trace) -> Trace {
 // Returns the rate up to the end of this run. It's measured from the sample before the run, if
 // there's one, so that growth between buckets is counted once, and over the time that it took.
 pub fn Trace.rate(self, previous: Sample?) -> Rate {
-  claim if result.per_second is some(rate) { rate >= 0.0 }
+  claim result.is_not_negative()
 
   Trace { first, last, growth } = if previous is some(sample) {
     Trace.of(sample).merged(self)
