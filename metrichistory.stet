@@ -59,6 +59,7 @@ export fn History.new(config: Config) -> History fails ConfigProblem {
   History { kind, edges, max_lead, rings, forgotten: Bucket.new(edges) }
 }
 
+// Returns a problem's message, for a caller in another language.
 export fn explain(problem: ConfigProblem) -> Text { "{problem}" }
 
 // Adds a reading to the bucket for its own time. `now` is the caller's clock, and only serves to

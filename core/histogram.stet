@@ -98,6 +98,9 @@ pub fn Histogram.bounds_at(self, edges: [Int], summary: Summary, rank: Int) -> B
     invariant low == summary.min or any k in 0..i { low == edges[k] + 1 and @at_most[k] < rank }
     invariant high == summary.max or any k in 0..i { high == edges[k] and @at_most[k] >= rank }
 
+    // Each edge so far has been put outside the bounds.
+    invariant high <= summary.max and every k in 0..i { edges[k] < low or high <= edges[k] }
+
     if @at_most[i] >= rank {
       high = min(high, edge)
     } else if edge < summary.max {

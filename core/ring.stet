@@ -22,6 +22,7 @@ pub type Ring {
     @slots[slot].is_within(@start + place_of(slot, @head, @slots.size) * @width, @width)
   }
 
+// How many places after the oldest bucket a slot is.
 spec fn place_of(slot: Int, head: Int, size: Int) -> Int {
   if slot >= head { slot - head } else { slot - head + size }
 }
@@ -95,8 +96,9 @@ pub fn Ring.advance(edit self, newest: Time, edit wider: [Ring], edit forgotten:
   start = start_for(newest, @keep, @fold_width)
   if start <= @start { return }
 
-  // After a long silence, one turn of the ring empties it.
   proof multiple_of_multiple(start, @fold_width, @width)
+
+  // After a long silence, one turn of the ring empties it.
   for done in 0..min((start - @start) / @width, @slots.size) {
     invariant have_same_widths(wider, old wider)
     invariant @head < @slots.size and @start == old @start + done * @width and @start % @width == 0
@@ -123,6 +125,7 @@ pub fn Ring.advance(edit self, newest: Time, edit wider: [Ring], edit forgotten:
   @start = start
 }
 
+// `start` and `width` say which stretch of time the bucket covers.
 fn fold_into(
   edit rings: [Ring],
   edit forgotten: Bucket,
