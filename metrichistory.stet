@@ -48,6 +48,7 @@ export fn History.new(config: Config) -> History fails ConfigProblem {
     invariant rings.size == at and widths_nest(rings)
     invariant every done in 0..at { rings[done].width == tiers[done].width }
 
+    // A multiple of the tier before is a multiple of all the finer ones.
     prove every fine in 0..at { tier.width % tiers[fine].width == 0 } by {
       multiple_of_multiple(tier.width, tiers[at - 1].width, tiers[fine].width)
     }

@@ -60,8 +60,6 @@ pub fn answer(
 
   var previous = sample_before(rings, range.start) else forgotten.trace?.last
   for bucket in regrouped(rings, range, resolution) {
-    invariant points.all(point => point.is_honest())
-
     start = bucket.summary.earliest.round_down(resolution)
     content: Content = :readings(figures(bucket, edges, quantiles, previous))
     mark_missing(edit points, range.start, start)

@@ -39,7 +39,6 @@ pub fn Bucket.add(edit self, kind: Kind, edges: [Int], reading: Reading) {
   claim @summary == (old @summary).merged(Summary.of(reading))
   claim if (old self).has_histogram(edges) { @has_histogram(edges) }
 
-  proof merging_is_exact(@summary, @readings, Summary.of(reading), [reading])
   @summary = @summary.merged(Summary.of(reading))
   @histogram.add(edges, reading.value)
   @readings = proof_only(@readings + [reading])
@@ -55,6 +54,7 @@ pub fn Bucket.merge(edit self, other: Bucket) {
     if (old self).has_histogram(edges) and other.has_histogram(edges) { @has_histogram(edges) }
   }
 
+  // This is why folding keeps the type's claim true.
   proof merging_is_exact(@summary, @readings, other.summary, other.readings)
   @summary = @summary.merged(other.summary)
   @histogram.merge(other.histogram)

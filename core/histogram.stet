@@ -95,9 +95,6 @@ pub fn Histogram.bounds_at(self, edges: [Int], summary: Summary, rank: Int) -> B
 
   var low = summary.min, high = summary.max
   for i, edge in edges {
-    invariant low == summary.min or any k in 0..i { low == edges[k] + 1 and @at_most[k] < rank }
-    invariant high == summary.max or any k in 0..i { high == edges[k] and @at_most[k] >= rank }
-
     // Each edge so far has been put outside the bounds.
     invariant high <= summary.max and every k in 0..i { edges[k] < low or high <= edges[k] }
 
@@ -126,9 +123,4 @@ pub proof fn bounds_hold(
   spec bounds = histogram.bounds_at(edges, summary, rank)
 
   claim count_at_most(readings, bounds.low - 1) < rank <= count_at_most(readings, bounds.high)
-
-  prove count_at_most(readings, summary.min - 1) == 0
-  prove count_at_most(readings, summary.min) >= 1
-  prove count_at_most(readings, summary.max - 1) < readings.size
-  prove count_at_most(readings, summary.max) == readings.size
 }

@@ -100,17 +100,11 @@ pub fn Ring.advance(edit self, newest: Time, edit wider: [Ring], edit forgotten:
 
   // After a long silence, one turn of the ring empties it.
   for done in 0..min((start - @start) / @width, @slots.size) {
-    invariant have_same_widths(wider, old wider)
     invariant @head < @slots.size and @start == old @start + done * @width and @start % @width == 0
     invariant every slot in 0..@slots.size {
       spec place = place_of(slot, @head, @slots.size)
       @slots[slot].is_within(@start + place * @width, @width)
         and (place < @slots.size - done or @slots[slot].summary.count == 0)
-    }
-
-    invariant every each: Reading {
-      @copies_of(each) + copies_in(wider, forgotten, each)
-        == (old self).copies_of(each) + copies_in(old wider, old forgotten, each)
     }
 
     if not @slots[@head].is_empty() {
@@ -171,8 +165,6 @@ pub proof fn multiple_of_multiple(a: Int, b: Int, c: Int) {
   require b > 0, c > 0, a % b == 0, b % c == 0
 
   claim a % c == 0
-
-  prove a == (a / b) * (b / c) * c
 }
 
 // A narrow bucket that begins before a wide one ends doesn't reach past that end.
@@ -183,6 +175,5 @@ proof fn nests(start: Int, width: Int, wide_start: Int, place: Int, wide: Int) {
 
   claim if start < end { start + width <= end }
 
-  prove end == (wide_start / wide + place + 1) * wide
   multiple_of_multiple(end, wide, width)
 }
