@@ -18,3 +18,15 @@
 5. An answer has the finest resolution that's still available, and says which that is.
 6. The true percentile is always within the bounds that I'm given.
 7. However long the daemon runs, the history's memory doesn't grow.
+
+## Other rules
+- Times are rounded down to microseconds, and have to be within about 36,000 years of 1970.
+- Buckets begin at multiples of their width from 1970 in UTC, whatever the local time zone.
+- It's the newest reading that ages a history, and not the clock, so an idle one keeps its detail.
+- A tier may hold readings for longer than its `Keep`, by up to one bucket of the next tier.
+- Readings with the same time all count, and a counter takes them in the order that they arrived.
+- A counter's count, total, extremes and percentiles are of its raw readings.
+- A counter that resets and passes its old value before the next reading can't be seen to reset.
+- A range with no readings left in it is answered at the finest tier's resolution.
+- Everything from the first to the last reading that has aged out is expired, even the gaps between.
+- A history is only in memory, and doesn't outlive the daemon.
