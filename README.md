@@ -80,7 +80,7 @@ On a server core, `Record` takes about 0.3 µs, and a query for a year about 3 m
 - No answer has a negative rate, or figures for a point that has no readings.
 - A bucket's histogram stays right as it's filled and merged, and the true percentile of its readings
   is within the bounds that are worked out from it.
-- Recording never allocates memory.
+- The library allocates no memory when it records a reading, so a history never grows.
 
 ## What's only tested
 These are compared with a model that keeps every reading: when readings move to a wider tier or age
