@@ -55,6 +55,48 @@ func TestFiguresAndGaps(t *testing.T) {
 	wantEqual(t, answer.Points, []Point{{second(30), second(40), Expired, nil}})
 }
 
+// With a million readings, each ten-thousandth of a percent has a rank of its own.
+func TestPercentilesRoundToTheNearest(t *testing.T) {
+	ranks := map[float64]int64{
+		50.00004: 500_000,
+		50.00006: 500_001,
+		99.99:    999_900,
+		0.57:     5_700, // As floats, 0.57 * 1e4 is a little under 5700,
+		0.07:     700,   // and 0.07 * 1e4 is a little over 700.
+	}
+	config := Config{Tiers: []Tier{{time.Hour, time.Hour}}, Now: func() time.Time { return now }}
+	for _, rank := range ranks {
+		config.Edges = append(config.Edges, rank-1, rank)
+	}
+	history, err := New(config)
+	wantError(t, err, nil)
+	defer history.Close()
+	for value := range int64(1_000_000) {
+		if err := history.Record(start, value+1); err != nil {
+			t.Fatal(err)
+		}
+	}
+
+	for percentile, rank := range ranks {
+		figures := query(t, history, start, second(1), percentile).Points[0].Figures
+		wantEqual(t, figures.Percentiles, []Bounds{{rank, rank}})
+	}
+}
+
+// Before 1970, rounding down isn't rounding toward zero.
+func TestTimesRoundDownToMicroseconds(t *testing.T) {
+	for _, edge := range []time.Time{start, time.Date(1960, 1, 1, 0, 0, 0, 0, time.UTC)} {
+		history := newHistory(t, Gauge)
+		record(t, history, edge.Add(-time.Nanosecond).In(time.FixedZone("", 3607)), 1)
+
+		points := query(t, history, edge.Add(-time.Nanosecond), edge).Points
+		wantEqual(t, points, []Point{{edge.Add(-10 * time.Second), edge, Present, points[0].Figures}})
+		wantEqual(t, points[0].Figures.Latest, edge.Add(-time.Microsecond))
+		points = query(t, history, edge, edge.Add(time.Nanosecond)).Points
+		wantEqual(t, points, []Point{{edge, edge.Add(10 * time.Second), Missing, nil}})
+	}
+}
+
 func TestTotalsBeyondInt64(t *testing.T) {
 	history := newHistory(t, Gauge)
 	record(t, history, second(0), math.MaxInt64, math.MaxInt64, math.MaxInt64)
@@ -121,7 +163,7 @@ func TestAYearInFixedMemory(t *testing.T) {
 		count, total = count+1, total+count%977
 	}
 
-	for _, tier := range DefaultConfig(Gauge).Tiers {
+	for _, tier := range documentedTiers {
 		answer := query(t, history, end.Add(-tier.Keep), end, 99)
 		wantEqual(t, answer.Resolution, tier.Width)
 		wantEqual(t, len(answer.Points), int(tier.Keep/tier.Width))

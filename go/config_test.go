@@ -1,0 +1,53 @@
+package metrichistory
+
+import (
+	"testing"
+	"time"
+)
+
+// The defaults are written out here as README.md gives them, and aren't read from DefaultConfig.
+var documentedTiers = []Tier{
+	{10 * time.Second, time.Hour},
+	{time.Minute, day},
+	{15 * time.Minute, 7 * day},
+	{time.Hour, 31 * day},
+	{6 * time.Hour, 366 * day},
+}
+
+var documentedEdges = []int64{
+	0, 1, 2, 5, 10, 20, 50, 100, 200, 500,
+	1e3, 2e3, 5e3, 1e4, 2e4, 5e4, 1e5, 2e5, 5e5,
+	1e6, 2e6, 5e6, 1e7, 2e7, 5e7, 1e8, 2e8, 5e8,
+	1e9, 2e9, 5e9, 1e10, 2e10, 5e10, 1e11, 2e11, 5e11,
+	1e12, 2e12, 5e12,
+}
+
+func TestTheDefaultsAreAsDocumented(t *testing.T) {
+	want := Config{Kind: Counter, Tiers: documentedTiers, MaxLead: time.Minute, MaxBytes: 256 << 20}
+	wantEqual(t, DefaultConfig(Counter), want)
+	want.Kind, want.Edges = Gauge, documentedEdges
+	wantEqual(t, DefaultConfig(Gauge), want)
+}
+
+func TestEveryDefaultEdgeBoundsAPercentile(t *testing.T) {
+	for at := 1; at < len(documentedEdges); at++ {
+		history := newHistory(t, Gauge)
+		record(t, history, start, -1, documentedEdges[at], 1e13)
+		figures := query(t, history, start, second(1), 50).Points[0].Figures
+		wantEqual(t, figures.Percentiles, []Bounds{{documentedEdges[at-1] + 1, documentedEdges[at]}})
+		history.Close()
+	}
+}
+
+func TestAHistoryHasItsOwnCopyOfTheEdges(t *testing.T) {
+	config := DefaultConfig(Gauge)
+	config.Edges = []int64{10, 20}
+	history, err := New(config)
+	wantError(t, err, nil)
+	defer history.Close()
+	clear(config.Edges)
+
+	at := time.Now()
+	record(t, history, at, 5, 15, 25)
+	wantEqual(t, query(t, history, at, at.Add(1)).Points[0].Figures.AtMost, []int64{1, 2})
+}
