@@ -3,6 +3,7 @@ package metrichistory
 import (
 	"fmt"
 	"math"
+	"math/big"
 	"reflect"
 	"sync"
 	"testing"
@@ -120,6 +121,35 @@ func TestRatesAcrossAResetAndAGap(t *testing.T) {
 		}
 	}
 	wantEqual(t, rates, []string{"0 0s NaN 0 true", "50 10s 5 0 true", "30 10s 3 1 true", "216 1m48s 2 0 false"})
+}
+
+// Later queries reuse the memory that this answer was made in. test/hosts.sh also runs this under
+// the address sanitizer, which stops at any read of freed memory.
+func TestAnAnswerOutlivesItsHistory(t *testing.T) {
+	config := DefaultConfig(Counter)
+	config.Edges = []int64{10, 20}
+	config.Now = func() time.Time { return now }
+	history, err := New(config)
+	wantError(t, err, nil)
+	record(t, history, second(1), 5)
+	record(t, history, second(3), 15, 25)
+	answer := query(t, history, second(0), second(10), 50)
+
+	for range 100 {
+		record(t, history, second(5), 0)
+		query(t, history, second(0), second(10), 50)
+	}
+	history.Close()
+
+	wantEqual(t, answer.Points[0].Figures, &Figures{
+		Count: 3, Min: 5, Max: 25, Total: big.NewInt(45),
+		Earliest: second(1), Latest: second(3),
+		AtMost:      []int64{1, 2},
+		Percentiles: []Bounds{{11, 20}},
+		Rate: &Rate{
+			Since: second(1), Until: second(3), Increase: big.NewInt(20), PerSecond: 10, Exact: true,
+		},
+	})
 }
 
 func TestQueryLimits(t *testing.T) {

@@ -7,3 +7,4 @@ cd go
 go vet ./...
 go test -count=1 ./...
 go test -count=1 -race -run Goroutines .
+ASAN_OPTIONS=detect_leaks=0 go test -count=1 -asan -skip AYear .  # memory_linux_test.go looks for leaks.
