@@ -1,11 +1,13 @@
 package metrichistory
 
 import (
+	"errors"
 	"fmt"
 	"math"
 	"math/big"
 	"reflect"
 	"sync"
+	"sync/atomic"
 	"testing"
 	"time"
 )
@@ -235,6 +237,81 @@ func TestGoroutinesShareAHistory(t *testing.T) {
 	group.Wait()
 	count, _ := countAndTotal(query(t, history, start, now))
 	wantEqual(t, count, int64(writers*each))
+}
+
+// The race detector can't see the library's memory, so it would miss a call that took no lock. This
+// holds the lock as another call would, and sees which calls wait for it.
+func TestGoroutinesWaitForTheLock(t *testing.T) {
+	for name, test := range map[string]struct {
+		call      func(*History)
+		onlyReads bool
+	}{
+		"Record": {func(h *History) { h.Record(start, 1) }, false},
+		"Close":  {func(h *History) { h.Close() }, false},
+		"Query":  {func(h *History) { h.Query(start, now) }, true},
+		"Bytes":  {func(h *History) { h.Bytes() }, true},
+	} {
+		history := newHistory(t, Counter)
+		endsWithin := func(limit time.Duration, held sync.Locker) bool {
+			done := make(chan struct{})
+			held.Lock()
+			go func() { test.call(history); close(done) }()
+			defer func() { held.Unlock(); <-done }()
+			select {
+			case <-done:
+				return true
+			case <-time.After(limit):
+				return false
+			}
+		}
+
+		if endsWithin(100*time.Millisecond, &history.mutex) {
+			t.Errorf("%s didn't wait for a call that writes", name)
+		}
+		if test.onlyReads && !endsWithin(30*time.Second, history.mutex.RLocker()) {
+			t.Errorf("%s waited for a call that only reads", name)
+		}
+		if !test.onlyReads && endsWithin(100*time.Millisecond, history.mutex.RLocker()) {
+			t.Errorf("%s didn't wait for a call that reads", name)
+		}
+	}
+}
+
+// The writer folds buckets with every reading, so a query that let go of the lock too soon would
+// count some twice or not at all. One that raced with Close would read freed memory.
+func TestGoroutinesSeeWholeChangesUntilClose(t *testing.T) {
+	for range 10 {
+		history := newHistory(t, Gauge)
+		var group sync.WaitGroup
+		var recorded atomic.Int64
+		for range 3 {
+			group.Add(1)
+			go func() {
+				defer group.Done()
+				for history.Bytes() != 0 {
+					atLeast := recorded.Load()
+					answer, err := history.Query(start, now, 50)
+					if errors.Is(err, ErrClosed) {
+						return
+					}
+					// The readings are 1, 2, 3 and so on.
+					count, total := countAndTotal(answer)
+					if err != nil || count < atLeast || total != count*(count+1)/2 {
+						t.Errorf("after %d readings, saw %d with total %d and error %v", atLeast, count, total, err)
+						return
+					}
+				}
+			}()
+		}
+
+		for n := 1; n <= 100; n++ {
+			record(t, history, start.Add(time.Duration(n)*3*day), int64(n))
+			recorded.Add(1)
+			time.Sleep(10 * time.Microsecond)
+		}
+		history.Close()
+		group.Wait()
+	}
 }
 
 func BenchmarkQueryAYear(b *testing.B) {
