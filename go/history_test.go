@@ -37,6 +37,8 @@ func TestBadConfigs(t *testing.T) {
 		"tier 1's width isn't a multiple": func(c *Config) { c.Tiers[1].Width = 15 * time.Second },
 		"tier 2 keeps less":               func(c *Config) { c.Tiers[2].Keep = time.Hour },
 		"whole microseconds":              func(c *Config) { c.Tiers[0].Width = 1500 },
+		"tier 3 isn't in whole":           func(c *Config) { c.Tiers[3].Keep++ },
+		"has to be at least one":          func(c *Config) { c.Tiers, c.MaxBytes = nil, 1 },
 		"lead can't be negative":          func(c *Config) { c.MaxLead = -time.Second },
 		"no kind 7":                       func(c *Config) { c.Kind = 7 },
 		"MaxBytes, which is 100000":       func(c *Config) { c.MaxBytes = 100000 },
@@ -65,6 +67,20 @@ func TestRefusals(t *testing.T) {
 
 	history.Close()
 	wantError(t, history.Record(now, 1), ErrClosed)
+}
+
+// In microseconds, both of these times wrap around to the present.
+func TestNoTimeWrapsIntoRange(t *testing.T) {
+	farPast, farFuture := time.Unix(now.Unix()-1<<58, 0), time.Unix(now.Unix()+1<<58, 0)
+	history := newHistory(t, Gauge)
+	wantError(t, history.Record(farPast, 1), ErrTimeRange)
+	_, err := history.Query(farPast, now.Add(day))
+	wantError(t, err, ErrTimeRange)
+	_, err = history.Query(start, farFuture)
+	wantError(t, err, ErrTimeRange)
+
+	history.now = func() time.Time { return farPast }
+	wantError(t, history.Record(now, 1), ErrTimeRange)
 }
 
 func TestTheDefaultClockIsTheRealOne(t *testing.T) {
