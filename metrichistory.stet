@@ -6,7 +6,9 @@ import ./core/bucket { Bucket }
 import ./core/config { Config, ConfigProblem }
 import ./core/histogram { Quantile }
 import ./core/reading { Kind, Reading, Time, time_limit }
-import ./core/ring { Ring, copies_in, finest_for, have_same_widths, multiple_of_multiple }
+import ./core/ring {
+  Ring, copies_in, finest_for, have_histograms, have_same_widths, multiple_of_multiple,
+}
 
 // Why a reading wasn't recorded.
 pub type Refusal = time_out_of_range | in_the_future | too_old | negative_counter
@@ -21,8 +23,14 @@ pub type History {
   rings: List<Ring>,
   // All that has aged out of the widest ring.
   forgotten: Bucket,
+  // Every reading that was ever accepted. It's only for claims, and takes no memory.
+  recorded: ProofOnly<List<Reading>> = proof_only([]),
 }
   claim widths_nest(@rings)
+  claim every each: Reading {
+    copies_in(@rings, @forgotten, each) == @recorded.count_of(each)
+  }
+  claim have_histograms(@rings, @forgotten, @edges)
 
 spec fn widths_nest(rings: [Ring]) -> Bool {
   every fine in 0..rings.size {
@@ -39,12 +47,17 @@ export fn History.new(config: Config) -> History fails ConfigProblem {
     every each: Reading { result.copies_of(each) == 0 }
   }
 
+  claim if succeeds { result.recorded.is_empty() }
+  claim if succeeds { result.kind == config.kind and result.edges == config.edges }
+  claim if succeeds { result.max_lead == config.max_lead }
+
   config.check()
 
   Config { kind, tiers, edges, max_lead } = config
   var rings = List<Ring>()
   for at, tier in tiers {
     invariant every each: Reading { rings.sum(ring => ring.copies_of(each)) == 0 }
+    invariant every ring in rings { ring.has_histograms(edges) }
     invariant rings.size == at and widths_nest(rings)
     invariant every done in 0..at { rings[done].width == tiers[done].width }
 
@@ -74,6 +87,9 @@ export fn History.record(edit self, time: Int, value: Int, now: Int) fails Refus
       and (old @rings).any(ring => ring.start <= time)
       and (old @kind == :gauge or value >= 0))
 
+  claim @kind == old @kind and @edges == old @edges and @max_lead == old @max_lead
+  claim if succeeds { @recorded == old @recorded + [Reading { time, value }] }
+
   // It goes into a ring, and not straight to what's forgotten.
   claim if succeeds {
     @rings.any(ring => ring.copies_of(Reading { time, value }) > 0)
@@ -95,12 +111,14 @@ export fn History.record(edit self, time: Int, value: Int, now: Int) fails Refus
   for at in reverse 0..@rings.size {
     invariant every each: Reading { @copies_of(each) == (old self).copies_of(each) }
     invariant have_same_widths(@rings, old @rings)
+    invariant have_histograms(@rings, @forgotten, @edges)
 
     @rings[at].advance(reading.time, edit @rings[at + 1..], edit @forgotten)
   }
 
   at = finest_for(@rings, reading.time) else panic("a reading that isn't too old has a ring")
   @rings[at].add(@kind, @edges, reading)
+  @recorded = proof_only(@recorded + [reading])
 }
 
 fn History.refusal(self, reading: Reading, now: Int) -> Refusal? {

@@ -36,10 +36,19 @@ pub spec fn copies_in(rings: [Ring], forgotten: Bucket, reading: Reading) -> Int
   rings.sum(ring => ring.copies_of(reading)) + forgotten.readings.count_of(reading)
 }
 
+pub spec fn Ring.has_histograms(self, edges: [Int]) -> Bool {
+  every bucket in @slots { bucket.has_histogram(edges) }
+}
+
+// Whether every bucket's histogram is true of its readings.
+pub spec fn have_histograms(rings: [Ring], forgotten: Bucket, edges: [Int]) -> Bool {
+  forgotten.has_histogram(edges) and every ring in rings { ring.has_histograms(edges) }
+}
+
 pub fn Ring.new(width: Span, keep: Span, fold_width: Span, edges: [Int]) -> Ring {
   require fold_width % width == 0
 
-  claim result.width == width
+  claim result.width == width and result.has_histograms(edges)
   claim every each: Reading { result.copies_of(each) == 0 }
 
   size = keep.ceil_div(width) + fold_width / width
@@ -74,6 +83,7 @@ fn Ring.slot_for(self, time: Time) -> Size {
 // The ring has to have been advanced to the reading's time, or beyond it.
 pub fn Ring.add(edit self, kind: Kind, edges: [Int], reading: Reading) {
   claim @width == old @width
+  claim if (old self).has_histograms(edges) { @has_histograms(edges) }
   claim every each: Reading {
     @copies_of(each) == (old self).copies_of(each) + if each == reading { 1 } else { 0 }
   }
@@ -91,6 +101,12 @@ pub fn Ring.advance(edit self, newest: Time, edit wider: [Ring], edit forgotten:
   claim every each: Reading {
     @copies_of(each) + copies_in(wider, forgotten, each)
       == (old self).copies_of(each) + copies_in(old wider, old forgotten, each)
+  }
+
+  claim every edges: List<Int> {
+    if (old self).has_histograms(edges) and have_histograms(old wider, old forgotten, edges) {
+      @has_histograms(edges) and have_histograms(wider, forgotten, edges)
+    }
   }
 
   start = start_for(newest, @keep, @fold_width)
@@ -134,6 +150,12 @@ fn fold_into(
   claim every each: Reading {
     copies_in(rings, forgotten, each)
       == copies_in(old rings, old forgotten, each) + bucket.readings.count_of(each)
+  }
+
+  claim every edges: List<Int> {
+    if bucket.has_histogram(edges) and have_histograms(old rings, old forgotten, edges) {
+      have_histograms(rings, forgotten, edges)
+    }
   }
 
   time = bucket.summary.earliest
