@@ -5,9 +5,9 @@ import ./core/answer { Answer, Range, answer }
 import ./core/bucket { Bucket }
 import ./core/config { Config, ConfigProblem }
 import ./core/histogram { Quantile }
-import ./core/reading { Kind, Reading, Time, time_limit }
+import ./core/reading { Kind, Reading, Time, newest_time, time_limit }
 import ./core/ring {
-  Ring, copies_in, finest_for, have_histograms, have_same_widths, multiple_of_multiple,
+  Ring, copies_in, copies_split, finest_for, have_histograms, have_same_tiers, multiple_of_multiple,
 }
 
 // Why a reading wasn't recorded.
@@ -26,7 +26,8 @@ pub type History {
   // Every reading that was ever accepted. It's only for claims, and takes no memory.
   recorded: ProofOnly<List<Reading>> = proof_only([]),
 }
-  claim widths_nest(@rings)
+  claim widths_nest(@rings) and tiers_follow(@rings)
+  claim every ring in @rings { ring.is_aged_to(newest_time(@recorded)) }
   claim every each: Reading {
     copies_in(@rings, @forgotten, each) == @recorded.count_of(each)
   }
@@ -36,6 +37,16 @@ spec fn widths_nest(rings: [Ring]) -> Bool {
   every fine in 0..rings.size {
     every wide in fine..rings.size { rings[wide].width % rings[fine].width == 0 }
   }
+}
+
+// Each ring folds into the next, which keeps at least as much time. The last ages out by the
+// bucket.
+spec fn tiers_follow(rings: [Ring]) -> Bool {
+  rings.size > 0
+    and rings[rings.size - 1].fold_width == rings[rings.size - 1].width
+    and every at in 1..rings.size {
+      rings[at - 1].fold_width == rings[at].width and rings[at - 1].keep <= rings[at].keep
+    }
 }
 
 // How many times this reading is counted, in all of the history's buckets.
@@ -50,6 +61,11 @@ export fn History.new(config: Config) -> History fails ConfigProblem {
   claim if succeeds { result.recorded.is_empty() }
   claim if succeeds { result.kind == config.kind and result.edges == config.edges }
   claim if succeeds { result.max_lead == config.max_lead }
+  claim if succeeds {
+    result.rings.size == config.tiers.size and every at, tier in config.tiers {
+      result.rings[at].width == tier.width and result.rings[at].keep == tier.keep
+    }
+  }
 
   config.check()
 
@@ -59,7 +75,12 @@ export fn History.new(config: Config) -> History fails ConfigProblem {
     invariant every each: Reading { rings.sum(ring => ring.copies_of(each)) == 0 }
     invariant every ring in rings { ring.has_histograms(edges) }
     invariant rings.size == at and widths_nest(rings)
-    invariant every done in 0..at { rings[done].width == tiers[done].width }
+    invariant every done in 0..at {
+      rings[done].width == tiers[done].width
+        and rings[done].keep == tiers[done].keep
+        and rings[done].fold_width == tiers[min(done + 1, tiers.size - 1)].width
+        and rings[done].is_aged_to(-time_limit)
+    }
 
     // A multiple of the tier before is a multiple of all the finer ones.
     prove every fine in 0..at { tier.width % tiers[fine].width == 0 } by {
@@ -87,7 +108,13 @@ export fn History.record(edit self, time: Int, value: Int, now: Int) fails Refus
       and (old @rings).any(ring => ring.start <= time)
       and (old @kind == :gauge or value >= 0))
 
+  // No reading is too old while some tier still has to keep its time.
+  claim if fails :too_old {
+    every ring in @rings { time < newest_time(@recorded) - ring.keep }
+  }
+
   claim @kind == old @kind and @edges == old @edges and @max_lead == old @max_lead
+  claim have_same_tiers(@rings, old @rings)
   claim if succeeds { @recorded == old @recorded + [Reading { time, value }] }
 
   // It goes into a ring, and not straight to what's forgotten.
@@ -110,10 +137,19 @@ export fn History.record(edit self, time: Int, value: Int, now: Int) fails Refus
   // The widest goes first, so that each ring has room for what the finer ones fold into it.
   for at in reverse 0..@rings.size {
     invariant every each: Reading { @copies_of(each) == (old self).copies_of(each) }
-    invariant have_same_widths(@rings, old @rings)
+    invariant have_same_tiers(@rings, old @rings)
+    invariant every i in 0..at { @rings[i].is_aged_to(newest_time(@recorded)) }
+    invariant every i in at..@rings.size {
+      @rings[i].is_aged_to(max(newest_time(@recorded), reading.time))
+    }
+
     invariant have_histograms(@rings, @forgotten, @edges)
 
+    spec before = @rings
     @rings[at].advance(reading.time, edit @rings[at + 1..], edit @forgotten)
+    proof copies_split(before, at)
+    proof copies_split(@rings, at)
+    prove identical(@rings[..at], before[..at])
   }
 
   at = finest_for(@rings, reading.time) else panic("a reading that isn't too old has a ring")

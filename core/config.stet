@@ -42,6 +42,10 @@ pub fn Config.check(self) fails ConfigProblem {
       and every at in 1..@tiers.size { @tiers[at].width % @tiers[at - 1].width == 0 }
   }
 
+  claim if succeeds {
+    not @tiers.is_empty() and every at in 1..@tiers.size { @tiers[at - 1].keep <= @tiers[at].keep }
+  }
+
   if @tiers.is_empty() { fail :no_tiers }
   if @max_lead < 0 { fail :negative_lead }
 

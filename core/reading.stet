@@ -8,6 +8,15 @@ pub type Time = Int where -time_limit <= it <= time_limit
 
 pub data Reading { time: Time, value: Int }
 
+// The time of the newest reading. If there are none, it's the earliest time that one could have.
+pub spec fn newest_time(readings: [Reading]) -> Time {
+  claim every each in readings { each.time <= result }
+  claim result == -time_limit or any each in readings { each.time == result }
+
+  last = readings.last() else return -time_limit
+  max(newest_time(readings[..readings.size - 1]), last.time)
+}
+
 // A gauge's readings go up and down. A counter's only rise, until it resets to zero.
 pub type Kind = gauge | counter
 

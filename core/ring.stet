@@ -6,10 +6,10 @@ import ./reading { Kind, Reading, Span, Time, time_limit }
 pub type Ring {
   pub readonly width: Span,
   // How far back from the newest reading the ring has to reach.
-  keep: Span,
+  pub readonly keep: Span,
   // The width of the buckets that this ring folds into. It gives up that much time at once, so that
   // a wider bucket never shares its stretch of time with one that's still here.
-  fold_width: Span,
+  pub readonly fold_width: Span,
   // Where the oldest bucket begins. That bucket is slots[head], and later ones follow it around.
   pub readonly start: Int,
   head: Size,
@@ -36,6 +36,15 @@ pub spec fn copies_in(rings: [Ring], forgotten: Bucket, reading: Reading) -> Int
   rings.sum(ring => ring.copies_of(reading)) + forgotten.readings.count_of(reading)
 }
 
+// Whether the ring reaches back as far as it has to from this time, and no whole fold further.
+pub spec fn Ring.is_aged_to(self, newest: Int) -> Bool {
+  @start % @fold_width == 0 and @start <= newest - @keep < @start + @fold_width
+}
+
+pub spec fn Ring.has_tier_of(self, other: Ring) -> Bool {
+  @width == other.width and @keep == other.keep and @fold_width == other.fold_width
+}
+
 pub spec fn Ring.has_histograms(self, edges: [Int]) -> Bool {
   every bucket in @slots { bucket.has_histogram(edges) }
 }
@@ -48,7 +57,8 @@ pub spec fn have_histograms(rings: [Ring], forgotten: Bucket, edges: [Int]) -> B
 pub fn Ring.new(width: Span, keep: Span, fold_width: Span, edges: [Int]) -> Ring {
   require fold_width % width == 0
 
-  claim result.width == width and result.has_histograms(edges)
+  claim result.width == width and result.keep == keep and result.fold_width == fold_width
+  claim result.is_aged_to(-time_limit) and result.has_histograms(edges)
   claim every each: Reading { result.copies_of(each) == 0 }
 
   size = keep.ceil_div(width) + fold_width / width
@@ -82,7 +92,7 @@ fn Ring.slot_for(self, time: Time) -> Size {
 
 // The ring has to have been advanced to the reading's time, or beyond it.
 pub fn Ring.add(edit self, kind: Kind, edges: [Int], reading: Reading) {
-  claim @width == old @width
+  claim @has_tier_of(old self) and @start == old @start
   claim if (old self).has_histograms(edges) { @has_histograms(edges) }
   claim every each: Reading {
     @copies_of(each) == (old self).copies_of(each) + if each == reading { 1 } else { 0 }
@@ -97,7 +107,11 @@ pub fn Ring.add(edit self, kind: Kind, edges: [Int], reading: Reading) {
 pub fn Ring.advance(edit self, newest: Time, edit wider: [Ring], edit forgotten: Bucket) {
   proved require wider.all(ring => ring.width % @width == 0)
 
-  claim @width == old @width and have_same_widths(wider, old wider)
+  claim @has_tier_of(old self) and have_same_spans(wider, old wider)
+  claim every before: Time {
+    if (old self).is_aged_to(before) { @is_aged_to(max(before, newest)) }
+  }
+
   claim every each: Reading {
     @copies_of(each) + copies_in(wider, forgotten, each)
       == (old self).copies_of(each) + copies_in(old wider, old forgotten, each)
@@ -146,7 +160,7 @@ fn fold_into(
   proved require start % width == 0 and bucket.is_within(start, width)
   proved require rings.all(ring => ring.width % width == 0)
 
-  claim have_same_widths(rings, old rings)
+  claim have_same_spans(rings, old rings)
   claim every each: Reading {
     copies_in(rings, forgotten, each)
       == copies_in(old rings, old forgotten, each) + bucket.readings.count_of(each)
@@ -179,14 +193,30 @@ pub fn finest_for(rings: [Ring], time: Time) -> Size? {
   rings.find_where(ring => ring.start <= time)
 }
 
-pub spec fn have_same_widths(a: [Ring], b: [Ring]) -> Bool {
-  a.size == b.size and every at in 0..a.size { a[at].width == b[at].width }
+pub spec fn have_same_tiers(a: [Ring], b: [Ring]) -> Bool {
+  a.size == b.size and every at in 0..a.size { a[at].has_tier_of(b[at]) }
+}
+
+// Whether each pair of rings has its buckets at the same times.
+pub spec fn have_same_spans(a: [Ring], b: [Ring]) -> Bool {
+  have_same_tiers(a, b) and every at in 0..a.size { a[at].start == b[at].start }
 }
 
 pub proof fn multiple_of_multiple(a: Int, b: Int, c: Int) {
   require b > 0, c > 0, a % b == 0, b % c == 0
 
   claim a % c == 0
+}
+
+pub proof fn copies_split(rings: [Ring], at: Int) {
+  require 0 <= at < rings.size
+
+  claim every each: Reading {
+    rings.sum(ring => ring.copies_of(each))
+      == rings[..at].sum(ring => ring.copies_of(each))
+        + rings[at].copies_of(each)
+        + rings[at + 1..].sum(ring => ring.copies_of(each))
+  }
 }
 
 // A narrow bucket that begins before a wide one ends doesn't reach past that end.
