@@ -7,7 +7,8 @@ import ./core/config { Config, ConfigProblem }
 import ./core/histogram { Quantile }
 import ./core/reading { Kind, Reading, Time, newest_time, time_limit }
 import ./core/ring {
-  Ring, copies_in, copies_split, finest_for, have_histograms, have_same_tiers, multiple_of_multiple,
+  Ring, are_before, are_in_order, copies_in, copies_split, finest_for, have_histograms,
+  have_same_tiers, multiple_of_multiple,
 }
 
 // Why a reading wasn't recorded.
@@ -32,6 +33,7 @@ pub type History {
     copies_in(@rings, @forgotten, each) == @recorded.count_of(each)
   }
   claim have_histograms(@rings, @forgotten, @edges)
+  claim are_in_order(@rings, @forgotten)
 
 spec fn widths_nest(rings: [Ring]) -> Bool {
   every fine in 0..rings.size {
@@ -74,6 +76,10 @@ export fn History.new(config: Config) -> History fails ConfigProblem {
   for at, tier in tiers {
     invariant every each: Reading { rings.sum(ring => ring.copies_of(each)) == 0 }
     invariant every ring in rings { ring.has_histograms(edges) }
+    invariant every ring in rings {
+      every time: Int { ring.is_before(time) }
+    }
+
     invariant rings.size == at and widths_nest(rings)
     invariant every done in 0..at {
       rings[done].width == tiers[done].width
@@ -144,8 +150,11 @@ export fn History.record(edit self, time: Int, value: Int, now: Int) fails Refus
     }
 
     invariant have_histograms(@rings, @forgotten, @edges)
+    invariant are_in_order(@rings, @forgotten)
 
     spec before = @rings
+    prove are_in_order(@rings[at + 1..], @forgotten)
+    prove every fine in 0..=at { are_before(@rings[at + 1..], @forgotten, @rings[fine].start) }
     @rings[at].advance(reading.time, edit @rings[at + 1..], edit @forgotten)
     proof copies_split(before, at)
     proof copies_split(@rings, at)

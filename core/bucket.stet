@@ -24,6 +24,10 @@ pub spec fn Bucket.is_within(self, start: Int, width: Int) -> Bool {
   @summary.count == 0 or (start <= @summary.earliest and @summary.latest < start + width)
 }
 
+pub spec fn Bucket.is_before(self, time: Int) -> Bool {
+  @summary.count == 0 or @summary.latest < time
+}
+
 pub fn Bucket.new(edges: [Int]) -> Bucket {
   claim result.readings.is_empty() and result.has_histogram(edges)
 

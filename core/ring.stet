@@ -54,12 +54,29 @@ pub spec fn have_histograms(rings: [Ring], forgotten: Bucket, edges: [Int]) -> B
   forgotten.has_histogram(edges) and every ring in rings { ring.has_histograms(edges) }
 }
 
+pub spec fn Ring.is_before(self, time: Int) -> Bool {
+  every bucket in @slots { bucket.is_before(time) }
+}
+
+pub spec fn are_before(rings: [Ring], forgotten: Bucket, time: Int) -> Bool {
+  forgotten.is_before(time) and every ring in rings { ring.is_before(time) }
+}
+
+// Whether all that's in a wider ring, or forgotten, is from before each ring's start.
+pub spec fn are_in_order(rings: [Ring], forgotten: Bucket) -> Bool {
+  every fine in 0..rings.size {
+    forgotten.is_before(rings[fine].start)
+      and every wide in fine + 1..rings.size { rings[wide].is_before(rings[fine].start) }
+  }
+}
+
 pub fn Ring.new(width: Span, keep: Span, fold_width: Span, edges: [Int]) -> Ring {
   require fold_width % width == 0
 
   claim result.width == width and result.keep == keep and result.fold_width == fold_width
   claim result.is_aged_to(-time_limit) and result.has_histograms(edges)
   claim every each: Reading { result.copies_of(each) == 0 }
+  claim every time: Int { result.is_before(time) }
 
   size = keep.ceil_div(width) + fold_width / width
   slots = List.filled_by(size, _ => Bucket.new(edges))
@@ -98,6 +115,10 @@ pub fn Ring.add(edit self, kind: Kind, edges: [Int], reading: Reading) {
     @copies_of(each) == (old self).copies_of(each) + if each == reading { 1 } else { 0 }
   }
 
+  claim every time: Int {
+    if (old self).is_before(time) and reading.time < time { @is_before(time) }
+  }
+
   slot = @slot_for(reading.time)
   @slots[slot].add(kind, edges, reading)
 }
@@ -123,6 +144,15 @@ pub fn Ring.advance(edit self, newest: Time, edit wider: [Ring], edit forgotten:
     }
   }
 
+  claim every time: Int {
+    if (old self).is_before(time) and are_before(old wider, old forgotten, time) {
+      @is_before(time) and are_before(wider, forgotten, time)
+    }
+  }
+
+  claim if are_before(old wider, old forgotten, old @start) { are_before(wider, forgotten, @start) }
+  claim if are_in_order(old wider, old forgotten) { are_in_order(wider, forgotten) }
+
   start = start_for(newest, @keep, @fold_width)
   if start <= @start { return }
 
@@ -135,6 +165,10 @@ pub fn Ring.advance(edit self, newest: Time, edit wider: [Ring], edit forgotten:
       spec place = place_of(slot, @head, @slots.size)
       @slots[slot].is_within(@start + place * @width, @width)
         and (place < @slots.size - done or @slots[slot].summary.count == 0)
+    }
+
+    invariant if are_before(old wider, old forgotten, old @start) {
+      are_before(wider, forgotten, @start)
     }
 
     if not @slots[@head].is_empty() {
@@ -170,6 +204,21 @@ fn fold_into(
     if bucket.has_histogram(edges) and have_histograms(old rings, old forgotten, edges) {
       have_histograms(rings, forgotten, edges)
     }
+  }
+
+  claim every time: Int {
+    if bucket.is_before(time) and are_before(old rings, old forgotten, time) {
+      are_before(rings, forgotten, time)
+    }
+  }
+
+  claim if are_in_order(old rings, old forgotten) { are_in_order(rings, forgotten) }
+
+  // A ring that begins after the bucket's first reading begins after its last one too.
+  prove every ring in rings {
+    if bucket.summary.earliest < ring.start { bucket.is_before(ring.start) }
+  } by {
+    nests(start, width, ring.start, -1, ring.width)
   }
 
   time = bucket.summary.earliest
