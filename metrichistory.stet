@@ -8,7 +8,7 @@ import ./core/histogram { Quantile }
 import ./core/reading { Kind, Reading, Time, newest_time, time_limit }
 import ./core/ring {
   Ring, are_before, are_in_order, copies_in, copies_split, finest_for, have_histograms,
-  have_same_tiers, multiple_of_multiple,
+  have_same_tiers, multiple_of_multiple, tiers_follow, widths_nest,
 }
 
 // Why a reading wasn't recorded.
@@ -34,22 +34,6 @@ pub type History {
   }
   claim have_histograms(@rings, @forgotten, @edges)
   claim are_in_order(@rings, @forgotten)
-
-spec fn widths_nest(rings: [Ring]) -> Bool {
-  every fine in 0..rings.size {
-    every wide in fine..rings.size { rings[wide].width % rings[fine].width == 0 }
-  }
-}
-
-// Each ring folds into the next, which keeps at least as much time. The last ages out by the
-// bucket.
-spec fn tiers_follow(rings: [Ring]) -> Bool {
-  rings.size > 0
-    and rings[rings.size - 1].fold_width == rings[rings.size - 1].width
-    and every at in 1..rings.size {
-      rings[at - 1].fold_width == rings[at].width and rings[at - 1].keep <= rings[at].keep
-    }
-}
 
 // How many times this reading is counted, in all of the history's buckets.
 spec fn History.copies_of(self, reading: Reading) -> Int { copies_in(@rings, @forgotten, reading) }

@@ -28,6 +28,13 @@ pub spec fn Bucket.is_before(self, time: Int) -> Bool {
   @summary.count == 0 or @summary.latest < time
 }
 
+// Whether the bucket has each recorded reading from `start` up to `end`, and no others.
+pub spec fn Bucket.holds(self, recorded: [Reading], start: Int, end: Int) -> Bool {
+  every each: Reading {
+    @readings.count_of(each) == if start <= each.time < end { recorded.count_of(each) } else { 0 }
+  }
+}
+
 pub fn Bucket.new(edges: [Int]) -> Bucket {
   claim result.readings.is_empty() and result.has_histogram(edges)
 

@@ -17,6 +17,11 @@ pub spec fn newest_time(readings: [Reading]) -> Time {
   max(newest_time(readings[..readings.size - 1]), last.time)
 }
 
+// Whether none of the readings is from `start` up to, but not including, `end`.
+pub spec fn is_gap(readings: [Reading], start: Int, end: Int) -> Bool {
+  every each in readings { not start <= each.time < end }
+}
+
 // A gauge's readings go up and down. A counter's only rise, until it resets to zero.
 pub type Kind = gauge | counter
 

@@ -1,7 +1,9 @@
 // One tier of a history: a fixed number of buckets of one width, reused as time moves on.
 
+part proofs/ring
+
 import ./bucket { Bucket }
-import ./reading { Kind, Reading, Span, Time, time_limit }
+import ./reading { Kind, Reading, Span, Time, is_gap, newest_time, time_limit }
 
 pub type Ring {
   pub readonly width: Span,
@@ -67,6 +69,45 @@ pub spec fn are_in_order(rings: [Ring], forgotten: Bucket) -> Bool {
   every fine in 0..rings.size {
     forgotten.is_before(rings[fine].start)
       and every wide in fine + 1..rings.size { rings[wide].is_before(rings[fine].start) }
+  }
+}
+
+pub spec fn widths_nest(rings: [Ring]) -> Bool {
+  every fine in 0..rings.size {
+    every wide in fine..rings.size { rings[wide].width % rings[fine].width == 0 }
+  }
+}
+
+// Each ring folds into the next, which keeps at least as much time. The last ages out by the
+// bucket.
+pub spec fn tiers_follow(rings: [Ring]) -> Bool {
+  rings.size > 0
+    and rings[rings.size - 1].fold_width == rings[rings.size - 1].width
+    and every at in 1..rings.size {
+      rings[at - 1].fold_width == rings[at].width and rings[at - 1].keep <= rings[at].keep
+    }
+}
+
+// Where the bucket that's this many places after the oldest begins.
+pub spec fn Ring.time_at(self, place: Int) -> Int { @start + place * @width }
+
+// A ring has the times up to the start of the one before it.
+pub spec fn end_of(rings: [Ring], at: Int) -> Int {
+  if 0 < at <= rings.size { rings[at - 1].start } else { time_limit + 1 }
+}
+
+// Readings from before this time have aged out.
+pub spec fn oldest_time(rings: [Ring]) -> Int { end_of(rings, rings.size) }
+
+// Whether every recorded reading is in the bucket for its own time, and nothing else is in any.
+pub spec fn are_laid_out(rings: [Ring], forgotten: Bucket, recorded: [Reading]) -> Bool {
+  forgotten.holds(recorded, -time_limit, oldest_time(rings))
+    and every at, ring in rings { ring.is_laid_out(recorded, end_of(rings, at)) }
+}
+
+pub spec fn Ring.is_laid_out(self, recorded: [Reading], end: Int) -> Bool {
+  @start <= end and is_gap(recorded, @time_at(@size()), end) and every place in 0..@size() {
+    @bucket(place).holds(recorded, @time_at(place), min(@time_at(place + 1), end))
   }
 }
 
@@ -249,32 +290,4 @@ pub spec fn have_same_tiers(a: [Ring], b: [Ring]) -> Bool {
 // Whether each pair of rings has its buckets at the same times.
 pub spec fn have_same_spans(a: [Ring], b: [Ring]) -> Bool {
   have_same_tiers(a, b) and every at in 0..a.size { a[at].start == b[at].start }
-}
-
-pub proof fn multiple_of_multiple(a: Int, b: Int, c: Int) {
-  require b > 0, c > 0, a % b == 0, b % c == 0
-
-  claim a % c == 0
-}
-
-pub proof fn copies_split(rings: [Ring], at: Int) {
-  require 0 <= at < rings.size
-
-  claim every each: Reading {
-    rings.sum(ring => ring.copies_of(each))
-      == rings[..at].sum(ring => ring.copies_of(each))
-        + rings[at].copies_of(each)
-        + rings[at + 1..].sum(ring => ring.copies_of(each))
-  }
-}
-
-// A narrow bucket that begins before a wide one ends doesn't reach past that end.
-proof fn nests(start: Int, width: Int, wide_start: Int, place: Int, wide: Int) {
-  require width > 0, wide > 0, start % width == 0, wide % width == 0, wide_start % wide == 0
-
-  spec end = wide_start + place * wide + wide
-
-  claim if start < end { start + width <= end }
-
-  multiple_of_multiple(end, wide, width)
 }

@@ -1,0 +1,174 @@
+// Lemmas about rings. None of this is built.
+
+part of ring
+
+pub proof fn multiple_of_multiple(a: Int, b: Int, c: Int) {
+  require b > 0, c > 0, a % b == 0, b % c == 0
+
+  claim a % c == 0
+}
+
+pub proof fn copies_split(rings: [Ring], at: Int) {
+  require 0 <= at < rings.size
+
+  claim every each: Reading {
+    rings.sum(ring => ring.copies_of(each))
+      == rings[..at].sum(ring => ring.copies_of(each))
+        + rings[at].copies_of(each)
+        + rings[at + 1..].sum(ring => ring.copies_of(each))
+  }
+}
+
+// A narrow bucket that begins before a wide one ends doesn't reach past that end.
+proof fn nests(start: Int, width: Int, wide_start: Int, place: Int, wide: Int) {
+  require width > 0, wide > 0, start % width == 0, wide % width == 0, wide_start % wide == 0
+
+  spec end = wide_start + place * wide + wide
+
+  claim if start < end { start + width <= end }
+
+  multiple_of_multiple(end, wide, width)
+}
+
+// The rules that a history keeps as it's changed imply the one that a query needs.
+pub proof fn rings_are_laid_out(rings: [Ring], forgotten: Bucket, recorded: [Reading]) {
+  require widths_nest(rings), tiers_follow(rings), are_in_order(rings, forgotten)
+  require every ring in rings { ring.is_aged_to(newest_time(recorded)) }
+  require every each: Reading { copies_in(rings, forgotten, each) == recorded.count_of(each) }
+
+  claim are_laid_out(rings, forgotten, recorded)
+
+  starts_descend(rings, newest_time(recorded))
+  prove every at in 0..rings.size { rings[at].is_laid_out(recorded, end_of(rings, at)) } by {
+    prove every each: Reading {
+      rings[at].copies_of(each)
+        == if rings[at].start <= each.time < end_of(rings, at) {
+          recorded.count_of(each)
+        } else {
+          0
+        }
+    } by {
+      only_one_ring(rings, forgotten, at, each)
+    }
+
+    ring_is_laid_out(rings[at], recorded, end_of(rings, at))
+  }
+
+  prove forgotten.holds(recorded, -time_limit, oldest_time(rings)) by {
+    prove every each: Reading {
+      forgotten.readings.count_of(each)
+        == if each.time < oldest_time(rings) { recorded.count_of(each) } else { 0 }
+    } by {
+      prove every ring in rings { each.time >= ring.start or ring.copies_of(each) == 0 } by {
+        ring_copies(ring, each)
+      }
+    }
+  }
+}
+
+pub proof fn starts_descend(rings: [Ring], newest: Int) {
+  require widths_nest(rings), tiers_follow(rings)
+  require every ring in rings { ring.is_aged_to(newest) }
+
+  claim every fine in 0..rings.size {
+    every wide in fine..rings.size { rings[wide].start <= rings[fine].start }
+  }
+
+  if rings.size > 1 {
+    starts_descend(rings[1..], newest)
+    multiple_of_multiple(rings[1].start, rings[1].fold_width, rings[1].width)
+    multiples_are_apart(rings[0].start, rings[1].start, rings[1].width)
+  }
+}
+
+pub proof fn multiples_are_apart(a: Int, b: Int, step: Int) {
+  require step > 0, a % step == 0, b % step == 0
+
+  claim if a < b { a + step <= b }
+}
+
+proof fn only_one_ring(rings: [Ring], forgotten: Bucket, at: Int, each: Reading) {
+  require 0 <= at < rings.size, are_in_order(rings, forgotten)
+  require every fine in 0..at { rings[at - 1].start <= rings[fine].start }
+
+  claim rings[at].copies_of(each)
+    == if rings[at].start <= each.time < end_of(rings, at) {
+      copies_in(rings, forgotten, each)
+    } else {
+      0
+    }
+
+  ring_copies(rings[at], each)
+  if rings[at].start <= each.time < end_of(rings, at) {
+    prove every other in 0..rings.size { other == at or rings[other].copies_of(each) == 0 } by {
+      ring_copies(rings[other], each)
+    }
+
+    sum_of_one(rings, at, ring => ring.copies_of(each))
+  }
+}
+
+proof fn ring_is_laid_out(ring: Ring, recorded: [Reading], end: Int) {
+  require ring.start <= end
+  require every each: Reading {
+    ring.copies_of(each) == if ring.start <= each.time < end { recorded.count_of(each) } else { 0 }
+  }
+
+  claim ring.is_laid_out(recorded, end)
+
+  prove every place in 0..ring.size() {
+    ring.bucket(place).holds(recorded, ring.time_at(place), min(ring.time_at(place + 1), end))
+  } by {
+    prove every each: Reading {
+      ring.bucket(place).readings.count_of(each)
+        == if ring.time_at(place) <= each.time < ring.time_at(place + 1) {
+          ring.copies_of(each)
+        } else {
+          0
+        }
+    } by {
+      only_one_bucket(ring, place, each)
+    }
+  }
+
+  prove every each in recorded { not ring.time_at(ring.size()) <= each.time < end } by {
+    ring_copies(ring, each)
+  }
+}
+
+proof fn only_one_bucket(ring: Ring, place: Int, each: Reading) {
+  require 0 <= place < ring.size()
+
+  claim ring.bucket(place).readings.count_of(each)
+    == if ring.time_at(place) <= each.time < ring.time_at(place + 1) {
+      ring.copies_of(each)
+    } else {
+      0
+    }
+
+  slot = ring.slot_at(place)
+  if ring.time_at(place) <= each.time < ring.time_at(place + 1) {
+    prove every other in 0..ring.slots.size {
+      other == slot or ring.slots[other].readings.count_of(each) == 0
+    }
+
+    sum_of_one(ring.slots, slot, bucket => bucket.readings.count_of(each))
+  }
+}
+
+// A ring only has readings from its own stretch of time.
+proof fn ring_copies(ring: Ring, each: Reading) {
+  claim ring.start <= each.time < ring.time_at(ring.size()) or ring.copies_of(each) == 0
+  claim every time: Int {
+    if ring.is_before(time) and each.time >= time { ring.copies_of(each) == 0 }
+  }
+}
+
+proof fn sum_of_one<T: Exact>(items: [T], at: Int, term: fn(T) -> Int) {
+  require 0 <= at < items.size,
+    every other in 0..items.size { other == at or term(items[other]) == 0 }
+
+  claim items.sum(term) == term(items[at])
+
+  sum_without(items, at, term)
+}
