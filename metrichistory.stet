@@ -1,14 +1,14 @@
 // A history of one metric, of fixed size, that folds older readings into wider buckets. Times are
 // in microseconds since 1970.
 
-import ./core/answer { Answer, Range, answer }
+import ./core/answer { Answer, Range, answer, recent_ranges_are_fine }
 import ./core/bucket { Bucket }
 import ./core/config { Config, ConfigProblem }
 import ./core/histogram { Quantile }
 import ./core/reading { Kind, Reading, Time, newest_time, time_limit }
 import ./core/ring {
   Ring, are_before, are_in_order, copies_in, copies_split, finest_for, have_histograms,
-  have_same_tiers, multiple_of_multiple, tiers_follow, widths_nest,
+  have_same_tiers, multiple_of_multiple, rings_are_laid_out, tiers_follow, widths_nest,
 }
 
 // Why a reading wasn't recorded.
@@ -163,8 +163,21 @@ export fn History.query(self, start: Int, end: Int, quantiles: [Quantile]) -> An
     fails QueryProblem {
   claim if succeeds { result.points.all(point => point.is_honest()) }
   claim succeeds == (-time_limit <= start < end <= time_limit + 1)
+  claim if succeeds {
+    Range { start, end }.has_resolution(result.resolution, @rings, @recorded)
+  }
+
+  // A range that a tier still has to keep is answered at least as finely as that tier's buckets.
+  claim if succeeds {
+    every ring in @rings {
+      if start >= newest_time(@recorded) - ring.keep { result.resolution <= ring.width }
+    }
+  } by {
+    recent_ranges_are_fine(@rings, @recorded, Range { start, end }, result.resolution)
+  }
 
   if end <= start { fail :empty_range }
   if Time.of(start) is none or Time.of(end - 1) is none { fail :time_out_of_range }
-  answer(@rings, @forgotten, @edges, Range { start, end }, quantiles)
+  proof rings_are_laid_out(@rings, @forgotten, @recorded)
+  answer(@rings, @forgotten, @edges, Range { start, end }, quantiles, @recorded)
 }

@@ -1,10 +1,15 @@
 // What a query returns, and how it's drawn up from a history's buckets.
 
+part proofs/answer
+
 import ./bucket { Bucket }
 import ./counter { Rate, Sample }
 import ./histogram { Bounds, Histogram, Quantile, nearest_rank }
-import ./reading { Span }
-import ./ring { Ring }
+import ./reading { Reading, Span, newest_time }
+import ./ring {
+  Ring, are_laid_out, end_of, multiple_of_multiple, multiples_are_apart, starts_descend,
+  tiers_follow, widths_nest,
+}
 import ./summary { Summary }
 
 // The points follow one another with no holes, and cover the range that was asked for, widened to
@@ -40,16 +45,46 @@ pub spec fn Point.is_honest(self) -> Bool {
     and if figures.rate is some(rate) { rate.is_not_negative() }
 }
 
+// Where the bucket of this width that has this time begins.
+pub spec fn bucket_start(time: Int, width: Span) -> Int {
+  claim result % width == 0 and result <= time < result + width
+
+  time - time.floor_mod(width)
+}
+
+// Whether some reading is in a bucket of the ring at this position that reaches into the range.
+pub spec fn Range.needs_ring(self, rings: [Ring], at: Int, recorded: [Reading]) -> Bool {
+  ring = rings.get(at) else return false
+  any each in recorded {
+    spec start = bucket_start(each.time, ring.width)
+    ring.start <= each.time < end_of(rings, at) and start < @end and @start < start + ring.width
+  }
+}
+
+// Whether this is the width of the widest ring that the range needs, or else of the finest ring.
+pub spec fn Range.has_resolution(self, width: Int, rings: [Ring], recorded: [Reading]) -> Bool {
+  any at, ring in rings {
+    ring.width == width
+      and (at == 0 or @needs_ring(rings, at, recorded))
+      and every wider in at + 1..rings.size { not @needs_ring(rings, wider, recorded) }
+  }
+}
+
 pub fn answer(
   rings: [Ring],
   forgotten: Bucket,
   edges: [Int],
   asked: Range,
   quantiles: [Quantile],
+  recorded: ProofOnly<List<Reading>>,
 ) -> Answer {
+  proved require rings.size > 0 and are_laid_out(rings, forgotten, recorded)
+
+  claim asked.has_resolution(result.resolution, rings, recorded)
   claim result.points.all(point => point.is_honest())
 
   resolution = resolution_for(rings, asked)
+  proof resolution_is_finest(rings, forgotten, recorded, asked, resolution)
   range = widened(asked, resolution)
   var points = List<Point>()
 
@@ -74,11 +109,15 @@ pub fn answer(
 // A wide bucket can't be split, so the widest that has readings in the range sets the resolution.
 // An empty one has lost no detail, so a young history answers even a year's range finely.
 fn resolution_for(rings: [Ring], range: Range) -> Span {
+  claim is_widest_with_readings(result, rings, range)
+
   ring = rings.last_where(each => has_readings_in(each, range)) else rings[0]
   ring.width
 }
 
 fn has_readings_in(ring: Ring, range: Range) -> Bool {
+  claim result == range.meets_readings_of(ring)
+
   ring.size().any_below(place => {
     start = ring.start + place * ring.width
     start < range.end and range.start < start + ring.width and not ring.bucket(place).is_empty()
