@@ -5,10 +5,10 @@ part proofs/answer
 import ./bucket { Bucket }
 import ./counter { Rate, Sample }
 import ./histogram { Bounds, Histogram, Quantile, nearest_rank }
-import ./reading { Reading, Span, newest_time }
+import ./reading { Reading, Span, is_gap, newest_time, time_limit }
 import ./ring {
-  Ring, are_laid_out, end_of, multiple_of_multiple, multiples_are_apart, starts_descend,
-  tiers_follow, widths_nest,
+  Ring, are_laid_out, end_of, multiple_of_multiple, multiples_are_apart, oldest_time,
+  starts_descend, tiers_follow, widths_nest,
 }
 import ./summary { Summary }
 
@@ -79,6 +79,7 @@ pub fn answer(
   recorded: ProofOnly<List<Reading>>,
 ) -> Answer {
   proved require rings.size > 0 and are_laid_out(rings, forgotten, recorded)
+  proved require widths_nest(rings) and asked.start < asked.end
 
   claim asked.has_resolution(result.resolution, rings, recorded)
   claim result.points.all(point => point.is_honest())
@@ -86,6 +87,7 @@ pub fn answer(
   resolution = resolution_for(rings, asked)
   proof resolution_is_finest(rings, forgotten, recorded, asked, resolution)
   range = widened(asked, resolution)
+  proof widened_range_fits(rings, recorded, asked, resolution, range)
   var points = List<Point>()
 
   if expired_part(forgotten.summary, range, resolution) is some(part) {
@@ -94,7 +96,7 @@ pub fn answer(
   }
 
   var previous = sample_before(rings, range.start) else forgotten.trace?.last
-  for bucket in regrouped(rings, range, resolution) {
+  for bucket in regrouped(rings, range, resolution, recorded) {
     start = bucket.summary.earliest.round_down(resolution)
     content: Content = :readings(figures(bucket, edges, quantiles, previous))
     mark_missing(edit points, range.start, start)
@@ -144,22 +146,61 @@ fn mark_missing(edit points: List<Point>, start: Int, end: Int) {
 }
 
 // Returns the readings in the range as buckets of this width, oldest first, with no empty ones.
-fn regrouped(rings: [Ring], range: Range, width: Span) -> List<Bucket> {
-  claim result.all(group => group.summary.count > 0)
+fn regrouped(
+  rings: [Ring],
+  range: Range,
+  width: Span,
+  recorded: ProofOnly<List<Reading>>,
+) -> List<Bucket> {
+  proved require range.fits(width, rings, recorded)
+
+  spec from = range.clamp(oldest_time(rings))
+
+  claim are_grouped(result, width, recorded, from, range.clamp(time_limit + 1))
+  claim every edges: List<Int> {
+    if rings.all(ring => ring.has_histograms(edges)) {
+      result.all(group => group.has_histogram(edges))
+    }
+  }
 
   var groups = List<Bucket>()
-  for ring in reverse rings {
+  for at, ring in reverse rings {
+    // The groups have all the readings up to the end of the last ring that was visited.
+    invariant from <= range.clamp(end_of(rings, at))
+    invariant are_grouped(groups, width, recorded, from, range.clamp(end_of(rings, at)))
+
     for place in 0..ring.size() {
+      invariant from <= range.reached(rings, at, place)
+      invariant are_grouped(groups, width, recorded, from, range.reached(rings, at, place))
+
       bucket = ring.bucket(place)
       time = bucket.summary.earliest
-      if bucket.is_empty() or not range.start <= time < range.end { continue }
+      spec reached = range.reached(rings, at, place)
+      spec next = range.reached(rings, at, place + 1)
+      proof bucket_is_in_or_out(rings, at, place, recorded, range, width)
+      if bucket.is_empty() or not range.start <= time < range.end {
+        proof groups_pass_gap(groups, width, recorded, from, reached, next)
+        continue
+      }
 
+      spec before = groups
       if groups.last() is some(group) and group.summary.earliest >= time.round_down(width) {
         groups[groups.size - 1].merge(bucket)
+        proof last_group_grows(before, bucket, groups, width, recorded, from, reached, next)
       } else {
         groups.push(bucket)
+        proof new_group_follows(before, bucket, width, recorded, from, reached, next)
       }
     }
+
+    proof groups_pass_gap(
+      groups,
+      width,
+      recorded,
+      from,
+      range.reached(rings, at, ring.size()),
+      range.clamp(end_of(rings, at)),
+    )
   }
 
   groups

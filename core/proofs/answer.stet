@@ -119,3 +119,275 @@ pub proof fn recent_ranges_are_fine(rings: [Ring], recorded: [Reading], asked: R
     every wide in fine..rings.size { rings[fine].width <= rings[wide].width }
   }
 }
+
+spec fn Range.clamp(self, time: Int) -> Int { max(@start, min(time, @end)) }
+
+// How far into the range a walk through the rings has come, when it gets to this bucket.
+spec fn Range.reached(self, rings: [Ring], at: Int, place: Int) -> Int {
+  ring = rings.get(at) else return @start
+  @clamp(min(ring.time_at(place), end_of(rings, at)))
+}
+
+// Whether the readings in the range can be put in buckets of this width, with no bucket split.
+spec fn Range.fits(self, width: Span, rings: [Ring], recorded: [Reading]) -> Bool {
+  @start < @end
+    and @start % width == 0
+    and @end % width == 0
+    and rings.size > 0
+    and oldest_time(rings) % width == 0
+    and every at, ring in rings {
+      ring.is_laid_out(recorded, end_of(rings, at))
+        and (width % ring.width == 0
+          or is_gap(recorded, max(ring.start, @start), min(end_of(rings, at), @end)))
+    }
+}
+
+spec fn Range.is_widening_of(self, asked: Range, width: Span) -> Bool {
+  @start % width == 0
+    and @end % width == 0
+    and @start <= asked.start < @start + width
+    and @end - width < asked.end <= @end
+}
+
+proof fn widened_range_fits(
+  rings: [Ring],
+  recorded: [Reading],
+  asked: Range,
+  width: Span,
+  range: Range,
+) {
+  require widths_nest(rings), asked.start < asked.end, range.is_widening_of(asked, width)
+  require every at, ring in rings { ring.is_laid_out(recorded, end_of(rings, at)) }
+  require asked.has_resolution(width, rings, recorded)
+
+  claim range.fits(width, rings, recorded)
+
+  last = rings[rings.size - 1]
+  prove last.width % width == 0
+  multiple_of_multiple(last.start, last.width, width)
+  prove every at, ring in rings {
+    if width % ring.width != 0 {
+      is_gap(recorded, max(ring.start, range.start), min(end_of(rings, at), range.end))
+    }
+  } by {
+    prove ring.width % width == 0 and not asked.needs_ring(rings, at, recorded)
+    prove every each in recorded {
+      not max(ring.start, range.start) <= each.time < min(end_of(rings, at), range.end)
+    } by {
+      start = bucket_start(each.time, ring.width)
+      multiple_of_multiple(start, ring.width, width)
+      multiple_of_multiple(start + ring.width, ring.width, width)
+      multiples_are_apart(start, range.end, width)
+      multiples_are_apart(range.start, start + ring.width, width)
+    }
+  }
+}
+
+spec fn group_start(group: Bucket, width: Span) -> Int {
+  bucket_start(group.summary.earliest, width)
+}
+
+// Where the groups before this position end.
+spec fn end_before(groups: [Bucket], at: Int, width: Span, from: Int) -> Int {
+  if 0 < at <= groups.size { group_start(groups[at - 1], width) + width } else { from }
+}
+
+// Whether the groups are the buckets of this width that have readings from `from` up to `to`, in
+// order.
+spec fn are_grouped(
+  groups: [Bucket],
+  width: Span,
+  recorded: [Reading],
+  from: Int,
+  to: Int,
+) -> Bool {
+  is_gap(recorded, end_before(groups, groups.size, width, from), to)
+    and every at in 0..groups.size {
+      is_group(groups[at], width, recorded, end_before(groups, at, width, from), to)
+    }
+}
+
+// Whether this is the first bucket of this width that has readings from `from` up to `to`.
+spec fn is_group(group: Bucket, width: Span, recorded: [Reading], from: Int, to: Int) -> Bool {
+  start = group_start(group, width)
+  group.summary.count > 0
+    and from <= start < to
+    and is_gap(recorded, from, start)
+    and group.holds(recorded, start, min(start + width, to))
+}
+
+// Whether this bucket has the readings from `from` up to `to`, and those are all in one group.
+spec fn is_piece(bucket: Bucket, width: Span, recorded: [Reading], from: Int, to: Int) -> Bool {
+  bucket.summary.count > 0
+    and bucket.holds(recorded, from, to)
+    and group_start(bucket, width) <= from < to <= group_start(bucket, width) + width
+}
+
+// One reading tells whether all of a bucket is in the range.
+proof fn bucket_is_in_or_out(
+  rings: [Ring],
+  at: Int,
+  place: Int,
+  recorded: [Reading],
+  range: Range,
+  width: Span,
+) {
+  require range.fits(width, rings, recorded), 0 <= at < rings.size, 0 <= place < rings[at].size()
+
+  spec bucket = rings[at].bucket(place)
+  spec reached = range.reached(rings, at, place)
+  spec next = range.reached(rings, at, place + 1)
+
+  claim reached <= next
+  claim if bucket.summary.count > 0 and range.start <= bucket.summary.earliest < range.end {
+    is_piece(bucket, width, recorded, reached, next)
+  } else {
+    is_gap(recorded, reached, next)
+  }
+
+  ring = rings[at]
+  start = ring.time_at(place)
+  end = min(ring.time_at(place + 1), end_of(rings, at))
+  prove ring.time_at(place + 1) == start + ring.width and ring.start <= start
+  prove bucket.holds(recorded, start, end)
+  held_readings(bucket, recorded, start, end)
+  if bucket.summary.count > 0 and width % ring.width == 0 {
+    group = group_start(bucket, width)
+    place_has_time(ring, place, start)
+    multiple_of_multiple(group, width, ring.width)
+    multiple_of_multiple(group + width, width, ring.width)
+    multiples_are_apart(start, group, ring.width)
+    multiples_are_apart(start, group + width, ring.width)
+    prove group <= start and start + ring.width <= group + width
+    multiples_are_apart(group, range.start, width)
+    multiples_are_apart(group, range.end, width)
+  }
+}
+
+proof fn held_readings(bucket: Bucket, recorded: [Reading], start: Int, end: Int) {
+  require bucket.holds(recorded, start, end)
+
+  claim (bucket.summary.count == 0) == is_gap(recorded, start, end)
+  claim if bucket.summary.count > 0 {
+    start <= bucket.summary.earliest <= bucket.summary.latest < end
+      and recorded.any(each => each.time == bucket.summary.earliest)
+      and recorded.any(each => each.time == bucket.summary.latest)
+  }
+
+  prove every each in bucket.readings { recorded.has(each) and start <= each.time < end } by {
+    prove bucket.readings.count_of(each) > 0
+  }
+
+  prove every each in recorded {
+    if start <= each.time < end { bucket.readings.has(each) }
+  } by {
+    prove recorded.count_of(each) > 0
+  }
+}
+
+proof fn groups_pass_gap(
+  groups: [Bucket],
+  width: Span,
+  recorded: [Reading],
+  from: Int,
+  to: Int,
+  next: Int,
+) {
+  require are_grouped(groups, width, recorded, from, to), to <= next, is_gap(recorded, to, next)
+
+  claim are_grouped(groups, width, recorded, from, next)
+
+  prove every each: Reading {
+    if to <= each.time < next { recorded.count_of(each) == 0 }
+  }
+}
+
+// Only the last group can still be waiting for readings.
+proof fn earlier_groups_are_whole(
+  groups: [Bucket],
+  width: Span,
+  recorded: [Reading],
+  from: Int,
+  to: Int,
+  next: Int,
+) {
+  require are_grouped(groups, width, recorded, from, to), to <= next
+
+  claim every at in 0..groups.size - 1 {
+    is_group(groups[at], width, recorded, end_before(groups, at, width, from), next)
+  }
+
+  prove every at in 0..groups.size - 1 { group_start(groups[at], width) + width <= to } by {
+    prove is_group(groups[at + 1], width, recorded, end_before(groups, at + 1, width, from), to)
+  }
+}
+
+proof fn last_group_grows(
+  before: [Bucket],
+  bucket: Bucket,
+  after: [Bucket],
+  width: Span,
+  recorded: [Reading],
+  from: Int,
+  to: Int,
+  next: Int,
+) {
+  spec last = before.size - 1
+
+  require before.size > 0, after.size == before.size
+  require are_grouped(before, width, recorded, from, to),
+    is_piece(bucket, width, recorded, to, next)
+  require before[last].summary.earliest >= group_start(bucket, width)
+  require every at in 0..last { identical(after[at], before[at]) }
+  require after[last].readings == before[last].readings + bucket.readings
+  require after[last].summary.count > 0
+  require after[last].summary.earliest
+    == min(before[last].summary.earliest, bucket.summary.earliest)
+
+  claim are_grouped(after, width, recorded, from, next)
+
+  start = group_start(before[last], width)
+  prove is_group(before[last], width, recorded, end_before(before, last, width, from), to)
+  held_readings(before[last], recorded, start, min(start + width, to))
+  held_readings(bucket, recorded, to, next)
+  multiples_are_apart(start, group_start(bucket, width), width)
+  multiples_are_apart(group_start(bucket, width), start, width)
+  prove start == group_start(bucket, width) and start == group_start(after[last], width)
+  prove after[last].holds(recorded, start, next)
+  earlier_groups_are_whole(before, width, recorded, from, to, next)
+}
+
+proof fn new_group_follows(
+  groups: [Bucket],
+  bucket: Bucket,
+  width: Span,
+  recorded: [Reading],
+  from: Int,
+  to: Int,
+  next: Int,
+) {
+  require from <= to, from % width == 0
+  require are_grouped(groups, width, recorded, from, to),
+    is_piece(bucket, width, recorded, to, next)
+  require groups.size == 0 or groups[groups.size - 1].summary.earliest < group_start(bucket, width)
+
+  claim are_grouped(groups + [bucket], width, recorded, from, next)
+
+  start = group_start(bucket, width)
+  end = end_before(groups, groups.size, width, from)
+  multiples_are_apart(start, from, width)
+  if groups.size > 0 {
+    multiples_are_apart(group_start(groups[groups.size - 1], width), start, width)
+  }
+
+  prove end <= start
+  prove every each: Reading {
+    if start <= each.time < to { recorded.count_of(each) == 0 }
+  }
+
+  prove is_group(bucket, width, recorded, end, next)
+  earlier_groups_are_whole(groups, width, recorded, from, to, next)
+  prove every at in 0..groups.size {
+    is_group(groups[at], width, recorded, end_before(groups, at, width, from), next)
+  }
+}
