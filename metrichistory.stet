@@ -8,7 +8,7 @@ import ./core/histogram { Quantile }
 import ./core/reading { Kind, Reading, Time, newest_time, time_limit }
 import ./core/ring {
   Ring, are_before, are_in_order, copies_in, copies_split, finest_for, have_histograms,
-  have_same_tiers, multiple_of_multiple, rings_are_laid_out, tiers_follow, widths_nest,
+  have_same_tiers, multiple_of_multiple, oldest_time, rings_are_laid_out, tiers_follow, widths_nest,
 }
 
 // Why a reading wasn't recorded.
@@ -163,6 +163,15 @@ export fn History.query(self, start: Int, end: Int, quantiles: [Quantile]) -> An
     fails QueryProblem {
   claim if succeeds { result.points.all(point => point.is_honest()) }
   claim succeeds == (-time_limit <= start < end <= time_limit + 1)
+  claim if succeeds { result.covers(Range { start, end }) }
+
+  // A stretch is missing only if nothing was recorded in it, and has figures only if something was.
+  claim if succeeds {
+    every point in result.points {
+      point.has_true_status(@recorded, oldest_time(@rings), result.resolution)
+    }
+  }
+
   claim if succeeds {
     Range { start, end }.has_resolution(result.resolution, @rings, @recorded)
   }

@@ -45,6 +45,43 @@ pub spec fn Point.is_honest(self) -> Bool {
     and if figures.rate is some(rate) { rate.is_not_negative() }
 }
 
+// Whether the points cover the range, widened to the resolution, with no holes or overlaps.
+pub spec fn Answer.covers(self, asked: Range) -> Bool {
+  first = @points.first() else return false
+  last = @points.last() else return false
+  first.start <= asked.start < first.start + @resolution
+    and last.end - @resolution < asked.end <= last.end
+    and are_joined(@points, @resolution)
+}
+
+// Each point begins where the one before it ends, and no missing stretch is split in two.
+spec fn are_joined(points: [Point], width: Int) -> Bool {
+  width > 0
+    and every point in points {
+      point.start < point.end
+        and point.start % width == 0
+        and point.end % width == 0
+        and (point.content is not :readings(_) or point.end == point.start + width)
+    }
+    and every at in 1..points.size {
+      points[at - 1].end == points[at].start
+        and not (points[at - 1].content is :missing and points[at].content is :missing)
+    }
+}
+
+// Whether the point is right to be missing, expired or neither. Readings from before `oldest` have
+// aged out.
+pub spec fn Point.has_true_status(self, recorded: [Reading], oldest: Int, width: Int) -> Bool {
+  match @content {
+    :missing => is_gap(recorded, @start, @end)
+      and (is_gap(recorded, -time_limit, @start) or is_gap(recorded, @end, oldest))
+    :expired => @end <= oldest
+      and not is_gap(recorded, -time_limit, @start + width)
+      and not is_gap(recorded, @end - width, oldest)
+    :readings(_) => oldest <= @start and not is_gap(recorded, @start, @end)
+  }
+}
+
 // Where the bucket of this width that has this time begins.
 pub spec fn bucket_start(time: Int, width: Span) -> Int {
   claim result % width == 0 and result <= time < result + width
@@ -83,6 +120,10 @@ pub fn answer(
 
   claim asked.has_resolution(result.resolution, rings, recorded)
   claim result.points.all(point => point.is_honest())
+  claim result.covers(asked)
+  claim every point in result.points {
+    point.has_true_status(recorded, oldest_time(rings), result.resolution)
+  }
 
   resolution = resolution_for(rings, asked)
   proof resolution_is_finest(rings, forgotten, recorded, asked, resolution)
@@ -90,20 +131,37 @@ pub fn answer(
   proof widened_range_fits(rings, recorded, asked, resolution, range)
   var points = List<Point>()
 
+  spec oldest = oldest_time(rings)
+  spec from = range.clamp(oldest)
+  proof held_readings(forgotten, recorded, -time_limit, oldest)
+  proof expired_part_is_true(forgotten, recorded, oldest, range, resolution)
   if expired_part(forgotten.summary, range, resolution) is some(part) {
     mark_missing(edit points, range.start, part.start)
     points.push(Point { start: part.start, end: part.end, content: :expired })
   }
 
   var previous = sample_before(rings, range.start) else forgotten.trace?.last
-  for bucket in regrouped(rings, range, resolution, recorded) {
+  groups = regrouped(rings, range, resolution, recorded)
+  for at, bucket in groups {
+    invariant are_drawn(
+      points,
+      range,
+      resolution,
+      recorded,
+      oldest,
+      end_before(groups, at, resolution, from),
+    )
+    invariant every point in points { point.is_honest() }
+
     start = bucket.summary.earliest.round_down(resolution)
+    proof group_is_whole(groups, at, resolution, recorded, from, range, start)
     content: Content = :readings(figures(bucket, edges, quantiles, previous))
     mark_missing(edit points, range.start, start)
     points.push(Point { start, end: start + resolution, content })
     previous = bucket.trace?.last
   }
 
+  prove is_gap(recorded, end_before(groups, groups.size, resolution, from), range.end)
   mark_missing(edit points, range.start, range.end)
   Answer { resolution, points }
 }

@@ -391,3 +391,94 @@ proof fn new_group_follows(
     is_group(groups[at], width, recorded, end_before(groups, at, width, from), next)
   }
 }
+
+// Whether the points are right so far, and only a missing stretch is left before `next`.
+spec fn are_drawn(
+  points: [Point],
+  range: Range,
+  width: Span,
+  recorded: [Reading],
+  oldest: Int,
+  next: Int,
+) -> Bool {
+  reached = if points.is_empty() { range.start } else { points[points.size - 1].end }
+  are_joined(points, width)
+    and (points.is_empty()
+      or (points[0].start == range.start and points[points.size - 1].content is not :missing))
+    and every point in points { point.has_true_status(recorded, oldest, width) }
+    and range.clamp(oldest) <= next
+    and reached <= next <= range.end
+    and is_gap(recorded, reached, next)
+    and (reached == range.end
+      or is_gap(recorded, reached, oldest)
+      or is_gap(recorded, -time_limit, range.end))
+}
+
+proof fn expired_part_is_true(
+  forgotten: Bucket,
+  recorded: [Reading],
+  oldest: Int,
+  range: Range,
+  width: Span,
+) {
+  require forgotten.holds(recorded, -time_limit, oldest), oldest % width == 0
+  require range.start < range.end, range.start % width == 0, range.end % width == 0
+
+  claim match expired_part(forgotten.summary, range, width) {
+    some(part) => range.start <= part.start < part.end <= min(range.end, oldest)
+      and part.start % width == 0
+      and part.end % width == 0
+      and (part.start == range.start or is_gap(recorded, -time_limit, part.start))
+      and (part.end == range.end or is_gap(recorded, part.end, oldest))
+      and not is_gap(recorded, -time_limit, part.start + width)
+      and not is_gap(recorded, part.end - width, oldest)
+    none => is_gap(recorded, range.start, oldest) or is_gap(recorded, -time_limit, range.end)
+  }
+
+  held_readings(forgotten, recorded, -time_limit, oldest)
+  if forgotten.summary.count > 0 {
+    prove every each in recorded {
+      if each.time < oldest {
+        forgotten.summary.earliest <= each.time <= forgotten.summary.latest
+      }
+    } by {
+      prove forgotten.readings.count_of(each) > 0
+    }
+
+    multiples_are_apart(oldest, (forgotten.summary.latest + 1).round_up(width), width)
+  }
+}
+
+proof fn group_is_whole(
+  groups: [Bucket],
+  at: Int,
+  width: Span,
+  recorded: [Reading],
+  from: Int,
+  range: Range,
+  start: Int,
+) {
+  require are_grouped(groups, width, recorded, from, range.clamp(time_limit + 1)),
+    0 <= at < groups.size
+  require range.start < range.end, range.end % width == 0
+  require start % width == 0, start <= groups[at].summary.earliest < start + width
+
+  claim start == group_start(groups[at], width) and groups[at].summary.count > 0
+  claim end_before(groups, at, width, from) <= start and start + width <= range.end
+  claim (start + width) % width == 0
+  claim is_gap(recorded, end_before(groups, at, width, from), start)
+  claim groups[at].holds(recorded, start, start + width)
+    and not is_gap(recorded, start, start + width)
+
+  multiples_are_apart(start, group_start(groups[at], width), width)
+  multiples_are_apart(group_start(groups[at], width), start, width)
+  prove is_group(
+    groups[at],
+    width,
+    recorded,
+    end_before(groups, at, width, from),
+    range.clamp(time_limit + 1),
+  )
+  multiples_are_apart(start, range.end, width)
+  held_readings(groups[at], recorded, start, min(start + width, range.clamp(time_limit + 1)))
+}
