@@ -165,6 +165,11 @@ export fn History.query(self, start: Int, end: Int, quantiles: [Quantile]) -> An
   claim succeeds == (-time_limit <= start < end <= time_limit + 1)
   claim if succeeds { result.covers(Range { start, end }) }
 
+  // A point's count, total, extremes, histogram and percentiles are those of its readings.
+  claim if succeeds {
+    every point in result.points { point.has_true_figures(@recorded, @edges, quantiles) }
+  }
+
   // A stretch is missing only if nothing was recorded in it, and has figures only if something was.
   claim if succeeds {
     every point in result.points {

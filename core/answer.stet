@@ -4,8 +4,8 @@ part proofs/answer
 
 import ./bucket { Bucket }
 import ./counter { Rate, Sample }
-import ./histogram { Bounds, Histogram, Quantile, nearest_rank }
-import ./reading { Reading, Span, is_gap, newest_time, time_limit }
+import ./histogram { Bounds, Histogram, Quantile, bounds_hold, count_at_most, nearest_rank }
+import ./reading { Reading, Span, between, is_gap, newest_time, time_limit }
 import ./ring {
   Ring, are_laid_out, end_of, multiple_of_multiple, multiples_are_apart, oldest_time,
   starts_descend, tiers_follow, widths_nest,
@@ -82,6 +82,26 @@ pub spec fn Point.has_true_status(self, recorded: [Reading], oldest: Int, width:
   }
 }
 
+// Whether any figures that the point has are those of all the readings recorded in its time.
+pub spec fn Point.has_true_figures(
+  self,
+  recorded: [Reading],
+  edges: [Int],
+  quantiles: [Quantile],
+) -> Bool {
+  :readings(figures) = @content else return true
+  figures.describe(between(recorded, @start, @end), edges, quantiles)
+}
+
+spec fn Figures.describe(self, readings: [Reading], edges: [Int], quantiles: [Quantile]) -> Bool {
+  @summary.describes(readings)
+    and @histogram.describes(edges, readings)
+    and @percentiles.size == quantiles.size
+    and every at, bounds in @percentiles {
+      bounds.contain(readings, quantiles[at]) and bounds.are_tight(@summary, edges)
+    }
+}
+
 // Where the bucket of this width that has this time begins.
 pub spec fn bucket_start(time: Int, width: Span) -> Int {
   claim result % width == 0 and result <= time < result + width
@@ -117,10 +137,12 @@ pub fn answer(
 ) -> Answer {
   proved require rings.size > 0 and are_laid_out(rings, forgotten, recorded)
   proved require widths_nest(rings) and asked.start < asked.end
+  proved require rings.all(ring => ring.has_histograms(edges))
 
   claim asked.has_resolution(result.resolution, rings, recorded)
   claim result.points.all(point => point.is_honest())
   claim result.covers(asked)
+  claim every point in result.points { point.has_true_figures(recorded, edges, quantiles) }
   claim every point in result.points {
     point.has_true_status(recorded, oldest_time(rings), result.resolution)
   }
@@ -152,12 +174,22 @@ pub fn answer(
       end_before(groups, at, resolution, from),
     )
     invariant every point in points { point.is_honest() }
+    invariant every point in points { point.has_true_figures(recorded, edges, quantiles) }
 
     start = bucket.summary.earliest.round_down(resolution)
     proof group_is_whole(groups, at, resolution, recorded, from, range, start)
-    content: Content = :readings(figures(bucket, edges, quantiles, previous))
+    found = figures(bucket, edges, quantiles, previous)
+    proof figures_are_of_stretch(
+      found,
+      bucket,
+      recorded,
+      start,
+      start + resolution,
+      edges,
+      quantiles,
+    )
     mark_missing(edit points, range.start, start)
-    points.push(Point { start, end: start + resolution, content })
+    points.push(Point { start, end: start + resolution, content: :readings(found) })
     previous = bucket.trace?.last
   }
 
@@ -276,11 +308,21 @@ fn sample_before(rings: [Ring], time: Int) -> Sample? {
 }
 
 fn figures(bucket: Bucket, edges: [Int], quantiles: [Quantile], previous: Sample?) -> Figures {
-  summary = bucket.summary
-  percentiles = quantiles.map(quantile => {
-    bucket.histogram.bounds_at(edges, summary, nearest_rank(summary.count, quantile))
-  })
+  proved require bucket.summary.count > 0 and bucket.has_histogram(edges)
 
+  claim result.describe(bucket.readings, edges, quantiles)
+
+  percentiles = quantiles.map(quantile => percentile(bucket, edges, quantile))
   rate = bucket.trace.map(trace => trace.rate(previous))
-  Figures { summary, histogram: bucket.histogram, percentiles, rate }
+  Figures { summary: bucket.summary, histogram: bucket.histogram, percentiles, rate }
+}
+
+fn percentile(bucket: Bucket, edges: [Int], quantile: Quantile) -> Bounds {
+  proved require bucket.summary.count > 0 and bucket.has_histogram(edges)
+
+  claim result.contain(bucket.readings, quantile) and result.are_tight(bucket.summary, edges)
+
+  rank = nearest_rank(bucket.summary.count, quantile)
+  proof bounds_hold(bucket.readings, edges, bucket.summary, bucket.histogram, rank)
+  bucket.histogram.bounds_at(edges, bucket.summary, rank)
 }

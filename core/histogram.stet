@@ -22,6 +22,24 @@ pub spec fn count_at_most(readings: [Reading], limit: Int) -> Int {
   readings.count(each => each.value <= limit)
 }
 
+// Whether the percentile is within the bounds. It's the least reading that has this share of the
+// readings at or below it.
+pub spec fn Bounds.contain(self, readings: [Reading], quantile: Int) -> Bool {
+  reaches(readings, @high, quantile) and not reaches(readings, @low - 1, quantile)
+}
+
+spec fn reaches(readings: [Reading], limit: Int, quantile: Int) -> Bool {
+  count = count_at_most(readings, limit)
+  count > 0 and count * 1_000_000 >= readings.size * quantile
+}
+
+// Whether the bounds are within the extremes, with no edge between them.
+pub spec fn Bounds.are_tight(self, summary: Summary, edges: [Int]) -> Bool {
+  summary.min <= @low
+    and @high <= summary.max
+    and every edge in edges { not (@low <= edge < @high) }
+}
+
 pub fn Histogram.new(edges: [Int]) -> Histogram {
   claim result.describes(edges, [])
 
@@ -86,6 +104,8 @@ pub fn Histogram.bounds_at(self, edges: [Int], summary: Summary, rank: Int) -> B
     result.high == summary.max
       or any i in 0..edges.size { result.high == edges[i] and @at_most[i] >= rank }
   }
+
+  claim if summary.min <= summary.max { summary.min <= result.low and result.high <= summary.max }
 
   // No edge divides the bounds, so they're as tight as the histogram allows.
   claim every edge in edges { not (result.low <= edge < result.high) }

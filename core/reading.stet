@@ -17,6 +17,11 @@ pub spec fn newest_time(readings: [Reading]) -> Time {
   max(newest_time(readings[..readings.size - 1]), last.time)
 }
 
+// The readings from `start` up to, but not including, `end`.
+pub spec fn between(readings: [Reading], start: Int, end: Int) -> [Reading] {
+  readings.filter(each => start <= each.time < end)
+}
+
 // Whether none of the readings is from `start` up to, but not including, `end`.
 pub spec fn is_gap(readings: [Reading], start: Int, end: Int) -> Bool {
   every each in readings { not start <= each.time < end }

@@ -482,3 +482,61 @@ proof fn group_is_whole(
   multiples_are_apart(start, range.end, width)
   held_readings(groups[at], recorded, start, min(start + width, range.clamp(time_limit + 1)))
 }
+
+// A bucket has the readings of its stretch in another order, which none of the figures depends on.
+proof fn figures_are_of_stretch(
+  figures: Figures,
+  bucket: Bucket,
+  recorded: [Reading],
+  start: Int,
+  end: Int,
+  edges: [Int],
+  quantiles: [Quantile],
+) {
+  require bucket.holds(recorded, start, end), figures.describe(bucket.readings, edges, quantiles)
+
+  claim figures.describe(between(recorded, start, end), edges, quantiles)
+
+  inside = between(recorded, start, end)
+  prove every each: Reading { inside.count_of(each) == bucket.readings.count_of(each) } by {
+    count_between(recorded, start, end, each)
+  }
+
+  order_is_ignored(figures, bucket.readings, inside, edges, quantiles)
+}
+
+proof fn count_between(readings: [Reading], start: Int, end: Int, each: Reading) {
+  claim between(readings, start, end).count_of(each)
+    == if start <= each.time < end { readings.count_of(each) } else { 0 }
+}
+
+proof fn order_is_ignored(
+  figures: Figures,
+  a: [Reading],
+  b: [Reading],
+  edges: [Int],
+  quantiles: [Quantile],
+) {
+  require is_permutation(a, b), figures.describe(a, edges, quantiles)
+
+  claim figures.describe(b, edges, quantiles)
+
+  permutation_size(a, b)
+  permutation_sum(a, b, each => each.value)
+  permutation_has_same_items(a, b)
+  prove figures.summary.describes(b)
+  prove every edge in edges { count_at_most(a, edge) == count_at_most(b, edge) } by {
+    same_count(a, b, edge)
+  }
+
+  prove every at, bounds in figures.percentiles { bounds.contain(b, quantiles[at]) } by {
+    same_count(a, b, bounds.low - 1)
+    same_count(a, b, bounds.high)
+  }
+}
+
+proof fn same_count(a: [Reading], b: [Reading], limit: Int) {
+  require is_permutation(a, b)
+
+  claim count_at_most(a, limit) == count_at_most(b, limit)
+}
