@@ -40,6 +40,7 @@ spec fn History.copies_of(self, reading: Reading) -> Int { copies_in(@rings, @fo
 
 // Makes an empty history, with all the memory that it will ever hold.
 export fn History.new(config: Config) -> History fails ConfigProblem {
+  claim succeeds == config.is_valid()
   claim if succeeds {
     every each: Reading { result.copies_of(each) == 0 }
   }

@@ -36,15 +36,17 @@ pub ConfigProblem is Shown {
   }
 }
 
-pub fn Config.check(self) fails ConfigProblem {
-  claim if succeeds {
-    @tiers.all(tier => tier.width > 0)
-      and every at in 1..@tiers.size { @tiers[at].width % @tiers[at - 1].width == 0 }
-  }
+pub spec fn Config.is_valid(self) -> Bool {
+  not @tiers.is_empty()
+    and @max_lead >= 0
+    and @tiers.all(tier => 1 <= tier.width <= 1 << 54 and 1 <= tier.keep <= 1 << 54)
+    and every at in 1..@tiers.size {
+      @tiers[at].width % @tiers[at - 1].width == 0 and @tiers[at - 1].keep <= @tiers[at].keep
+    }
+}
 
-  claim if succeeds {
-    not @tiers.is_empty() and every at in 1..@tiers.size { @tiers[at - 1].keep <= @tiers[at].keep }
-  }
+pub fn Config.check(self) fails ConfigProblem {
+  claim succeeds == @is_valid()
 
   if @tiers.is_empty() { fail :no_tiers }
   if @max_lead < 0 { fail :negative_lead }
