@@ -5,7 +5,7 @@ import random
 import /core/answer { Figures, Point }
 import /core/config { Config, Tier }
 import /core/histogram { Quantile }
-import /core/reading { Kind, Reading }
+import /core/reading { Kind, Reading, time_limit }
 import /metrichistory { History, Refusal }
 
 const edges = [-5, 0, 3, 20, 100]
@@ -197,4 +197,34 @@ test "a long, steady run agrees with the model" {
   }
 
   run(each(Kind.all), [(2, 6), (3, 20), (2, 30), (2, 30)], steps)
+}
+
+// The proofs are about calls that return, and an overflow in `record` would lose the history. So
+// this has the longest spans that a tier may have, at each end of time.
+test "a history agrees with the model at its limits" (
+  kind: Kind,
+  arrivals: List<(Far, Near, Int)>,
+) {
+  origin = each(-time_limit, time_limit)
+  unit = each(1, 1 << 50)
+  tiers: List<Tier> = [
+    Tier { width: unit, keep: 2 * unit },
+    Tier { width: 3 * unit, keep: 7 * unit },
+    Tier { width: 15 * unit, keep: 16 * unit },
+  ]
+
+  var history = History.new(Config { kind, tiers, edges, max_lead: Int.max_value() })
+  var model = Model { kind, tiers }
+  for (units, micros, value) in arrivals {
+    time = (origin + units * unit + micros).clamp(-time_limit, time_limit)
+    for extreme in [Int.max_value(), value, Int.min_value(), Int.max_value()] {
+      record(edit history, edit model, Reading { time, value: extreme })
+    }
+
+    model.check_query(history, time, time + 1)
+  }
+
+  model.check_query(history, -time_limit, time_limit + 1)
+  record(edit history, edit model, Reading { time: time_limit, value: 0 })
+  model.check_query(history, -time_limit, time_limit + 1)
 }
