@@ -50,6 +50,7 @@ pub fn Trace.of(sample: Sample) -> Trace {
 pub fn Trace.merged(self, other: Trace) -> Trace {
   // Nothing that was already counted is lost.
   claim result.growth.increase >= max(@growth.increase, other.growth.increase)
+  claim result.growth.resets >= max(@growth.resets, other.growth.resets)
 
   if other.first.time < @first.time { join(other, self) } else { join(self, other) }
 }

@@ -21,6 +21,11 @@ test "a late reading can reveal a reset" {
   expect growth == Growth { increase: 120, resets: 1, is_exact: false }
 }
 
+test "a late reading doesn't hide a reset that was already counted" {
+  growth = trace_of([(1, 10), (2, 5), (4, 30), (3, 20)]).growth
+  expect growth == Growth { increase: 30, resets: 1, is_exact: false }
+}
+
 test "readings at the same time count in the order that they arrived" {
   expect trace_of([(1, 900), (1, 0), (1, 5)]).growth == Growth { increase: 5, resets: 1 }
 }
