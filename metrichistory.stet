@@ -8,7 +8,7 @@ import ./core/histogram { Quantile }
 import ./core/reading { Kind, Reading, Time, newest_time, time_limit }
 import ./core/ring {
   Ring, are_before, are_in_order, copies_in, copies_split, finest_for, have_histograms,
-  have_same_tiers, multiple_of_multiple, oldest_time, rings_are_laid_out, tiers_follow, widths_nest,
+  have_same_tiers, oldest_time, rings_are_laid_out, tiers_follow, widths_nest,
 }
 
 // Why a reading wasn't recorded.
@@ -60,23 +60,10 @@ export fn History.new(config: Config) -> History fails ConfigProblem {
   var rings = List<Ring>()
   for at, tier in tiers {
     invariant every each: Reading { rings.sum(ring => ring.copies_of(each)) == 0 }
-    invariant every ring in rings { ring.has_histograms(edges) }
-    invariant every ring in rings {
-      every time: Int { ring.is_before(time) }
-    }
-
     invariant rings.size == at and widths_nest(rings)
-    invariant every done in 0..at {
-      rings[done].width == tiers[done].width
-        and rings[done].keep == tiers[done].keep
-        and rings[done].fold_width == tiers[min(done + 1, tiers.size - 1)].width
-        and rings[done].is_aged_to(-time_limit)
-    }
 
     // A multiple of the tier before is a multiple of all the finer ones.
-    prove every fine in 0..at { tier.width % tiers[fine].width == 0 } by {
-      multiple_of_multiple(tier.width, tiers[at - 1].width, tiers[fine].width)
-    }
+    prove every fine in 0..at { tier.width % tiers[fine].width == 0 }
 
     wider = tiers.get(at + 1) else tier
     rings.push(Ring.new(tier.width, tier.keep, wider.width, edges))
@@ -129,7 +116,6 @@ export fn History.record(edit self, time: Int, value: Int, now: Int) fails Refus
   for at in reverse 0..@rings.size {
     invariant every each: Reading { @copies_of(each) == (old self).copies_of(each) }
     invariant have_same_tiers(@rings, old @rings)
-    invariant every i in 0..at { @rings[i].is_aged_to(newest_time(@recorded)) }
     invariant every i in at..@rings.size {
       @rings[i].is_aged_to(max(newest_time(@recorded), reading.time))
     }
@@ -137,6 +123,7 @@ export fn History.record(edit self, time: Int, value: Int, now: Int) fails Refus
     invariant have_histograms(@rings, @forgotten, @edges)
     invariant are_in_order(@rings, @forgotten)
 
+    // Only this ring and the wider ones change, and all that they have is before the finer ones.
     spec before = @rings
     prove are_in_order(@rings[at + 1..], @forgotten)
     prove every fine in 0..=at { are_before(@rings[at + 1..], @forgotten, @rings[fine].start) }

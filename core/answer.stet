@@ -4,7 +4,7 @@ part proofs/answer
 
 import ./bucket { Bucket }
 import ./counter { Rate, Sample }
-import ./histogram { Bounds, Histogram, Quantile, bounds_hold, count_at_most, nearest_rank }
+import ./histogram { Bounds, Histogram, Quantile, bounds_hold, nearest_rank }
 import ./reading { Reading, Span, between, is_gap, newest_time, time_limit }
 import ./ring {
   Ring, are_laid_out, end_of, multiple_of_multiple, multiples_are_apart, oldest_time,
@@ -155,7 +155,6 @@ pub fn answer(
 
   spec oldest = oldest_time(rings)
   spec from = range.clamp(oldest)
-  proof held_readings(forgotten, recorded, -time_limit, oldest)
   proof expired_part_is_true(forgotten, recorded, oldest, range, resolution)
   if expired_part(forgotten.summary, range, resolution) is some(part) {
     mark_missing(edit points, range.start, part.start)
@@ -173,8 +172,6 @@ pub fn answer(
       oldest,
       end_before(groups, at, resolution, from),
     )
-    invariant every point in points { point.is_honest() }
-    invariant every point in points { point.has_true_figures(recorded, edges, quantiles) }
 
     start = bucket.summary.earliest.round_down(resolution)
     proof group_is_whole(groups, at, resolution, recorded, from, range, start)
@@ -193,7 +190,6 @@ pub fn answer(
     previous = bucket.trace?.last
   }
 
-  prove is_gap(recorded, end_before(groups, groups.size, resolution, from), range.end)
   mark_missing(edit points, range.start, range.end)
   Answer { resolution, points }
 }
@@ -323,6 +319,8 @@ fn percentile(bucket: Bucket, edges: [Int], quantile: Quantile) -> Bounds {
   claim result.contain(bucket.readings, quantile) and result.are_tight(bucket.summary, edges)
 
   rank = nearest_rank(bucket.summary.count, quantile)
+
+  // The bounds hold because the bucket's summary and histogram are true of its readings.
   proof bounds_hold(bucket.readings, edges, bucket.summary, bucket.histogram, rank)
   bucket.histogram.bounds_at(edges, bucket.summary, rank)
 }

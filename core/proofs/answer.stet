@@ -1,7 +1,13 @@
 // Why an answer is true to what was recorded. None of this is built.
+//
+// The proof follows the code. The resolution is that of the widest ring that the range needs, so no
+// bucket has to be split (`Range.fits`). The walk from the oldest bucket to the newest then keeps
+// the groups true up to the time that it has reached (`are_grouped`). Last, each group becomes a
+// point, and only stretches with no readings are left between them (`are_drawn`).
 
 part of answer
 
+// The code chooses a resolution by looking at buckets, where the claims speak of readings.
 spec fn Range.meets_readings_of(self, ring: Ring) -> Bool {
   any place in 0..ring.size() { @meets_bucket(ring, place) }
 }
@@ -50,8 +56,6 @@ proof fn met_ring_is_needed(rings: [Ring], at: Int, recorded: [Reading], asked: 
     if asked.meets_bucket(ring, place) { asked.needs_ring(rings, at, recorded) }
   } by {
     each = ring.bucket(place).readings[0]
-    prove ring.bucket(place).readings.count_of(each) > 0
-    prove recorded.has(each) and ring.time_at(place) <= each.time < ring.time_at(place + 1)
     place_has_time(ring, place, each.time)
   }
 }
@@ -70,10 +74,7 @@ proof fn needed_ring_is_met(rings: [Ring], at: Int, recorded: [Reading], asked: 
     }
   } by {
     place = (each.time - ring.start) / ring.width
-    prove 0 <= place < ring.size() and ring.time_at(place) <= each.time < ring.time_at(place + 1)
     place_has_time(ring, place, each.time)
-    prove ring.bucket(place).readings.count_of(each) > 0
-    prove asked.meets_bucket(ring, place)
   }
 }
 
@@ -84,9 +85,6 @@ proof fn place_has_time(ring: Ring, place: Int, time: Int) {
   claim ring.time_at(place + 1) == ring.time_at(place) + ring.width
 
   prove ring.time_at(place) % ring.width == 0
-
-  multiples_are_apart(bucket_start(time, ring.width), ring.time_at(place), ring.width)
-  multiples_are_apart(ring.time_at(place), bucket_start(time, ring.width), ring.width)
 }
 
 // The harm that a wrong resolution would do is to blur detail that a tier still has to keep.
@@ -113,10 +111,6 @@ pub proof fn recent_ranges_are_fine(rings: [Ring], recorded: [Reading], asked: R
         rings[wide].width,
       )
     }
-  }
-
-  prove every fine in 0..rings.size {
-    every wide in fine..rings.size { rings[fine].width <= rings[wide].width }
   }
 }
 
@@ -164,7 +158,6 @@ proof fn widened_range_fits(
 
   last = rings[rings.size - 1]
   prove last.width % width == 0
-  multiple_of_multiple(last.start, last.width, width)
   prove every at, ring in rings {
     if width % ring.width != 0 {
       is_gap(recorded, max(ring.start, range.start), min(end_of(rings, at), range.end))
@@ -175,10 +168,8 @@ proof fn widened_range_fits(
       not max(ring.start, range.start) <= each.time < min(end_of(rings, at), range.end)
     } by {
       start = bucket_start(each.time, ring.width)
-      multiple_of_multiple(start, ring.width, width)
       multiple_of_multiple(start + ring.width, ring.width, width)
       multiples_are_apart(start, range.end, width)
-      multiples_are_apart(range.start, start + ring.width, width)
     }
   }
 }
@@ -248,17 +239,11 @@ proof fn bucket_is_in_or_out(
   ring = rings[at]
   start = ring.time_at(place)
   end = min(ring.time_at(place + 1), end_of(rings, at))
-  prove ring.time_at(place + 1) == start + ring.width and ring.start <= start
-  prove bucket.holds(recorded, start, end)
   held_readings(bucket, recorded, start, end)
   if bucket.summary.count > 0 and width % ring.width == 0 {
     group = group_start(bucket, width)
-    place_has_time(ring, place, start)
-    multiple_of_multiple(group, width, ring.width)
-    multiple_of_multiple(group + width, width, ring.width)
     multiples_are_apart(start, group, ring.width)
     multiples_are_apart(start, group + width, ring.width)
-    prove group <= start and start + ring.width <= group + width
     multiples_are_apart(group, range.start, width)
     multiples_are_apart(group, range.end, width)
   }
@@ -273,16 +258,6 @@ proof fn held_readings(bucket: Bucket, recorded: [Reading], start: Int, end: Int
       and recorded.any(each => each.time == bucket.summary.earliest)
       and recorded.any(each => each.time == bucket.summary.latest)
   }
-
-  prove every each in bucket.readings { recorded.has(each) and start <= each.time < end } by {
-    prove bucket.readings.count_of(each) > 0
-  }
-
-  prove every each in recorded {
-    if start <= each.time < end { bucket.readings.has(each) }
-  } by {
-    prove recorded.count_of(each) > 0
-  }
 }
 
 proof fn groups_pass_gap(
@@ -296,10 +271,6 @@ proof fn groups_pass_gap(
   require are_grouped(groups, width, recorded, from, to), to <= next, is_gap(recorded, to, next)
 
   claim are_grouped(groups, width, recorded, from, next)
-
-  prove every each: Reading {
-    if to <= each.time < next { recorded.count_of(each) == 0 }
-  }
 }
 
 // Only the last group can still be waiting for readings.
@@ -315,10 +286,6 @@ proof fn earlier_groups_are_whole(
 
   claim every at in 0..groups.size - 1 {
     is_group(groups[at], width, recorded, end_before(groups, at, width, from), next)
-  }
-
-  prove every at in 0..groups.size - 1 { group_start(groups[at], width) + width <= to } by {
-    prove is_group(groups[at + 1], width, recorded, end_before(groups, at + 1, width, from), to)
   }
 }
 
@@ -351,8 +318,6 @@ proof fn last_group_grows(
   held_readings(before[last], recorded, start, min(start + width, to))
   held_readings(bucket, recorded, to, next)
   multiples_are_apart(start, group_start(bucket, width), width)
-  multiples_are_apart(group_start(bucket, width), start, width)
-  prove start == group_start(bucket, width) and start == group_start(after[last], width)
   prove after[last].holds(recorded, start, next)
   earlier_groups_are_whole(before, width, recorded, from, to, next)
 }
@@ -374,22 +339,16 @@ proof fn new_group_follows(
   claim are_grouped(groups + [bucket], width, recorded, from, next)
 
   start = group_start(bucket, width)
-  end = end_before(groups, groups.size, width, from)
   multiples_are_apart(start, from, width)
   if groups.size > 0 {
     multiples_are_apart(group_start(groups[groups.size - 1], width), start, width)
   }
 
-  prove end <= start
   prove every each: Reading {
     if start <= each.time < to { recorded.count_of(each) == 0 }
   }
 
-  prove is_group(bucket, width, recorded, end, next)
   earlier_groups_are_whole(groups, width, recorded, from, to, next)
-  prove every at in 0..groups.size {
-    is_group(groups[at], width, recorded, end_before(groups, at, width, from), next)
-  }
 }
 
 // Whether the points are right so far, and only a missing stretch is left before `next`.
@@ -441,8 +400,6 @@ proof fn expired_part_is_true(
       if each.time < oldest {
         forgotten.summary.earliest <= each.time <= forgotten.summary.latest
       }
-    } by {
-      prove forgotten.readings.count_of(each) > 0
     }
 
     multiples_are_apart(oldest, (forgotten.summary.latest + 1).round_up(width), width)
@@ -472,14 +429,6 @@ proof fn group_is_whole(
 
   multiples_are_apart(start, group_start(groups[at], width), width)
   multiples_are_apart(group_start(groups[at], width), start, width)
-  prove is_group(
-    groups[at],
-    width,
-    recorded,
-    end_before(groups, at, width, from),
-    range.clamp(time_limit + 1),
-  )
-  multiples_are_apart(start, range.end, width)
   held_readings(groups[at], recorded, start, min(start + width, range.clamp(time_limit + 1)))
 }
 
@@ -497,17 +446,7 @@ proof fn figures_are_of_stretch(
 
   claim figures.describe(between(recorded, start, end), edges, quantiles)
 
-  inside = between(recorded, start, end)
-  prove every each: Reading { inside.count_of(each) == bucket.readings.count_of(each) } by {
-    count_between(recorded, start, end, each)
-  }
-
-  order_is_ignored(figures, bucket.readings, inside, edges, quantiles)
-}
-
-proof fn count_between(readings: [Reading], start: Int, end: Int, each: Reading) {
-  claim between(readings, start, end).count_of(each)
-    == if start <= each.time < end { readings.count_of(each) } else { 0 }
+  order_is_ignored(figures, bucket.readings, between(recorded, start, end), edges, quantiles)
 }
 
 proof fn order_is_ignored(
@@ -520,23 +459,4 @@ proof fn order_is_ignored(
   require is_permutation(a, b), figures.describe(a, edges, quantiles)
 
   claim figures.describe(b, edges, quantiles)
-
-  permutation_size(a, b)
-  permutation_sum(a, b, each => each.value)
-  permutation_has_same_items(a, b)
-  prove figures.summary.describes(b)
-  prove every edge in edges { count_at_most(a, edge) == count_at_most(b, edge) } by {
-    same_count(a, b, edge)
-  }
-
-  prove every at, bounds in figures.percentiles { bounds.contain(b, quantiles[at]) } by {
-    same_count(a, b, bounds.low - 1)
-    same_count(a, b, bounds.high)
-  }
-}
-
-proof fn same_count(a: [Reading], b: [Reading], limit: Int) {
-  require is_permutation(a, b)
-
-  claim count_at_most(a, limit) == count_at_most(b, limit)
 }

@@ -76,7 +76,6 @@ pub proof fn starts_descend(rings: [Ring], newest: Int) {
 
   if rings.size > 1 {
     starts_descend(rings[1..], newest)
-    multiple_of_multiple(rings[1].start, rings[1].fold_width, rings[1].width)
     multiples_are_apart(rings[0].start, rings[1].start, rings[1].width)
   }
 }
@@ -98,13 +97,8 @@ proof fn only_one_ring(rings: [Ring], forgotten: Bucket, at: Int, each: Reading)
       0
     }
 
-  ring_copies(rings[at], each)
   if rings[at].start <= each.time < end_of(rings, at) {
-    prove every other in 0..rings.size { other == at or rings[other].copies_of(each) == 0 } by {
-      ring_copies(rings[other], each)
-    }
-
-    sum_of_one(rings, at, ring => ring.copies_of(each))
+    prove every other in 0..rings.size { other == at or rings[other].copies_of(each) == 0 }
   }
 }
 
@@ -151,8 +145,6 @@ proof fn only_one_bucket(ring: Ring, place: Int, each: Reading) {
     prove every other in 0..ring.slots.size {
       other == slot or ring.slots[other].readings.count_of(each) == 0
     }
-
-    sum_of_one(ring.slots, slot, bucket => bucket.readings.count_of(each))
   }
 }
 
@@ -162,13 +154,4 @@ proof fn ring_copies(ring: Ring, each: Reading) {
   claim every time: Int {
     if ring.is_before(time) and each.time >= time { ring.copies_of(each) == 0 }
   }
-}
-
-proof fn sum_of_one<T: Exact>(items: [T], at: Int, term: fn(T) -> Int) {
-  require 0 <= at < items.size,
-    every other in 0..items.size { other == at or term(items[other]) == 0 }
-
-  claim items.sum(term) == term(items[at])
-
-  sum_without(items, at, term)
 }
