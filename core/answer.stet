@@ -164,6 +164,9 @@ pub fn answer(
   var previous = sample_before(rings, range.start) else forgotten.trace?.last
   groups = regrouped(rings, range, resolution, recorded)
   for at, bucket in groups {
+    // The prover can find these two by itself, but only after a long search.
+    invariant every point in points { point.is_honest() }
+    invariant every point in points { point.has_true_figures(recorded, edges, quantiles) }
     invariant are_drawn(
       points,
       range,
