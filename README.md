@@ -72,21 +72,39 @@ describes each field.
 On a server core, `Record` takes about 0.3 µs, and a query for a year about 3 ms.
 
 ## What's proved
-- Each accepted reading is counted in exactly one bucket, however often it's folded. A bucket's count,
-  total, minimum and maximum are exactly those of its readings. (What has aged out is in one last
-  bucket, which queries report as expired.)
-- A tier's bucket only has readings from its own stretch of time, and each new reading goes into one
-  of those, however late it is. A refused reading changes nothing.
-- No answer has a negative rate, or figures for a point that has no readings.
-- A bucket's histogram stays right as it's filled and merged, and the true percentile of its readings
-  is within the bounds that are worked out from it.
+These hold for any config and any readings, in any order. They're claims on `History` and its
+methods in metrichistory.stet, and are stated against the list of every reading that was accepted.
+
+Of each answer to a query:
+- Its points cover the range, widened to the resolution, with no holes or overlaps.
+- A point's count, total, minimum, maximum, first and last times and histogram are exactly those of
+  all the readings recorded in its time, however late they came and however often they were folded.
+- Each true percentile of those readings is within the bounds given. The bounds are within the
+  minimum and maximum, and no edge divides them.
+- A missing stretch has no readings, and a point with figures has some. Just the stretch from the
+  first to the last reading that has aged out, widened to the resolution, is expired.
+- The resolution is that of the widest bucket with readings that reaches into the range, or else the
+  finest tier's. So a range that starts within a tier's `Keep` of the newest reading is at least as
+  fine as that tier.
+- No rate is negative.
+
+Of the history:
+- Each tier reaches back its `Keep` from the newest reading, and less than one bucket of the next
+  tier further. The last tier goes by its own buckets.
+- A reading is refused only if it's out of range, too far ahead, older than the last tier reaches or
+  negative for a counter, and then nothing changes. A config or a query is refused only if it's
+  invalid.
 - The library allocates no memory when it records a reading, so a history never grows.
 
-## What's only tested
-These are compared with a model that keeps every reading: when readings move to a wider tier or age
-out, the resolution that's chosen, which buckets make up each point and so the figures and
-percentiles in an answer, where gaps are marked, and the size of a counter's increase and rate.
+## Where the proofs stop
+- **Rates.** That a counter's points have a rate, and its size, times and count of resets, are only
+  tested, against a model that keeps every reading. So is which reason a refusal gives.
+- **Calls that stop.** The proofs are about calls that return. Indexes and overflow are checked at run
+  time, and are tested at the limits of times, spans and values. If one of those checks ever failed,
+  the call would return `ErrStopped`, and in `Record` the history would be lost.
+- **The Go package** is only tested. That includes its defaults, its rounding of times and
+  percentiles, `MaxBytes`, its locks, a year of readings in fixed memory, and that it frees all its C
+  memory and returns none of it. The tests for leaks need Linux with glibc 2.33 or later.
 
-The Go package is only tested, including a year of readings in fixed memory and use from several
-goroutines. Indexes and overflow are checked at run time. If one of those checks ever failed, the
-call would return `ErrStopped`, and in `Record` the history would be lost.
+To check all of this, run `stet prove --thorough` and `stet test --thorough --scripts`. The script
+also runs Go tests under the race detector and the address sanitizer.
