@@ -188,8 +188,12 @@ pub fn answer(
       edges,
       quantiles,
     )
+    spec before = points
     mark_missing(edit points, range.start, start)
-    points.push(Point { start, end: start + resolution, content: :readings(found) })
+    point = Point { start, end: start + resolution, content: :readings(found) }
+    spec next = end_before(groups, at, resolution, from)
+    proof point_follows(before, points, point, range, resolution, recorded, oldest, next)
+    points.push(point)
     previous = bucket.trace?.last
   }
 
@@ -228,6 +232,8 @@ fn expired_part(forgotten: Summary, range: Range, width: Span) -> Range? {
 
 // Adds a gap from the last point, or from `start` if there are none yet, up to `end`.
 fn mark_missing(edit points: List<Point>, start: Int, end: Int) {
+  claim is_marked(points, old points, start, end)
+
   reached = points.last()?.end else start
   if reached < end {
     points.push(Point { start: reached, end, content: :missing })

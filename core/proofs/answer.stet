@@ -373,6 +373,43 @@ spec fn are_drawn(
       or is_gap(recorded, -time_limit, range.end))
 }
 
+// Whether these are the points from before, and then any missing stretch up to `end`.
+spec fn is_marked(points: [Point], before: [Point], start: Int, end: Int) -> Bool {
+  reached = if before.is_empty() { start } else { before[before.size - 1].end }
+  if reached >= end { return identical(points, before) }
+  gap = points.last() else return false
+  identical(points, before + [gap])
+    and gap.content is :missing
+    and gap.start == reached
+    and gap.end == end
+}
+
+// With this lemma, the loop in `answer` doesn't need a long search.
+proof fn point_follows(
+  before: [Point],
+  marked: [Point],
+  point: Point,
+  range: Range,
+  width: Span,
+  recorded: [Reading],
+  oldest: Int,
+  next: Int,
+) {
+  require are_drawn(before, range, width, recorded, oldest, next), range.start % width == 0
+  require is_marked(marked, before, range.start, point.start)
+  require point.content is :readings(_), point.start % width == 0, point.end % width == 0
+  require next <= point.start, point.end == point.start + width, point.end <= range.end
+  require is_gap(recorded, next, point.start), not is_gap(recorded, point.start, point.end)
+
+  claim are_drawn(marked + [point], range, width, recorded, oldest, point.end)
+
+  // The points stay joined, and each new one has the right status.
+  prove are_joined(marked, width)
+  prove are_joined(marked + [point], width)
+  prove every each in marked { each.has_true_status(recorded, oldest, width) }
+  prove point.has_true_status(recorded, oldest, width)
+}
+
 proof fn expired_part_is_true(
   forgotten: Bucket,
   recorded: [Reading],
