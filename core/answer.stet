@@ -167,6 +167,8 @@ pub fn answer(
     // The prover can find these two by itself, but only after a long search.
     invariant every point in points { point.is_honest() }
     invariant every point in points { point.has_true_figures(recorded, edges, quantiles) }
+
+    // The points are right up to the last group that was drawn.
     invariant are_drawn(
       points,
       range,
@@ -191,6 +193,9 @@ pub fn answer(
     spec before = points
     mark_missing(edit points, range.start, start)
     point = Point { start, end: start + resolution, content: :readings(found) }
+
+    // Saying this of the one new point saves a long search.
+    prove point.is_honest()
     spec next = end_before(groups, at, resolution, from)
     proof point_follows(before, points, point, range, resolution, recorded, oldest, next)
     points.push(point)
@@ -265,6 +270,7 @@ fn regrouped(
     invariant are_grouped(groups, width, recorded, from, range.clamp(end_of(rings, at)))
 
     for place in 0..ring.size() {
+      // They also have all the readings from before this bucket.
       invariant from <= range.reached(rings, at, place)
       invariant are_grouped(groups, width, recorded, from, range.reached(rings, at, place))
 

@@ -163,7 +163,6 @@ proof fn widened_range_fits(
       is_gap(recorded, max(ring.start, range.start), min(end_of(rings, at), range.end))
     }
   } by {
-    prove ring.width % width == 0 and not asked.needs_ring(rings, at, recorded)
     prove every each in recorded {
       not max(ring.start, range.start) <= each.time < min(end_of(rings, at), range.end)
     } by {
@@ -245,7 +244,6 @@ proof fn bucket_is_in_or_out(
     multiples_are_apart(start, group, ring.width)
     multiples_are_apart(start, group + width, ring.width)
     multiples_are_apart(group, range.start, width)
-    multiples_are_apart(group, range.end, width)
   }
 }
 
@@ -318,7 +316,6 @@ proof fn last_group_grows(
   held_readings(before[last], recorded, start, min(start + width, to))
   held_readings(bucket, recorded, to, next)
   multiples_are_apart(start, group_start(bucket, width), width)
-  prove after[last].holds(recorded, start, next)
   earlier_groups_are_whole(before, width, recorded, from, to, next)
 }
 
@@ -403,11 +400,7 @@ proof fn point_follows(
 
   claim are_drawn(marked + [point], range, width, recorded, oldest, point.end)
 
-  // The points stay joined, and each new one has the right status.
   prove are_joined(marked, width)
-  prove are_joined(marked + [point], width)
-  prove every each in marked { each.has_true_status(recorded, oldest, width) }
-  prove point.has_true_status(recorded, oldest, width)
 }
 
 proof fn expired_part_is_true(
@@ -464,8 +457,6 @@ proof fn group_is_whole(
   claim groups[at].holds(recorded, start, start + width)
     and not is_gap(recorded, start, start + width)
 
-  multiples_are_apart(start, group_start(groups[at], width), width)
-  multiples_are_apart(group_start(groups[at], width), start, width)
   held_readings(groups[at], recorded, start, min(start + width, range.clamp(time_limit + 1)))
 }
 

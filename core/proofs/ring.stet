@@ -59,9 +59,7 @@ pub proof fn rings_are_laid_out(rings: [Ring], forgotten: Bucket, recorded: [Rea
       forgotten.readings.count_of(each)
         == if each.time < oldest_time(rings) { recorded.count_of(each) } else { 0 }
     } by {
-      prove every ring in rings { each.time >= ring.start or ring.copies_of(each) == 0 } by {
-        ring_copies(ring, each)
-      }
+      prove every ring in rings { each.time >= ring.start or ring.copies_of(each) == 0 }
     }
   }
 }
@@ -124,10 +122,6 @@ proof fn ring_is_laid_out(ring: Ring, recorded: [Reading], end: Int) {
       only_one_bucket(ring, place, each)
     }
   }
-
-  prove every each in recorded { not ring.time_at(ring.size()) <= each.time < end } by {
-    ring_copies(ring, each)
-  }
 }
 
 proof fn only_one_bucket(ring: Ring, place: Int, each: Reading) {
@@ -145,13 +139,5 @@ proof fn only_one_bucket(ring: Ring, place: Int, each: Reading) {
     prove every other in 0..ring.slots.size {
       other == slot or ring.slots[other].readings.count_of(each) == 0
     }
-  }
-}
-
-// A ring only has readings from its own stretch of time.
-proof fn ring_copies(ring: Ring, each: Reading) {
-  claim ring.start <= each.time < ring.time_at(ring.size()) or ring.copies_of(each) == 0
-  claim every time: Int {
-    if ring.is_before(time) and each.time >= time { ring.copies_of(each) == 0 }
   }
 }
