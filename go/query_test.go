@@ -125,6 +125,16 @@ func TestRatesAcrossAResetAndAGap(t *testing.T) {
 	wantEqual(t, rates, []string{"0 0s NaN 0 true", "50 10s 5 0 true", "30 10s 3 1 true", "216 1m48s 2 0 false"})
 }
 
+func TestALateReadingInTheSameMicrosecondIsNotAReset(t *testing.T) {
+	history := newHistory(t, Counter)
+	record(t, history, second(0), 1_000_000)
+	record(t, history, second(10).Add(700*time.Nanosecond), 1_000_002)
+	record(t, history, second(10).Add(200*time.Nanosecond), 1_000_001)
+
+	rate := query(t, history, second(10), second(20)).Points[0].Figures.Rate
+	wantEqual(t, fmt.Sprint(rate.Increase, rate.Resets, rate.Exact), "2 0 true")
+}
+
 // Later queries reuse the memory that this answer was made in. test/hosts.sh also runs this under
 // the address sanitizer, which stops at any read of freed memory.
 func TestAnAnswerOutlivesItsHistory(t *testing.T) {
