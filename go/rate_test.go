@@ -1,0 +1,116 @@
+package metrichistory
+
+import (
+	"math/rand/v2"
+	"slices"
+	"sync"
+	"testing"
+	"time"
+)
+
+type reading struct {
+	at    time.Time
+	value int64
+}
+
+// drawCounter returns a counter's readings in the order that they arrive. They're from a nanosecond
+// to hours apart, and some have the same time. Half of the counters never reset.
+func drawCounter(random *rand.Rand) []reading {
+	at := start.AddDate(-60*random.IntN(2), 0, 0) // This is on either side of 1970.
+	mayReset := random.IntN(2) == 0
+	value := int64(1_000_000)
+	readings := make([]reading, 1+random.IntN(60))
+	for i := range readings {
+		at = at.Add(time.Duration(random.Int64N(1 << random.IntN(46))))
+		if mayReset && random.IntN(8) == 0 {
+			value = 0
+		}
+		value += random.Int64N(100)
+		readings[i] = reading{at, value}
+	}
+	for range random.IntN(len(readings)) {
+		from := random.IntN(len(readings))
+		to := min(from+1+random.IntN(3), len(readings)-1)
+		readings[from], readings[to] = readings[to], readings[from]
+	}
+	return readings
+}
+
+// growthIn works out a point's growth from the times that the caller gave, without rounding them.
+func growthIn(point Point, readings []reading) (increase, resets int64) {
+	sorted := slices.Clone(readings)
+	slices.SortStableFunc(sorted, func(a, b reading) int { return a.at.Compare(b.at) })
+	for i := 1; i < len(sorted); i++ {
+		before, next := sorted[i-1], sorted[i]
+		switch {
+		case next.at.Before(point.Start) || !next.at.Before(point.End):
+		case next.value < before.value:
+			increase, resets = increase+next.value, resets+1
+		default:
+			increase += next.value - before.value
+		}
+	}
+	return increase, resets
+}
+
+// A rate is never too high, and it's right if it says that it's exact or the counter didn't reset.
+func wantTrueRates(t *testing.T, answer Answer, readings []reading) {
+	t.Helper()
+	for _, point := range answer.Points {
+		if point.Status != Present {
+			continue
+		}
+		rate := point.Figures.Rate
+		increase, resets := growthIn(point, readings)
+		isTooHigh := rate.Increase.Int64() > increase || rate.Resets > resets
+		isRight := rate.Increase.Int64() == increase && rate.Resets == resets
+		if isTooHigh || !isRight && (rate.Exact || resets == 0) {
+			t.Fatalf("got %+v, but it grew by %d with %d resets", *rate, increase, resets)
+		}
+	}
+}
+
+func TestRatesFollowTheTimesThatWereGiven(t *testing.T) {
+	random := rand.New(rand.NewPCG(1, 2))
+	for range 500 {
+		history := newHistory(t, Counter)
+		readings := drawCounter(random)
+		for _, each := range readings {
+			record(t, history, each.at, each.value)
+		}
+		for range 5 {
+			from := readings[random.IntN(len(readings))].at
+			wantTrueRates(t, query(t, history, from, now), readings)
+		}
+		history.Close()
+	}
+}
+
+// Each goroutine takes its time and its value together, and then races the others to record them.
+func TestGoroutinesShareACounter(t *testing.T) {
+	history := newHistory(t, Counter)
+	var group sync.WaitGroup
+	var mutex sync.Mutex
+	var readings []reading
+	take := func() reading {
+		mutex.Lock()
+		defer mutex.Unlock()
+		n := int64(len(readings))
+		readings = append(readings, reading{start.Add(time.Duration(n * 50)), 1_000_000 + n})
+		return readings[n]
+	}
+	for range 8 {
+		group.Add(1)
+		go func() {
+			defer group.Done()
+			for range 2000 {
+				each := take()
+				if err := history.Record(each.at, each.value); err != nil {
+					t.Error(err)
+				}
+			}
+		}()
+	}
+	group.Wait()
+	wantTrueRates(t, query(t, history, start, now), readings)
+}
