@@ -20,7 +20,8 @@
 7. However long the daemon runs, the history's memory doesn't grow.
 
 ## Other rules
-- Times are rounded down to microseconds, and have to be within about 36,000 years of 1970.
+- Times are rounded down to microseconds, and have to be within about 36,000 years of 1970. A
+  counter's readings are still put in order by the nanosecond.
 - Buckets begin at multiples of their width from 1970 in UTC, whatever the local time zone.
 - It's the newest reading that ages a history, and not the clock, so an idle one keeps its detail.
 - A tier may hold readings for longer than its `Keep`, by up to one bucket of the next tier.

@@ -57,7 +57,7 @@ Make one history for each metric. Any number of goroutines may share it. `go doc
 describes each field.
 
 - **Tiers.** By default, buckets are 10 s wide for an hour, 1 minute for a day, 15 minutes for a
-  week, 1 hour for 31 days and 6 hours for 366 days. That takes 2.6 MB for a gauge and 0.8 MB for a
+  week, 1 hour for 31 days and 6 hours for 366 days. That takes 2.7 MB for a gauge and 0.8 MB for a
   counter, all allocated by `New`. `Config` sets the tiers and the histogram's edges.
 - **Resolution.** An answer has one: that of the widest bucket with readings in the range. The range
   is widened to multiples of it.

@@ -5,7 +5,7 @@ import ./core/answer { Answer, Range, answer, recent_ranges_are_fine }
 import ./core/bucket { Bucket }
 import ./core/config { Config, ConfigProblem }
 import ./core/histogram { Quantile }
-import ./core/reading { Kind, Reading, Time, newest_time, time_limit }
+import ./core/reading { Kind, Nanos, Reading, Time, newest_time, time_limit }
 import ./core/ring {
   Ring, are_before, are_in_order, copies_in, copies_split, finest_for, have_histograms,
   have_same_tiers, oldest_time, rings_are_laid_out, tiers_follow, widths_nest,
@@ -76,8 +76,10 @@ export fn History.new(config: Config) -> History fails ConfigProblem {
 export fn explain(problem: ConfigProblem) -> Text { "{problem}" }
 
 // Adds a reading to the bucket for its own time. `now` is the caller's clock, and only serves to
-// refuse a reading from the future. It's the newest reading that ages the others.
-export fn History.record(edit self, time: Int, value: Int, now: Int) fails Refusal {
+// refuse a reading from the future. It's the newest reading that ages the others. `nanos` is what
+// was rounded off its time.
+export fn History.record(edit self, time: Int, value: Int, now: Int, nanos: Nanos = 0)
+    fails Refusal {
   claim never allocates
   claim if fails { identical(self, old self) }
 
@@ -93,23 +95,24 @@ export fn History.record(edit self, time: Int, value: Int, now: Int) fails Refus
 
   claim @kind == old @kind and @edges == old @edges and @max_lead == old @max_lead
   claim have_same_tiers(@rings, old @rings)
-  claim if succeeds { @recorded == old @recorded + [Reading { time, value }] }
+  claim if succeeds {
+    @recorded == old @recorded + [Reading { time, nanos, value }]
+  }
 
   // It goes into a ring, and not straight to what's forgotten.
   claim if succeeds {
-    @rings.any(ring => ring.copies_of(Reading { time, value }) > 0)
+    @rings.any(ring => ring.copies_of(Reading { time, nanos, value }) > 0)
   }
 
   // The new reading is counted once, and whatever is folded, no other is lost or counted twice.
   claim if succeeds {
     every each: Reading {
       @copies_of(each)
-        == (old self).copies_of(each)
-          + if each.time == time and each.value == value { 1 } else { 0 }
+        == (old self).copies_of(each) + if each == Reading { time, nanos, value } { 1 } else { 0 }
     }
   }
 
-  reading = Reading { time: Time.of(time) else fail :time_out_of_range, value }
+  reading = Reading { time: Time.of(time) else fail :time_out_of_range, nanos, value }
   if @refusal(reading, now) is some(refusal) { fail refusal }
 
   // The widest goes first, so that each ring has room for what the finer ones fold into it.

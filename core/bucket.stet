@@ -54,7 +54,8 @@ pub fn Bucket.add(edit self, kind: Kind, edges: [Int], reading: Reading) {
   @histogram.add(edges, reading.value)
   @readings = proof_only(@readings + [reading])
   if kind == :counter {
-    @trace = extended(@trace, Trace.of(Sample { time: reading.time, level: reading.value }))
+    sample = Sample { time: reading.time, nanos: reading.nanos, level: reading.value }
+    @trace = extended(@trace, Trace.of(sample))
   }
 }
 

@@ -1,9 +1,12 @@
 // How much a counter grew, worked out from readings of it that drop when it resets.
 
-import ./reading { Time }
+import ./reading { Nanos, Time }
 
 pub type Level = Int where it >= 0
-pub data Sample { time: Time, level: Level }
+pub data Sample { time: Time, nanos: Nanos = 0, level: Level }
+
+// Two samples in the wrong order would look like a reset, so even a nanosecond counts.
+fn Sample.is_before(self, other: Sample) -> Bool { (@time, @nanos) < (other.time, other.nanos) }
 
 pub data Growth {
   increase: i128 where it >= 0 = 0,
@@ -13,7 +16,7 @@ pub data Growth {
 }
 
 // What's kept of a run of samples: its two ends, and the growth between them.
-pub data Trace { first: Sample, last: Sample, growth: Growth } where first.time <= last.time
+pub data Trace { first: Sample, last: Sample, growth: Growth } where not last.is_before(first)
 
 // The growth from the reading at `since` to the one at `until`.
 pub data Rate {
@@ -52,20 +55,20 @@ pub fn Trace.merged(self, other: Trace) -> Trace {
   claim result.growth.increase >= max(@growth.increase, other.growth.increase)
   claim result.growth.resets >= max(@growth.resets, other.growth.resets)
 
-  if other.first.time < @first.time { join(other, self) } else { join(self, other) }
+  if other.first.is_before(@first) { join(other, self) } else { join(self, other) }
 }
 
 fn join(early: Trace, late: Trace) -> Trace {
-  require early.first.time <= late.first.time
+  require not late.first.is_before(early.first)
 
-  if early.last.time <= late.first.time {
+  if not late.first.is_before(early.last) {
     growth = early.growth.plus(step(early.last, late.first)).plus(late.growth)
     return Trace { first: early.first, last: late.last, growth }
   }
 
   // The runs overlap, and the samples that would interleave are gone. Leaving samples out can only
   // hide growth, so each of these two paths gives a lower bound.
-  last = if early.last.time > late.last.time { early.last } else { late.last }
+  last = if late.last.is_before(early.last) { early.last } else { late.last }
   via_late = step(early.first, late.first).plus(late.growth).plus(step(late.last, last))
   growth = Growth {
     increase: max(early.growth.increase, via_late.increase),

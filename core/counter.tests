@@ -30,6 +30,12 @@ test "readings at the same time count in the order that they arrived" {
   expect trace_of([(1, 900), (1, 0), (1, 5)]).growth == Growth { increase: 5, resets: 1 }
 }
 
+test "nanoseconds put readings in order" {
+  first = Trace.of(Sample { time: 1, nanos: 200, level: 900 })
+  second = Trace.of(Sample { time: 1, nanos: 700, level: 901 })
+  expect second.merged(first).growth == Growth { increase: 1 }
+}
+
 test "a rate is measured from the reading before" {
   trace = trace_of([(10_000_000, 30)])
   expect trace.rate(none).per_second is none

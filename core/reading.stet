@@ -6,7 +6,10 @@ pub const time_limit = 1 << 60
 // Microseconds since 1970.
 pub type Time = Int where -time_limit <= it <= time_limit
 
-pub data Reading { time: Time, value: Int }
+// Nanoseconds past a Time. They only serve to put a counter's readings in order.
+pub type Nanos = Int where 0 <= it < 1000
+
+pub data Reading { time: Time, nanos: Nanos = 0, value: Int }
 
 // The time of the newest reading. If there are none, it's the earliest time that one could have.
 pub spec fn newest_time(readings: [Reading]) -> Time {

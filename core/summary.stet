@@ -29,7 +29,7 @@ pub spec fn Summary.describes(self, readings: [Reading]) -> Bool {
 pub fn Summary.of(reading: Reading) -> Summary {
   claim result.describes([reading])
 
-  Reading { time, value } = reading
+  Reading { time, value, .. } = reading
   Summary { count: 1, total: value, min: value, max: value, earliest: time, latest: time }
 }
 

@@ -149,6 +149,7 @@ func (h *History) Record(at time.Time, value int64) error {
 	if !atOK || !nowOK {
 		return ErrTimeRange
 	}
+	nanos := C.int64_t(at.Nanosecond() % 1000)
 
 	h.mutex.Lock()
 	defer h.mutex.Unlock()
@@ -159,7 +160,7 @@ func (h *History) Record(at time.Time, value int64) error {
 	var result C.metrichistory_NothingOrRefusal
 	if _, err := call(func() C.metrichistory_TryStatus {
 		return C.metrichistory_try_History_record(
-			&h.state.heap, &h.state.history, micros, C.int64_t(value), now, &result)
+			&h.state.heap, &h.state.history, micros, C.int64_t(value), now, nanos, &result)
 	}); err != nil {
 		h.release() // A call that stops frees its heap, so nothing may read the history again.
 		return err

@@ -96,7 +96,7 @@ func TestAHistoryThatIsDroppedIsFreed(t *testing.T) {
 
 // This also shows that the tests above can see the library's memory.
 func TestBytesIsWhatAHistoryHolds(t *testing.T) {
-	for kind, documented := range map[Kind]int64{Gauge: 2_600_000, Counter: 800_000} {
+	for kind, documented := range map[Kind]int64{Gauge: 2_700_000, Counter: 800_000} {
 		before := malloc.InUse()
 		bytes := int64(newHistory(t, kind).Bytes())
 		held := malloc.InUse() - before
