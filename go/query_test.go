@@ -86,6 +86,17 @@ func TestPercentilesRoundToTheNearest(t *testing.T) {
 	}
 }
 
+func TestAPercentileWithManyDecimalsIsWithinItsBounds(t *testing.T) {
+	history := newHistory(t, Gauge)
+	record(t, history, start, 1, 10, 1000)
+	for percentile, want := range map[float64]int64{66.66666: 10, 33.33334: 10} {
+		bounds := query(t, history, start, second(1), percentile).Points[0].Figures.Percentiles[0]
+		if want < bounds.Low || bounds.High < want {
+			t.Errorf("percentile %v is %d, but its bounds are %v", percentile, want, bounds)
+		}
+	}
+}
+
 // Before 1970, rounding down isn't rounding toward zero.
 func TestTimesRoundDownToMicroseconds(t *testing.T) {
 	for _, edge := range []time.Time{start, time.Date(1960, 1, 1, 0, 0, 0, 0, time.UTC)} {
