@@ -1,0 +1,57 @@
+package metrichistory
+
+import (
+	"math/big"
+	"math/rand/v2"
+	"strconv"
+	"testing"
+	"time"
+)
+
+// trueRank is the nearest rank of a percentile as its caller would write it, with no rounding.
+func trueRank(percentile float64, count int64) int64 {
+	share, _ := new(big.Rat).SetString(strconv.FormatFloat(percentile, 'f', -1, 64))
+	share.Mul(share, big.NewRat(count, 100))
+	rank := int64(1)
+	for big.NewRat(rank, 1).Cmp(share) < 0 {
+		rank++
+	}
+	return rank
+}
+
+// The readings are 1, 2, 3 and so on, with an edge at each, so bounds that are one rank out show.
+// That's likeliest near a percentile where the rank changes, so that's where they're drawn.
+func TestEveryPercentileIsWithinItsBounds(t *testing.T) {
+	random := rand.New(rand.NewPCG(3, 4))
+	config := Config{Tiers: []Tier{{time.Hour, time.Hour}}, Now: func() time.Time { return now }}
+	for edge := range int64(50) {
+		config.Edges = append(config.Edges, edge+1)
+	}
+	history, err := New(config)
+	wantError(t, err, nil)
+	defer history.Close()
+
+	for _, count := range config.Edges {
+		record(t, history, start, count)
+		var percentiles []float64
+		for range 100 {
+			change := 100 * float64(random.Int64N(count+1)) / float64(count)
+			near := min(max(change+random.NormFloat64()*1e-4, 0), 100)
+			short, _ := strconv.ParseFloat(strconv.FormatFloat(near, 'f', 4, 64), 64)
+			percentiles = append(percentiles, short, near, change)
+		}
+
+		found := query(t, history, start, second(1), percentiles...).Points[0].Figures.Percentiles
+		wantEqual(t, len(found), len(percentiles))
+		for at, bounds := range found {
+			want := trueRank(percentiles[at], count)
+			widest := int64(1)
+			if isShort := at%3 == 0; isShort {
+				widest = 0
+			}
+			if want < bounds.Low || bounds.High < want || bounds.High-bounds.Low > widest {
+				t.Fatalf("percentile %v of %d is %d, but its bounds are %v", percentiles[at], count, want, bounds)
+			}
+		}
+	}
+}
