@@ -63,6 +63,8 @@ describes each field.
   is widened to multiples of it.
 - **Gaps.** A stretch with no readings is one `Missing` point. One whose readings have aged out of
   the last tier is `Expired`.
+- **Percentiles.** One with more than four decimal places, such as `200.0 / 3`, gets bounds that
+  cover the nearest four-place percentile on each side. So an edge may divide those bounds.
 - **Counters.** A `Counter`'s points have a `Rate`. A drop is a reset to zero. Growth is measured
   from the reading before the point, so a gap doesn't cause a spike. If a late reading lands between
   two others in one bucket, the rate is marked as a lower bound.

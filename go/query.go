@@ -91,7 +91,8 @@ type Rate struct {
 }
 
 // Query describes the times from start up to, but not including, end. Percentiles go from 0 to 100,
-// are rounded to four decimal places, and follow the nearest-rank definition.
+// and follow the nearest-rank definition. One with more than four decimal places gets bounds that
+// cover the nearest four-place percentile on each side of it.
 func (h *History) Query(start, end time.Time, percentiles ...float64) (Answer, error) {
 	if !end.After(start) {
 		return Answer{}, ErrEmptyRange
@@ -102,12 +103,14 @@ func (h *History) Query(start, end time.Time, percentiles ...float64) (Answer, e
 		return Answer{}, ErrTimeRange
 	}
 
-	quantiles := make([]C.int64_t, len(percentiles))
-	for at, percentile := range percentiles {
+	// Each percentile is asked for as a pair of quantiles, whose bounds convertFigures joins.
+	var quantiles []C.int64_t
+	for _, percentile := range percentiles {
 		if !(0 <= percentile && percentile <= 100) {
 			return Answer{}, ErrPercentile
 		}
-		quantiles[at] = C.int64_t(math.Round(percentile * 1e4))
+		below, above := quantilesAround(percentile)
+		quantiles = append(quantiles, below, above)
 	}
 
 	// The answer has a heap of its own, so queries can run side by side, and can't harm the history.
@@ -127,6 +130,19 @@ func (h *History) Query(start, end time.Time, percentiles ...float64) (Answer, e
 		points[at] = convertPoint(point)
 	}
 	return Answer{time.Duration(answer.resolution) * time.Microsecond, points}, nil
+}
+
+// quantilesAround returns the nearest millionths at or below a percentile, and at or above it.
+func quantilesAround(percentile float64) (below, above C.int64_t) {
+	nearest := math.Round(percentile * 1e4)
+	below, above = C.int64_t(nearest), C.int64_t(nearest)
+	// Dividing gives just the float that 0.57 is, where 0.57 * 1e4 isn't a whole number.
+	if nearest/1e4 > percentile {
+		below--
+	} else if nearest/1e4 < percentile {
+		above++
+	}
+	return below, above
 }
 
 func (h *History) query(
@@ -176,8 +192,8 @@ func convertFigures(from *C.metrichistory_Figures) *Figures {
 		Latest:   fromMicros(from.summary.latest),
 		AtMost:   slices.Clone(unsafe.Slice((*int64)(atMost.data), atMost.size)),
 	}
-	for _, bounds := range unsafe.Slice(from.percentiles.data, from.percentiles.size) {
-		figures.Percentiles = append(figures.Percentiles, Bounds{int64(bounds.low), int64(bounds.high)})
+	for pair := range slices.Chunk(unsafe.Slice(from.percentiles.data, from.percentiles.size), 2) {
+		figures.Percentiles = append(figures.Percentiles, Bounds{int64(pair[0].low), int64(pair[1].high)})
 	}
 	if from.rate.is_some {
 		figures.Rate = convertRate(from.rate.value)

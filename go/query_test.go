@@ -59,17 +59,17 @@ func TestFiguresAndGaps(t *testing.T) {
 }
 
 // With a million readings, each ten-thousandth of a percent has a rank of its own.
-func TestPercentilesRoundToTheNearest(t *testing.T) {
-	ranks := map[float64]int64{
-		50.00004: 500_000,
-		50.00006: 500_001,
-		99.99:    999_900,
-		0.57:     5_700, // As floats, 0.57 * 1e4 is a little under 5700,
-		0.07:     700,   // and 0.07 * 1e4 is a little over 700.
+func TestPercentilesGoByMillionths(t *testing.T) {
+	ranks := map[float64]Bounds{
+		50.00004: {500_000, 500_001},
+		50.00006: {500_000, 500_001},
+		99.99:    {999_900, 999_900},
+		0.57:     {5_700, 5_700}, // As floats, 0.57 * 1e4 is a little under 5700,
+		0.07:     {700, 700},     // and 0.07 * 1e4 is a little over 700.
 	}
 	config := Config{Tiers: []Tier{{time.Hour, time.Hour}}, Now: func() time.Time { return now }}
 	for _, rank := range ranks {
-		config.Edges = append(config.Edges, rank-1, rank)
+		config.Edges = append(config.Edges, rank.Low-1, rank.Low, rank.High)
 	}
 	history, err := New(config)
 	wantError(t, err, nil)
@@ -82,7 +82,7 @@ func TestPercentilesRoundToTheNearest(t *testing.T) {
 
 	for percentile, rank := range ranks {
 		figures := query(t, history, start, second(1), percentile).Points[0].Figures
-		wantEqual(t, figures.Percentiles, []Bounds{{rank, rank}})
+		wantEqual(t, figures.Percentiles, []Bounds{rank})
 	}
 }
 
