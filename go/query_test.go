@@ -194,6 +194,21 @@ func TestQueryLimits(t *testing.T) {
 	wantError(t, err, ErrClosed)
 }
 
+// Times from time.Now also have a monotonic reading, which falls behind the wall clock when that's
+// set or the machine sleeps. A test can do neither, but the two are read a varying moment apart.
+func TestARangeGoesByTheWallClock(t *testing.T) {
+	history := newHistory(t, Gauge)
+	for range 100_000 {
+		from, to := time.Now(), time.Now()
+		to = to.Add(-to.Sub(from)) // Their monotonic readings are now equal.
+		if from.UnixNano() < to.UnixNano() {
+			query(t, history, from, to)
+			return
+		}
+	}
+	t.Skip("this machine's two clocks never differ")
+}
+
 func countAndTotal(answer Answer) (count, total int64) {
 	for _, point := range answer.Points {
 		if point.Status == Present {
