@@ -94,7 +94,8 @@ type Rate struct {
 // and follow the nearest-rank definition. One with more than four decimal places gets bounds that
 // cover the nearest four-place percentile on each side of it.
 func (h *History) Query(start, end time.Time, percentiles ...float64) (Answer, error) {
-	if !end.After(start) {
+	// Round(0) drops the monotonic reading, since a history's times are those of the wall clock.
+	if !end.Round(0).After(start) {
 		return Answer{}, ErrEmptyRange
 	}
 	first, firstOK := toMicros(start)
