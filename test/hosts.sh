@@ -8,3 +8,14 @@ go vet ./...
 go test -count=1 ./...
 go test -count=1 -race -run Goroutines .
 ASAN_OPTIONS=detect_leaks=0 go test -count=1 -asan -skip AYear .  # memory_linux_test.go looks for leaks.
+
+# A daemon may vendor the package, which copies only the files that Go knows it needs.
+package=$PWD
+caller=$(mktemp -d)
+trap 'rm -rf "$caller"' EXIT
+cp demo/main.go "$caller"
+cd "$caller"
+go mod init caller
+go mod edit -require metrichistory@v0.0.0 -replace metrichistory="$package"
+go mod vendor
+go build -mod=vendor .
