@@ -16,7 +16,7 @@ package metrichistory
 import "C"
 
 import (
-	_ "embed"
+	"embed"
 	"errors"
 	"fmt"
 	"runtime"
@@ -25,10 +25,11 @@ import (
 	"unsafe"
 )
 
-// Go's build cache doesn't look at an archive in LDFLAGS. This makes it notice a new one.
+// Go's build cache doesn't look at an archive in LDFLAGS. This makes it notice a new one, and
+// has `go mod vendor` copy the library's files.
 //
-//go:embed lib/libmetrichistory.a
-var _ string
+//go:embed lib/*.a lib/*.c lib/*.h
+var _ embed.FS
 
 var (
 	ErrConfig          = errors.New("metrichistory: bad config")
