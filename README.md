@@ -95,12 +95,12 @@ Of the history:
   tier further. The last tier goes by its own buckets.
 - A reading is refused only if it's out of range, too far ahead, older than the last tier reaches or
   negative for a counter, and then nothing changes. A config or a query is refused only if it's
-  invalid.
+  invalid. The reason given for refusing a reading or a query is a true one.
 - The library allocates no memory when it records a reading, so a history never grows.
 
 ## Where the proofs stop
 - **Rates.** That a counter's points have a rate, and its size, times and count of resets, are only
-  tested, against a model that keeps every reading. So is which reason a refusal gives.
+  tested, against a model that keeps every reading. So is the reason given for a bad config.
 - **Calls that stop.** The proofs are about calls that return. Indexes and overflow are checked at run
   time, and are tested at the limits of times, spans and values. If one of those checks ever failed,
   the call would return `ErrStopped`, and in `Record` the history would be lost.

@@ -88,6 +88,11 @@ export fn History.record(edit self, time: Int, value: Int, now: Int, nanos: Nano
       and (old @rings).any(ring => ring.start <= time)
       and (old @kind == :gauge or value >= 0))
 
+  // A refusal's reason is a true one.
+  claim if fails :time_out_of_range { not -time_limit <= time <= time_limit }
+  claim if fails :in_the_future { time > now + @max_lead }
+  claim if fails :negative_counter { @kind == :counter and value < 0 }
+
   // No reading is too old while some tier still has to keep its time.
   claim if fails :too_old {
     every ring in @rings { time < newest_time(@recorded) - ring.keep }
@@ -154,6 +159,8 @@ export fn History.query(self, start: Int, end: Int, quantiles: [Quantile]) -> An
     fails QueryProblem {
   claim if succeeds { result.points.all(point => point.is_honest()) }
   claim succeeds == (-time_limit <= start < end <= time_limit + 1)
+  claim if fails :empty_range { end <= start }
+  claim if fails :time_out_of_range { start < -time_limit or end > time_limit + 1 }
   claim if succeeds { result.covers(Range { start, end }) }
 
   // A point's count, total, extremes, histogram and percentiles are those of its readings.
