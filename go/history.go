@@ -49,6 +49,14 @@ var refusals = map[C.metrichistory_Refusal]error{
 	C.metrichistory_Refusal_negative_counter:  ErrNegativeCounter,
 }
 
+// errorFor never returns nil, so a case that the library gains later can't pass for a success.
+func errorFor[Problem comparable](known map[Problem]error, problem Problem) error {
+	if err, ok := known[problem]; ok {
+		return err
+	}
+	return fmt.Errorf("metrichistory: the call was refused for an unknown reason, %v", problem)
+}
+
 // History is the history of one metric. Make one with New. Any number of goroutines may use it.
 type History struct {
 	now     func() time.Time
@@ -167,7 +175,7 @@ func (h *History) Record(at time.Time, value int64) error {
 		return err
 	}
 	if result.kind != C.metrichistory_NothingOrRefusal_ok {
-		return refusals[*(*C.metrichistory_Refusal)(unsafe.Pointer(&result.anon0))]
+		return errorFor(refusals, *(*C.metrichistory_Refusal)(unsafe.Pointer(&result.anon0)))
 	}
 	return nil
 }

@@ -69,6 +69,15 @@ func TestRefusals(t *testing.T) {
 	wantError(t, history.Record(now, 1), ErrClosed)
 }
 
+func TestARefusalThatGoDoesNotKnowIsStillAnError(t *testing.T) {
+	known := refusals
+	refusals = nil
+	defer func() { refusals = known }()
+	if newHistory(t, Counter).Record(now, -1) == nil {
+		t.Fatal("a refused reading was reported as recorded")
+	}
+}
+
 // In microseconds, both of these times wrap around to the present.
 func TestNoTimeWrapsIntoRange(t *testing.T) {
 	farPast, farFuture := time.Unix(now.Unix()-1<<58, 0), time.Unix(now.Unix()+1<<58, 0)

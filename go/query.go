@@ -163,7 +163,8 @@ func (h *History) query(
 		return nil, err
 	}
 	if result.kind != C.metrichistory_AnswerOrQueryProblem_ok {
-		return nil, queryProblems[*(*C.metrichistory_QueryProblem)(unsafe.Pointer(&result.anon0))]
+		problem := *(*C.metrichistory_QueryProblem)(unsafe.Pointer(&result.anon0))
+		return nil, errorFor(queryProblems, problem)
 	}
 	return (*C.metrichistory_Answer)(unsafe.Pointer(&result.anon0)), nil
 }
