@@ -1,14 +1,32 @@
 # Notes
 
 ## Open questions
+- **A clock that jumps forward.** If the daemon's own clock is set two years ahead for one reading,
+  that reading passes the check below and the whole history expires. Once the clock is corrected,
+  every reading is refused as too old, until the daemon makes a new history. Should a leap be refused
+  until the daemon confirms it? That would also hold up a machine that boots in 1970 or has slept.
+- **Counter readings with the same time.** They're taken in the order that they arrive, so 1,000,002
+  and then 1,000,001 is a reset, with a spike of a million that's marked exact. That's likely with
+  several writers and timestamps in whole seconds. Should such a drop be left out of the rate, and
+  the rate marked as a lower bound? A real reset would then wait for the next reading to show it.
 - **A reading dated in the future.** SPEC.md is silent, and one bad timestamp would age a year of
   history at once. So a reading that's further ahead of the daemon's clock than a set lead is
-  refused. Should it be held until its time comes instead?
+  refused. Should it be held until its time comes instead? And should a config be refused if that
+  lead is longer than its last tier keeps? One early reading can then expire all the others.
 - **A late counter reading that lands between two others in one bucket.** A bucket of fixed size
   can't keep its neighbors, so a reset that only this reading reveals may be missed. The increase
-  is then marked as a lower bound. Is that enough?
+  is then marked as a lower bound. It can be far too low: six hours with five resets, filled in late
+  between their first and last readings, show a sixth of their growth. Is that enough?
+- **A reset that leaves no drop.** A counter that resets and passes its old value before the next
+  reading isn't seen to reset, so its rate is too low, and is still marked exact. Should the daemon
+  be able to say that it restarted?
+- **Gaps among readings that have aged out.** SPEC.md says that a stretch with no readings is
+  missing, but fixed memory can't keep every old gap. So everything from the first to the last
+  reading that has aged out is expired, even an outage. Is that right?
 - **One resolution for each answer.** A range that crosses tiers is answered at the width of the
-  coarsest one, so that its points can be compared. Would operators rather have mixed widths?
+  coarsest one, so that its points can be compared. So is a range that only meets the empty end of
+  a wide bucket, and its point then has readings from outside the range. Would operators rather have
+  mixed widths?
 
 ## Rules that must always hold
 1. Folding never changes the count, total, minimum or maximum of my readings.
@@ -25,9 +43,7 @@
 - Buckets begin at multiples of their width from 1970 in UTC, whatever the local time zone.
 - It's the newest reading that ages a history, and not the clock, so an idle one keeps its detail.
 - A tier may hold readings for longer than its `Keep`, by up to one bucket of the next tier.
-- Readings with the same time all count, and a counter takes them in the order that they arrived.
+- Readings with the same time all count.
 - A counter's count, total, extremes and percentiles are of its raw readings.
-- A counter that resets and passes its old value before the next reading can't be seen to reset.
 - A range with no readings left in it is answered at the finest tier's resolution.
-- Everything from the first to the last reading that has aged out is expired, even the gaps between.
 - A history is only in memory, and doesn't outlive the daemon.

@@ -59,17 +59,20 @@ describes each field.
 - **Tiers.** By default, buckets are 10 s wide for an hour, 1 minute for a day, 15 minutes for a
   week, 1 hour for 31 days and 6 hours for 366 days. That takes 2.7 MB for a gauge and 0.8 MB for a
   counter, all allocated by `New`. `Config` sets the tiers and the histogram's edges.
-- **Resolution.** An answer has one: that of the widest bucket with readings in the range. The range
-  is widened to multiples of it.
+- **Resolution.** An answer has one: that of the widest bucket that has readings and reaches into
+  the range. The range is widened to multiples of it.
 - **Gaps.** A stretch with no readings is one `Missing` point. One whose readings have aged out of
   the last tier is `Expired`.
 - **Percentiles.** One with more than four decimal places, such as `200.0 / 3`, gets bounds that
   cover the nearest four-place percentile on each side. So an edge may divide those bounds.
 - **Counters.** A `Counter`'s points have a `Rate`. A drop is a reset to zero. Growth is measured
   from the reading before the point, so a gap doesn't cause a spike. If a late reading lands between
-  two others in one bucket, the rate is marked as a lower bound.
+  two others in one bucket, the rate is marked as a lower bound. If several goroutines record one
+  counter, each has to take its time and its value under one lock, with no two at the same time.
+  Otherwise a lower value can follow a higher one, and that's a reset.
 - **Refusals.** `Record` returns an error for a reading that's older than the last tier, more than
-  `MaxLead` (a minute) ahead of the clock, or negative for a counter.
+  `MaxLead` (a minute) ahead of the clock, or negative for a counter. The clock itself is trusted,
+  so if it jumps far ahead, the history expires.
 
 On a server core, `Record` takes about 0.3 µs, and a query for a year about 3 ms.
 
@@ -82,7 +85,7 @@ Of each answer to a query:
 - A point's count, total, minimum, maximum, first and last times and histogram are exactly those of
   all the readings recorded in its time, however late they came and however often they were folded.
 - Each true percentile of those readings is within the bounds given. The bounds are within the
-  minimum and maximum, and no edge divides them.
+  minimum and maximum, and no edge divides them. That's for percentiles of up to four decimal places.
 - A missing stretch has no readings, and a point with figures has some. Just the stretch from the
   first to the last reading that has aged out, widened to the resolution, is expired.
 - The resolution is that of the widest bucket with readings that reaches into the range, or else the
@@ -104,9 +107,10 @@ Of the history:
 - **Calls that stop.** The proofs are about calls that return. Indexes and overflow are checked at run
   time, and are tested at the limits of times, spans and values. If one of those checks ever failed,
   the call would return `ErrStopped`, and in `Record` the history would be lost.
-- **The Go package** is only tested. That includes its defaults, its rounding of times and
-  percentiles, `MaxBytes`, its locks, a year of readings in fixed memory, and that it frees all its C
-  memory and returns none of it. The tests for leaks need Linux with glibc 2.33 or later.
+- **The Go package** is only tested. That includes its defaults, its rounding of times, the bounds
+  of percentiles with more decimal places, `MaxBytes`, its locks, a year of readings in fixed memory,
+  and that it frees all its C memory and returns none of it. The tests for leaks need Linux with
+  glibc 2.33 or later.
 
 To check all of this, run `stet prove --thorough` and `stet test --thorough --scripts`. The script
 also runs Go tests under the race detector and the address sanitizer.
