@@ -24,9 +24,9 @@
   missing, but fixed memory can't keep every old gap. So everything from the first to the last
   reading that has aged out is expired, even an outage. Is that right?
 - **One resolution for each answer.** A range that crosses tiers is answered at the width of the
-  coarsest one, so that its points can be compared. So is a range that only meets the empty end of
-  a wide bucket, and its point then has readings from outside the range. Would operators rather have
-  mixed widths?
+  coarsest one, so that its points can be compared. That holds even if the range only meets the
+  empty end of a wide bucket, whose point then shows readings from outside the range. Would operators
+  rather have mixed widths?
 
 ## Rules that must always hold
 1. Folding never changes the count, total, minimum or maximum of my readings.
