@@ -20,6 +20,7 @@ pub type History {
   kind: Kind,
   edges: List<Int>,
   max_lead: Int,
+  max_leap: Int,
   // From the finest to the widest. Each has the time from its start to that of the one before it.
   rings: List<Ring>,
   // All that has aged out of the widest ring.
@@ -47,7 +48,10 @@ export fn History.new(config: Config) -> History fails ConfigProblem {
 
   claim if succeeds { result.recorded.is_empty() }
   claim if succeeds { result.kind == config.kind and result.edges == config.edges }
-  claim if succeeds { result.max_lead == config.max_lead }
+  claim if succeeds {
+    result.max_lead == config.max_lead and result.max_leap == config.max_leap
+  }
+
   claim if succeeds {
     result.rings.size == config.tiers.size and every at, tier in config.tiers {
       result.rings[at].width == tier.width and result.rings[at].keep == tier.keep
@@ -56,7 +60,7 @@ export fn History.new(config: Config) -> History fails ConfigProblem {
 
   config.check()
 
-  Config { kind, tiers, edges, max_lead } = config
+  Config { kind, tiers, edges, max_lead, max_leap } = config
   var rings = List<Ring>()
   for at, tier in tiers {
     invariant every each: Reading { rings.sum(ring => ring.copies_of(each)) == 0 }
@@ -69,7 +73,7 @@ export fn History.new(config: Config) -> History fails ConfigProblem {
     rings.push(Ring.new(tier.width, tier.keep, wider.width, edges))
   }
 
-  History { kind, edges, max_lead, rings, forgotten: Bucket.new(edges) }
+  History { kind, edges, max_lead, max_leap, rings, forgotten: Bucket.new(edges) }
 }
 
 // Returns a problem's message, for a caller in another language.
@@ -99,6 +103,7 @@ export fn History.record(edit self, time: Int, value: Int, now: Int, nanos: Nano
   }
 
   claim @kind == old @kind and @edges == old @edges and @max_lead == old @max_lead
+  claim @max_leap == old @max_leap
   claim have_same_tiers(@rings, old @rings)
   claim if succeeds {
     @recorded == old @recorded + [Reading { time, nanos, value }]

@@ -12,6 +12,7 @@ fn history_of(kind: Kind, readings: [(Int, Int)]) -> History {
     ],
     edges: [10, 100],
     max_lead: 5,
+    max_leap: 0,
   })
 
   for (time, value) in readings { history.record(time, value, time) }

@@ -14,6 +14,8 @@ pub data Config {
   edges: List<Int>,
   // How far a reading may be ahead of the caller's clock.
   max_lead: Int,
+  // How far a reading may be after the newest one, unless the caller confirms it. 0 means no limit.
+  max_leap: Int,
 }
 
 // A case's number is the position of the tier at fault.
@@ -23,6 +25,7 @@ pub type ConfigProblem =
   | not_a_multiple(Int)
   | keeps_less(Int)
   | negative_lead
+  | negative_leap
 
 pub ConfigProblem is Shown {
   fn text(self) -> Text {
@@ -32,6 +35,7 @@ pub ConfigProblem is Shown {
       :not_a_multiple(at) => "tier {at}'s width isn't a multiple of the one before"
       :keeps_less(at) => "tier {at} keeps less time than the one before"
       :negative_lead => "the lead can't be negative"
+      :negative_leap => "the leap can't be negative"
     }
   }
 }
@@ -39,6 +43,7 @@ pub ConfigProblem is Shown {
 pub spec fn Config.is_valid(self) -> Bool {
   not @tiers.is_empty()
     and @max_lead >= 0
+    and @max_leap >= 0
     and @tiers.all(tier => 1 <= tier.width <= 1 << 54 and 1 <= tier.keep <= 1 << 54)
     and every at in 1..@tiers.size {
       @tiers[at].width % @tiers[at - 1].width == 0 and @tiers[at - 1].keep <= @tiers[at].keep
@@ -50,6 +55,7 @@ pub fn Config.check(self) fails ConfigProblem {
 
   if @tiers.is_empty() { fail :no_tiers }
   if @max_lead < 0 { fail :negative_lead }
+  if @max_leap < 0 { fail :negative_leap }
 
   for at, tier in @tiers {
     if Span.of(tier.width) is none or Span.of(tier.keep) is none { fail :bad_span(at) }

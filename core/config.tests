@@ -1,9 +1,10 @@
-fn check(tiers: [(Int, Int)], max_lead: Int = 0) {
+fn check(tiers: [(Int, Int)], max_lead: Int = 0, max_leap: Int = 0) {
   Config {
     kind: :gauge,
     tiers: tiers.map(((width, keep)) => Tier { width, keep }),
     edges: [],
     max_lead,
+    max_leap,
   }.check()
 }
 
@@ -20,4 +21,5 @@ test "lengths of time have to be in range" {
   expect check([(bad, 10)]) fails :bad_span(0)
   expect check([(1, 1), (10, bad)]) fails :bad_span(1)
   expect check([(1, 1)], max_lead: -1) fails :negative_lead
+  expect check([(1, 1)], max_leap: -1) fails :negative_leap
 }

@@ -29,6 +29,9 @@ type Config struct {
 	Edges []int64
 	// A reading further ahead of Now than this is refused, since it would age all the others.
 	MaxLead time.Duration
+	// MaxLeap is how far a reading may be after the newest accepted one. It has to be whole
+	// microseconds. Zero means no limit.
+	MaxLeap time.Duration
 	// New fails if the history would take more memory than this. Zero means no limit.
 	MaxBytes uint64
 	// Now is the daemon's clock. If it's nil, time.Now is used.
@@ -49,6 +52,7 @@ func DefaultConfig(kind Kind) Config {
 			{Width: 6 * time.Hour, Keep: 366 * day},
 		},
 		MaxLead:  time.Minute,
+		MaxLeap:  35 * day,
 		MaxBytes: 256 << 20,
 	}
 	if kind == Gauge {

@@ -23,7 +23,9 @@ var documentedEdges = []int64{
 }
 
 func TestTheDefaultsAreAsDocumented(t *testing.T) {
-	want := Config{Kind: Counter, Tiers: documentedTiers, MaxLead: time.Minute, MaxBytes: 256 << 20}
+	want := Config{
+		Kind: Counter, Tiers: documentedTiers, MaxLead: time.Minute, MaxLeap: 35 * day, MaxBytes: 256 << 20,
+	}
 	wantEqual(t, DefaultConfig(Counter), want)
 	want.Kind, want.Edges = Gauge, documentedEdges
 	wantEqual(t, DefaultConfig(Gauge), want)

@@ -102,6 +102,11 @@ func convertConfig(config Config, pinner *runtime.Pinner) (C.metrichistory_Confi
 		return converted, fmt.Errorf("%w: there's no kind %d", ErrConfig, config.Kind)
 	}
 
+	if config.MaxLeap%time.Microsecond != 0 {
+		return converted, fmt.Errorf("%w: MaxLeap isn't in whole microseconds", ErrConfig)
+	}
+	converted.max_leap = C.int64_t(config.MaxLeap.Microseconds())
+
 	var tiers []C.metrichistory_Tier
 	for at, tier := range config.Tiers {
 		if tier.Width%time.Microsecond != 0 || tier.Keep%time.Microsecond != 0 {

@@ -40,6 +40,8 @@ func TestBadConfigs(t *testing.T) {
 		"tier 3 isn't in whole":           func(c *Config) { c.Tiers[3].Keep++ },
 		"has to be at least one":          func(c *Config) { c.Tiers, c.MaxBytes = nil, 1 },
 		"lead can't be negative":          func(c *Config) { c.MaxLead = -time.Second },
+		"leap can't be negative":          func(c *Config) { c.MaxLeap = -time.Second },
+		"MaxLeap isn't in whole":          func(c *Config) { c.MaxLeap = 500 },
 		"no kind 7":                       func(c *Config) { c.Kind = 7 },
 		"MaxBytes, which is 100000":       func(c *Config) { c.MaxBytes = 100000 },
 		"MaxBytes, which is 268435456": func(c *Config) {

@@ -147,7 +147,7 @@ fn run(kind: Kind, shape: [(Factor, Extra)], steps: [Step]) {
     tiers.push(Tier { width, keep })
   }
 
-  var history = History.new(Config { kind, tiers, edges, max_lead: 0 })
+  var history = History.new(Config { kind, tiers, edges, max_lead: 0, max_leap: 0 })
   var model = Model { kind, tiers }
   for step in steps {
     newest = model.readings.map(each => each.time).max() else -20
@@ -213,7 +213,7 @@ test "a history agrees with the model at its limits" (
     Tier { width: 15 * unit, keep: 16 * unit },
   ]
 
-  var history = History.new(Config { kind, tiers, edges, max_lead: Int.max_value() })
+  var history = History.new(Config { kind, tiers, edges, max_lead: Int.max_value(), max_leap: 0 })
   var model = Model { kind, tiers }
   for (units, micros, value) in arrivals {
     time = (origin + units * unit + micros).clamp(-time_limit, time_limit)
