@@ -102,6 +102,12 @@ export fn History.record(edit self, time: Int, value: Int, now: Int, nanos: Nano
     every ring in @rings { time < newest_time(@recorded) - ring.keep }
   }
 
+  // No reading moves the history on by more than `max_leap`, or ages any tier further than that.
+  claim if @max_leap > 0 and not (old @recorded).is_empty() {
+    spec furthest = newest_time(old @recorded) + @max_leap
+    newest_time(@recorded) <= furthest and @rings.all(ring => ring.start <= furthest - ring.keep)
+  }
+
   claim @kind == old @kind and @edges == old @edges and @max_lead == old @max_lead
   claim @max_leap == old @max_leap
   claim have_same_tiers(@rings, old @rings)
