@@ -1,10 +1,6 @@
 # Notes
 
 ## Open questions
-- **A clock that jumps forward.** If the daemon's own clock is set two years ahead for one reading,
-  that reading passes the check below and the whole history expires. Once the clock is corrected,
-  every reading is refused as too old, until the daemon makes a new history. Should a leap be refused
-  until the daemon confirms it? That would also hold up a machine that boots in 1970 or has slept.
 - **Counter readings with the same time.** They're taken in the order that they arrive, so 1,000,002
   and then 1,000,001 is a reset, with a spike of a million that's marked exact. That's likely with
   several writers and timestamps in whole seconds. Should such a drop be left out of the rate, and
@@ -36,6 +32,8 @@
 5. An answer has the finest resolution that's still available, and says which that is.
 6. The true percentile is always within the bounds that I'm given.
 7. However long the daemon runs, the history's memory doesn't grow.
+8. Unless I confirm it, no reading moves my history on by more than `MaxLeap`, and a refused one
+   changes nothing.
 
 ## Other rules
 - Times are rounded down to microseconds, and have to be within about 36,000 years of 1970. A

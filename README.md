@@ -71,10 +71,33 @@ describes each field.
   counter, each has to take its time and its value under one lock, with no two at the same time.
   Otherwise a lower value can follow a higher one, and that's a reset.
 - **Refusals.** `Record` returns an error for a reading that's older than the last tier, more than
-  `MaxLead` (a minute) ahead of the clock, or negative for a counter. The clock itself is trusted,
-  so if it jumps far ahead, the history expires.
+  `MaxLead` (a minute) ahead of the clock, negative for a counter, or a leap.
 
 On a server core, `Record` takes about 0.3 µs, and a query for a year about 3 ms.
+
+## When the clock leaps
+A history can't tell a wrong clock from a long sleep. So `Record` returns `ErrLeap` for a reading
+that's more than `MaxLeap` after the newest accepted one, unless another refusal applies. `MaxLeap`
+is 35 days by default, and zero means no limit.
+
+If the time really passed, every new reading is a leap until the daemon confirms one with
+`RecordLeap`. That happens when a machine boots in 1970, records a little and then has its clock set:
+```go
+synced := clockIsSynced() // Your own check, such as asking NTP. Make it before you read the clock.
+at := time.Now()
+err := history.Record(at, value)
+if errors.Is(err, metrichistory.ErrLeap) && synced {
+	err = history.RecordLeap(at, value) // The readings from 1970 expire, and Record works again.
+}
+if err != nil {
+	log.Print(err)
+}
+```
+Don't confirm every leap, since that's the same as having no limit.
+
+A smaller leap and the first reading are still trusted. If the clock is 34 days ahead for one
+reading, the history ages by 34 days, and true readings go into wide buckets until time catches up.
+If it's two years ahead for the first reading, true ones are too old, and you need a new history.
 
 ## What's proved
 These hold for any config and any readings, in any order. They're claims on `History` and its
@@ -96,9 +119,12 @@ Of each answer to a query:
 Of the history:
 - Each tier reaches back its `Keep` from the newest reading, and less than one bucket of the next
   tier further. The last tier goes by its own buckets.
-- A reading is refused only if it's out of range, too far ahead, older than the last tier reaches or
-  negative for a counter, and then nothing changes. A config or a query is refused only if it's
-  invalid. The reason given for refusing a reading or a query is a true one.
+- A reading is refused only if it's out of range, too far ahead, older than the last tier reaches,
+  negative for a counter or an unconfirmed leap, and then nothing changes. A config or a query is
+  refused only if it's invalid. The reason given for refusing a reading or a query is a true one, and
+  is a leap only if there's no other.
+- If there's a `MaxLeap`, no reading after the first moves the history on by more than that, unless
+  it's confirmed.
 - The library allocates no memory when it records a reading, so a history never grows.
 
 ## Where the proofs stop

@@ -12,7 +12,7 @@ import ./core/ring {
 }
 
 // Why a reading wasn't recorded.
-pub type Refusal = time_out_of_range | in_the_future | too_old | negative_counter
+pub type Refusal = time_out_of_range | in_the_future | too_old | negative_counter | leap
 
 pub type QueryProblem = time_out_of_range | empty_range
 
@@ -21,6 +21,8 @@ pub type History {
   edges: List<Int>,
   max_lead: Int,
   max_leap: Int,
+  // The time of the newest reading that was accepted.
+  newest: Time? = none,
   // From the finest to the widest. Each has the time from its start to that of the one before it.
   rings: List<Ring>,
   // All that has aged out of the widest ring.
@@ -28,6 +30,10 @@ pub type History {
   // Every reading that was ever accepted. It's only for claims, and takes no memory.
   recorded: ProofOnly<List<Reading>> = proof_only([]),
 }
+  claim match @newest {
+    some(time) => not @recorded.is_empty() and time == newest_time(@recorded)
+    none => @recorded.is_empty()
+  }
   claim widths_nest(@rings) and tiers_follow(@rings)
   claim every ring in @rings { ring.is_aged_to(newest_time(@recorded)) }
   claim every each: Reading {
@@ -38,6 +44,11 @@ pub type History {
 
 // How many times this reading is counted, in all of the history's buckets.
 spec fn History.copies_of(self, reading: Reading) -> Int { copies_in(@rings, @forgotten, reading) }
+
+// Whether this time is more than `max_leap` after every reading. The first is never a leap.
+spec fn History.is_leap(self, time: Int) -> Bool {
+  @max_leap > 0 and not @recorded.is_empty() and time > newest_time(@recorded) + @max_leap
+}
 
 // Makes an empty history, with all the memory that it will ever hold.
 export fn History.new(config: Config) -> History fails ConfigProblem {
@@ -81,29 +92,41 @@ export fn explain(problem: ConfigProblem) -> Text { "{problem}" }
 
 // Adds a reading to the bucket for its own time. `now` is the caller's clock, and only serves to
 // refuse a reading from the future. It's the newest reading that ages the others. `nanos` is what
-// was rounded off its time.
-export fn History.record(edit self, time: Int, value: Int, now: Int, nanos: Nanos = 0)
-    fails Refusal {
+// was rounded off its time. `may_leap` lifts `max_leap` for this reading alone.
+export fn History.record(
+  edit self,
+  time: Int,
+  value: Int,
+  now: Int,
+  nanos: Nanos = 0,
+  may_leap: Bool = false,
+) fails Refusal {
   claim never allocates
   claim if fails { identical(self, old self) }
 
-  claim succeeds
-    == (-time_limit <= time <= min(time_limit, now + old @max_lead)
-      and (old @rings).any(ring => ring.start <= time)
-      and (old @kind == :gauge or value >= 0))
+  spec is_acceptable = -time_limit <= time <= min(time_limit, now + old @max_lead)
+    and (old @rings).any(ring => ring.start <= time)
+    and (old @kind == :gauge or value >= 0)
+
+  claim succeeds == (is_acceptable and (may_leap or not (old self).is_leap(time)))
 
   // A refusal's reason is a true one.
   claim if fails :time_out_of_range { not -time_limit <= time <= time_limit }
   claim if fails :in_the_future { time > now + @max_lead }
   claim if fails :negative_counter { @kind == :counter and value < 0 }
+  claim if fails :leap { @is_leap(time) and not may_leap }
+
+  // A leap is only given as the reason if there's no other.
+  claim if fails :leap { is_acceptable }
 
   // No reading is too old while some tier still has to keep its time.
   claim if fails :too_old {
     every ring in @rings { time < newest_time(@recorded) - ring.keep }
   }
 
-  // No reading moves the history on by more than `max_leap`, or ages any tier further than that.
-  claim if @max_leap > 0 and not (old @recorded).is_empty() {
+  // Unless it's confirmed, no reading moves the history on by more than `max_leap`, or ages any
+  // tier further than that.
+  claim if not may_leap and @max_leap > 0 and not (old @recorded).is_empty() {
     spec furthest = newest_time(old @recorded) + @max_leap
     newest_time(@recorded) <= furthest and @rings.all(ring => ring.start <= furthest - ring.keep)
   }
@@ -129,7 +152,7 @@ export fn History.record(edit self, time: Int, value: Int, now: Int, nanos: Nano
   }
 
   reading = Reading { time: Time.of(time) else fail :time_out_of_range, nanos, value }
-  if @refusal(reading, now) is some(refusal) { fail refusal }
+  if @refusal(reading, now, may_leap) is some(refusal) { fail refusal }
 
   // The widest goes first, so that each ring has room for what the finer ones fold into it.
   for at in reverse 0..@rings.size {
@@ -154,14 +177,24 @@ export fn History.record(edit self, time: Int, value: Int, now: Int, nanos: Nano
 
   at = finest_for(@rings, reading.time) else panic("a reading that isn't too old has a ring")
   @rings[at].add(@kind, @edges, reading)
+  @newest = max(@newest else reading.time, reading.time)
   @recorded = proof_only(@recorded + [reading])
 }
 
-fn History.refusal(self, reading: Reading, now: Int) -> Refusal? {
+fn History.refusal(self, reading: Reading, now: Int, may_leap: Bool) -> Refusal? {
   // One wild timestamp would otherwise age the whole history away.
   if i128(reading.time) - now > @max_lead { return :in_the_future }
   if finest_for(@rings, reading.time) is none { return :too_old }
   if @kind == :counter and reading.value < 0 { return :negative_counter }
+
+  // The clock may be wrong too, and only the caller can tell that from a long sleep.
+  if not may_leap
+      and @max_leap > 0
+      and @newest is some(newest)
+      and reading.time - newest > @max_leap {
+    return :leap
+  }
+
   none
 }
 

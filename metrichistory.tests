@@ -2,7 +2,7 @@ import ./core/config { Tier }
 import ./core/reading { time_limit }
 
 // Buckets of 10 for the last 20, of 30 for the last 60, and of 90 for the last 180.
-fn history_of(kind: Kind, readings: [(Int, Int)]) -> History {
+fn history_of(kind: Kind, readings: [(Int, Int)], max_leap: Int = 0) -> History {
   var history = History.new(Config {
     kind,
     tiers: [
@@ -12,7 +12,7 @@ fn history_of(kind: Kind, readings: [(Int, Int)]) -> History {
     ],
     edges: [10, 100],
     max_lead: 5,
-    max_leap: 0,
+    max_leap,
   })
 
   for (time, value) in readings { history.record(time, value, time) }
@@ -26,6 +26,22 @@ test "a reading from the future is refused, and ages nothing" {
   expect history.record(0, 1, Int.min_value()) fails :in_the_future
   history.record(5, 1, 0)
   expect history.forgotten.is_empty()
+}
+
+test "a leap is refused unless it's confirmed, and ages nothing" {
+  var history = history_of(:gauge, [(1000, 1), (990, 2)], max_leap: 50)
+  expect history.record(5000, 1, 5000) fails :leap
+  expect history.record(1051, 1, 1051) fails :leap
+  expect graph(history, 990, 1010) == "by 10: 990..1000 2, 1000..1010 1"
+  history.record(1050, 1, 1050, nanos: 999)
+  history.record(5000, 1, 5000, may_leap: true)
+  expect history.record(5051, 1, 5051) fails :leap
+}
+
+test "a leap may span all of time" {
+  ends = [(-time_limit, 1), (time_limit, 1)]
+  _ = history_of(:gauge, ends, max_leap: each(2 * time_limit, Int.max_value()))
+  expect history_of(:gauge, ends, max_leap: 2 * time_limit - 1) fails Refusal.leap
 }
 
 test "a reading older than the widest tier is refused" {

@@ -29,8 +29,8 @@ type Config struct {
 	Edges []int64
 	// A reading further ahead of Now than this is refused, since it would age all the others.
 	MaxLead time.Duration
-	// MaxLeap is how far a reading may be after the newest accepted one. It has to be whole
-	// microseconds. Zero means no limit.
+	// Record refuses a reading that's further than this after the newest accepted one, since Now
+	// may be wrong too. It has to be whole microseconds. Zero means no limit.
 	MaxLeap time.Duration
 	// New fails if the history would take more memory than this. Zero means no limit.
 	MaxBytes uint64

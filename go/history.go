@@ -35,6 +35,7 @@ var (
 	ErrConfig          = errors.New("metrichistory: bad config")
 	ErrTimeRange       = errors.New("metrichistory: the time is over 36,000 years from 1970")
 	ErrFuture          = errors.New("metrichistory: the reading is more than MaxLead ahead of the clock")
+	ErrLeap            = errors.New("metrichistory: the reading is more than MaxLeap after the newest one")
 	ErrTooOld          = errors.New("metrichistory: the reading is older than the history keeps")
 	ErrNegativeCounter = errors.New("metrichistory: a counter's reading can't be negative")
 	ErrClosed          = errors.New("metrichistory: the history is closed")
@@ -47,6 +48,7 @@ var refusals = map[C.metrichistory_Refusal]error{
 	C.metrichistory_Refusal_in_the_future:     ErrFuture,
 	C.metrichistory_Refusal_too_old:           ErrTooOld,
 	C.metrichistory_Refusal_negative_counter:  ErrNegativeCounter,
+	C.metrichistory_Refusal_leap:              ErrLeap,
 }
 
 // errorFor never returns nil, so a case that the library gains later can't pass for a success.
@@ -158,6 +160,16 @@ func build(state *C.state, config *C.metrichistory_Config, maxBytes uint64) erro
 // Record adds a reading to the bucket for its own time, however late it is. A reading that's refused
 // changes nothing. After ErrStopped, the history is lost and closed.
 func (h *History) Record(at time.Time, value int64) error {
+	return h.record(at, value, false)
+}
+
+// RecordLeap is Record without the check of MaxLeap, for a daemon that knows that the time really
+// passed. It lifts the limit for this reading alone. What the reading ages can't be brought back.
+func (h *History) RecordLeap(at time.Time, value int64) error {
+	return h.record(at, value, true)
+}
+
+func (h *History) record(at time.Time, value int64, mayLeap bool) error {
 	micros, atOK := toMicros(at)
 	now, nowOK := toMicros(h.now())
 	if !atOK || !nowOK {
@@ -174,7 +186,7 @@ func (h *History) Record(at time.Time, value int64) error {
 	var result C.metrichistory_NothingOrRefusal
 	if _, err := call(func() C.metrichistory_TryStatus {
 		return C.metrichistory_try_History_record(
-			&h.state.heap, &h.state.history, micros, C.int64_t(value), now, nanos, &result)
+			&h.state.heap, &h.state.history, micros, C.int64_t(value), now, nanos, C.bool(mayLeap), &result)
 	}); err != nil {
 		h.release() // A call that stops frees its heap, so nothing may read the history again.
 		return err

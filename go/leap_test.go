@@ -1,6 +1,7 @@
 package metrichistory
 
 import (
+	"fmt"
 	"testing"
 	"time"
 )
@@ -21,9 +22,71 @@ func TestADayOfReadingsSurvivesAWrongClock(t *testing.T) {
 	}
 	before := query(t, history, newYear, newYear.Add(day), 50)
 
-	if history.Record(setClock(history, 730*day), 1) == nil {
-		t.Fatal("a reading from a clock that's two years ahead was accepted")
-	}
+	wantError(t, history.Record(setClock(history, 730*day), 1), ErrLeap)
 	wantEqual(t, query(t, history, newYear, newYear.Add(day), 50), before)
 	record(t, history, setClock(history, day), 1)
+}
+
+func TestARefusedLeapKeepsTheFinestDetail(t *testing.T) {
+	history := newHistory(t, Gauge)
+	record(t, history, setClock(history, 0), 5)
+	wantError(t, history.Record(setClock(history, 730*day), 6), ErrLeap)
+	record(t, history, setClock(history, 10*time.Second), 7)
+
+	answer := query(t, history, newYear, newYear.Add(20*time.Second))
+	wantEqual(t, answer.Resolution, 10*time.Second)
+	wantEqual(t, len(answer.Points), 2)
+	for at, want := range []string{"1 5", "1 7"} {
+		figures := answer.Points[at].Figures
+		wantEqual(t, fmt.Sprint(figures.Count, figures.Total), want)
+	}
+}
+
+func TestALeapIsMeasuredFromTheNewestReading(t *testing.T) {
+	history := newHistory(t, Gauge)
+	record(t, history, setClock(history, 0), 1)
+	wantError(t, history.Record(setClock(history, 35*day+time.Microsecond), 1), ErrLeap)
+	record(t, history, newYear.Add(35*day), 1)
+	record(t, history, newYear.Add(day), 1)
+	record(t, history, setClock(history, 70*day), 1)
+}
+
+// Before 1970, rounding down isn't rounding toward zero.
+func TestALeapIsMeasuredInWholeMicroseconds(t *testing.T) {
+	for _, first := range []time.Time{start, time.Unix(0, 0), start.AddDate(-60, 0, 0)} {
+		history := newHistory(t, Counter)
+		record(t, history, first, 1)
+		record(t, history, first.Add(35*day+999), 1)
+		wantError(t, history.Record(first.Add(70*day+1000), 1), ErrLeap)
+	}
+}
+
+func TestRecordLeapLiftsOneCheckForOneReading(t *testing.T) {
+	history := newHistory(t, Gauge)
+	record(t, history, setClock(history, 0), 1)
+	clock := setClock(history, 730*day)
+	wantError(t, history.RecordLeap(clock.Add(2*time.Minute), 1), ErrFuture)
+	wantError(t, history.Record(clock.Add(2*time.Minute), 1), ErrFuture)
+	wantError(t, history.RecordLeap(clock, 1), nil)
+	record(t, history, setClock(history, 730*day+10*time.Second), 1)
+
+	end := newYear.Add(10 * time.Second)
+	wantEqual(t, query(t, history, newYear, end).Points, []Point{{newYear, end, Expired, nil}})
+	wantError(t, history.Record(setClock(history, 800*day), 1), ErrLeap)
+}
+
+func TestAnotherRefusalComesBeforeALeap(t *testing.T) {
+	history := newHistory(t, Counter)
+	record(t, history, setClock(history, 0), 5)
+	wantError(t, history.Record(setClock(history, 730*day), -1), ErrNegativeCounter)
+}
+
+func TestAMaxLeapOfZeroIsNoLimit(t *testing.T) {
+	config := DefaultConfig(Counter)
+	config.MaxLeap = 0
+	history, err := New(config)
+	wantError(t, err, nil)
+	defer history.Close()
+	record(t, history, setClock(history, 0), 5)
+	record(t, history, setClock(history, 730*day), 6)
 }

@@ -53,7 +53,7 @@ func TestFiguresAndGaps(t *testing.T) {
 	wantEqual(t, figures.Percentiles, []Bounds{{-1, -1}, {6, 10}, {21, 40}, {40, 40}})
 	wantEqual(t, figures.Rate, (*Rate)(nil))
 
-	record(t, history, now, 1)
+	wantError(t, history.RecordLeap(now, 1), nil)
 	answer = query(t, history, second(30), second(40))
 	wantEqual(t, answer.Points, []Point{{second(30), second(40), Expired, nil}})
 }
@@ -282,10 +282,11 @@ func TestGoroutinesWaitForTheLock(t *testing.T) {
 		call      func(*History)
 		onlyReads bool
 	}{
-		"Record": {func(h *History) { h.Record(start, 1) }, false},
-		"Close":  {func(h *History) { h.Close() }, false},
-		"Query":  {func(h *History) { h.Query(start, now) }, true},
-		"Bytes":  {func(h *History) { h.Bytes() }, true},
+		"Record":     {func(h *History) { h.Record(start, 1) }, false},
+		"RecordLeap": {func(h *History) { h.RecordLeap(start, 1) }, false},
+		"Close":      {func(h *History) { h.Close() }, false},
+		"Query":      {func(h *History) { h.Query(start, now) }, true},
+		"Bytes":      {func(h *History) { h.Bytes() }, true},
 	} {
 		history := newHistory(t, Counter)
 		endsWithin := func(limit time.Duration, held sync.Locker) bool {

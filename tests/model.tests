@@ -12,7 +12,7 @@ const edges = [-5, 0, 3, 20, 100]
 const quantiles: List<Quantile> = [0, 1, 250_000, 500_000, 900_000, 1_000_000]
 
 // The readings are in the order that they arrived.
-type Model { kind: Kind, tiers: List<Tier>, readings: List<Reading> = [] }
+type Model { kind: Kind, tiers: List<Tier>, max_leap: Int = 0, readings: List<Reading> = [] }
 
 fn floor_to(time: Int, width: Int) -> Int { time - time.floor_mod(width) }
 
@@ -27,9 +27,11 @@ fn Model.width_at(self, time: Int) -> Int? {
   none
 }
 
-fn Model.refusal(self, reading: Reading) -> Refusal? {
+fn Model.refusal(self, reading: Reading, may_leap: Bool) -> Refusal? {
   if @width_at(reading.time) is none { return :too_old }
   if @kind == :counter and reading.value < 0 { return :negative_counter }
+  if may_leap or @max_leap == 0 or @readings.is_empty() { return none }
+  if @readings.all(each => reading.time > each.time + @max_leap) { return :leap }
   none
 }
 
@@ -137,9 +139,9 @@ type Near = Int where -3 <= it <= 8
 type Far = Int where -200 <= it <= 200
 
 // Each time is counted from the newest reading's.
-type Step = soon(Near, Extra) | anywhen(Far, Int) | query(Far, Far)
+type Step = soon(Near, Extra) | anywhen(Far, Int) | confirmed(Far, Int) | query(Far, Far)
 
-fn run(kind: Kind, shape: [(Factor, Extra)], steps: [Step]) {
+fn run(kind: Kind, shape: [(Factor, Extra)], steps: [Step], max_leap: Int = 0) {
   var tiers = List<Tier>(), width = 1, keep = 1
   for (factor, extra) in shape {
     width *= factor
@@ -147,13 +149,16 @@ fn run(kind: Kind, shape: [(Factor, Extra)], steps: [Step]) {
     tiers.push(Tier { width, keep })
   }
 
-  var history = History.new(Config { kind, tiers, edges, max_lead: 0, max_leap: 0 })
-  var model = Model { kind, tiers }
+  var history = History.new(Config { kind, tiers, edges, max_lead: 0, max_leap })
+  var model = Model { kind, tiers, max_leap }
   for step in steps {
     newest = model.readings.map(each => each.time).max() else -20
     match step {
       :soon(by, value) => record(edit history, edit model, Reading { time: newest + by, value })
       :anywhen(by, value) => record(edit history, edit model, Reading { time: newest + by, value })
+      :confirmed(by, value) => {
+        record(edit history, edit model, Reading { time: newest + by, value }, may_leap: true)
+      }
       :query(back, length) => {
         start = newest - back.abs()
         model.check_query(history, start, start + length.abs() + 1)
@@ -165,9 +170,9 @@ fn run(kind: Kind, shape: [(Factor, Extra)], steps: [Step]) {
   for back in [0, 5, 20, 60, 100_000] { model.check_query(history, last - back, last + 1) }
 }
 
-fn record(edit history: History, edit model: Model, reading: Reading) {
-  wanted = model.refusal(reading)
-  history.record(reading.time, reading.value, reading.time) catch refusal {
+fn record(edit history: History, edit model: Model, reading: Reading, may_leap: Bool = false) {
+  wanted = model.refusal(reading, may_leap)
+  history.record(reading.time, reading.value, reading.time, reading.nanos, may_leap) catch refusal {
     expect wanted == refusal
     return
   }
@@ -183,6 +188,14 @@ test "a history agrees with the model" (
   steps: List<Step>,
 ) {
   run(kind, [finest] + wider.first_items(3), steps)
+}
+
+test "a history that limits leaps agrees with the model" (
+  kind: Kind,
+  max_leap: Extra,
+  steps: List<Step>,
+) {
+  run(kind, [(2, 6), (3, 20)], steps, max_leap)
 }
 
 // Generated lists are short, so this one turns every ring many times.
