@@ -1,6 +1,7 @@
 package metrichistory
 
 import (
+	"fmt"
 	"math/rand/v2"
 	"slices"
 	"sync"
@@ -11,6 +12,46 @@ import (
 type reading struct {
 	at    time.Time
 	value int64
+}
+
+// counterPoints records pairs of a second and a value in turn, and returns the first 20 seconds.
+func counterPoints(t *testing.T, readings [][2]int) []Point {
+	t.Helper()
+	history := newHistory(t, Counter)
+	for _, each := range readings {
+		record(t, history, second(each[0]), int64(each[1]))
+	}
+	return query(t, history, second(0), second(20)).Points
+}
+
+func wantGrowth(t *testing.T, point Point, increase, resets int, exact bool) {
+	t.Helper()
+	rate := point.Figures.Rate
+	wantEqual(t, fmt.Sprint(rate.Increase, rate.Resets, rate.Exact), fmt.Sprint(increase, resets, exact))
+}
+
+func TestADropAtOneTimeIsNotAReset(t *testing.T) {
+	drop := counterPoints(t, [][2]int{{0, 1_000_000}, {1, 1_000_002}, {1, 1_000_001}, {2, 1_000_003}})[0]
+	rise := counterPoints(t, [][2]int{{0, 1_000_000}, {1, 1_000_001}, {1, 1_000_002}, {2, 1_000_003}})[0]
+	wantGrowth(t, drop, 3, 0, false)
+	wantGrowth(t, rise, 3, 0, true)
+	wantEqual(t, fmt.Sprint(drop.Figures.Count, drop.Figures.Total), "4 4000006")
+
+	drop.Figures.Rate.Exact = true // Nothing else differs.
+	wantEqual(t, drop.Figures, rise.Figures)
+}
+
+func TestALateDropAtABucketsFirstTimeIsNotAReset(t *testing.T) {
+	point := counterPoints(t, [][2]int{{0, 1_000_002}, {1, 1_000_003}, {0, 1_000_001}})[0]
+	wantEqual(t, point.Figures.Min, int64(1_000_001))
+	wantGrowth(t, point, 1, 0, false)
+}
+
+func TestAResetAtOneTimeWaitsForALaterReading(t *testing.T) {
+	points := counterPoints(t, [][2]int{{0, 900}, {1, 950}, {1, 5}, {12, 10}})
+	wantGrowth(t, points[0], 50, 0, false)
+	wantGrowth(t, points[1], 10, 1, true)
+	wantEqual(t, points[1].Figures.Rate.Since, second(1))
 }
 
 // drawCounter returns a counter's readings in the order that they arrive. They're from a nanosecond
