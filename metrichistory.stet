@@ -212,6 +212,11 @@ export fn History.query(self, start: Int, end: Int, quantiles: [Quantile]) -> An
     every point in result.points { point.has_true_figures(@recorded, @edges, quantiles) }
   }
 
+  // A counter that never drops shows no reset, and no more growth than its readings do.
+  claim if succeeds {
+    every point in result.points { point.has_no_false_spike(@recorded) }
+  }
+
   // A stretch is missing only if nothing was recorded in it, and has figures only if something was.
   claim if succeeds {
     every point in result.points {

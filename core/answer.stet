@@ -45,6 +45,12 @@ pub spec fn Point.is_honest(self) -> Bool {
     and if figures.rate is some(rate) { rate.is_not_negative() }
 }
 
+pub spec fn Point.has_no_false_spike(self, recorded: [Reading]) -> Bool {
+  :readings(figures) = @content else return true
+  rate = figures.rate else return true
+  rate.has_no_false_spike(recorded)
+}
+
 // Whether the points cover the range, widened to the resolution, with no holes or overlaps.
 pub spec fn Answer.covers(self, asked: Range) -> Bool {
   first = @points.first() else return false

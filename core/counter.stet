@@ -1,6 +1,6 @@
 // How much a counter grew, worked out from readings of it that drop when it resets.
 
-import ./reading { Nanos, Time }
+import ./reading { Nanos, Reading, Time, never_drop }
 
 pub type Level = Int where it >= 0
 pub data Sample { time: Time, nanos: Nanos = 0, level: Level }
@@ -29,6 +29,18 @@ pub data Rate {
 
 pub spec fn Rate.is_not_negative(self) -> Bool {
   @growth.increase >= 0 and if @per_second is some(rate) { rate >= 0.0 }
+}
+
+// If the readings never drop, there's no reset, and the increase is just the difference between two
+// of them, at the rate's two ends.
+pub spec fn Rate.has_no_false_spike(self, recorded: [Reading]) -> Bool {
+  if not never_drop(recorded) { return true }
+
+  @growth.resets == 0 and any from in recorded {
+    any to in recorded {
+      from.time == @since and to.time == @until and @growth.increase == to.value - from.value
+    }
+  }
 }
 
 // A drop means that the counter began again at 0, so all that it shows now is new.

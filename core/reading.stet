@@ -30,6 +30,15 @@ pub spec fn is_gap(readings: [Reading], start: Int, end: Int) -> Bool {
   every each in readings { not start <= each.time < end }
 }
 
+// Whether no reading is lower than one with an earlier time. They may be listed in any order.
+pub spec fn never_drop(readings: [Reading]) -> Bool {
+  every early in readings {
+    every late in readings {
+      if (early.time, early.nanos) < (late.time, late.nanos) { early.value <= late.value }
+    }
+  }
+}
+
 // A gauge's readings go up and down. A counter's only rise, until it resets to zero.
 pub type Kind = gauge | counter
 

@@ -5,6 +5,7 @@ import (
 	"math/rand/v2"
 	"slices"
 	"sync"
+	"sync/atomic"
 	"testing"
 	"time"
 )
@@ -125,6 +126,65 @@ func TestRatesFollowTheTimesThatWereGiven(t *testing.T) {
 		}
 		history.Close()
 	}
+}
+
+// This needs no model. The counter never drops, so even all of its points together can't show more
+// growth than its highest reading less its lowest.
+func wantNoSpike(t *testing.T, answer Answer, spread int64) {
+	t.Helper()
+	var increase, resets int64
+	for _, point := range answer.Points {
+		if point.Status == Present {
+			increase += point.Figures.Rate.Increase.Int64()
+			resets += point.Figures.Rate.Resets
+		}
+	}
+	if increase > spread || resets > 0 {
+		t.Fatalf("it grew by %d, but shows %d with %d resets", spread, increase, resets)
+	}
+}
+
+func TestACounterThatNeverDropsHasNoSpikeInAnyOrder(t *testing.T) {
+	random := rand.New(rand.NewPCG(5, 6))
+	pauses := []time.Duration{0, 0, 0, 0, 0, 1, time.Second, 7 * time.Second, time.Hour, day}
+	for range 300 {
+		readings := []reading{{start, 1_000_000}}
+		for last := range 1 + random.IntN(30) {
+			at := readings[last].at.Add(pauses[random.IntN(len(pauses))])
+			readings = append(readings, reading{at, readings[last].value + random.Int64N(4)})
+		}
+		spread := readings[len(readings)-1].value - readings[0].value
+
+		history := newHistory(t, Counter)
+		for _, at := range random.Perm(len(readings)) {
+			record(t, history, readings[at].at, readings[at].value)
+		}
+		wantNoSpike(t, query(t, history, start, now), spread)
+		wantNoSpike(t, query(t, history, readings[random.IntN(len(readings))].at, now), spread)
+		history.Close()
+	}
+}
+
+// The times are in whole seconds, so most of the readings that race have the same one.
+func TestGoroutinesShareACounterAndItsTimes(t *testing.T) {
+	const writers, each = 8, 2000
+	history := newHistory(t, Counter)
+	var group sync.WaitGroup
+	var taken atomic.Int64
+	for range writers {
+		group.Add(1)
+		go func() {
+			defer group.Done()
+			for range each {
+				n := taken.Add(1)
+				if err := history.Record(second(int(n/500)), 1_000_000+n); err != nil {
+					t.Error(err)
+				}
+			}
+		}()
+	}
+	group.Wait()
+	wantNoSpike(t, query(t, history, start, now), writers*each-1)
 }
 
 // Each goroutine takes its time and its value together, and then races the others to record them.
