@@ -1,10 +1,6 @@
 # Notes
 
 ## Open questions
-- **Counter readings with the same time.** They're taken in the order that they arrive, so 1,000,002
-  and then 1,000,001 is a reset, with a spike of a million that's marked exact. That's likely with
-  several writers and timestamps in whole seconds. Should such a drop be left out of the rate, and
-  the rate marked as a lower bound? A real reset would then wait for the next reading to show it.
 - **A reading dated in the future.** SPEC.md is silent, and one bad timestamp would age a year of
   history at once. So a reading that's further ahead of the daemon's clock than a set lead is
   refused. Should it be held until its time comes instead? And should a config be refused if that
@@ -34,6 +30,8 @@
 7. However long the daemon runs, the history's memory doesn't grow.
 8. Unless I confirm it, no reading moves my history on by more than `MaxLeap`, and a refused one
    changes nothing.
+9. If no reading of my counter is lower than one with an earlier time, I never see a reset, or an
+   increase above its highest reading less its lowest, in whatever order they arrive.
 
 ## Other rules
 - Times are rounded down to microseconds, and have to be within about 36,000 years of 1970. A
@@ -41,7 +39,7 @@
 - Buckets begin at multiples of their width from 1970 in UTC, whatever the local time zone.
 - It's the newest reading that ages a history, and not the clock, so an idle one keeps its detail.
 - A tier may hold readings for longer than its `Keep`, by up to one bucket of the next tier.
-- Readings with the same time all count.
+- Readings with the same time all count, in every figure but a rate.
 - A counter's count, total, extremes and percentiles are of its raw readings.
 - A range with no readings left in it is answered at the finest tier's resolution.
 - A history is only in memory, and doesn't outlive the daemon.

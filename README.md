@@ -67,9 +67,13 @@ describes each field.
   cover the nearest four-place percentile on each side. So an edge may divide those bounds.
 - **Counters.** A `Counter`'s points have a `Rate`. A drop is a reset to zero. Growth is measured
   from the reading before the point, so a gap doesn't cause a spike. If a late reading lands between
-  two others in one bucket, the rate is marked as a lower bound. If several goroutines record one
-  counter, each has to take its time and its value under one lock, with no two at the same time.
-  Otherwise a lower value can follow a higher one, and that's a reset.
+  two others in one bucket, the rate is marked as a lower bound.
+- **Counter readings with one time.** If two have the same time, to the nanosecond, and the lower
+  arrives later, it's left out of the rate, which is marked as a lower bound. It counts in every other
+  figure. A real reset then waits for a later reading to show it. A bucket can't see such a tie
+  strictly between its first and last times, so there it's a late reading like any other. If several
+  goroutines record one counter, each still has to take its time and its value under one lock.
+  Otherwise a lower value can get a later time, and that's a reset.
 - **Refusals.** `Record` returns an error for a reading that's older than the last tier, more than
   `MaxLead` (a minute) ahead of the clock, negative for a counter, or a leap.
 

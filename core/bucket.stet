@@ -55,7 +55,7 @@ pub fn Bucket.add(edit self, kind: Kind, edges: [Int], reading: Reading) {
   @readings = proof_only(@readings + [reading])
   if kind == :counter {
     sample = Sample { time: reading.time, nanos: reading.nanos, level: reading.value }
-    @trace = extended(@trace, Trace.of(sample))
+    @trace = if @trace is some(trace) { trace.added(sample) } else { Trace.of(sample) }
   }
 }
 

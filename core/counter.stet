@@ -8,10 +8,16 @@ pub data Sample { time: Time, nanos: Nanos = 0, level: Level }
 // Two samples in the wrong order would look like a reset, so even a nanosecond counts.
 fn Sample.is_before(self, other: Sample) -> Bool { (@time, @nanos) < (other.time, other.nanos) }
 
+// Samples with one time have no true order, so a drop between them doesn't show a reset.
+fn Sample.is_tied_below(self, other: Sample) -> Bool {
+  (@time, @nanos) == (other.time, other.nanos) and @level < other.level
+}
+
 pub data Growth {
   increase: i128 where it >= 0 = 0,
   resets: Int where it >= 0 = 0,
-  // If this is false, a late reading came between two others, and both figures are lower bounds.
+  // If this is false, a reading was left out or came late between two others, and both figures are
+  // lower bounds.
   is_exact: Bool = true,
 }
 
@@ -61,7 +67,20 @@ pub fn Trace.of(sample: Sample) -> Trace {
   Trace { first: sample, last: sample, growth: Growth {} }
 }
 
-// Returns the trace of both runs together. Where times tie, this run's samples come first.
+// Returns the trace with a sample that has just arrived. Only a tie with one of the ends can be
+// seen, since the samples between them are gone.
+pub fn Trace.added(self, sample: Sample) -> Trace {
+  claim result.growth.increase >= @growth.increase and result.growth.resets >= @growth.resets
+
+  if sample.is_tied_below(@first) or sample.is_tied_below(@last) {
+    return Trace { ..self, growth: Growth { ..@growth, is_exact: false } }
+  }
+
+  @merged(Trace.of(sample))
+}
+
+// Returns the trace of both runs together. It takes any drop for a reset, so a sample that may tie
+// with another has to go through `added`.
 pub fn Trace.merged(self, other: Trace) -> Trace {
   // Nothing that was already counted is lost.
   claim result.growth.increase >= max(@growth.increase, other.growth.increase)

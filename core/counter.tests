@@ -1,8 +1,8 @@
 // Takes (time, level) pairs in the order that they arrive.
 fn trace_of(arrivals: [(Time, Level)]) -> Trace {
-  traces = arrivals.map(((time, level)) => Trace.of(Sample { time, level }))
-  var all = traces[0]
-  for trace in traces[1..] { all = all.merged(trace) }
+  samples = arrivals.map(((time, level)) => Sample { time, level })
+  var all = Trace.of(samples[0])
+  for sample in samples[1..] { all = all.added(sample) }
   all
 }
 
@@ -26,8 +26,24 @@ test "a late reading doesn't hide a reset that was already counted" {
   expect growth == Growth { increase: 30, resets: 1, is_exact: false }
 }
 
-test "readings at the same time count in the order that they arrived" {
-  expect trace_of([(1, 900), (1, 0), (1, 5)]).growth == Growth { increase: 5, resets: 1 }
+test "a drop at the same time is left out" {
+  expect trace_of([(1, 900), (1, 0), (1, 5)]).growth == Growth { is_exact: false }
+  expect trace_of([(1, 10), (1, 20), (1, 15)]).growth == Growth { increase: 10, is_exact: false }
+  expect trace_of([(1, 10), (2, 20), (1, 5)]).growth == Growth { increase: 10, is_exact: false }
+}
+
+test "readings at the same time count if they rise or stay level" {
+  expect trace_of([(1, 10), (1, 10), (1, 15), (1, 15)]).growth == Growth { increase: 5 }
+}
+
+test "a tie between a trace's ends isn't seen" {
+  growth = trace_of([(1, 100), (2, 110), (3, 120), (2, 5)]).growth
+  expect growth == Growth { increase: 120, resets: 1, is_exact: false }
+}
+
+test "a drop after one nanosecond is a reset" {
+  trace = trace_of([(1, 900)]).added(Sample { time: 1, nanos: 1, level: 5 })
+  expect trace.growth == Growth { increase: 5, resets: 1 }
 }
 
 test "nanoseconds put readings in order" {
@@ -47,7 +63,14 @@ type Tick = Int where 0 <= it < 8
 
 test "growth is never overstated, and is exact if it says so" (ticks: List<(Tick, Level)>) {
   if ticks.is_empty() { return }
-  levels = ticks.sorted_by(tick => tick.0).map(tick => tick.1)
+  var kept = List<(Tick, Level)>()
+  for (time, level) in ticks {
+    is_drop = kept.any(tick => tick.0 == time and tick.1 > level)
+    is_between = kept.any(tick => tick.0 < time) and kept.any(tick => tick.0 > time)
+    if is_between or not is_drop { kept.push((time, level)) }
+  }
+
+  levels = kept.sorted_by(tick => tick.0).map(tick => tick.1)
   var increase: i128 = 0, resets = 0
   for i in 1..levels.size {
     if levels[i] < levels[i - 1] { resets += 1 } else { increase -= levels[i - 1] }
@@ -58,11 +81,16 @@ test "growth is never overstated, and is exact if it says so" (ticks: List<(Tick
   for (time, level) in ticks { arrivals.push((time, level)) }
   growth = trace_of(arrivals).growth
   expect growth.increase <= increase and growth.resets <= resets
-  if growth.is_exact or resets == 0 {
+  is_in_order = ticks.map(tick => tick.0).is_sorted()
+  if growth.is_exact or is_in_order or resets == 0 {
     expect growth.increase == increase and growth.resets == resets
   }
 
-  if ticks.map(tick => tick.0).is_sorted() { expect growth.is_exact }
+  if kept.size < ticks.size {
+    expect not growth.is_exact
+  } else if is_in_order {
+    expect growth.is_exact
+  }
 }
 
 test "a rate may be too large for an Int" {

@@ -85,8 +85,9 @@ type Rate struct {
 	Resets       int64
 	// PerSecond is never negative. It's NaN if Since equals Until, as for the very first reading.
 	PerSecond float64
-	// If Exact is false, a late reading came between two others in a bucket, and Increase, Resets and
-	// PerSecond are lower bounds. They're only too low if the counter also reset in that bucket.
+	// If Exact is false, Increase, Resets and PerSecond are lower bounds, which can be far too low if
+	// the counter reset. Either a late reading came between two others in a bucket, or one was left
+	// out because it was lower than one with the same time that arrived before it.
 	Exact bool
 }
 

@@ -78,9 +78,28 @@ func drawCounter(random *rand.Rand) []reading {
 	return readings
 }
 
+// rated leaves out each reading that arrived after a higher one with the same time. But it keeps one
+// that came strictly between two others in the point, since its bucket may not have seen the tie.
+func rated(point Point, readings []reading) (kept []reading) {
+	for _, next := range readings {
+		var isDrop, hasEarlier, hasLater bool
+		for _, each := range kept {
+			isDrop = isDrop || each.at.Equal(next.at) && each.value > next.value
+			if !each.at.Before(point.Start) && each.at.Before(point.End) {
+				hasEarlier = hasEarlier || each.at.Before(next.at)
+				hasLater = hasLater || each.at.After(next.at)
+			}
+		}
+		if !isDrop || hasEarlier && hasLater {
+			kept = append(kept, next)
+		}
+	}
+	return kept
+}
+
 // growthIn works out a point's growth from the times that the caller gave, without rounding them.
 func growthIn(point Point, readings []reading) (increase, resets int64) {
-	sorted := slices.Clone(readings)
+	sorted := rated(point, readings)
 	slices.SortStableFunc(sorted, func(a, b reading) int { return a.at.Compare(b.at) })
 	for i := 1; i < len(sorted); i++ {
 		before, next := sorted[i-1], sorted[i]

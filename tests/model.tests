@@ -11,8 +11,14 @@ import /metrichistory { History, Refusal }
 const edges = [-5, 0, 3, 20, 100]
 const quantiles: List<Quantile> = [0, 1, 250_000, 500_000, 900_000, 1_000_000]
 
-// The readings are in the order that they arrived.
-type Model { kind: Kind, tiers: List<Tier>, max_leap: Int = 0, readings: List<Reading> = [] }
+// The readings are in the order that they arrived. `rated` has those that count in a rate.
+type Model {
+  kind: Kind,
+  tiers: List<Tier>,
+  max_leap: Int = 0,
+  readings: List<Reading> = [],
+  rated: List<Reading> = [],
+}
 
 fn floor_to(time: Int, width: Int) -> Int { time - time.floor_mod(width) }
 
@@ -33,6 +39,17 @@ fn Model.refusal(self, reading: Reading, may_leap: Bool) -> Refusal? {
   if may_leap or @max_leap == 0 or @readings.is_empty() { return none }
   if @readings.all(each => reading.time > each.time + @max_leap) { return :leap }
   none
+}
+
+// A reading that's lower than one with the same time is left out of the rate, unless it's strictly
+// between the first and the last of the bucket that it arrives in.
+fn Model.leaves_out(self, reading: Reading) -> Bool {
+  Reading { time, value, .. } = reading
+  if not @readings.any(each => each.time == time and each.value > value) { return false }
+
+  width = @width_at(time) else panic("the reading was accepted")
+  bucket = @readings.filter(each => floor_to(each.time, width) == floor_to(time, width))
+  bucket.all(each => each.time <= time) or bucket.all(each => each.time >= time)
 }
 
 fn Model.resolution(self, start: Int, end: Int) -> Int {
@@ -108,8 +125,9 @@ fn check_figures(figures: Figures, readings: [Reading]) {
 }
 
 fn Model.check_rate(self, figures: Figures, point: Point, inside: [Reading]) {
-  before = @readings.filter(each => each.time < point.start).sorted_by(each => each.time)
-  run = before.last_items(1) + inside.sorted_by(each => each.time)
+  rated = @rated.filter(each => point.start <= each.time < point.end)
+  before = @rated.filter(each => each.time < point.start).sorted_by(each => each.time)
+  run = before.last_items(1) + rated.sorted_by(each => each.time)
   var increase: i128 = 0, resets = 0
   for i in 1..run.size {
     if run[i].value < run[i - 1].value { resets += 1 } else { increase -= run[i - 1].value }
@@ -120,11 +138,16 @@ fn Model.check_rate(self, figures: Figures, point: Point, inside: [Reading]) {
   growth = rate.growth
   expect rate.since == run[0].time and rate.until == run[run.size - 1].time
   expect growth.increase <= increase and growth.resets <= resets
-  if growth.is_exact or resets == 0 {
+  is_in_order = inside.map(each => each.time).is_sorted()
+  if growth.is_exact or is_in_order or resets == 0 {
     expect growth.increase == increase and growth.resets == resets
   }
 
-  if inside.map(each => each.time).is_sorted() { expect growth.is_exact }
+  if rated.size < inside.size {
+    expect not growth.is_exact
+  } else if is_in_order {
+    expect growth.is_exact
+  }
 
   expect (rate.per_second is none) == (rate.since == rate.until)
   if rate.per_second is some(per_second) {
@@ -178,6 +201,7 @@ fn record(edit history: History, edit model: Model, reading: Reading, may_leap: 
   }
 
   expect wanted is none
+  if not model.leaves_out(reading) { model.rated.push(reading) }
   model.readings.push(reading)
 }
 
