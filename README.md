@@ -119,6 +119,9 @@ Of each answer to a query:
   finest tier's. So a range that starts within a tier's `Keep` of the newest reading is at least as
   fine as that tier.
 - No rate is negative.
+- If no reading of a counter is lower than one with an earlier time, no point shows a reset. Each
+  point's increase is then the difference between two readings, at the times that its rate gives, so
+  it's at most the highest reading less the lowest.
 
 Of the history:
 - Each tier reaches back its `Keep` from the newest reading, and less than one bucket of the next
@@ -132,8 +135,9 @@ Of the history:
 - The library allocates no memory when it records a reading, so a history never grows.
 
 ## Where the proofs stop
-- **Rates.** That a counter's points have a rate, and its size, times and count of resets, are only
-  tested, against a model that keeps every reading. So is the reason given for a bad config.
+- **Rates.** That a counter's points have a rate, which readings it's measured between, whether it's
+  marked exact, and its size and resets if the counter ever drops, are only tested, against a model
+  that keeps every reading. The reason given for a bad config is only tested too.
 - **Calls that stop.** The proofs are about calls that return. Indexes and overflow are checked at run
   time, and are tested at the limits of times, spans and values. If one of those checks ever failed,
   the call would return `ErrStopped`, and in `Record` the history would be lost.

@@ -3,7 +3,7 @@
 part proofs/answer
 
 import ./bucket { Bucket }
-import ./counter { Rate, Sample }
+import ./counter { Rate, Sample, is_recorded_before }
 import ./histogram { Bounds, Histogram, Quantile, bounds_hold, nearest_rank }
 import ./reading { Reading, Span, between, is_gap, newest_time, time_limit }
 import ./ring {
@@ -148,6 +148,7 @@ pub fn answer(
   claim asked.has_resolution(result.resolution, rings, recorded)
   claim result.points.all(point => point.is_honest())
   claim result.covers(asked)
+  claim every point in result.points { point.has_no_false_spike(recorded) }
   claim every point in result.points { point.has_true_figures(recorded, edges, quantiles) }
   claim every point in result.points {
     point.has_true_status(recorded, oldest_time(rings), result.resolution)
@@ -167,12 +168,21 @@ pub fn answer(
     points.push(Point { start: part.start, end: part.end, content: :expired })
   }
 
-  var previous = sample_before(rings, range.start) else forgotten.trace?.last
+  proof trace_is_of_stretch(forgotten, recorded, -time_limit, oldest)
+  var previous = sample_before(rings, range.start, recorded) else forgotten.trace?.last
   groups = regrouped(rings, range, resolution, recorded)
   for at, bucket in groups {
     // The prover can find these two by itself, but only after a long search.
     invariant every point in points { point.is_honest() }
     invariant every point in points { point.has_true_figures(recorded, edges, quantiles) }
+
+    // Each rate is measured from a reading that's before its group.
+    invariant every point in points { point.has_no_false_spike(recorded) }
+    invariant is_recorded_before(
+      previous,
+      recorded,
+      max(oldest, end_before(groups, at, resolution, from)),
+    )
 
     // The points are right up to the last group that was drawn.
     invariant are_drawn(
@@ -186,7 +196,8 @@ pub fn answer(
 
     start = bucket.summary.earliest.round_down(resolution)
     proof group_is_whole(groups, at, resolution, recorded, from, range, start)
-    found = figures(bucket, edges, quantiles, previous)
+    proof trace_is_of_stretch(bucket, recorded, start, start + resolution)
+    found = figures(bucket, edges, quantiles, previous, recorded)
     proof figures_are_of_stretch(
       found,
       bucket,
@@ -201,7 +212,7 @@ pub fn answer(
     point = Point { start, end: start + resolution, content: :readings(found) }
 
     // Saying this of the one new point saves a long search.
-    prove point.is_honest()
+    prove point.is_honest() and point.has_no_false_spike(recorded)
     spec next = end_before(groups, at, resolution, from)
     proof point_follows(before, points, point, range, resolution, recorded, oldest, next)
     points.push(point)
@@ -292,6 +303,7 @@ fn regrouped(
 
       spec before = groups
       if groups.last() is some(group) and group.summary.earliest >= time.round_down(width) {
+        proof last_group_is_before(groups, bucket, width, recorded, from, reached, next)
         groups[groups.size - 1].merge(bucket)
         proof last_group_grows(before, bucket, groups, width, recorded, from, reached, next)
       } else {
@@ -314,9 +326,15 @@ fn regrouped(
 }
 
 // Returns a counter's last sample before this time, among those that the rings still hold.
-fn sample_before(rings: [Ring], time: Int) -> Sample? {
-  for ring in rings {
+fn sample_before(rings: [Ring], time: Int, recorded: ProofOnly<List<Reading>>) -> Sample? {
+  proved require every at, ring in rings { ring.is_laid_out(recorded, end_of(rings, at)) }
+
+  claim is_recorded_before(result, recorded, time)
+
+  for at, ring in rings {
     for place in reverse 0..ring.size() {
+      spec end = min(ring.time_at(place + 1), end_of(rings, at))
+      proof trace_is_of_stretch(ring.bucket(place), recorded, ring.time_at(place), end)
       if ring.bucket(place).trace is some(trace) and trace.last.time < time { return trace.last }
     }
   }
@@ -324,10 +342,22 @@ fn sample_before(rings: [Ring], time: Int) -> Sample? {
   none
 }
 
-fn figures(bucket: Bucket, edges: [Int], quantiles: [Quantile], previous: Sample?) -> Figures {
+fn figures(
+  bucket: Bucket,
+  edges: [Int],
+  quantiles: [Quantile],
+  previous: Sample?,
+  recorded: ProofOnly<List<Reading>>,
+) -> Figures {
   proved require bucket.summary.count > 0 and bucket.has_histogram(edges)
+  proved require if bucket.trace is some(trace) {
+    trace.agrees_with(recorded) and is_recorded_before(previous, recorded, trace.first.time)
+  }
 
   claim result.describe(bucket.readings, edges, quantiles)
+  claim if result.rate is some(rate) {
+    rate.is_not_negative() and rate.has_no_false_spike(recorded)
+  }
 
   percentiles = quantiles.map(quantile => percentile(bucket, edges, quantile))
   rate = bucket.trace.map(trace => trace.rate(previous))

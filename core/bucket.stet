@@ -15,6 +15,7 @@ pub type Bucket {
 }
   // However a bucket was filled or folded, its count, total and extremes are exact.
   claim @summary.describes(@readings)
+  claim if @trace is some(trace) { trace.agrees_with(@readings) }
 
 pub spec fn Bucket.has_histogram(self, edges: [Int]) -> Bool {
   @histogram.describes(edges, @readings)
@@ -60,6 +61,9 @@ pub fn Bucket.add(edit self, kind: Kind, edges: [Int], reading: Reading) {
 }
 
 pub fn Bucket.merge(edit self, other: Bucket) {
+  // Otherwise a tie between the two buckets could pass for a reset.
+  proved require other.trace is none or @is_before(other.summary.earliest)
+
   claim @readings == old @readings + other.readings
   claim @summary == (old @summary).merged(other.summary)
   claim every edges: List<Int> {

@@ -5,6 +5,15 @@ import ./reading { Nanos, Reading, Time, never_drop }
 pub type Level = Int where it >= 0
 pub data Sample { time: Time, nanos: Nanos = 0, level: Level }
 
+pub spec fn Sample.is_one_of(self, readings: [Reading]) -> Bool {
+  readings.has(Reading { time: @time, nanos: @nanos, value: @level })
+}
+
+// Whether the sample, if there is one, is a reading from before this time.
+pub spec fn is_recorded_before(previous: Sample?, readings: [Reading], time: Int) -> Bool {
+  if previous is some(sample) { sample.is_one_of(readings) and sample.time < time }
+}
+
 // Two samples in the wrong order would look like a reset, so even a nanosecond counts.
 fn Sample.is_before(self, other: Sample) -> Bool { (@time, @nanos) < (other.time, other.nanos) }
 
@@ -23,6 +32,17 @@ pub data Growth {
 
 // What's kept of a run of samples: its two ends, and the growth between them.
 pub data Trace { first: Sample, last: Sample, growth: Growth } where not last.is_before(first)
+
+// Whether the trace's ends are among the readings, and it's steady if they never drop.
+pub spec fn Trace.agrees_with(self, readings: [Reading]) -> Bool {
+  @first.is_one_of(readings)
+    and @last.is_one_of(readings)
+    and if never_drop(readings) { @is_steady() }
+}
+
+pub spec fn Trace.is_steady(self) -> Bool {
+  @growth.resets == 0 and @growth.increase == @last.level - @first.level
+}
 
 // The growth from the reading at `since` to the one at `until`.
 pub data Rate {
@@ -71,6 +91,9 @@ pub fn Trace.of(sample: Sample) -> Trace {
 // seen, since the samples between them are gone.
 pub fn Trace.added(self, sample: Sample) -> Trace {
   claim result.growth.increase >= @growth.increase and result.growth.resets >= @growth.resets
+  claim every readings: List<Reading> {
+    if @agrees_with(readings) and sample.is_one_of(readings) { result.agrees_with(readings) }
+  }
 
   if sample.is_tied_below(@first) or sample.is_tied_below(@last) {
     return Trace { ..self, growth: Growth { ..@growth, is_exact: false } }
@@ -85,6 +108,11 @@ pub fn Trace.merged(self, other: Trace) -> Trace {
   // Nothing that was already counted is lost.
   claim result.growth.increase >= max(@growth.increase, other.growth.increase)
   claim result.growth.resets >= max(@growth.resets, other.growth.resets)
+  claim every readings: List<Reading> {
+    if @last.time < other.first.time and @agrees_with(readings) and other.agrees_with(readings) {
+      result.agrees_with(readings)
+    }
+  }
 
   if other.first.is_before(@first) { join(other, self) } else { join(self, other) }
 }
@@ -114,6 +142,11 @@ fn join(early: Trace, late: Trace) -> Trace {
 // there's one, so that growth between buckets is counted once, and over the time that it took.
 pub fn Trace.rate(self, previous: Sample?) -> Rate {
   claim result.is_not_negative()
+  claim every readings: List<Reading> {
+    if @agrees_with(readings) and is_recorded_before(previous, readings, @first.time) {
+      result.has_no_false_spike(readings)
+    }
+  }
 
   Trace { first, last, growth } = if previous is some(sample) {
     Trace.of(sample).merged(self)

@@ -168,6 +168,7 @@ pub fn Ring.add(edit self, kind: Kind, edges: [Int], reading: Reading) {
 // rings. Those have to have been advanced already. What's too old for them all goes to `forgotten`.
 pub fn Ring.advance(edit self, newest: Time, edit wider: [Ring], edit forgotten: Bucket) {
   proved require wider.all(ring => ring.width % @width == 0)
+  proved require are_before(wider, forgotten, @start)
 
   claim @has_tier_of(old self) and have_same_spans(wider, old wider)
   claim every before: Time {
@@ -191,7 +192,7 @@ pub fn Ring.advance(edit self, newest: Time, edit wider: [Ring], edit forgotten:
     }
   }
 
-  claim if are_before(old wider, old forgotten, old @start) { are_before(wider, forgotten, @start) }
+  claim are_before(wider, forgotten, @start)
   claim if are_in_order(old wider, old forgotten) { are_in_order(wider, forgotten) }
 
   start = start_for(newest, @keep, @fold_width)
@@ -208,9 +209,7 @@ pub fn Ring.advance(edit self, newest: Time, edit wider: [Ring], edit forgotten:
         and (place < @slots.size - done or @slots[slot].summary.count == 0)
     }
 
-    invariant if are_before(old wider, old forgotten, old @start) {
-      are_before(wider, forgotten, @start)
-    }
+    invariant are_before(wider, forgotten, @start)
 
     if not @slots[@head].is_empty() {
       fold_into(edit wider, edit forgotten, @slots[@head], proof_only(@start), proof_only(@width))
@@ -234,6 +233,7 @@ fn fold_into(
 ) {
   proved require start % width == 0 and bucket.is_within(start, width)
   proved require rings.all(ring => ring.width % width == 0)
+  proved require are_before(rings, forgotten, start)
 
   claim have_same_spans(rings, old rings)
   claim every each: Reading {

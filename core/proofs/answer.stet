@@ -287,6 +287,28 @@ proof fn earlier_groups_are_whole(
   }
 }
 
+proof fn last_group_is_before(
+  groups: [Bucket],
+  bucket: Bucket,
+  width: Span,
+  recorded: [Reading],
+  from: Int,
+  to: Int,
+  next: Int,
+) {
+  spec last = groups.size - 1
+
+  require groups.size > 0, are_grouped(groups, width, recorded, from, to)
+  require is_piece(bucket, width, recorded, to, next)
+
+  claim groups[last].is_before(bucket.summary.earliest)
+
+  start = group_start(groups[last], width)
+  prove is_group(groups[last], width, recorded, end_before(groups, last, width, from), to)
+  held_readings(groups[last], recorded, start, min(start + width, to))
+  held_readings(bucket, recorded, to, next)
+}
+
 proof fn last_group_grows(
   before: [Bucket],
   bucket: Bucket,
@@ -475,6 +497,15 @@ proof fn figures_are_of_stretch(
   claim figures.describe(between(recorded, start, end), edges, quantiles)
 
   order_is_ignored(figures, bucket.readings, between(recorded, start, end), edges, quantiles)
+}
+
+// If all the readings never drop, then nor do those of one stretch.
+proof fn trace_is_of_stretch(bucket: Bucket, recorded: [Reading], start: Int, end: Int) {
+  require bucket.holds(recorded, start, end)
+
+  claim if bucket.trace is some(trace) {
+    trace.agrees_with(recorded) and start <= trace.first.time and trace.last.time < end
+  }
 }
 
 proof fn order_is_ignored(
