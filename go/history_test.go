@@ -40,6 +40,7 @@ func TestBadConfigs(t *testing.T) {
 		"tier 3 isn't in whole":           func(c *Config) { c.Tiers[3].Keep++ },
 		"has to be at least one":          func(c *Config) { c.Tiers, c.MaxBytes = nil, 1 },
 		"lead can't be negative":          func(c *Config) { c.MaxLead = -time.Second },
+		"the lead can't be":               func(c *Config) { c.MaxLead = -time.Nanosecond },
 		"leap can't be negative":          func(c *Config) { c.MaxLeap = -time.Second },
 		"MaxLeap isn't in whole":          func(c *Config) { c.MaxLeap = 500 },
 		"no kind 7":                       func(c *Config) { c.Kind = 7 },
