@@ -1,6 +1,8 @@
 package metrichistory
 
 import (
+	"errors"
+	"math"
 	"testing"
 	"time"
 )
@@ -29,6 +31,34 @@ func TestTheDefaultsAreAsDocumented(t *testing.T) {
 	wantEqual(t, DefaultConfig(Counter), want)
 	want.Kind, want.Edges = Gauge, documentedEdges
 	wantEqual(t, DefaultConfig(Gauge), want)
+}
+
+// The library only sees microseconds, so this tries each duration where rounding could hide a fault.
+func TestEveryDurationIsJudgedAsItWasGiven(t *testing.T) {
+	const micro = time.Microsecond
+	check := func(config Config, isValid bool) {
+		t.Helper()
+		history, err := New(config)
+		if err == nil {
+			history.Close()
+		}
+		if isValid && err != nil || !isValid && !errors.Is(err, ErrConfig) {
+			t.Fatalf("got error %v for %+v", err, config)
+		}
+	}
+
+	durations := []time.Duration{math.MinInt64, math.MaxInt64}
+	for d := -2*micro - 1; d <= 2*micro+1; d++ {
+		durations = append(durations, d)
+	}
+	tiers := []Tier{{micro, micro}}
+	for _, d := range durations {
+		isWhole := d%micro == 0
+		check(Config{Tiers: tiers, MaxLead: d}, d >= 0)
+		check(Config{Tiers: tiers, MaxLeap: d}, d >= 0 && isWhole)
+		check(Config{Tiers: []Tier{{d, micro}}}, d > 0 && isWhole)
+		check(Config{Tiers: []Tier{{micro, d}}}, d > 0 && isWhole)
+	}
 }
 
 func TestEveryDefaultEdgeBoundsAPercentile(t *testing.T) {
