@@ -27,7 +27,8 @@ type Config struct {
 	// Each bucket counts how many of its readings are at most each edge. More edges give tighter
 	// percentiles, and each takes 8 bytes a bucket.
 	Edges []int64
-	// A reading further ahead of Now than this is refused, since it would age all the others.
+	// A reading further ahead of Now than this is refused, since it would age all the others. It
+	// can't be negative.
 	MaxLead time.Duration
 	// Record refuses a reading that's further than this after the newest accepted one, since Now
 	// may be wrong too. It has to be whole microseconds. Zero means no limit.

@@ -95,6 +95,10 @@ func New(config Config) (*History, error) {
 
 func convertConfig(config Config, pinner *runtime.Pinner) (C.metrichistory_Config, error) {
 	converted := C.metrichistory_Config{max_lead: C.int64_t(config.MaxLead.Microseconds())}
+	if config.MaxLead%time.Microsecond < 0 {
+		converted.max_lead-- // It's rounded down, so that the library sees every negative lead.
+	}
+
 	switch config.Kind {
 	case Gauge:
 		converted.kind = C.metrichistory_Kind_gauge
