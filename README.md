@@ -65,9 +65,13 @@ describes each field.
   the last tier is `Expired`.
 - **Percentiles.** One with more than four decimal places, such as `200.0 / 3`, gets bounds that
   cover the nearest four-place percentile on each side. So an edge may divide those bounds.
-- **Counters.** A `Counter`'s points have a `Rate`. A drop is a reset to zero. Growth is measured
-  from the reading before the point, so a gap doesn't cause a spike. If a late reading lands between
-  two others in one bucket, the rate is marked as a lower bound.
+- **Counters.** A `Counter`'s points have a `Rate`. A drop from one time to a later one is a reset to
+  zero. Growth is measured from the reading before the point, so a gap doesn't cause a spike. If a
+  late reading lands between two others in one bucket, the rate is marked as a lower bound. It can be
+  far too low: six hours with five resets, filled in late, can show a sixth of their growth.
+- **Restarts.** A reset that leaves no drop isn't seen. If the counter passes its old value before the
+  next reading, the rate is too low, and is still marked exact. So record a 0 when your counter
+  restarts, before its next reading and with a later time than its last.
 - **Counter readings with one time.** If two have the same time, to the nanosecond, and the lower
   arrives later, it's left out of the rate, which is marked as a lower bound. It counts in every other
   figure. A real reset then waits for a later reading to show it. A bucket can't see such a tie
@@ -75,7 +79,9 @@ describes each field.
   goroutines record one counter, each still has to take its time and its value under one lock.
   Otherwise a lower value can get a later time, and that's a reset.
 - **Refusals.** `Record` returns an error for a reading that's older than the last tier, more than
-  `MaxLead` (a minute) ahead of the clock, negative for a counter, or a leap.
+  `MaxLead` (a minute) ahead of the clock, negative for a counter, or a leap. Keep `MaxLead` short.
+  It may be longer than the last tier keeps, and then one early reading can expire all the others,
+  unless `MaxLeap` refuses it.
 
 On a server core, `Record` takes about 0.3 µs, and a query for a year about 3 ms.
 

@@ -55,6 +55,11 @@ func TestAResetAtOneTimeWaitsForALaterReading(t *testing.T) {
 	wantEqual(t, points[1].Figures.Rate.Since, second(1))
 }
 
+func TestAZeroShowsARestartThatLeavesNoDrop(t *testing.T) {
+	wantGrowth(t, counterPoints(t, [][2]int{{0, 10}, {2, 30}})[0], 20, 0, true)
+	wantGrowth(t, counterPoints(t, [][2]int{{0, 10}, {2, 0}, {2, 30}})[0], 30, 1, true)
+}
+
 // drawCounter returns a counter's readings in the order that they arrive. They're from a nanosecond
 // to hours apart, and some have the same time. Half of the counters never reset.
 func drawCounter(random *rand.Rand) []reading {
