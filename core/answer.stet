@@ -214,6 +214,8 @@ pub fn answer(
     // Saying this of the one new point saves a long search.
     prove point.is_honest() and point.has_no_false_spike(recorded)
     spec next = end_before(groups, at, resolution, from)
+
+    // The points are now right up to the end of this one.
     proof point_follows(before, points, point, range, resolution, recorded, oldest, next)
     points.push(point)
     previous = bucket.trace?.last

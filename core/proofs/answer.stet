@@ -304,7 +304,6 @@ proof fn last_group_is_before(
   claim groups[last].is_before(bucket.summary.earliest)
 
   start = group_start(groups[last], width)
-  prove is_group(groups[last], width, recorded, end_before(groups, last, width, from), to)
   held_readings(groups[last], recorded, start, min(start + width, to))
   held_readings(bucket, recorded, to, next)
 }
