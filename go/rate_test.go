@@ -86,17 +86,21 @@ func drawCounter(random *rand.Rand) []reading {
 // rated leaves out each reading that arrived after a higher one with the same time. But it keeps one
 // that came strictly between two others in the point, since its bucket may not have seen the tie.
 func rated(point Point, readings []reading) (kept []reading) {
+	highest := map[int64]int64{}
+	first, last := point.End, point.Start
 	for _, next := range readings {
-		var isDrop, hasEarlier, hasLater bool
-		for _, each := range kept {
-			isDrop = isDrop || each.at.Equal(next.at) && each.value > next.value
-			if !each.at.Before(point.Start) && each.at.Before(point.End) {
-				hasEarlier = hasEarlier || each.at.Before(next.at)
-				hasLater = hasLater || each.at.After(next.at)
-			}
-		}
-		if !isDrop || hasEarlier && hasLater {
+		at := next.at.UnixNano()
+		isBetween := first.Before(next.at) && next.at.Before(last)
+		if isBetween || next.value >= highest[at] {
 			kept = append(kept, next)
+		}
+
+		highest[at] = max(highest[at], next.value)
+		if !next.at.Before(point.Start) && next.at.Before(first) {
+			first = next.at
+		}
+		if next.at.After(last) && next.at.Before(point.End) {
+			last = next.at
 		}
 	}
 	return kept
