@@ -15,6 +15,14 @@ None.
    changes nothing.
 9. If no reading of my counter is lower than one with an earlier time, I never see a reset, or an
    increase above its highest reading less its lowest, in whatever order they arrive.
+10. Restored with the same config, my history gives every answer and refusal that it would have given
+    had it never stopped, whatever I record next.
+11. With a changed config, no reading is lost, counted twice or shown outside its own time, except
+    that a shorter last tier expires old ones.
+12. A save that's cut short, or has any one byte changed, is refused.
+13. No bytes, even crafted ones, crash the daemon, then or later, or give a history beyond its memory
+    limit.
+14. Every later release opens today's saves, on any machine.
 
 ## Other rules
 - Times are rounded down to microseconds, and have to be within about 36,000 years of 1970. A
@@ -33,4 +41,16 @@ None.
   holds even if the range only meets the empty end of that bucket, whose point then shows readings
   from outside the range.
 - A range with no readings left in it is answered at the finest tier's resolution.
-- A history is only in memory, and doesn't outlive the daemon.
+- A save is the history at one instant, and changes nothing. Its size follows the buckets that have
+  readings. On the defaults, it's under 4 KB if there are none, and never more than the history's
+  memory.
+- A restored history has just the memory of a new one, and takes its clock and its limits from the
+  config. The clock ages nothing, and a leap is measured from the newest saved reading.
+- The kind, the number of tiers and their widths have to be as saved, and each edge has to be among
+  the saved ones. That holds for a save with no readings too, which then restores as a new history.
+- A restored tier begins where it did in the save or where its new `Keep` puts it, whichever is
+  later. That lasts through further saves.
+- A failed restore gives the first of these that applies: a bad config, an unreadable save, a mismatch.
+- A save's checksum finds damage, and not forgery. One that's crafted with a right checksum is
+  unreadable if its figures contradict one another, or if it counts more than 2^62 readings, which
+  would take 40,000 years to record. Otherwise it's believed.
