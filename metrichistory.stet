@@ -7,9 +7,10 @@ import ./core/config { Config, ConfigProblem }
 import ./core/histogram { Quantile }
 import ./core/reading { Kind, Nanos, Reading, Time, newest_time, time_limit }
 import ./core/ring {
-  Ring, are_before, are_in_order, copies_in, copies_split, finest_for, have_histograms,
+  Ring, are_before, are_in_order, copies_in, copies_split, finest_for, fold_into, have_histograms,
   have_same_tiers, oldest_time, rings_are_laid_out, tiers_follow, widths_nest,
 }
+import ./core/snapshot { Snapshot }
 
 // Why a reading wasn't recorded.
 pub type Refusal = time_out_of_range | in_the_future | too_old | negative_counter | leap
@@ -241,4 +242,25 @@ export fn History.query(self, start: Int, end: Int, quantiles: [Quantile]) -> An
   if Time.of(start) is none or Time.of(end - 1) is none { fail :time_out_of_range }
   proof rings_are_laid_out(@rings, @forgotten, @recorded)
   answer(@rings, @forgotten, @edges, Range { start, end }, quantiles, @recorded)
+}
+
+pub fn History.snapshot(self) -> Snapshot { Snapshot.of(@kind, @edges, @rings, @forgotten) }
+
+// Gives a new history the readings of a snapshot. Its tiers may keep more or less than they did.
+export fn History.restore(edit self, snapshot: Snapshot) {
+  require @newest is none, @has_shape_of(snapshot)
+
+  claim never allocates
+
+  newest = snapshot.newest() else return
+  for at, tier in snapshot.tiers { @rings[at].resume(tier.start, newest) }
+  for bucket in snapshot.buckets { fold_into(edit @rings, edit @forgotten, bucket) }
+  @newest = newest
+}
+
+fn History.has_shape_of(self, snapshot: Snapshot) -> Bool {
+  @kind == snapshot.kind
+    and @edges == snapshot.edges
+    and @rings.size == snapshot.tiers.size
+    and every at in 0..@rings.size { @rings[at].width == snapshot.tiers[at].width }
 }

@@ -2,8 +2,8 @@ import ./core/config { Tier }
 import ./core/reading { time_limit }
 
 // Buckets of 10 for the last 20, of 30 for the last 60, and of 90 for the last 180.
-fn history_of(kind: Kind, readings: [(Int, Int)], max_leap: Int = 0) -> History {
-  var history = History.new(Config {
+fn config_of(kind: Kind, max_leap: Int = 0) -> Config {
+  Config {
     kind,
     tiers: [
       Tier { width: 10, keep: 20 },
@@ -13,8 +13,11 @@ fn history_of(kind: Kind, readings: [(Int, Int)], max_leap: Int = 0) -> History 
     edges: [10, 100],
     max_lead: 5,
     max_leap,
-  })
+  }
+}
 
+fn history_of(kind: Kind, readings: [(Int, Int)], max_leap: Int = 0) -> History {
+  var history = History.new(config_of(kind, max_leap))
   for (time, value) in readings { history.record(time, value, time) }
   history
 }
@@ -121,4 +124,45 @@ test "a query's range has to hold a time" {
   expect history.query(Int.min_value(), 0, []) fails :time_out_of_range
   expect history.query(0, time_limit + 2, []) fails :time_out_of_range
   expect history.query(-time_limit, time_limit + 1, []).points.size == 2
+}
+
+fn restored(history: History, keeps: [Int] = [20, 60, 180], max_leap: Int = 0) -> History {
+  var config = config_of(history.kind, max_leap)
+  for at, keep in keeps { config.tiers[at].keep = keep }
+  var next = History.new(config)
+  next.restore(history.snapshot())
+  next
+}
+
+test "a restored counter goes on from its saved readings" {
+  var history = restored(history_of(:counter, [(0, 100), (215, 130), (290, 150)]), max_leap: 50)
+  expect history.record(341, 4, 341) fails :leap
+  history.record(300, 4, 300)
+  expect graph(history, 0, 10) == "by 10: 0..10 expired"
+  expect graph(history, 210, 330) == "by 30: 210..240 30, 240..270 missing, 270..300 20, 300..330 4"
+}
+
+test "a tier that keeps less folds or expires at once" {
+  history = history_of(:gauge, [(100, 1), (215, 2), (265, 4), (285, 8)])
+  expect graph(history, 260, 270) == "by 10: 260..270 4"
+  expect graph(restored(history, [10, 60, 180]), 260, 270) == "by 30: 240..270 4"
+  expect graph(restored(history, [10, 10, 10]), 90, 290)
+    == "by 10: 90..100 missing, 100..270 expired, 270..280 missing, 280..290 8"
+}
+
+test "a tier that keeps more begins where it did, and grows from there" {
+  longer = [1000, 1000, 1000]
+  var history = restored(restored(history_of(:gauge, [(290, 1)]), longer), longer)
+  expect history.record(89, 1, 290) fails :too_old
+  for time in [90, 269, 270, 1089] { history.record(time, 2, 1089) }
+  expect graph(history, 90, 100) == "by 90: 90..180 2"
+  expect graph(history, 260, 270) == "by 30: 240..270 2"
+  expect graph(history, 270, 280) == "by 10: 270..280 2"
+}
+
+test "a history with no readings restores as a new one" {
+  var history = restored(history_of(:gauge, []), [1000, 1000, 1000], max_leap: 50)
+  history.record(5000, 1, 5000)
+  history.record(4000, 2, 5000)
+  expect graph(history, 4000, 4010) == "by 10: 4000..4010 2"
 }

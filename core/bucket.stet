@@ -2,7 +2,7 @@
 
 import ./counter { Sample, Trace }
 import ./histogram { Histogram }
-import ./reading { Kind, Reading }
+import ./reading { Kind, Reading, Span }
 import ./summary { Summary, merging_is_exact }
 
 pub type Bucket {
@@ -27,6 +27,13 @@ pub spec fn Bucket.is_within(self, start: Int, width: Int) -> Bool {
 
 pub spec fn Bucket.is_before(self, time: Int) -> Bool {
   @summary.count == 0 or @summary.latest < time
+}
+
+// Whether a tier with this start and width can take the bucket whole, or else has none of its time.
+pub spec fn Bucket.fits(self, start: Int, width: Span) -> Bool {
+  @summary.latest < start
+    or (start <= @summary.earliest
+      and @summary.latest < @summary.earliest - @summary.earliest.floor_mod(width) + width)
 }
 
 // Whether the bucket has each recorded reading from `start` up to `end`, and no others.

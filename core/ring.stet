@@ -128,6 +128,11 @@ fn start_for(newest: Time, keep: Span, fold_width: Span) -> Int {
   (newest - keep).round_down(fold_width)
 }
 
+// Moves an empty ring to where it began in a save, or to where its keep puts it, if that's later.
+pub fn Ring.resume(edit self, saved_start: Int, newest: Time) {
+  @start = max(saved_start, start_for(newest, @keep, @fold_width))
+}
+
 pub fn Ring.size(self) -> Size { @slots.size }
 
 // Returns the bucket that's this many places after the oldest.
@@ -212,7 +217,7 @@ pub fn Ring.advance(edit self, newest: Time, edit wider: [Ring], edit forgotten:
     invariant are_before(wider, forgotten, @start)
 
     if not @slots[@head].is_empty() {
-      fold_into(edit wider, edit forgotten, @slots[@head], proof_only(@start), proof_only(@width))
+      fold_into(edit wider, edit forgotten, @slots[@head])
       @slots[@head].clear()
     }
 
@@ -223,17 +228,11 @@ pub fn Ring.advance(edit self, newest: Time, edit wider: [Ring], edit forgotten:
   @start = start
 }
 
-// `start` and `width` say which stretch of time the bucket covers.
-fn fold_into(
-  edit rings: [Ring],
-  edit forgotten: Bucket,
-  bucket: Bucket,
-  start: ProofOnly<Int>,
-  width: ProofOnly<Span>,
-) {
-  proved require start % width == 0 and bucket.is_within(start, width)
-  proved require rings.all(ring => ring.width % width == 0)
-  proved require are_before(rings, forgotten, start)
+// Adds a bucket to the finest ring that reaches back to it, or else to `forgotten`.
+pub fn fold_into(edit rings: [Ring], edit forgotten: Bucket, bucket: Bucket) {
+  proved require bucket.summary.count > 0
+  proved require rings.all(ring => bucket.fits(ring.start, ring.width))
+  proved require are_before(rings, forgotten, bucket.summary.earliest)
 
   claim have_same_spans(rings, old rings)
   claim every each: Reading {
@@ -255,23 +254,9 @@ fn fold_into(
 
   claim if are_in_order(old rings, old forgotten) { are_in_order(rings, forgotten) }
 
-  // A ring that begins after the bucket's first reading begins after its last one too.
-  prove every ring in rings {
-    if bucket.summary.earliest < ring.start { bucket.is_before(ring.start) }
-  } by {
-    nests(start, width, ring.start, -1, ring.width)
-  }
-
   time = bucket.summary.earliest
   if finest_for(rings, time) is some(at) {
     slot = rings[at].slot_for(time)
-    proof nests(
-      start,
-      width,
-      rings[at].start,
-      place_of(slot, rings[at].head, rings[at].slots.size),
-      rings[at].width,
-    )
     rings[at].slots[slot].merge(bucket)
   } else {
     forgotten.merge(bucket)

@@ -18,20 +18,26 @@ type Model {
   max_leap: Int = 0,
   readings: List<Reading> = [],
   rated: List<Reading> = [],
+  // For each restore of a history with readings, where its tiers began in the save.
+  saved_starts: List<List<Int>> = [],
 }
 
 fn floor_to(time: Int, width: Int) -> Int { time - time.floor_mod(width) }
 
 // A time leaves a tier once all of the bucket that it would fold into is older than the tier keeps.
+// If it had left by the time of a save, it never comes back.
 fn Model.width_at(self, time: Int) -> Int? {
   newest = @readings.map(each => each.time).max() else time
   for at, tier in @tiers {
-    wider = @tiers[min(at + 1, @tiers.size - 1)].width
+    if @saved_starts.any(starts => time < starts[at]) { continue }
+    wider = @wider(at)
     if floor_to(time, wider) + wider > newest - tier.keep { return tier.width }
   }
 
   none
 }
+
+fn Model.wider(self, at: Int) -> Int { @tiers[min(at + 1, @tiers.size - 1)].width }
 
 fn Model.refusal(self, reading: Reading, may_leap: Bool) -> Refusal? {
   if @width_at(reading.time) is none { return :too_old }
@@ -164,7 +170,7 @@ type Far = Int where -200 <= it <= 200
 // Each time is counted from the newest reading's.
 type Step = soon(Near, Extra) | anywhen(Far, Int) | confirmed(Far, Int) | query(Far, Far)
 
-fn run(kind: Kind, shape: [(Factor, Extra)], steps: [Step], max_leap: Int = 0) {
+fn tiers_of(shape: [(Factor, Extra)]) -> List<Tier> {
   var tiers = List<Tier>(), width = 1, keep = 1
   for (factor, extra) in shape {
     width *= factor
@@ -172,8 +178,17 @@ fn run(kind: Kind, shape: [(Factor, Extra)], steps: [Step], max_leap: Int = 0) {
     tiers.push(Tier { width, keep })
   }
 
+  tiers
+}
+
+fn run(kind: Kind, shape: [(Factor, Extra)], steps: [Step], max_leap: Int = 0) {
+  tiers = tiers_of(shape)
   var history = History.new(Config { kind, tiers, edges, max_lead: 0, max_leap })
   var model = Model { kind, tiers, max_leap }
+  play(edit history, edit model, steps)
+}
+
+fn play(edit history: History, edit model: Model, steps: [Step]) {
   for step in steps {
     newest = model.readings.map(each => each.time).max() else -20
     match step {
@@ -264,4 +279,84 @@ test "a history agrees with the model at its limits" (
   model.check_query(history, -time_limit, time_limit + 1)
   record(edit history, edit model, Reading { time: time_limit, value: 0 })
   model.check_query(history, -time_limit, time_limit + 1)
+}
+
+fn restart(edit history: History, edit model: Model, config: Config) {
+  snapshot = history.snapshot()
+  history = History.new(config)
+  history.restore(snapshot)
+
+  if model.readings.map(each => each.time).max() is some(newest) {
+    starts = List.filled_by(model.tiers.size, at => {
+      floor_to(newest - model.tiers[at].keep, model.wider(at))
+    })
+
+    model.saved_starts.push(starts)
+  }
+
+  model.tiers = config.tiers
+  model.max_leap = config.max_leap
+}
+
+type TierCount = Int where 1 <= it <= 3
+type Few = List<Step> where it.size <= 12
+
+// One run of a daemon, with its own config.
+data Life { keeps: [Extra; 3], max_leap: Extra, steps: Few }
+type Lives = List<Life> where it.size <= 6
+
+test "a history that's restored with other configs agrees with the model" (
+  kind: Kind,
+  factors: [Factor; 3],
+  tier_count: TierCount,
+  lives: Lives,
+) {
+  tiers = tiers_of(List.filled_by(tier_count, at => (factors[at], 0)))
+  var history = History.new(Config { kind, tiers, edges, max_lead: 0, max_leap: 0 })
+  var model = Model { kind, tiers }
+  for life in lives {
+    config = Config {
+      kind,
+      tiers: tiers_of(List.filled_by(tier_count, at => (factors[at], life.keeps[at]))),
+      edges,
+      max_lead: 0,
+      max_leap: life.max_leap,
+    }
+
+    restart(edit history, edit model, config)
+    play(edit history, edit model, [])
+    play(edit history, edit model, life.steps)
+  }
+}
+
+// Each has its time, counted from the one before, its nanoseconds and its value. They're drawn from
+// few, so that there are ties.
+type Arrivals = List<(Shift, Factor, Near)> where it.size <= 60
+type Shift = Int where -9 <= it <= 12
+
+// The model leaves some rates open, so this compares whole answers.
+test "a history that's restored after every reading answers as one that never stopped" (
+  kind: Kind,
+  arrivals: Arrivals,
+) {
+  tiers = tiers_of([(2, 4), (3, 8), (2, 12)])
+  config = Config { kind, tiers, edges, max_lead: 0, max_leap: 10 }
+  var steady = History.new(config), restarted = History.new(config), time = 0
+  for (by, nanos, value) in arrivals {
+    time += by
+    expect refusal_of(edit restarted, time, nanos, value)
+      == refusal_of(edit steady, time, nanos, value)
+
+    snapshot = restarted.snapshot()
+    restarted = History.new(config)
+    restarted.restore(snapshot)
+    for start in [time - 1000, time - 12, time - 3] {
+      expect restarted.query(start, time + 9, quantiles) == steady.query(start, time + 9, quantiles)
+    }
+  }
+}
+
+fn refusal_of(edit history: History, time: Int, nanos: Factor, value: Int) -> Refusal? {
+  history.record(time, value, time, nanos, may_leap: nanos == 4) catch refusal { return refusal }
+  none
 }
