@@ -246,7 +246,8 @@ export fn History.query(self, start: Int, end: Int, quantiles: [Quantile]) -> An
 
 pub fn History.snapshot(self) -> Snapshot { Snapshot.of(@kind, @edges, @rings, @forgotten) }
 
-// Gives a new history the readings of a snapshot. Its tiers may keep more or less than they did.
+// Gives a new history the readings of a snapshot that was adapted to its config. Its tiers may keep
+// more or less than they did.
 export fn History.restore(edit self, snapshot: Snapshot) {
   require @newest is none, @has_shape_of(snapshot)
 

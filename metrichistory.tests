@@ -166,3 +166,24 @@ test "a history with no readings restores as a new one" {
   history.record(4000, 2, 5000)
   expect graph(history, 4000, 4010) == "by 10: 4000..4010 2"
 }
+
+test "edges may be dropped, reordered or repeated" {
+  var snapshot = history_of(:gauge, [(0, 5), (290, 5), (290, 50), (290, 500)]).snapshot()
+  (edges, counts) = each<(List<Int>, List<Int>)>(([], []), ([100, 10, 100], [2, 1, 2]))
+  config = Config { ..config_of(:gauge), edges }
+  snapshot.adapt(config)
+  var history = History.new(config)
+  history.restore(snapshot)
+  expect history.query(290, 300, []).points[0].content is :readings(figures)
+    and figures.histogram.at_most == counts
+}
+
+test "the kind, the widths and the edges have to be as saved, even with no readings" {
+  var snapshot = history_of(:gauge, []).snapshot()
+  saved = config_of(:gauge)
+  expect snapshot.adapt(config_of(:counter)) fails :kind
+  expect snapshot.adapt(Config { ..saved, tiers: saved.tiers[..2] }) fails :tier_count(3)
+  expect snapshot.adapt(Config { ..saved, tiers: saved.tiers + saved.tiers }) fails :tier_count(3)
+  expect snapshot.adapt(Config { ..saved, tiers: saved.tiers.reversed() }) fails :width(0)
+  expect snapshot.adapt(Config { ..saved, edges: [100, 30] }) fails :edge(30)
+}

@@ -85,6 +85,11 @@ pub fn Bucket.merge(edit self, other: Bucket) {
   if other.trace is some(trace) { @trace = extended(@trace, trace) }
 }
 
+// Keeps the counts for just the edges at these positions, in this order.
+pub fn Bucket.keep_edges(edit self, positions: [Int]) {
+  @histogram = Histogram { at_most: positions.map(at => @histogram.at_most[at]) }
+}
+
 // Empties the bucket, and keeps its memory for reuse.
 pub fn Bucket.clear(edit self) {
   claim @readings.is_empty()

@@ -1,6 +1,7 @@
 // A history at one instant, as a save holds it.
 
 import ./bucket { Bucket }
+import ./config { Config }
 import ./reading { Kind, Span, Time }
 import ./ring { Ring }
 
@@ -13,6 +14,21 @@ pub type Snapshot {
   pub readonly edges: List<Int>,
   // Every bucket that has readings, oldest first. Its times tell which tier it was in, if any.
   pub readonly buckets: List<Bucket>,
+}
+
+// How a config differs from a save. A number is the saved count of tiers, a tier's position or an
+// edge.
+pub type Mismatch = kind | tier_count(Int) | width(Int) | edge(Int)
+
+pub Mismatch is Shown {
+  fn text(self) -> Text {
+    match self {
+      :kind => "the kind isn't as saved"
+      :tier_count(saved) => "the number of tiers isn't the saved {saved}"
+      :width(at) => "tier {at}'s width isn't as saved"
+      :edge(edge) => "the edge {edge} isn't among the saved ones"
+    }
+  }
 }
 
 pub fn Snapshot.of(kind: Kind, edges: [Int], rings: [Ring], forgotten: Bucket) -> Snapshot {
@@ -30,3 +46,26 @@ pub fn Snapshot.of(kind: Kind, edges: [Int], rings: [Ring], forgotten: Bucket) -
 
 // Returns the time of the newest reading.
 pub fn Snapshot.newest(self) -> Time? { @buckets.last()?.summary.latest }
+
+// Readies a snapshot for a history with this config, by giving it the config's edges. It's a call
+// of its own so that a host can keep the memory that it takes apart from the history's.
+export fn Snapshot.adapt(edit self, config: Config) fails Mismatch {
+  if config.kind != @kind { fail :kind }
+  if config.tiers.size != @tiers.size { fail :tier_count(@tiers.size) }
+  for at, tier in config.tiers {
+    if tier.width != @tiers[at].width { fail :width(at) }
+  }
+
+  positions = positions_of(config.edges, @edges)
+  for edit bucket in @buckets { bucket.keep_edges(positions) }
+  @edges = config.edges
+}
+
+fn positions_of(wanted: [Int], saved: [Int]) -> List<Int> fails Mismatch {
+  var known = Map<Int, Int>()
+  for at, edge in saved { known[edge] = at }
+
+  var positions = List<Int>()
+  for edge in wanted { positions.push(known.get(edge) else fail :edge(edge)) }
+  positions
+}

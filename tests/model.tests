@@ -16,6 +16,7 @@ type Model {
   kind: Kind,
   tiers: List<Tier>,
   max_leap: Int = 0,
+  edges: List<Int> = edges,
   readings: List<Reading> = [],
   rated: List<Reading> = [],
   // For each restore of a history with readings, where its tiers began in the save.
@@ -99,7 +100,7 @@ fn Model.check_point(self, point: Point, width: Int) {
     }
     :readings(figures) => {
       expect point.end == point.start + width
-      check_figures(figures, inside)
+      @check_figures(figures, inside)
       if @kind == :gauge {
         expect figures.rate is none
       } else {
@@ -109,7 +110,7 @@ fn Model.check_point(self, point: Point, width: Int) {
   }
 }
 
-fn check_figures(figures: Figures, readings: [Reading]) {
+fn Model.check_figures(self, figures: Figures, readings: [Reading]) {
   values = readings.map(each => each.value).sorted()
   times = readings.map(each => each.time)
   var total: i128 = 0
@@ -119,14 +120,14 @@ fn check_figures(figures: Figures, readings: [Reading]) {
   expect summary.count == values.size and summary.total == total
   expect summary.min == values.first() and summary.max == values.last()
   expect summary.earliest == times.min() and summary.latest == times.max()
-  expect figures.histogram.at_most == edges.map(edge => values.count(value => value <= edge))
+  expect figures.histogram.at_most == @edges.map(edge => values.count(value => value <= edge))
 
   expect figures.percentiles.size == quantiles.size
   for at, bounds in figures.percentiles {
     var rank = 1
     while rank * 1_000_000 < quantiles[at] * values.size { rank += 1 }
     expect summary.min <= bounds.low <= values[rank - 1] <= bounds.high <= summary.max
-    expect not edges.any(edge => bounds.low <= edge < bounds.high)
+    expect not @edges.any(edge => bounds.low <= edge < bounds.high)
   }
 }
 
@@ -282,7 +283,8 @@ test "a history agrees with the model at its limits" (
 }
 
 fn restart(edit history: History, edit model: Model, config: Config) {
-  snapshot = history.snapshot()
+  var snapshot = history.snapshot()
+  snapshot.adapt(config)
   history = History.new(config)
   history.restore(snapshot)
 
@@ -295,14 +297,15 @@ fn restart(edit history: History, edit model: Model, config: Config) {
   }
 
   model.tiers = config.tiers
+  model.edges = config.edges
   model.max_leap = config.max_leap
 }
 
 type TierCount = Int where 1 <= it <= 3
 type Few = List<Step> where it.size <= 12
 
-// One run of a daemon, with its own config.
-data Life { keeps: [Extra; 3], max_leap: Extra, steps: Few }
+// One run of a daemon, with its own config. `picks` chooses its edges from those of the run before.
+data Life { keeps: [Extra; 3], picks: [Extra; 4], max_leap: Extra, steps: Few }
 type Lives = List<Life> where it.size <= 6
 
 test "a history that's restored with other configs agrees with the model" (
@@ -318,7 +321,7 @@ test "a history that's restored with other configs agrees with the model" (
     config = Config {
       kind,
       tiers: tiers_of(List.filled_by(tier_count, at => (factors[at], life.keeps[at]))),
-      edges,
+      edges: life.picks.map(pick => model.edges[pick % model.edges.size]),
       max_lead: 0,
       max_leap: life.max_leap,
     }
