@@ -10,6 +10,7 @@ import ./core/ring {
   Ring, are_before, are_in_order, copies_in, copies_split, finest_for, fold_into, have_histograms,
   have_same_tiers, oldest_time, rings_are_laid_out, tiers_follow, widths_nest,
 }
+import ./core/save { encode }
 import ./core/snapshot { Snapshot }
 
 // Why a reading wasn't recorded.
@@ -244,7 +245,10 @@ export fn History.query(self, start: Int, end: Int, quantiles: [Quantile]) -> An
   answer(@rings, @forgotten, @edges, Range { start, end }, quantiles, @recorded)
 }
 
-pub fn History.snapshot(self) -> Snapshot { Snapshot.of(@kind, @edges, @rings, @forgotten) }
+fn History.snapshot(self) -> Snapshot { Snapshot.of(@kind, @edges, @rings, @forgotten) }
+
+// Returns the history as bytes. To get it back, call `decode`, `Snapshot.adapt` and then `restore`.
+export fn History.save(self) -> List<u8> { encode(@snapshot()) }
 
 // Gives a new history the readings of a snapshot that was adapted to its config. Its tiers may keep
 // more or less than they did.

@@ -1,5 +1,6 @@
-import ./core/config { Tier }
+import ./core/config { Shape, Tier }
 import ./core/reading { time_limit }
+import ./core/save { decode }
 
 // Buckets of 10 for the last 20, of 30 for the last 60, and of 90 for the last 180.
 fn config_of(kind: Kind, max_leap: Int = 0) -> Config {
@@ -130,7 +131,7 @@ fn restored(history: History, keeps: [Int] = [20, 60, 180], max_leap: Int = 0) -
   var config = config_of(history.kind, max_leap)
   for at, keep in keeps { config.tiers[at].keep = keep }
   var next = History.new(config)
-  next.restore(history.snapshot())
+  next.restore(decode(history.save()))
   next
 }
 
@@ -186,4 +187,9 @@ test "the kind, the widths and the edges have to be as saved, even with no readi
   expect snapshot.adapt(Config { ..saved, tiers: saved.tiers + saved.tiers }) fails :tier_count(3)
   expect snapshot.adapt(Config { ..saved, tiers: saved.tiers.reversed() }) fails :width(0)
   expect snapshot.adapt(Config { ..saved, edges: [100, 30] }) fails :edge(30)
+}
+
+test "a save tells its kind, tiers and edges" {
+  Config { kind, tiers, edges, .. } = config_of(each(Kind.all))
+  expect decode(history_of(kind, [(0, 1)]).save()).shape() == Shape { kind, tiers, edges }
 }

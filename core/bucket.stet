@@ -49,6 +49,10 @@ pub fn Bucket.new(edges: [Int]) -> Bucket {
   Bucket { histogram: Histogram.new(edges) }
 }
 
+pub fn Bucket.from_save(summary: Summary, take histogram: Histogram, trace: Trace?) -> Bucket {
+  Bucket { summary, histogram, trace }
+}
+
 pub fn Bucket.is_empty(self) -> Bool { @summary.is_empty() }
 
 pub fn Bucket.add(edit self, kind: Kind, edges: [Int], reading: Reading) {

@@ -18,6 +18,9 @@ pub data Config {
   max_leap: Int,
 }
 
+// The part of a config that a save remembers.
+pub data Shape { kind: Kind, tiers: List<Tier>, edges: List<Int> }
+
 // A case's number is the position of the tier at fault.
 pub type ConfigProblem =
   | no_tiers

@@ -15,7 +15,7 @@ pub spec fn is_recorded_before(previous: Sample?, readings: [Reading], time: Int
 }
 
 // Two samples in the wrong order would look like a reset, so even a nanosecond counts.
-fn Sample.is_before(self, other: Sample) -> Bool { (@time, @nanos) < (other.time, other.nanos) }
+pub fn Sample.is_before(self, other: Sample) -> Bool { (@time, @nanos) < (other.time, other.nanos) }
 
 // Samples with one time have no true order, so a drop between them doesn't show a reset.
 fn Sample.is_tied_below(self, other: Sample) -> Bool {

@@ -1,7 +1,7 @@
 // A history at one instant, as a save holds it.
 
 import ./bucket { Bucket }
-import ./config { Config }
+import ./config { Config, Shape, Tier }
 import ./reading { Kind, Span, Time }
 import ./ring { Ring }
 
@@ -44,8 +44,22 @@ pub fn Snapshot.of(kind: Kind, edges: [Int], rings: [Ring], forgotten: Bucket) -
   Snapshot { kind, tiers, edges, buckets }
 }
 
+pub fn Snapshot.from_save(
+  kind: Kind,
+  take tiers: List<SavedTier>,
+  take edges: List<Int>,
+  take buckets: List<Bucket>,
+) -> Snapshot? {
+  Snapshot { kind, tiers, edges, buckets }
+}
+
 // Returns the time of the newest reading.
 pub fn Snapshot.newest(self) -> Time? { @buckets.last()?.summary.latest }
+
+export fn Snapshot.shape(self) -> Shape {
+  tiers = @tiers.map(tier => Tier { width: tier.width, keep: tier.keep })
+  Shape { kind: @kind, tiers, edges: @edges }
+}
 
 // Readies a snapshot for a history with this config, by giving it the config's edges. It's a call
 // of its own so that a host can keep the memory that it takes apart from the history's.

@@ -6,6 +6,7 @@ import /core/answer { Figures, Point }
 import /core/config { Config, Tier }
 import /core/histogram { Quantile }
 import /core/reading { Kind, Reading, time_limit }
+import /core/save { decode }
 import /metrichistory { History, Refusal }
 
 const edges = [-5, 0, 3, 20, 100]
@@ -283,7 +284,7 @@ test "a history agrees with the model at its limits" (
 }
 
 fn restart(edit history: History, edit model: Model, config: Config) {
-  var snapshot = history.snapshot()
+  var snapshot = decode(history.save())
   snapshot.adapt(config)
   history = History.new(config)
   history.restore(snapshot)
@@ -350,7 +351,7 @@ test "a history that's restored after every reading answers as one that never st
     expect refusal_of(edit restarted, time, nanos, value)
       == refusal_of(edit steady, time, nanos, value)
 
-    snapshot = restarted.snapshot()
+    snapshot = decode(restarted.save())
     restarted = History.new(config)
     restarted.restore(snapshot)
     for start in [time - 1000, time - 12, time - 3] {
@@ -362,4 +363,32 @@ test "a history that's restored after every reading answers as one that never st
 fn refusal_of(edit history: History, time: Int, nanos: Factor, value: Int) -> Refusal? {
   history.record(time, value, time, nanos, may_leap: nanos == 4) catch refusal { return refusal }
   none
+}
+
+type Leaps = List<(Far, Factor, Int)> where it.size <= 12
+
+test "a history at its limits is restored as the model says" (kind: Kind, arrivals: Leaps) {
+  origin = each(-time_limit, time_limit)
+  unit = each(1, 1 << 50)
+  var config = Config {
+    kind,
+    tiers: [Tier { width: unit, keep: 1 }, Tier { width: 15 * unit, keep: 16 * unit }],
+    edges: [Int.max_value(), 0, Int.min_value()],
+    max_lead: 0,
+    max_leap: 0,
+  }
+
+  var history = History.new(config)
+  var model = Model { kind, tiers: config.tiers, edges: config.edges }
+  for (units, keep, value) in arrivals {
+    time = (origin + units * unit).clamp(-time_limit, time_limit)
+    for extreme in [value, value, value, Int.max_value(), Int.min_value()] {
+      record(edit history, edit model, Reading { time, value: extreme })
+    }
+
+    config.tiers[0].keep = keep * unit
+    config.tiers[1].keep = 4 * keep * unit
+    restart(edit history, edit model, config)
+    model.check_query(history, -time_limit, time_limit + 1)
+  }
 }
