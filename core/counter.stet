@@ -1,6 +1,7 @@
 // How much a counter grew, worked out from readings of it that drop when it resets.
 
 import ./reading { Nanos, Reading, Time, never_drop }
+import ./summary { Summary }
 
 pub type Level = Int where it >= 0
 pub data Sample { time: Time, nanos: Nanos = 0, level: Level }
@@ -85,6 +86,17 @@ fn Growth.plus(self, other: Growth) -> Growth {
 
 pub fn Trace.of(sample: Sample) -> Trace {
   Trace { first: sample, last: sample, growth: Growth {} }
+}
+
+// Whether the trace agrees with the summary of its readings. Each one after the first can add one
+// reset, and an increase of at most its own level.
+pub fn Trace.is_possible(self, summary: Summary) -> Bool {
+  steps = i128(summary.count) - 1
+  0 <= summary.min <= min(@first.level, @last.level)
+    and max(@first.level, @last.level) <= summary.max
+    and (steps > 0 or @first == @last)
+    and @growth.resets <= steps
+    and @growth.increase <= steps * summary.max
 }
 
 // Returns the trace with a sample that has just arrived. Only a tie with one of the ends can be

@@ -74,6 +74,23 @@ pub fn Histogram.clear(edit self) {
   for edit count in @at_most { count = 0 }
 }
 
+// Whether the counts agree with the summary and with one another. `rising` has the edges'
+// positions, from the lowest edge to the highest.
+pub fn Histogram.is_possible(self, summary: Summary, edges: [Int], rising: [Int]) -> Bool {
+  for step, at in rising {
+    count = @at_most[at]
+    if not 0 <= count <= summary.count { return false }
+    if (count == 0) != (edges[at] < summary.min) { return false }
+    if (count == summary.count) != (edges[at] >= summary.max) { return false }
+
+    lower = rising.get(step - 1) else continue
+    if count < @at_most[lower] { return false }
+    if count > @at_most[lower] and edges[at] == edges[lower] { return false }
+  }
+
+  true
+}
+
 // Returns the position, from 1, of the first sorted reading that has this share of them at or
 // below it. That's the nearest-rank definition of a percentile.
 pub fn nearest_rank(count: Int, quantile: Quantile) -> Int {

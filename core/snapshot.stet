@@ -2,8 +2,13 @@
 
 import ./bucket { Bucket }
 import ./config { Config, Shape, Tier }
-import ./reading { Kind, Span, Time }
+import ./reading { Kind, Span, Time, time_limit }
 import ./ring { Ring }
+import ./summary { Summary }
+
+// A save with more readings than this is crafted, since they'd take 40,000 years to record. It
+// leaves room for as many again, before a count, a total or an increase could overflow.
+const reading_limit = 1 << 62
 
 // `start` is where the tier began, which its keep alone can't tell once that has been raised.
 pub data SavedTier { width: Span, keep: Span, start: Int }
@@ -44,13 +49,59 @@ pub fn Snapshot.of(kind: Kind, edges: [Int], rings: [Ring], forgotten: Bucket) -
   Snapshot { kind, tiers, edges, buckets }
 }
 
+// Returns none for parts that no history could have had. Since they may be crafted, the time that
+// this takes mustn't grow much faster than their size.
 pub fn Snapshot.from_save(
   kind: Kind,
   take tiers: List<SavedTier>,
   take edges: List<Int>,
   take buckets: List<Bucket>,
 ) -> Snapshot? {
+  newest = buckets.last()?.summary.latest else -time_limit
+  if not have_possible_starts(tiers, newest) { return none }
+  if not have_possible_times(buckets, tiers) { return none }
+  if not have_possible_figures(buckets, edges) { return none }
   Snapshot { kind, tiers, edges, buckets }
+}
+
+fn have_possible_starts(tiers: [SavedTier], newest: Time) -> Bool {
+  for at, tier in tiers {
+    wider = tiers.get(at + 1) else tier
+    if wider.width % tier.width != 0 or wider.keep < tier.keep { return false }
+    if tier.start % wider.width != 0 or tier.start < wider.start { return false }
+    if not newest - tier.keep - wider.width < tier.start < newest { return false }
+  }
+
+  not tiers.is_empty()
+}
+
+fn have_possible_times(buckets: [Bucket], tiers: [SavedTier]) -> Bool {
+  for at, bucket in buckets {
+    Summary { earliest, latest, .. } = bucket.summary
+    if at > 0 and buckets[at - 1].summary.latest >= earliest { return false }
+
+    // It has to be before the finer tiers, and in one bucket of its own tier, unless it has
+    // expired.
+    own = tiers.partition_point(tier => earliest < tier.start)
+    if own > 0 and latest >= tiers[own - 1].start { return false }
+    if tiers.get(own) is some(tier) and earliest < latest.round_down(tier.width) { return false }
+  }
+
+  true
+}
+
+fn have_possible_figures(buckets: [Bucket], edges: [Int]) -> Bool {
+  rising = List.filled_by(edges.size, at => at).sorted_by(at => edges[at])
+  var room = reading_limit
+  for bucket in buckets {
+    Bucket { summary, histogram, trace, .. } = bucket
+    if summary.count > room or not summary.is_possible() { return false }
+    if not histogram.is_possible(summary, edges, rising) { return false }
+    if trace is some(known) and not known.is_possible(summary) { return false }
+    room -= summary.count
+  }
+
+  true
 }
 
 // Returns the time of the newest reading.

@@ -35,6 +35,15 @@ pub fn Summary.of(reading: Reading) -> Summary {
 
 pub fn Summary.is_empty(self) -> Bool { @count == 0 }
 
+// Whether some readings, and at least one, could have these figures.
+pub fn Summary.is_possible(self) -> Bool {
+  others = i128(@count) - 1
+  others >= 0
+    and @min <= @max
+    and others * @min + @max <= @total <= others * @max + @min
+    and if others == 0 { @earliest == @latest } else { @earliest <= @latest }
+}
+
 // Returns the summary of both groups together.
 pub fn Summary.merged(self, other: Summary) -> Summary {
   Summary {
