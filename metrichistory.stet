@@ -11,7 +11,8 @@ import ./core/ring {
   have_same_tiers, oldest_time, rings_are_laid_out, tiers_follow, widths_nest,
 }
 import ./core/save { encode }
-import ./core/snapshot { Snapshot }
+import ./core/seal { Unreadable }
+import ./core/snapshot { Mismatch, Snapshot }
 
 // Why a reading wasn't recorded.
 pub type Refusal = time_out_of_range | in_the_future | too_old | negative_counter | leap
@@ -89,8 +90,10 @@ export fn History.new(config: Config) -> History fails ConfigProblem {
   History { kind, edges, max_lead, max_leap, rings, forgotten: Bucket.new(edges) }
 }
 
-// Returns a problem's message, for a caller in another language.
+// Each of these returns a problem's message, for a caller in another language.
 export fn explain(problem: ConfigProblem) -> Text { "{problem}" }
+export fn explain_unreadable(problem: Unreadable) -> Text { "{problem}" }
+export fn explain_mismatch(problem: Mismatch) -> Text { "{problem}" }
 
 // Adds a reading to the bucket for its own time. `now` is the caller's clock, and only serves to
 // refuse a reading from the future. It's the newest reading that ages the others. `nanos` is what

@@ -33,7 +33,7 @@ type Config struct {
 	// Record refuses a reading that's further than this after the newest accepted one, since Now
 	// may be wrong too. It has to be whole microseconds. Zero means no limit.
 	MaxLeap time.Duration
-	// New fails if the history would take more memory than this. Zero means no limit.
+	// New and Restore fail if the history would take more memory than this. Zero means no limit.
 	MaxBytes uint64
 	// Now is the daemon's clock. If it's nil, time.Now is used.
 	Now func() time.Time

@@ -59,7 +59,8 @@ func errorFor[Problem comparable](known map[Problem]error, problem Problem) erro
 	return fmt.Errorf("metrichistory: the call was refused for an unknown reason, %v", problem)
 }
 
-// History is the history of one metric. Make one with New. Any number of goroutines may use it.
+// History is the history of one metric. Make one with New or Restore. Any number of goroutines may
+// use it.
 type History struct {
 	now     func() time.Time
 	mutex   sync.RWMutex
@@ -152,13 +153,9 @@ func build(state *C.state, config *C.metrichistory_Config, maxBytes uint64) erro
 	}
 
 	problem := (*C.metrichistory_ConfigProblem)(unsafe.Pointer(&result.anon0))
-	var text C.metrichistory_Text
-	if _, err := call(func() C.metrichistory_TryStatus {
-		return C.metrichistory_try_explain(&state.heap, problem, &text)
-	}); err != nil {
-		return err
-	}
-	return fmt.Errorf("%w: %s", ErrConfig, C.GoStringN(text.data, C.int(text.size)))
+	return explained(ErrConfig, func(text *C.metrichistory_Text) C.metrichistory_TryStatus {
+		return C.metrichistory_try_explain(&state.heap, problem, text)
+	})
 }
 
 // Record adds a reading to the bucket for its own time, however late it is. A reading that's refused
@@ -229,6 +226,29 @@ func (h *History) release() {
 func freeState(state *C.state) {
 	C.metrichistory_free_heap(&state.heap)
 	C.free(unsafe.Pointer(state))
+}
+
+// newHeap makes a heap for what one call needs, so that a history's own heap never changes.
+func newHeap() (*C.metrichistory_Heap, error) {
+	heap := (*C.metrichistory_Heap)(C.calloc(1, C.sizeof_metrichistory_Heap))
+	if heap == nil {
+		return nil, fmt.Errorf("%w: out of memory", ErrStopped)
+	}
+	return heap, nil
+}
+
+func freeHeap(heap *C.metrichistory_Heap) {
+	C.metrichistory_free_heap(heap)
+	C.free(unsafe.Pointer(heap))
+}
+
+// explained returns an error of this kind, with the message that the call writes.
+func explained(kind error, explain func(*C.metrichistory_Text) C.metrichistory_TryStatus) error {
+	var text C.metrichistory_Text
+	if _, err := call(func() C.metrichistory_TryStatus { return explain(&text) }); err != nil {
+		return err
+	}
+	return fmt.Errorf("%w: %s", kind, C.GoStringN(text.data, C.int(text.size)))
 }
 
 // call stays on one thread, because the reason that a call stopped belongs to its thread.

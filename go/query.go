@@ -1,12 +1,10 @@
 package metrichistory
 
-// #include <stdlib.h>
 // #include "lib/metrichistory.h"
 import "C"
 
 import (
 	"errors"
-	"fmt"
 	"math"
 	"math/big"
 	"slices"
@@ -116,12 +114,11 @@ func (h *History) Query(start, end time.Time, percentiles ...float64) (Answer, e
 	}
 
 	// The answer has a heap of its own, so queries can run side by side, and can't harm the history.
-	heap := (*C.metrichistory_Heap)(C.calloc(1, C.sizeof_metrichistory_Heap))
-	if heap == nil {
-		return Answer{}, fmt.Errorf("%w: out of memory", ErrStopped)
+	heap, err := newHeap()
+	if err != nil {
+		return Answer{}, err
 	}
-	defer C.free(unsafe.Pointer(heap))
-	defer C.metrichistory_free_heap(heap)
+	defer freeHeap(heap)
 
 	answer, err := h.query(heap, first, last+1, quantiles)
 	if err != nil {

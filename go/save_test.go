@@ -1,0 +1,246 @@
+package metrichistory
+
+import (
+	"bytes"
+	"fmt"
+	"os"
+	"os/exec"
+	"slices"
+	"strings"
+	"testing"
+	"time"
+)
+
+// configAt returns the defaults, with a clock that stands this long after newYear.
+func configAt(kind Kind, after time.Duration) Config {
+	config := DefaultConfig(kind)
+	config.Now = func() time.Time { return newYear.Add(after) }
+	return config
+}
+
+func save(t testing.TB, history *History) []byte {
+	t.Helper()
+	saved, err := history.Save()
+	wantError(t, err, nil)
+	return saved
+}
+
+func restore(t testing.TB, saved []byte, config Config) *History {
+	t.Helper()
+	history, err := Restore(saved, config)
+	wantError(t, err, nil)
+	t.Cleanup(history.Close)
+	return history
+}
+
+func wantNoRestore(t testing.TB, saved []byte, config Config, want error) error {
+	t.Helper()
+	history, err := Restore(saved, config)
+	wantError(t, err, want)
+	wantEqual(t, history, (*History)(nil))
+	return err
+}
+
+// tenSeconds describes the answer for the 10 s from this long after newYear, which has one point.
+func tenSeconds(t *testing.T, history *History, after time.Duration) string {
+	t.Helper()
+	return onePoint(t, query(t, history, newYear.Add(after), newYear.Add(after+10*time.Second)))
+}
+
+func onePoint(t *testing.T, answer Answer) string {
+	t.Helper()
+	wantEqual(t, len(answer.Points), 1)
+	if figures := answer.Points[0].Figures; figures != nil {
+		return fmt.Sprintf("by %v: count %d, total %v", answer.Resolution, figures.Count, figures.Total)
+	}
+	return string(answer.Points[0].Status)
+}
+
+func fourLatencies(t *testing.T) []byte {
+	history := newHistory(t, Gauge)
+	defer history.Close()
+	record(t, history, setClock(history, 0), 12, 15, 31, 240)
+	return save(t, history)
+}
+
+func TestAGaugeIsRestoredInAnotherProcess(t *testing.T) {
+	if path := os.Getenv("SAVE_TO"); path != "" {
+		wantError(t, os.WriteFile(path, fourLatencies(t), 0o600), nil)
+		return
+	}
+	path := t.TempDir() + "/save"
+	saver := exec.Command(os.Args[0], "-test.run=^"+t.Name()+"$")
+	saver.Env = append(os.Environ(), "SAVE_TO="+path)
+	wantError(t, saver.Run(), nil)
+	saved, err := os.ReadFile(path)
+	wantError(t, err, nil)
+
+	history := restore(t, saved, configAt(Gauge, 10*time.Minute))
+	clear(saved) // The history doesn't depend on the bytes.
+	later := newYear.Add(10 * time.Minute)
+	record(t, history, later, 7)
+
+	answer := query(t, history, newYear, later.Add(10*time.Second), 75)
+	wantEqual(t, answer.Resolution, 10*time.Second)
+	wantEqual(t, len(answer.Points), 3)
+	first, last := answer.Points[0].Figures, answer.Points[2].Figures
+	wantEqual(t, fmt.Sprint(first.Count, first.Total, first.Percentiles), "4 298 [{21 50}]")
+	wantEqual(t, answer.Points[1], Point{newYear.Add(10 * time.Second), later, Missing, nil})
+	wantEqual(t, fmt.Sprint(last.Count, last.Total), "1 7")
+}
+
+func TestACounterGoesOnFromItsSave(t *testing.T) {
+	history := newHistory(t, Counter)
+	record(t, history, newYear, 5000)
+	tie := setClock(history, 10*time.Second+500)
+	record(t, history, tie, 6000)
+
+	saved, config := save(t, history), configAt(Counter, 30*time.Minute)
+	dropped, risen, tied := restore(t, saved, config), restore(t, saved, config), restore(t, saved, config)
+	later := newYear.Add(30 * time.Minute)
+	record(t, dropped, later, 100)
+	record(t, risen, later, 6500)
+	record(t, tied, tie, 5)
+
+	point := query(t, dropped, later, later.Add(time.Second)).Points[0]
+	wantGrowth(t, point, 100, 1, true)
+	wantEqual(t, point.Figures.Rate.Since, newYear.Add(10*time.Second))
+	wantGrowth(t, query(t, risen, later, later.Add(time.Second)).Points[0], 500, 0, true)
+	point = query(t, tied, tie, tie.Add(time.Second)).Points[0]
+	wantGrowth(t, point, 1000, 0, false)
+	wantEqual(t, point.Figures.Count, int64(2))
+}
+
+func TestTheDowntimeAgesNothingAndMayBeALeap(t *testing.T) {
+	history := newHistory(t, Gauge)
+	empty := save(t, history)
+	record(t, history, newYear, 1)
+	saved, config, later := save(t, history), configAt(Gauge, 40*day), newYear.Add(40*day)
+
+	history = restore(t, saved, config)
+	wantEqual(t, tenSeconds(t, history, 0), "by 10s: count 1, total 1")
+	wantError(t, history.Record(later, 1), ErrLeap)
+	wantError(t, history.RecordLeap(later, 1), nil)
+	wantEqual(t, tenSeconds(t, history, 0), "by 6h0m0s: count 1, total 1")
+
+	record(t, restore(t, empty, config), later, 1)
+	config.MaxLeap = 60 * day
+	record(t, restore(t, saved, config), later, 1)
+	config.MaxLead = time.Hour
+	record(t, restore(t, saved, config), later.Add(time.Hour), 1)
+}
+
+func TestLostDetailDoesNotComeBack(t *testing.T) {
+	history := newHistory(t, Gauge)
+	record(t, history, newYear, 1)
+	record(t, history, newYear.Add(10*time.Second), 2)
+	record(t, history, newYear.Add(30*time.Minute), 3)
+
+	short, defaults := configAt(Gauge, 30*time.Minute), configAt(Gauge, 30*time.Minute)
+	short.Tiers[0].Keep = 10 * time.Minute
+	for _, config := range []Config{short, defaults} {
+		history = restore(t, save(t, history), config)
+		answer := query(t, history, newYear, newYear.Add(20*time.Second))
+		wantEqual(t, onePoint(t, answer), "by 1m0s: count 2, total 3")
+	}
+
+	record(t, history, newYear.Add(5*time.Minute), 4)
+	record(t, history, newYear.Add(20*time.Minute), 5)
+	wantEqual(t, tenSeconds(t, history, 5*time.Minute), "by 1m0s: count 1, total 4")
+	wantEqual(t, tenSeconds(t, history, 20*time.Minute), "by 10s: count 1, total 5")
+}
+
+func TestALastTierGrowsIntoALongerKeep(t *testing.T) {
+	history := newHistory(t, Gauge)
+	record(t, history, newYear, 1)
+	wantError(t, history.RecordLeap(setClock(history, 400*day), 2), nil)
+
+	config := configAt(Gauge, 400*day)
+	config.Tiers[4].Keep = 732 * day
+	for range 2 {
+		history = restore(t, save(t, history), config)
+	}
+	wantEqual(t, tenSeconds(t, history, 0), "expired")
+	wantError(t, history.Record(newYear.Add(33*day), 3), ErrTooOld)
+	record(t, history, newYear.Add(34*day), 3)
+
+	wantError(t, history.RecordLeap(setClock(history, 766*day), 4), nil)
+	wantEqual(t, tenSeconds(t, history, 34*day), "by 6h0m0s: count 1, total 3")
+	record(t, history, setClock(history, 767*day), 5)
+	wantEqual(t, tenSeconds(t, history, 34*day), "expired")
+}
+
+func TestEdgesMayBeDroppedOrReordered(t *testing.T) {
+	config := configAt(Gauge, 0)
+	config.Edges = []int64{50, 10}
+	history := restore(t, fourLatencies(t), config)
+	figures := query(t, history, newYear, newYear.Add(time.Second), 75).Points[0].Figures
+	wantEqual(t, figures.AtMost, []int64{3, 0})
+	wantEqual(t, figures.Percentiles, []Bounds{{12, 50}})
+}
+
+func TestAMismatchSaysWhatDiffers(t *testing.T) {
+	saved := fourLatencies(t)
+	for message, change := range map[string]func(*Config){
+		"the edge 30":     func(c *Config) { c.Edges = append(c.Edges, 30) },
+		"the kind":        func(c *Config) { *c = DefaultConfig(Counter) },
+		"tier 0's width":  func(c *Config) { c.Tiers[0].Width = 5 * time.Second },
+		"number of tiers": func(c *Config) { c.Tiers = c.Tiers[:4] },
+	} {
+		config := DefaultConfig(Gauge)
+		change(&config)
+		if err := wantNoRestore(t, saved, config, ErrMismatch); !strings.Contains(err.Error(), message) {
+			t.Errorf("got %v, want %q", err, message)
+		}
+	}
+}
+
+func TestASaveTellsItsShape(t *testing.T) {
+	for kind, saved := range map[Kind][]byte{Gauge: fourLatencies(t), Counter: save(t, newHistory(t, Counter))} {
+		shape, err := ReadShape(saved)
+		wantError(t, err, nil)
+		config := DefaultConfig(kind)
+		wantEqual(t, shape, Shape{kind, config.Tiers, config.Edges})
+	}
+}
+
+func wantUnreadable(t *testing.T, saved []byte) {
+	t.Helper()
+	_, err := ReadShape(saved)
+	wantError(t, err, ErrUnreadable)
+	wantNoRestore(t, saved, smallConfig(), ErrUnreadable)
+}
+
+func TestADamagedSaveIsUnreadable(t *testing.T) {
+	saved := fourLatencies(t)
+	wantUnreadable(t, nil)
+	wantUnreadable(t, append(slices.Clone(saved), 0))
+	wantUnreadable(t, bytes.Repeat([]byte("not a save"), 100))
+	for at := range saved {
+		wantUnreadable(t, saved[:at])
+		for bit := range 8 {
+			saved[at] ^= 1 << bit
+			wantUnreadable(t, saved)
+			saved[at] ^= 1 << bit
+		}
+	}
+}
+
+func TestTheFirstErrorThatAppliesIsGiven(t *testing.T) {
+	saved := fourLatencies(t)
+	short := saved[:len(saved)-1]
+	for _, kind := range []Kind{Gauge, Counter} {
+		config := DefaultConfig(kind)
+		wantNoRestore(t, short, config, ErrUnreadable)
+		config.MaxBytes = 1000
+		wantNoRestore(t, saved, config, ErrConfig)
+		wantNoRestore(t, short, config, ErrConfig)
+	}
+}
+
+func TestAClosedHistoryIsNotSaved(t *testing.T) {
+	history := newHistory(t, Gauge)
+	history.Close()
+	_, err := history.Save()
+	wantError(t, err, ErrClosed)
+}
