@@ -23,6 +23,14 @@ func newHistory(t testing.TB, kind Kind) *History {
 	return history
 }
 
+func smallConfig() Config {
+	return Config{
+		Tiers: []Tier{{time.Second, 2 * time.Second}, {2 * time.Second, 4 * time.Second}},
+		Edges: []int64{10},
+		Now:   func() time.Time { return now },
+	}
+}
+
 func wantError(t testing.TB, got, want error) {
 	t.Helper()
 	if !errors.Is(got, want) {

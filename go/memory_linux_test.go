@@ -5,6 +5,8 @@ package metrichistory
 
 import (
 	"runtime"
+	"runtime/debug"
+	"slices"
 	"testing"
 	"time"
 
@@ -25,14 +27,6 @@ func wantNoLeak(t *testing.T, calls func()) {
 	}
 	if grown := malloc.InUse() - before; grown > slack {
 		t.Fatalf("%d bytes weren't freed after %d repeats", grown, repeats)
-	}
-}
-
-func smallConfig() Config {
-	return Config{
-		Tiers: []Tier{{time.Second, 2 * time.Second}, {2 * time.Second, 4 * time.Second}},
-		Edges: []int64{10},
-		Now:   func() time.Time { return now },
 	}
 }
 
@@ -103,5 +97,51 @@ func TestBytesIsWhatAHistoryHolds(t *testing.T) {
 		if max(held-bytes, bytes-held) > slack || max(documented-bytes, bytes-documented) > 50_000 {
 			t.Errorf("it holds %d bytes, says %d, and is documented as %d", held, bytes, documented)
 		}
+	}
+}
+
+func TestSavesAndRestoresDoNotLeak(t *testing.T) {
+	saved := sealed(1, firstVersion[Gauge])
+	impossible := sealed(1, append(slices.Clone(firstVersion[Gauge]), 1))
+	tooLarge := smallConfig()
+	tooLarge.MaxBytes = 100
+
+	defer debug.SetGCPercent(debug.SetGCPercent(-1)) // A cleanup would hide a history that's left open.
+	wantNoLeak(t, func() {
+		history, err := Restore(saved, smallConfig())
+		wantError(t, err, nil)
+		save(t, history)
+		history.Close()
+		_, err = history.Save()
+		wantError(t, err, ErrClosed)
+		_, err = ReadShape(saved)
+		wantError(t, err, nil)
+
+		wantNoRestore(t, saved, tooLarge, ErrConfig)
+		wantUnreadable(t, impossible)
+		wantNoRestore(t, saved, smallConfigOf(Counter), ErrMismatch)
+	})
+}
+
+// These come close to the default MaxBytes, one by its buckets and one by its edges.
+func TestTheLargestHistoriesAreRestored(t *testing.T) {
+	long, detailed := configAt(Counter, 500*day), configAt(Gauge, 500*day)
+	long.Tiers = []Tier{{time.Second, 1_400_000 * time.Second}}
+	detailed.Tiers, detailed.Edges = []Tier{{time.Second, 10 * time.Second}}, nil
+	for edge := range int64(2_000_000) {
+		detailed.Edges = append(detailed.Edges, -edge)
+	}
+
+	for _, config := range []Config{long, detailed} {
+		history, err := New(config)
+		wantError(t, err, nil)
+		fill(t, history, config)
+		saved, bytes := save(t, history), history.Bytes()
+		history.Close()
+
+		history = restore(t, saved, config)
+		wantEqual(t, history.Bytes(), bytes)
+		wantEqual(t, slices.Equal(save(t, history), saved), true)
+		history.Close()
 	}
 }

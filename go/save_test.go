@@ -244,3 +244,105 @@ func TestAClosedHistoryIsNotSaved(t *testing.T) {
 	_, err := history.Save()
 	wantError(t, err, ErrClosed)
 }
+
+// fill records a reading in every bucket that the config keeps, up to now.
+func fill(t testing.TB, history *History, config Config) {
+	for _, tier := range slices.Backward(config.Tiers) {
+		for back := tier.Keep; back >= 0; back -= tier.Width {
+			if err := history.Record(now.Add(-back), int64(back%(1<<40))); err != nil {
+				t.Fatal(err)
+			}
+		}
+	}
+}
+
+func TestASavesSizeFollowsItsBuckets(t *testing.T) {
+	for _, kind := range []Kind{Gauge, Counter} {
+		history := newHistory(t, kind)
+		empty := len(save(t, history))
+		fill(t, history, DefaultConfig(kind))
+		yearAgo := now.Add(-365 * day) // A counter's first rate is NaN, which never compares equal.
+		before := query(t, history, yearAgo, now, 50)
+		full := save(t, history)
+		if empty >= 4000 || uint64(len(full)) > history.Bytes() {
+			t.Errorf("saves take %d and %d bytes, and the history %d", empty, len(full), history.Bytes())
+		}
+		wantEqual(t, query(t, history, yearAgo, now, 50), before)
+		wantEqual(t, save(t, history), full)
+	}
+}
+
+// What a restore needs for a while doesn't count against MaxBytes, and isn't kept.
+func TestARestoreFitsWhereANewHistoryDoes(t *testing.T) {
+	history := newHistory(t, Gauge)
+	fill(t, history, DefaultConfig(Gauge))
+	saved := save(t, history)
+
+	small := DefaultConfig(Gauge)
+	small.Edges, small.Tiers[1].Keep = []int64{10}, time.Hour
+	for _, config := range []Config{DefaultConfig(Gauge), small} {
+		fresh, err := New(config)
+		wantError(t, err, nil)
+		config.MaxBytes = fresh.Bytes()
+		fresh.Close()
+		wantEqual(t, restore(t, saved, config).Bytes(), config.MaxBytes)
+		config.MaxBytes /= 2
+		wantNoRestore(t, saved, config, ErrConfig)
+	}
+}
+
+func TestGoroutinesSaveAHistoryAtOneInstant(t *testing.T) {
+	const readings = 20_000
+	at := func(n int64) time.Time { return newYear.Add(time.Duration(n) * time.Second) }
+	history, steady := newHistory(t, Gauge), newHistory(t, Gauge)
+
+	// Each save begins as the recorder begins another run of readings.
+	runs := make(chan struct{})
+	go func() {
+		defer close(runs)
+		for n := range int64(readings) {
+			if n%500 == 0 {
+				runs <- struct{}{}
+			}
+			if err := history.Record(at(n), 1); err != nil {
+				t.Error(err)
+			}
+		}
+	}()
+	var saves [][]byte
+	for range runs {
+		saves = append(saves, save(t, history), save(t, history))
+	}
+
+	var recorded int64
+	for _, saved := range append(saves, save(t, history)) {
+		restored := restore(t, saved, configAt(Gauge, readings*time.Second))
+		n, _ := countAndTotal(query(t, restored, at(0), at(readings)))
+		for ; recorded < n; recorded++ {
+			record(t, steady, at(recorded), 1)
+		}
+		for _, from := range []time.Time{at(0), at(n - 3600)} {
+			wantEqual(t, query(t, restored, from, at(readings), 50), query(t, steady, from, at(readings), 50))
+		}
+		wantEqual(t, restored.Bytes(), steady.Bytes())
+		restored.Close()
+	}
+	wantEqual(t, recorded, int64(readings))
+}
+
+func BenchmarkSaveAndRestore(b *testing.B) {
+	history := newHistory(b, Gauge)
+	fill(b, history, DefaultConfig(Gauge))
+	saved := save(b, history)
+	b.Run("Save", func(b *testing.B) {
+		for b.Loop() {
+			save(b, history)
+		}
+		b.ReportMetric(float64(len(saved)), "bytes")
+	})
+	b.Run("Restore", func(b *testing.B) {
+		for b.Loop() {
+			restore(b, saved, DefaultConfig(Gauge)).Close()
+		}
+	})
+}

@@ -1,0 +1,115 @@
+package metrichistory
+
+import (
+	"encoding/binary"
+	"hash/crc32"
+	"math"
+	"math/rand/v2"
+	"slices"
+	"strings"
+	"testing"
+	"time"
+)
+
+// sealed writes a save as core/seal.stet and core/save.stet describe it, with none of their code.
+func sealed(version uint32, numbers []int64) []byte {
+	saved := binary.BigEndian.AppendUint32([]byte("METRHIST"), version)
+	saved = binary.BigEndian.AppendUint64(saved, uint64(24+8*len(numbers)))
+	for _, number := range numbers {
+		saved = binary.BigEndian.AppendUint64(saved, uint64(number))
+	}
+	return binary.BigEndian.AppendUint32(saved, crc32.ChecksumIEEE(saved))
+}
+
+// Users have saves like these, so every later release has to open them. Don't change them.
+var firstVersion = map[Kind][]int64{
+	Gauge: {
+		0, 2, 1e6, 2e6, 8e6, 2e6, 4e6, 6e6, 1, 10,
+		1, -1, -5, -5, -5, 0, 0, 1,
+		2, 0, 37, 7, 30, 6e6, 7e6, 1,
+		1, 0, 9, 9, 9, 10e6, 10e6, 1,
+	},
+	Counter: {
+		1, 2, 1e6, 2e6, 8e6, 2e6, 4e6, 6e6, 1, 10,
+		1, 0, 5, 5, 5, 0, 0, 1, 0, 5, 0, 5, 0, 0, 0, 1,
+		2, 0, 37, 7, 30, 6e6, 7e6, 1, 0, 30, 500, 7, 0, 7, 1, 1,
+		1, 0, 9, 9, 9, 10e6, 10e6, 1, 0, 9, 0, 9, 0, 0, 0, 1,
+	},
+}
+
+func smallConfigOf(kind Kind) Config {
+	config := smallConfig()
+	config.Kind = kind
+	return config
+}
+
+func TestTheFirstVersionOfTheFormatOpens(t *testing.T) {
+	for kind, first := range map[Kind]int64{Gauge: -5, Counter: 5} {
+		history, err := New(smallConfigOf(kind))
+		wantError(t, err, nil)
+		defer history.Close()
+		record(t, history, time.Unix(0, 0), first)
+		record(t, history, time.Unix(6, 0), 30)
+		record(t, history, time.Unix(7, 500), 7)
+		record(t, history, time.Unix(10, 0), 9)
+
+		saved := sealed(1, firstVersion[kind])
+		restored := restore(t, saved, smallConfigOf(kind))
+		wantEqual(t, query(t, restored, time.Unix(0, 0), now, 50), query(t, history, time.Unix(0, 0), now, 50))
+		wantEqual(t, save(t, history), saved)
+	}
+}
+
+func TestAnUnknownVersionIsUnreadable(t *testing.T) {
+	saved := sealed(2, firstVersion[Gauge])
+	wantUnreadable(t, saved)
+	_, err := ReadShape(saved)
+	wantEqual(t, strings.Contains(err.Error(), "version 2"), true)
+}
+
+func TestASavedKeepTakesNoMemoryAndHasToFitADuration(t *testing.T) {
+	numbers := slices.Clone(firstVersion[Gauge])
+	numbers[6] = math.MaxInt64 / 1000
+	history := restore(t, sealed(1, numbers), smallConfig())
+	wantEqual(t, history.Bytes(), restore(t, sealed(1, firstVersion[Gauge]), smallConfig()).Bytes())
+	numbers[6]++
+	wantUnreadable(t, sealed(1, numbers))
+}
+
+func TestACraftedSaveIsRefusedOrWorks(t *testing.T) {
+	random := rand.New(rand.NewPCG(1, 2))
+	odd := []int64{math.MinInt64, -1 << 60, -1e6, -1, 0, 1, 2, 999, 1e6, 2e6, 1 << 60, 1 << 62, math.MaxInt64}
+	opened := 0
+	for range 20_000 {
+		kind := Kind(random.IntN(2))
+		numbers := slices.Clone(firstVersion[kind])
+		for range 1 + random.IntN(3) {
+			at := random.IntN(len(numbers))
+			numbers[at] = numbers[at]*random.Int64N(2) + odd[random.IntN(len(odd))]
+		}
+		saved := sealed(1, numbers)
+		if _, err := ReadShape(saved); err != nil {
+			wantUnreadable(t, saved)
+			continue
+		}
+		history, err := Restore(saved, smallConfigOf(kind))
+		if err != nil {
+			wantError(t, err, ErrMismatch)
+			continue
+		}
+
+		opened++
+		for _, seconds := range []int64{20, 21, 23, 1000} {
+			record(t, history, time.Unix(seconds, 0), math.MaxInt64, 0)
+			for _, point := range query(t, history, time.Unix(-1<<40, 0), now, 50).Points {
+				if point.Figures != nil {
+					point.Figures.Mean()
+				}
+			}
+		}
+		history.Close()
+	}
+	if opened < 100 {
+		t.Fatalf("only %d saves opened", opened)
+	}
+}
