@@ -109,6 +109,141 @@ A smaller leap and the first reading are still trusted. If the clock is 34 days 
 reading, the history ages by 34 days, and true readings go into wide buckets until time catches up.
 If it's two years ahead for the first reading, true ones are too old, and you need a new history.
 
+## Save it and restore it
+`history.Save()` returns the history at one instant, as bytes for you to store.
+`Restore(save, config)` makes a history from them, in any later process, release or machine.
+**Readings since the last save are lost in a crash,** and their time then shows as missing.
+
+This daemon, which is in go/daemon, restores at its start, and saves every five minutes and when
+it's stopped. A crash in the middle of a save leaves the last good one. A save that it can't restore
+is set aside, and never overwritten. Run only one daemon on each file.
+```go
+// Command daemon keeps a history of its own goroutines across restarts.
+package main
+
+import (
+	"context"
+	"errors"
+	"io/fs"
+	"log"
+	"os"
+	"os/signal"
+	"path/filepath"
+	"runtime"
+	"syscall"
+	"time"
+
+	"metrichistory"
+)
+
+func main() {
+	ctx, stop := signal.NotifyContext(context.Background(), os.Interrupt, syscall.SIGTERM)
+	defer stop()
+	if err := run(ctx, "goroutines.history"); err != nil {
+		log.Fatal(err)
+	}
+}
+
+func run(ctx context.Context, path string) error {
+	history, err := open(path, metrichistory.DefaultConfig(metrichistory.Gauge))
+	if err != nil {
+		return err
+	}
+	defer history.Close()
+
+	readings, saves := time.Tick(10*time.Second), time.Tick(5*time.Minute)
+	for {
+		select {
+		case <-readings:
+			err = history.Record(time.Now(), int64(runtime.NumGoroutine()))
+		case <-saves:
+			err = store(path, history)
+		case <-ctx.Done():
+			return store(path, history)
+		}
+		if err != nil {
+			log.Print(err)
+		}
+	}
+}
+
+// open restores the save at path. It only starts afresh if there's none, or once it's set aside.
+func open(path string, config metrichistory.Config) (*metrichistory.History, error) {
+	save, err := os.ReadFile(path)
+	if errors.Is(err, fs.ErrNotExist) {
+		return metrichistory.New(config)
+	}
+	if err != nil {
+		return nil, err
+	}
+
+	history, problem := metrichistory.Restore(save, config)
+	if !errors.Is(problem, metrichistory.ErrUnreadable) && !errors.Is(problem, metrichistory.ErrMismatch) {
+		return history, problem // Any other error isn't the save's fault, so it stays where it is.
+	}
+
+	// The name is a new one, so that an earlier save that was set aside isn't overwritten either.
+	aside, err := os.CreateTemp(filepath.Dir(path), filepath.Base(path)+".unrestored-*")
+	if err != nil {
+		return nil, err
+	}
+	aside.Close()
+	if err := rename(path, aside.Name()); err != nil {
+		return nil, err
+	}
+	log.Printf("%v, so it's now at %s", problem, aside.Name())
+	return metrichistory.New(config)
+}
+
+// store only replaces the last save once all of the new one is on the disk.
+func store(path string, history *metrichistory.History) error {
+	save, err := history.Save()
+	if err != nil {
+		return err
+	}
+	file, err := os.Create(path + ".new")
+	if err != nil {
+		return err
+	}
+	_, err = file.Write(save)
+	if err := errors.Join(err, file.Sync(), file.Close()); err != nil {
+		return err
+	}
+	return rename(file.Name(), path)
+}
+
+// rename syncs the folder, so that the new name survives a power cut.
+func rename(from, to string) error {
+	if err := os.Rename(from, to); err != nil {
+		return err
+	}
+	folder, err := os.Open(filepath.Dir(to))
+	if err != nil {
+		return err
+	}
+	return errors.Join(folder.Sync(), folder.Close())
+}
+```
+- **Downtime.** The clock ages nothing, and the downtime shows as missing. If it was longer than
+  `MaxLeap`, every reading is a leap until you confirm one, as above. A counter goes on from its saved
+  readings, so a drop across the restart is a reset.
+- **A changed config.** The clock, `MaxLead`, `MaxLeap` and `MaxBytes` are the config's. The kind, the
+  number of tiers and their widths have to be as saved. Edges may be dropped or reordered, but not
+  added, so one that's dropped is gone from later saves for good.
+- **A changed `Keep`.** A tier that keeps less folds or expires what's too old for it at once,
+  counting from the newest saved reading. One that keeps more grows into that as newer readings come.
+  A time that had passed to a wider tier stays there, and one that was too old is still refused.
+- **Errors.** `Restore` gives the first that applies of `ErrConfig`, `ErrUnreadable` and
+  `ErrMismatch`. After a mismatch, `ReadShape(save)` gives the kind, tiers and edges that open it.
+- **Forgery.** The checksum finds damage, and isn't a signature. A crafted save can't harm the daemon,
+  but it can show false figures.
+- **Cost.** On the defaults, a gauge's save takes 0.5 KB and 376 bytes for each bucket with readings,
+  which is 1.6 MB after a year. Saving or restoring that takes about 2 ms, and `Record` waits while a
+  save is made. A restored history has just the memory of a new one. While they run, `Save`, `Restore`
+  and `ReadShape` need about four times the save's size as well, which `MaxBytes` doesn't cover.
+
+core/seal.stet and core/save.stet describe the format.
+
 ## What's proved
 These hold for any config and any readings, in any order. They're claims on `History` and its
 methods in metrichistory.stet, and are stated against the list of every reading that was accepted.

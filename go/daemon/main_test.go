@@ -1,0 +1,92 @@
+package main
+
+import (
+	"bytes"
+	"context"
+	"errors"
+	"os"
+	"path/filepath"
+	"slices"
+	"testing"
+	"time"
+
+	"metrichistory"
+)
+
+func must[T any](value T, err error) T {
+	check(err)
+	return value
+}
+
+func check(err error) {
+	if err != nil {
+		panic(err)
+	}
+}
+
+// live plays one run of the daemon, and returns how many readings its history ends with.
+func live(path string, kind metrichistory.Kind) (count int64) {
+	history := must(open(path, metrichistory.DefaultConfig(kind)))
+	defer history.Close()
+	now := time.Now()
+	check(history.Record(now, 1))
+	check(store(path, history))
+	for _, point := range must(history.Query(now.Add(-time.Hour), now.Add(time.Hour))).Points {
+		if point.Figures != nil {
+			count += point.Figures.Count
+		}
+	}
+	return count
+}
+
+func TestReadingsOutliveRestartsAndASaveThatWasCutOff(t *testing.T) {
+	path := filepath.Join(t.TempDir(), "history")
+	live(path, metrichistory.Gauge)
+	check(os.WriteFile(path+".new", bytes.Repeat([]byte("torn"), 1000), 0o600))
+
+	stopped, stop := context.WithCancel(context.Background())
+	stop()
+	check(run(stopped, path))
+	if count := live(path, metrichistory.Gauge); count != 2 {
+		t.Fatalf("got %d readings, want 2", count)
+	}
+}
+
+func TestEverySaveThatIsNotRestoredIsKept(t *testing.T) {
+	path := filepath.Join(t.TempDir(), "history")
+	check(os.WriteFile(path, []byte("not a save"), 0o600))
+	live(path, metrichistory.Counter)
+	want := []string{string(must(os.ReadFile(path))), "not a save"}
+	live(path, metrichistory.Gauge)
+
+	var kept []string
+	for _, name := range must(filepath.Glob(path + ".unrestored-*")) {
+		kept = append(kept, string(must(os.ReadFile(name))))
+	}
+	if slices.Sort(kept); !slices.Equal(kept, want) {
+		t.Fatalf("kept %q, want %q", kept, want)
+	}
+}
+
+func TestABadConfigOrAFailedStoreLeavesTheLastSave(t *testing.T) {
+	path := filepath.Join(t.TempDir(), "history")
+	live(path, metrichistory.Gauge)
+	last := must(os.ReadFile(path))
+
+	if _, err := open(path, metrichistory.Config{}); !errors.Is(err, metrichistory.ErrConfig) {
+		t.Fatalf("got %v, want a bad config", err)
+	}
+	check(os.Mkdir(path+".new", 0o700))
+	if store(path, must(metrichistory.New(metrichistory.DefaultConfig(metrichistory.Gauge)))) == nil {
+		t.Fatal("a store that failed was reported as done")
+	}
+	if !bytes.Equal(must(os.ReadFile(path)), last) {
+		t.Fatal("the last save changed")
+	}
+}
+
+func TestTheReadmeShowsThisDaemon(t *testing.T) {
+	if !bytes.Contains(must(os.ReadFile("../../README.md")), must(os.ReadFile("main.go"))) {
+		t.Fatal("README.md doesn't have main.go as it is now")
+	}
+}
