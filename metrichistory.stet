@@ -7,12 +7,13 @@ import ./core/config { Config, ConfigProblem }
 import ./core/histogram { Quantile }
 import ./core/reading { Kind, Nanos, Reading, Time, newest_time, time_limit }
 import ./core/ring {
-  Ring, are_before, are_in_order, copies_in, copies_split, finest_for, fold_into, have_histograms,
-  have_same_tiers, oldest_time, rings_are_laid_out, tiers_follow, widths_nest,
+  Ring, are_before, are_in_order, copies_in, copies_split, finest_for, fold_into, have_figures,
+  have_same_spans, have_same_tiers, keeps_descend, later_start_fits, unused_rings_are_empty,
+  oldest_time, reach_their_keeps, rings_are_laid_out, starts_descend, tiers_follow, widths_nest,
 }
 import ./core/save { encode }
 import ./core/seal { Unreadable }
-import ./core/snapshot { Mismatch, Snapshot }
+import ./core/snapshot { Mismatch, Snapshot, copies_among, last_is_newest }
 
 // Why a reading wasn't recorded.
 pub type Refusal = time_out_of_range | in_the_future | too_old | negative_counter | leap
@@ -37,13 +38,23 @@ pub type History {
     some(time) => not @recorded.is_empty() and time == newest_time(@recorded)
     none => @recorded.is_empty()
   }
-  claim widths_nest(@rings) and tiers_follow(@rings)
+  claim widths_nest(@rings) and tiers_follow(@rings) and starts_descend(@rings)
   claim every ring in @rings { ring.is_aged_to(newest_time(@recorded)) }
   claim every each: Reading {
     copies_in(@rings, @forgotten, each) == @recorded.count_of(each)
   }
-  claim have_histograms(@rings, @forgotten, @edges)
   claim are_in_order(@rings, @forgotten)
+
+  // A new history has both of these, so one that's never restored always has them.
+  claim every method except [restore] {
+    if (old self).is_exact() { @is_exact() } and if (old self).is_full_grown() { @is_full_grown() }
+  }
+
+// Whether every bucket's figures are exactly those of its readings.
+spec fn History.is_exact(self) -> Bool { have_figures(@rings, @forgotten, @edges) }
+
+// Whether each tier reaches back all of its keep.
+spec fn History.is_full_grown(self) -> Bool { reach_their_keeps(@rings, newest_time(@recorded)) }
 
 // How many times this reading is counted, in all of the history's buckets.
 spec fn History.copies_of(self, reading: Reading) -> Int { copies_in(@rings, @forgotten, reading) }
@@ -60,7 +71,10 @@ export fn History.new(config: Config) -> History fails ConfigProblem {
     every each: Reading { result.copies_of(each) == 0 }
   }
 
-  claim if succeeds { result.recorded.is_empty() }
+  claim if succeeds {
+    result.recorded.is_empty() and result.is_exact() and result.is_full_grown()
+  }
+
   claim if succeeds { result.kind == config.kind and result.edges == config.edges }
   claim if succeeds {
     result.max_lead == config.max_lead and result.max_leap == config.max_leap
@@ -87,6 +101,7 @@ export fn History.new(config: Config) -> History fails ConfigProblem {
     rings.push(Ring.new(tier.width, tier.keep, wider.width, edges))
   }
 
+  proof keeps_descend(rings, -time_limit)
   History { kind, edges, max_lead, max_leap, rings, forgotten: Bucket.new(edges) }
 }
 
@@ -126,14 +141,22 @@ export fn History.record(
 
   // No reading is too old while some tier still has to keep its time.
   claim if fails :too_old {
-    every ring in @rings { time < newest_time(@recorded) - ring.keep }
+    every ring in @rings {
+      time < ring.start and if @is_full_grown() { time < newest_time(@recorded) - ring.keep }
+    }
+  }
+
+  // A tier only moves on when its keep says so, and so one that was restored grows into its keep.
+  claim every at, ring in @rings {
+    ring.start == max((old @rings)[at].start, ring.start_at(newest_time(@recorded)))
   }
 
   // Unless it's confirmed, no reading moves the history on by more than `max_leap`, or ages any
   // tier further than that.
   claim if not may_leap and @max_leap > 0 and not (old @recorded).is_empty() {
     spec furthest = newest_time(old @recorded) + @max_leap
-    newest_time(@recorded) <= furthest and @rings.all(ring => ring.start <= furthest - ring.keep)
+    newest_time(@recorded) <= furthest
+      and if (old self).is_full_grown() { reach_their_keeps(@rings, furthest) }
   }
 
   claim @kind == old @kind and @edges == old @edges and @max_lead == old @max_lead
@@ -163,11 +186,12 @@ export fn History.record(
   for at in reverse 0..@rings.size {
     invariant every each: Reading { @copies_of(each) == (old self).copies_of(each) }
     invariant have_same_tiers(@rings, old @rings)
+    invariant every i in 0..at { @rings[i].start == (old @rings)[i].start }
     invariant every i in at..@rings.size {
-      @rings[i].is_aged_to(max(newest_time(@recorded), reading.time))
+      @rings[i].start == max((old @rings)[i].start, (old @rings)[i].start_at(reading.time))
     }
 
-    invariant have_histograms(@rings, @forgotten, @edges)
+    invariant if (old self).is_exact() { have_figures(@rings, @forgotten, @edges) }
     invariant are_in_order(@rings, @forgotten)
 
     // Only this ring and the wider ones change, and all that they have is before the finer ones.
@@ -180,6 +204,7 @@ export fn History.record(
     prove identical(@rings[..at], before[..at])
   }
 
+  proof keeps_descend(old @rings, reading.time)
   at = finest_for(@rings, reading.time) else panic("a reading that isn't too old has a ring")
   @rings[at].add(@kind, @edges, reading)
   @newest = max(@newest else reading.time, reading.time)
@@ -213,12 +238,12 @@ export fn History.query(self, start: Int, end: Int, quantiles: [Quantile]) -> An
   claim if succeeds { result.covers(Range { start, end }) }
 
   // A point's count, total, extremes, histogram and percentiles are those of its readings.
-  claim if succeeds {
+  claim if succeeds and @is_exact() {
     every point in result.points { point.has_true_figures(@recorded, @edges, quantiles) }
   }
 
   // A counter that never drops shows no reset, and no more growth than its readings do.
-  claim if succeeds {
+  claim if succeeds and @is_exact() {
     every point in result.points { point.has_no_false_spike(@recorded) }
   }
 
@@ -233,10 +258,12 @@ export fn History.query(self, start: Int, end: Int, quantiles: [Quantile]) -> An
     Range { start, end }.has_resolution(result.resolution, @rings, @recorded)
   }
 
-  // A range that a tier still has to keep is answered at least as finely as that tier's buckets.
+  // A range that a tier has, or still has to keep, is answered at least as finely as its buckets.
   claim if succeeds {
     every ring in @rings {
-      if start >= newest_time(@recorded) - ring.keep { result.resolution <= ring.width }
+      if start >= ring.start or (@is_full_grown() and start >= newest_time(@recorded) - ring.keep) {
+        result.resolution <= ring.width
+      }
     }
   } by {
     recent_ranges_are_fine(@rings, @recorded, Range { start, end }, result.resolution)
@@ -248,7 +275,22 @@ export fn History.query(self, start: Int, end: Int, quantiles: [Quantile]) -> An
   answer(@rings, @forgotten, @edges, Range { start, end }, quantiles, @recorded)
 }
 
-fn History.snapshot(self) -> Snapshot { Snapshot.of(@kind, @edges, @rings, @forgotten) }
+fn History.snapshot(self) -> Snapshot {
+  claim every each: Reading {
+    copies_among(result.buckets, each) == @recorded.count_of(each)
+  }
+
+  claim if @is_exact() { result.is_exact() }
+  claim result.kind == @kind and result.edges == @edges
+  claim result.tiers.size == @rings.size and every at, tier in result.tiers {
+    tier.width == @rings[at].width
+      and tier.keep == @rings[at].keep
+      and tier.start == @rings[at].start
+  }
+
+  proof rings_are_laid_out(@rings, @forgotten, @recorded)
+  Snapshot.of(@kind, @edges, @rings, @forgotten, @recorded)
+}
 
 // Returns the history as bytes. To get it back, call `decode`, `Snapshot.adapt` and then `restore`.
 export fn History.save(self) -> List<u8> { encode(@snapshot()) }
@@ -259,10 +301,65 @@ export fn History.restore(edit self, snapshot: Snapshot) {
   require @newest is none, @has_shape_of(snapshot)
 
   claim never allocates
+  claim @kind == old @kind and @edges == old @edges and have_same_tiers(@rings, old @rings)
+  claim @max_lead == old @max_lead and @max_leap == old @max_leap
+
+  // No reading is lost or counted twice. The type's claims then put each in its own time.
+  claim every each: Reading {
+    @recorded.count_of(each) == copies_among(snapshot.buckets, each)
+  }
+
+  claim if (old self).is_exact() and snapshot.is_exact() { @is_exact() }
+
+  // Each tier begins where it did or where its keep puts it, whichever is later.
+  claim if snapshot.buckets.is_empty() {
+    identical(self, old self)
+  } else {
+    every at, ring in @rings {
+      ring.start == max(snapshot.tiers[at].start, ring.start_at(newest_time(@recorded)))
+    }
+  }
 
   newest = snapshot.newest() else return
-  for at, tier in snapshot.tiers { @rings[at].resume(tier.start, newest) }
-  for bucket in snapshot.buckets { fold_into(edit @rings, edit @forgotten, bucket) }
+  spec is_exact = @is_exact() and snapshot.is_exact()
+  proof unused_rings_are_empty(@rings, @forgotten)
+  proof keeps_descend(@rings, newest)
+  for at, tier in snapshot.tiers {
+    invariant have_same_tiers(@rings, old @rings)
+    invariant every i in 0..at {
+      @rings[i].start == max(snapshot.tiers[i].start, (old @rings)[i].start_at(newest))
+    }
+
+    invariant every time: Int { are_before(@rings, @forgotten, time) }
+    invariant every each: Reading { copies_in(@rings, @forgotten, each) == 0 }
+    invariant if is_exact { have_figures(@rings, @forgotten, @edges) }
+
+    @rings[at].resume(tier.start, newest)
+  }
+
+  spec resumed = @rings
+  for at, bucket in snapshot.buckets {
+    invariant have_same_spans(@rings, resumed) and are_in_order(@rings, @forgotten)
+    invariant every later in at..snapshot.buckets.size {
+      are_before(@rings, @forgotten, snapshot.buckets[later].summary.earliest)
+    }
+
+    invariant every each: Reading {
+      @recorded.count_of(each) == copies_among(snapshot.buckets[..at], each)
+        and copies_in(@rings, @forgotten, each) == @recorded.count_of(each)
+    }
+
+    invariant if is_exact { have_figures(@rings, @forgotten, @edges) }
+
+    prove every i, ring in @rings { bucket.fits(ring.start, ring.width) } by {
+      later_start_fits(bucket, snapshot.tiers[i].start, ring.start, ring.width)
+    }
+
+    fold_into(edit @rings, edit @forgotten, bucket)
+    @recorded = proof_only(@recorded + bucket.readings)
+  }
+
+  proof last_is_newest(snapshot.buckets, @recorded)
   @newest = newest
 }
 

@@ -7,7 +7,7 @@ import ./counter { Rate, Sample, is_recorded_before }
 import ./histogram { Bounds, Histogram, Quantile, bounds_hold, nearest_rank }
 import ./reading { Reading, Span, between, is_gap, newest_time, time_limit }
 import ./ring {
-  Ring, are_laid_out, end_of, multiple_of_multiple, multiples_are_apart, oldest_time,
+  Ring, are_laid_out, end_of, have_figures, multiple_of_multiple, multiples_are_apart, oldest_time,
   starts_descend, tiers_follow, widths_nest,
 }
 import ./summary { Summary }
@@ -143,13 +143,20 @@ pub fn answer(
 ) -> Answer {
   proved require rings.size > 0 and are_laid_out(rings, forgotten, recorded)
   proved require widths_nest(rings) and asked.start < asked.end
-  proved require rings.all(ring => ring.has_histograms(edges))
+
+  spec is_exact = have_figures(rings, forgotten, edges)
 
   claim asked.has_resolution(result.resolution, rings, recorded)
   claim result.points.all(point => point.is_honest())
   claim result.covers(asked)
-  claim every point in result.points { point.has_no_false_spike(recorded) }
-  claim every point in result.points { point.has_true_figures(recorded, edges, quantiles) }
+  claim if is_exact {
+    every point in result.points { point.has_no_false_spike(recorded) }
+  }
+
+  claim if is_exact {
+    every point in result.points { point.has_true_figures(recorded, edges, quantiles) }
+  }
+
   claim every point in result.points {
     point.has_true_status(recorded, oldest_time(rings), result.resolution)
   }
@@ -174,15 +181,18 @@ pub fn answer(
   for at, bucket in groups {
     // The prover can find these two by itself, but only after a long search.
     invariant every point in points { point.is_honest() }
-    invariant every point in points { point.has_true_figures(recorded, edges, quantiles) }
+    invariant if is_exact {
+      every point in points { point.has_true_figures(recorded, edges, quantiles) }
+    }
 
     // Each rate is measured from a reading that's before its group.
-    invariant every point in points { point.has_no_false_spike(recorded) }
-    invariant is_recorded_before(
-      previous,
-      recorded,
-      max(oldest, end_before(groups, at, resolution, from)),
-    )
+    invariant if is_exact {
+      every point in points { point.has_no_false_spike(recorded) }
+    }
+
+    invariant if is_exact {
+      is_recorded_before(previous, recorded, max(oldest, end_before(groups, at, resolution, from)))
+    }
 
     // The points are right up to the last group that was drawn.
     invariant are_drawn(
@@ -212,7 +222,7 @@ pub fn answer(
     point = Point { start, end: start + resolution, content: :readings(found) }
 
     // Saying this of the one new point saves a long search.
-    prove point.is_honest() and point.has_no_false_spike(recorded)
+    prove point.is_honest() and if is_exact { point.has_no_false_spike(recorded) }
     spec next = end_before(groups, at, resolution, from)
 
     // The points are now right up to the end of this one.
@@ -277,9 +287,7 @@ fn regrouped(
 
   claim are_grouped(result, width, recorded, from, range.clamp(time_limit + 1))
   claim every edges: List<Int> {
-    if rings.all(ring => ring.has_histograms(edges)) {
-      result.all(group => group.has_histogram(edges))
-    }
+    if rings.all(ring => ring.has_figures(edges)) { result.all(group => group.has_figures(edges)) }
   }
 
   var groups = List<Bucket>()
@@ -331,7 +339,9 @@ fn regrouped(
 fn sample_before(rings: [Ring], time: Int, recorded: ProofOnly<List<Reading>>) -> Sample? {
   proved require every at, ring in rings { ring.is_laid_out(recorded, end_of(rings, at)) }
 
-  claim is_recorded_before(result, recorded, time)
+  claim every edges: List<Int> {
+    if rings.all(ring => ring.has_figures(edges)) { is_recorded_before(result, recorded, time) }
+  }
 
   for at, ring in rings {
     for place in reverse 0..ring.size() {
@@ -351,14 +361,17 @@ fn figures(
   previous: Sample?,
   recorded: ProofOnly<List<Reading>>,
 ) -> Figures {
-  proved require bucket.summary.count > 0 and bucket.has_histogram(edges)
-  proved require if bucket.trace is some(trace) {
-    trace.agrees_with(recorded) and is_recorded_before(previous, recorded, trace.first.time)
-  }
+  proved require bucket.summary.count > 0
 
-  claim result.describe(bucket.readings, edges, quantiles)
+  claim result.summary == bucket.summary
+  claim if bucket.has_figures(edges) { result.describe(bucket.readings, edges, quantiles) }
   claim if result.rate is some(rate) {
-    rate.is_not_negative() and rate.has_no_false_spike(recorded)
+    rate.is_not_negative()
+      and bucket.trace is some(trace)
+      and if trace.agrees_with(recorded)
+          and is_recorded_before(previous, recorded, trace.first.time) {
+            rate.has_no_false_spike(recorded)
+          }
   }
 
   percentiles = quantiles.map(quantile => percentile(bucket, edges, quantile))
@@ -367,13 +380,19 @@ fn figures(
 }
 
 fn percentile(bucket: Bucket, edges: [Int], quantile: Quantile) -> Bounds {
-  proved require bucket.summary.count > 0 and bucket.has_histogram(edges)
+  proved require bucket.summary.count > 0
 
-  claim result.contain(bucket.readings, quantile) and result.are_tight(bucket.summary, edges)
+  claim if bucket.has_figures(edges) {
+    result.contain(bucket.readings, quantile) and result.are_tight(bucket.summary, edges)
+  }
 
   rank = nearest_rank(bucket.summary.count, quantile)
 
   // The bounds hold because the bucket's summary and histogram are true of its readings.
-  proof bounds_hold(bucket.readings, edges, bucket.summary, bucket.histogram, rank)
-  bucket.histogram.bounds_at(edges, bucket.summary, rank)
+  bounds = bucket.histogram.bounds_at(edges, bucket.summary, rank)
+  prove if bucket.has_figures(edges) { bounds.contain(bucket.readings, quantile) } by {
+    bounds_hold(bucket.readings, edges, bucket.summary, bucket.histogram, rank)
+  }
+
+  bounds
 }

@@ -13,12 +13,14 @@ pub type Bucket {
   // The readings that the bucket stands for. They're only for claims, and take no memory.
   pub readonly readings: ProofOnly<List<Reading>> = proof_only([]),
 }
-  // However a bucket was filled or folded, its count, total and extremes are exact.
-  claim @summary.describes(@readings)
-  claim if @trace is some(trace) { trace.agrees_with(@readings) }
+  claim @summary.spans(@readings)
 
-pub spec fn Bucket.has_histogram(self, edges: [Int]) -> Bool {
-  @histogram.describes(edges, @readings)
+// Whether all of the bucket's figures are exactly those of its readings. That's so of a new bucket,
+// however it's then filled or folded. It isn't known of one that was read from a save.
+pub spec fn Bucket.has_figures(self, edges: [Int]) -> Bool {
+  @summary.describes(@readings)
+    and @histogram.describes(edges, @readings)
+    and if @trace is some(trace) { trace.agrees_with(@readings) }
 }
 
 pub spec fn Bucket.is_within(self, start: Int, width: Int) -> Bool {
@@ -44,13 +46,19 @@ pub spec fn Bucket.holds(self, recorded: [Reading], start: Int, end: Int) -> Boo
 }
 
 pub fn Bucket.new(edges: [Int]) -> Bucket {
-  claim result.readings.is_empty() and result.has_histogram(edges)
+  claim result.readings.is_empty() and result.has_figures(edges)
 
   Bucket { histogram: Histogram.new(edges) }
 }
 
+// A save doesn't list a bucket's readings. For the claims, two stand in for them, at its first and
+// last times.
 pub fn Bucket.from_save(summary: Summary, take histogram: Histogram, trace: Trace?) -> Bucket {
-  Bucket { summary, histogram, trace }
+  proved require summary.count > 0 and summary.earliest <= summary.latest
+
+  spec first = Reading { time: summary.earliest, value: summary.min }
+  spec last = Reading { time: summary.latest, value: summary.max }
+  Bucket { summary, histogram, trace, readings: proof_only([first, last]) }
 }
 
 pub fn Bucket.is_empty(self) -> Bool { @summary.is_empty() }
@@ -60,7 +68,7 @@ pub fn Bucket.add(edit self, kind: Kind, edges: [Int], reading: Reading) {
 
   claim @readings == old @readings + [reading]
   claim @summary == (old @summary).merged(Summary.of(reading))
-  claim if (old self).has_histogram(edges) { @has_histogram(edges) }
+  claim if (old self).has_figures(edges) { @has_figures(edges) }
 
   @summary = @summary.merged(Summary.of(reading))
   @histogram.add(edges, reading.value)
@@ -78,10 +86,10 @@ pub fn Bucket.merge(edit self, other: Bucket) {
   claim @readings == old @readings + other.readings
   claim @summary == (old @summary).merged(other.summary)
   claim every edges: List<Int> {
-    if (old self).has_histogram(edges) and other.has_histogram(edges) { @has_histogram(edges) }
+    if (old self).has_figures(edges) and other.has_figures(edges) { @has_figures(edges) }
   }
 
-  // This is why folding keeps the type's claim true.
+  // This is why folding keeps the count, total and extremes exact.
   proof merging_is_exact(@summary, @readings, other.summary, other.readings)
   @summary = @summary.merged(other.summary)
   @histogram.merge(other.histogram)
@@ -89,8 +97,23 @@ pub fn Bucket.merge(edit self, other: Bucket) {
   if other.trace is some(trace) { @trace = extended(@trace, trace) }
 }
 
+// Whether the edges are those at these positions among the saved ones.
+pub spec fn are_picked(edges: [Int], saved: [Int], positions: [Int]) -> Bool {
+  edges.size == positions.size
+    and every i, at in positions { 0 <= at < saved.size and saved[at] == edges[i] }
+}
+
 // Keeps the counts for just the edges at these positions, in this order.
 pub fn Bucket.keep_edges(edit self, positions: [Int]) {
+  claim @summary == old @summary and @readings == old @readings
+  claim every saved: List<Int> {
+    every edges: List<Int> {
+      if (old self).has_figures(saved) and are_picked(edges, saved, positions) {
+        @has_figures(edges)
+      }
+    }
+  }
+
   @histogram = Histogram { at_most: positions.map(at => @histogram.at_most[at]) }
 }
 
@@ -98,7 +121,7 @@ pub fn Bucket.keep_edges(edit self, positions: [Int]) {
 pub fn Bucket.clear(edit self) {
   claim @readings.is_empty()
   claim every edges: List<Int> {
-    if (old self).has_histogram(edges) { @has_histogram(edges) }
+    if (old self).has_figures(edges) { @has_figures(edges) }
   }
 
   @summary = Summary {}

@@ -38,22 +38,40 @@ pub spec fn copies_in(rings: [Ring], forgotten: Bucket, reading: Reading) -> Int
   rings.sum(ring => ring.copies_of(reading)) + forgotten.readings.count_of(reading)
 }
 
-// Whether the ring reaches back as far as it has to from this time, and no whole fold further.
+// Whether the ring has this time, and reaches back no whole fold further than its keep from it.
 pub spec fn Ring.is_aged_to(self, newest: Int) -> Bool {
-  @start % @fold_width == 0 and @start <= newest - @keep < @start + @fold_width
+  @start % @fold_width == 0 and @start < newest and newest - @keep < @start + @fold_width
+}
+
+// Where its keep puts the ring's start.
+pub spec fn Ring.start_at(self, newest: Int) -> Int {
+  claim result % @fold_width == 0 and result <= newest - @keep < result + @fold_width
+
+  newest - @keep - (newest - @keep).floor_mod(@fold_width)
+}
+
+// Whether each ring reaches back all of its keep. One that was restored to keep more may not yet.
+pub spec fn reach_their_keeps(rings: [Ring], newest: Int) -> Bool {
+  every ring in rings { ring.start <= newest - ring.keep }
+}
+
+pub spec fn starts_descend(rings: [Ring]) -> Bool {
+  every fine in 0..rings.size {
+    every wide in fine..rings.size { rings[wide].start <= rings[fine].start }
+  }
 }
 
 pub spec fn Ring.has_tier_of(self, other: Ring) -> Bool {
   @width == other.width and @keep == other.keep and @fold_width == other.fold_width
 }
 
-pub spec fn Ring.has_histograms(self, edges: [Int]) -> Bool {
-  every bucket in @slots { bucket.has_histogram(edges) }
+pub spec fn Ring.has_figures(self, edges: [Int]) -> Bool {
+  every bucket in @slots { bucket.has_figures(edges) }
 }
 
-// Whether every bucket's histogram is true of its readings.
-pub spec fn have_histograms(rings: [Ring], forgotten: Bucket, edges: [Int]) -> Bool {
-  forgotten.has_histogram(edges) and every ring in rings { ring.has_histograms(edges) }
+// Whether every bucket's figures are true of its readings.
+pub spec fn have_figures(rings: [Ring], forgotten: Bucket, edges: [Int]) -> Bool {
+  forgotten.has_figures(edges) and every ring in rings { ring.has_figures(edges) }
 }
 
 pub spec fn Ring.is_before(self, time: Int) -> Bool {
@@ -115,7 +133,7 @@ pub fn Ring.new(width: Span, keep: Span, fold_width: Span, edges: [Int]) -> Ring
   require fold_width % width == 0
 
   claim result.width == width and result.keep == keep and result.fold_width == fold_width
-  claim result.is_aged_to(-time_limit) and result.has_histograms(edges)
+  claim result.start == result.start_at(-time_limit) and result.has_figures(edges)
   claim every each: Reading { result.copies_of(each) == 0 }
   claim every time: Int { result.is_before(time) }
 
@@ -130,6 +148,16 @@ fn start_for(newest: Time, keep: Span, fold_width: Span) -> Int {
 
 // Moves an empty ring to where it began in a save, or to where its keep puts it, if that's later.
 pub fn Ring.resume(edit self, saved_start: Int, newest: Time) {
+  proved require @is_before(-time_limit) and saved_start % @fold_width == 0
+
+  claim @has_tier_of(old self) and @start == max(saved_start, @start_at(newest))
+  claim every each: Reading { @copies_of(each) == (old self).copies_of(each) }
+  claim every time: Int { @is_before(time) }
+  claim every edges: List<Int> {
+    if (old self).has_figures(edges) { @has_figures(edges) }
+  }
+
+  proof multiple_of_multiple(max(saved_start, @start_at(newest)), @fold_width, @width)
   @start = max(saved_start, start_for(newest, @keep, @fold_width))
 }
 
@@ -156,7 +184,7 @@ fn Ring.slot_for(self, time: Time) -> Size {
 // The ring has to have been advanced to the reading's time, or beyond it.
 pub fn Ring.add(edit self, kind: Kind, edges: [Int], reading: Reading) {
   claim @has_tier_of(old self) and @start == old @start
-  claim if (old self).has_histograms(edges) { @has_histograms(edges) }
+  claim if (old self).has_figures(edges) { @has_figures(edges) }
   claim every each: Reading {
     @copies_of(each) == (old self).copies_of(each) + if each == reading { 1 } else { 0 }
   }
@@ -176,9 +204,7 @@ pub fn Ring.advance(edit self, newest: Time, edit wider: [Ring], edit forgotten:
   proved require are_before(wider, forgotten, @start)
 
   claim @has_tier_of(old self) and have_same_spans(wider, old wider)
-  claim every before: Time {
-    if (old self).is_aged_to(before) { @is_aged_to(max(before, newest)) }
-  }
+  claim @start == max(old @start, @start_at(newest))
 
   claim every each: Reading {
     @copies_of(each) + copies_in(wider, forgotten, each)
@@ -186,8 +212,8 @@ pub fn Ring.advance(edit self, newest: Time, edit wider: [Ring], edit forgotten:
   }
 
   claim every edges: List<Int> {
-    if (old self).has_histograms(edges) and have_histograms(old wider, old forgotten, edges) {
-      @has_histograms(edges) and have_histograms(wider, forgotten, edges)
+    if (old self).has_figures(edges) and have_figures(old wider, old forgotten, edges) {
+      @has_figures(edges) and have_figures(wider, forgotten, edges)
     }
   }
 
@@ -217,6 +243,10 @@ pub fn Ring.advance(edit self, newest: Time, edit wider: [Ring], edit forgotten:
     invariant are_before(wider, forgotten, @start)
 
     if not @slots[@head].is_empty() {
+      prove every ring in wider { @slots[@head].fits(ring.start, ring.width) } by {
+        narrow_bucket_fits(@slots[@head], @start, @width, ring.start, ring.width)
+      }
+
       fold_into(edit wider, edit forgotten, @slots[@head])
       @slots[@head].clear()
     }
@@ -241,8 +271,8 @@ pub fn fold_into(edit rings: [Ring], edit forgotten: Bucket, bucket: Bucket) {
   }
 
   claim every edges: List<Int> {
-    if bucket.has_histogram(edges) and have_histograms(old rings, old forgotten, edges) {
-      have_histograms(rings, forgotten, edges)
+    if bucket.has_figures(edges) and have_figures(old rings, old forgotten, edges) {
+      have_figures(rings, forgotten, edges)
     }
   }
 
@@ -257,6 +287,12 @@ pub fn fold_into(edit rings: [Ring], edit forgotten: Bucket, bucket: Bucket) {
   time = bucket.summary.earliest
   if finest_for(rings, time) is some(at) {
     slot = rings[at].slot_for(time)
+    proof bucket_fills_one_place(
+      bucket,
+      rings[at].start,
+      place_of(slot, rings[at].head, rings[at].slots.size),
+      rings[at].width,
+    )
     rings[at].slots[slot].merge(bucket)
   } else {
     forgotten.merge(bucket)

@@ -75,6 +75,8 @@ fn read_snapshot(edit input: Cursor) -> Snapshot? {
 }
 
 fn read_bucket(edit input: Cursor, kind: Kind, edge_count: Size) -> Bucket? {
+  claim if result is some(bucket) { bucket.summary.count > 0 }
+
   count = try read_number(edit input)
   total = try read_wide(edit input)
   min = try read_number(edit input)

@@ -13,6 +13,16 @@ pub data Summary {
   latest: Time = -time_limit,
 }
 
+// Whether the summary is empty just if there are no readings, and has their first and last times.
+pub spec fn Summary.spans(self, readings: [Reading]) -> Bool {
+  if readings.is_empty() { return self == Summary {} }
+
+  @count > 0
+    and readings.all(each => @earliest <= each.time <= @latest)
+    and readings.any(each => each.time == @earliest)
+    and readings.any(each => each.time == @latest)
+}
+
 // Whether these are exactly the count, total and extremes of the readings.
 pub spec fn Summary.describes(self, readings: [Reading]) -> Bool {
   if readings.is_empty() { return self == Summary {} }
@@ -57,7 +67,8 @@ pub fn Summary.merged(self, other: Summary) -> Summary {
 }
 
 pub proof fn merging_is_exact(a: Summary, in_a: [Reading], b: Summary, in_b: [Reading]) {
-  require a.describes(in_a), b.describes(in_b)
+  require a.spans(in_a), b.spans(in_b)
 
-  claim a.merged(b).describes(in_a + in_b)
+  claim a.merged(b).spans(in_a + in_b)
+  claim if a.describes(in_a) and b.describes(in_b) { a.merged(b).describes(in_a + in_b) }
 }

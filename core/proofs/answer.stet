@@ -89,14 +89,14 @@ proof fn place_has_time(ring: Ring, place: Int, time: Int) {
 
 // The harm that a wrong resolution would do is to blur detail that a tier still has to keep.
 pub proof fn recent_ranges_are_fine(rings: [Ring], recorded: [Reading], asked: Range, width: Int) {
-  require widths_nest(rings), tiers_follow(rings), asked.has_resolution(width, rings, recorded)
+  require widths_nest(rings), tiers_follow(rings), starts_descend(rings)
+  require asked.has_resolution(width, rings, recorded)
   require every ring in rings { ring.is_aged_to(newest_time(recorded)) }
 
   claim every ring in rings {
-    if asked.start >= newest_time(recorded) - ring.keep { width <= ring.width }
+    if asked.start >= ring.start { width <= ring.width }
   }
 
-  starts_descend(rings, newest_time(recorded))
   prove every wide in 1..rings.size {
     if asked.start >= rings[wide - 1].start { not asked.needs_ring(rings, wide, recorded) }
   } by {
@@ -491,18 +491,20 @@ proof fn figures_are_of_stretch(
   edges: [Int],
   quantiles: [Quantile],
 ) {
-  require bucket.holds(recorded, start, end), figures.describe(bucket.readings, edges, quantiles)
+  require bucket.holds(recorded, start, end)
 
-  claim figures.describe(between(recorded, start, end), edges, quantiles)
-
-  order_is_ignored(figures, bucket.readings, between(recorded, start, end), edges, quantiles)
+  claim if figures.describe(bucket.readings, edges, quantiles) {
+    figures.describe(between(recorded, start, end), edges, quantiles)
+  } by {
+    order_is_ignored(figures, bucket.readings, between(recorded, start, end), edges, quantiles)
+  }
 }
 
 // If all the readings never drop, then nor do those of one stretch.
 proof fn trace_is_of_stretch(bucket: Bucket, recorded: [Reading], start: Int, end: Int) {
   require bucket.holds(recorded, start, end)
 
-  claim if bucket.trace is some(trace) {
+  claim if bucket.trace is some(trace) and trace.agrees_with(bucket.readings) {
     trace.agrees_with(recorded) and start <= trace.first.time and trace.last.time < end
   }
 }

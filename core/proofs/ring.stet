@@ -19,26 +19,43 @@ pub proof fn copies_split(rings: [Ring], at: Int) {
   }
 }
 
-// A narrow bucket that begins before a wide one ends doesn't reach past that end.
-proof fn nests(start: Int, width: Int, wide_start: Int, place: Int, wide: Int) {
-  require width > 0, wide > 0, start % width == 0, wide % width == 0, wide_start % wide == 0
+// A narrow bucket doesn't reach past the end of a wide one, or past a wide ring's start.
+pub proof fn narrow_bucket_fits(
+  bucket: Bucket,
+  start: Int,
+  width: Int,
+  wide_start: Int,
+  wide: Span,
+) {
+  require bucket.summary.count > 0, bucket.is_within(start, width)
+  require width > 0, start % width == 0, wide % width == 0, wide_start % wide == 0
 
-  spec end = wide_start + place * wide + wide
+  claim bucket.fits(wide_start, wide)
 
-  claim if start < end { start + width <= end }
-
+  end = bucket.summary.earliest - bucket.summary.earliest.floor_mod(wide) + wide
   multiple_of_multiple(end, wide, width)
+  multiples_are_apart(start, end, width)
+  multiple_of_multiple(wide_start, wide, width)
+  multiples_are_apart(start, wide_start, width)
+}
+
+proof fn bucket_fills_one_place(bucket: Bucket, start: Int, place: Int, width: Span) {
+  require bucket.summary.count > 0, bucket.fits(start, width), start % width == 0, place >= 0
+  require 0 <= bucket.summary.earliest - (start + place * width) < width
+
+  claim bucket.is_within(start + place * width, width)
+
+  prove (start + place * width) % width == 0
 }
 
 // The rules that a history keeps as it's changed imply the one that a query needs.
 pub proof fn rings_are_laid_out(rings: [Ring], forgotten: Bucket, recorded: [Reading]) {
-  require widths_nest(rings), tiers_follow(rings), are_in_order(rings, forgotten)
+  require rings.size > 0, starts_descend(rings), are_in_order(rings, forgotten)
   require every ring in rings { ring.is_aged_to(newest_time(recorded)) }
   require every each: Reading { copies_in(rings, forgotten, each) == recorded.count_of(each) }
 
   claim are_laid_out(rings, forgotten, recorded)
 
-  starts_descend(rings, newest_time(recorded))
   prove every at in 0..rings.size { rings[at].is_laid_out(recorded, end_of(rings, at)) } by {
     prove every each: Reading {
       rings[at].copies_of(each)
@@ -64,17 +81,18 @@ pub proof fn rings_are_laid_out(rings: [Ring], forgotten: Bucket, recorded: [Rea
   }
 }
 
-pub proof fn starts_descend(rings: [Ring], newest: Int) {
+// A wider ring's keep never puts its start after a finer one's.
+pub proof fn keeps_descend(rings: [Ring], newest: Int) {
   require widths_nest(rings), tiers_follow(rings)
-  require every ring in rings { ring.is_aged_to(newest) }
 
   claim every fine in 0..rings.size {
-    every wide in fine..rings.size { rings[wide].start <= rings[fine].start }
+    every wide in fine..rings.size { rings[wide].start_at(newest) <= rings[fine].start_at(newest) }
   }
 
   if rings.size > 1 {
-    starts_descend(rings[1..], newest)
-    multiples_are_apart(rings[0].start, rings[1].start, rings[1].width)
+    keeps_descend(rings[1..], newest)
+    multiple_of_multiple(rings[1].start_at(newest), rings[1].fold_width, rings[1].width)
+    multiples_are_apart(rings[0].start_at(newest), rings[1].start_at(newest), rings[1].width)
   }
 }
 
@@ -140,4 +158,34 @@ proof fn only_one_bucket(ring: Ring, place: Int, each: Reading) {
       other == slot or ring.slots[other].readings.count_of(each) == 0
     }
   }
+}
+
+// A bucket that fitted a tier still does when the tier begins later.
+pub proof fn later_start_fits(bucket: Bucket, saved: Int, start: Int, width: Span) {
+  require bucket.summary.count > 0, bucket.fits(saved, width), saved <= start, start % width == 0
+
+  claim bucket.fits(start, width)
+
+  multiples_are_apart(
+    bucket.summary.earliest - bucket.summary.earliest.floor_mod(width),
+    start,
+    width,
+  )
+}
+
+pub proof fn unused_rings_are_empty(rings: [Ring], forgotten: Bucket) {
+  require every each: Reading { copies_in(rings, forgotten, each) == 0 }
+
+  claim every time: Int { are_before(rings, forgotten, time) }
+
+  prove every ring in rings {
+    every bucket in ring.slots { bucket.summary.count == 0 }
+  } by {
+    if bucket.readings.first() is some(each) {
+      prove ring.copies_of(each) > 0
+      prove copies_in(rings, forgotten, each) > 0
+    }
+  }
+
+  if forgotten.readings.first() is some(each) { prove copies_in(rings, forgotten, each) > 0 }
 }
