@@ -12,7 +12,7 @@ import ./core/ring {
   oldest_time, reach_their_keeps, rings_are_laid_out, starts_descend, tiers_follow, widths_nest,
 }
 import ./core/save { encode }
-import ./core/seal { Unreadable }
+import ./core/seal { Unreadable, is_intact }
 import ./core/snapshot { Mismatch, Snapshot, copies_among, last_is_newest }
 
 // Why a reading wasn't recorded.
@@ -293,7 +293,11 @@ fn History.snapshot(self) -> Snapshot {
 }
 
 // Returns the history as bytes. To get it back, call `decode`, `Snapshot.adapt` and then `restore`.
-export fn History.save(self) -> List<u8> { encode(@snapshot()) }
+export fn History.save(self) -> List<u8> {
+  claim is_intact(result)
+
+  encode(@snapshot())
+}
 
 // Gives a new history the readings of a snapshot that was adapted to its config. Its tiers may keep
 // more or less than they did.

@@ -23,6 +23,11 @@ pub spec fn Bucket.has_figures(self, edges: [Int]) -> Bool {
     and if @trace is some(trace) { trace.agrees_with(@readings) }
 }
 
+// Whether the bucket has readings, and a count for each of this many edges.
+pub spec fn Bucket.is_filled(self, edge_count: Int) -> Bool {
+  @summary.count > 0 and @histogram.at_most.size == edge_count
+}
+
 pub spec fn Bucket.is_within(self, start: Int, width: Int) -> Bool {
   @summary.count == 0 or (start <= @summary.earliest and @summary.latest < start + width)
 }

@@ -77,6 +77,8 @@ pub fn Histogram.clear(edit self) {
 // Whether the counts agree with the summary and with one another. `rising` has the edges'
 // positions, from the lowest edge to the highest.
 pub fn Histogram.is_possible(self, summary: Summary, edges: [Int], rising: [Int]) -> Bool {
+  proved require @at_most.size == edges.size and every at in rising { 0 <= at < edges.size }
+
   for step, at in rising {
     count = @at_most[at]
     if not 0 <= count <= summary.count { return false }

@@ -15,11 +15,13 @@ import ./bucket { Bucket }
 import ./counter { Growth, Level, Sample, Trace }
 import ./histogram { Histogram }
 import ./reading { Kind, Nanos, Span, Time }
-import ./seal { Unreadable, seal, unseal }
+import ./seal { Unreadable, is_intact, seal, unseal }
 import ./snapshot { SavedTier, Snapshot }
 import ./summary { Summary }
 
 pub fn encode(snapshot: Snapshot) -> List<u8> {
+  claim is_intact(result)
+
   var out = List<u8>()
   put(edit out, [Int(snapshot.kind == :counter), snapshot.tiers.size])
   for tier in snapshot.tiers { put(edit out, [tier.width, tier.keep, tier.start]) }
@@ -52,6 +54,10 @@ fn put_wide(edit out: List<u8>, number: i128) {
 
 // Reads a save. The bytes may be anything.
 export fn decode(save: [u8]) -> Snapshot fails Unreadable {
+  claim if succeeds { is_intact(save) }
+  claim terminates
+  claim never panics
+
   var input = cursor.new(unseal(save))
   read_snapshot(edit input) else fail :impossible
 }
@@ -70,12 +76,20 @@ fn read_snapshot(edit input: Cursor) -> Snapshot? {
   edges = try read_numbers(edit input, edge_count)
 
   var buckets = List<Bucket>()
-  while not input.is_at_end() { buckets.push(try read_bucket(edit input, kind, edge_count)) }
+  while not input.is_at_end() {
+    invariant every bucket in buckets { bucket.is_filled(edge_count) }
+    decreases input.remaining()
+
+    buckets.push(try read_bucket(edit input, kind, edge_count))
+  }
+
   Snapshot.from_save(kind, tiers, edges, buckets)
 }
 
 fn read_bucket(edit input: Cursor, kind: Kind, edge_count: Size) -> Bucket? {
-  claim if result is some(bucket) { bucket.summary.count > 0 }
+  claim if result is some(bucket) {
+    bucket.is_filled(edge_count) and input.remaining() < old input.remaining()
+  }
 
   count = try read_number(edit input)
   total = try read_wide(edit input)
@@ -108,6 +122,9 @@ fn read_sample(edit input: Cursor, time: Time) -> Sample? {
 
 // The list grows as it's read, so a count that's false takes no memory.
 fn read_numbers(edit input: Cursor, count: Size) -> List<Int>? {
+  claim input.remaining() <= old input.remaining()
+  claim if result is some(numbers) { numbers.size == count }
+
   var numbers = List<Int>()
   for _ in 0..count { numbers.push(try read_number(edit input)) }
   numbers

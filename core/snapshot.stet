@@ -132,7 +132,7 @@ pub fn Snapshot.from_save(
   take edges: List<Int>,
   take buckets: List<Bucket>,
 ) -> Snapshot? {
-  proved require every bucket in buckets { bucket.summary.count > 0 }
+  proved require every bucket in buckets { bucket.is_filled(edges.size) }
 
   newest = buckets.last()?.summary.latest else -time_limit
   if not have_possible_starts(tiers, newest) { return none }
@@ -190,6 +190,8 @@ fn have_possible_times(buckets: [Bucket], tiers: [SavedTier]) -> Bool {
 }
 
 fn have_possible_figures(buckets: [Bucket], edges: [Int]) -> Bool {
+  proved require every bucket in buckets { bucket.is_filled(edges.size) }
+
   rising = List.filled_by(edges.size, at => at).sorted_by(at => edges[at])
   var room = reading_limit
   for bucket in buckets {
