@@ -77,7 +77,6 @@ fn read_snapshot(edit input: Cursor) -> Snapshot? {
 
   var buckets = List<Bucket>()
   while not input.is_at_end() {
-    invariant every bucket in buckets { bucket.is_filled(edge_count) }
     decreases input.remaining()
 
     buckets.push(try read_bucket(edit input, kind, edge_count))

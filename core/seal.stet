@@ -47,10 +47,7 @@ pub proof fn a_changed_byte_is_seen(save: [u8], at: Int, byte: u8) {
   claim not is_intact(save.with_item_at(at, byte))
 
   end = save.size - 4
-  if at < end {
-    crc32_shows_change(0, save[..end], at, byte)
-    prove save.with_item_at(at, byte)[..end] == save[..end].with_item_at(at, byte)
-  }
+  if at < end { crc32_shows_change(0, save[..end], at, byte) }
 }
 
 pub fn seal(contents: [u8]) -> List<u8> {

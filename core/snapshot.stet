@@ -152,10 +152,6 @@ fn have_possible_starts(tiers: [SavedTier], newest: Time) -> Bool {
   }
 
   proof neighbors_nest(tiers)
-  prove every at, tier in tiers { tier.start % tier.width == 0 } by {
-    multiple_of_multiple(tier.start, tiers[min(at + 1, tiers.size - 1)].width, tier.width)
-  }
-
   not tiers.is_empty()
 }
 
@@ -170,11 +166,6 @@ fn have_possible_times(buckets: [Bucket], tiers: [SavedTier]) -> Bool {
   }
 
   for at, bucket in buckets {
-    invariant follow_in_time(buckets[..at])
-    invariant every i in 0..at {
-      every tier in tiers { buckets[i].fits(tier.start, tier.width) }
-    }
-
     Summary { earliest, latest, .. } = bucket.summary
     if at > 0 and buckets[at - 1].summary.latest >= earliest { return false }
 
@@ -237,19 +228,7 @@ export fn Snapshot.adapt(edit self, config: Config) fails Mismatch {
   }
 
   positions = positions_of(config.edges, @edges)
-  for at in 0..@buckets.size {
-    invariant @buckets.size == (old @buckets).size
-    invariant every i, bucket in @buckets {
-      bucket.summary == (old @buckets)[i].summary
-        and bucket.readings == (old @buckets)[i].readings
-        and if (old @buckets)[i].has_figures(@edges) {
-          if i < at { bucket.has_figures(config.edges) } else { bucket.has_figures(@edges) }
-        }
-    }
-
-    @buckets[at].keep_edges(positions)
-  }
-
+  for edit bucket in @buckets { bucket.keep_edges(positions) }
   @edges = config.edges
 }
 
@@ -266,11 +245,6 @@ fn positions_of(wanted: [Int], saved: [Int]) -> List<Int> fails Mismatch {
   }
 
   var positions = List<Int>()
-  for at, edge in wanted {
-    invariant are_picked(wanted[..at], saved, positions)
-
-    positions.push(known.get(edge) else fail :edge(edge))
-  }
-
+  for edge in wanted { positions.push(known.get(edge) else fail :edge(edge)) }
   positions
 }

@@ -34,9 +34,6 @@ pub proof fn narrow_bucket_fits(
 
   end = bucket.summary.earliest - bucket.summary.earliest.floor_mod(wide) + wide
   multiple_of_multiple(end, wide, width)
-  multiples_are_apart(start, end, width)
-  multiple_of_multiple(wide_start, wide, width)
-  multiples_are_apart(start, wide_start, width)
 }
 
 proof fn bucket_fills_one_place(bucket: Bucket, start: Int, place: Int, width: Span) {
@@ -44,8 +41,6 @@ proof fn bucket_fills_one_place(bucket: Bucket, start: Int, place: Int, width: S
   require 0 <= bucket.summary.earliest - (start + place * width) < width
 
   claim bucket.is_within(start + place * width, width)
-
-  prove (start + place * width) % width == 0
 }
 
 // The rules that a history keeps as it's changed imply the one that a query needs.
@@ -91,7 +86,6 @@ pub proof fn keeps_descend(rings: [Ring], newest: Int) {
 
   if rings.size > 1 {
     keeps_descend(rings[1..], newest)
-    multiple_of_multiple(rings[1].start_at(newest), rings[1].fold_width, rings[1].width)
     multiples_are_apart(rings[0].start_at(newest), rings[1].start_at(newest), rings[1].width)
   }
 }
@@ -165,12 +159,6 @@ pub proof fn later_start_fits(bucket: Bucket, saved: Int, start: Int, width: Spa
   require bucket.summary.count > 0, bucket.fits(saved, width), saved <= start, start % width == 0
 
   claim bucket.fits(start, width)
-
-  multiples_are_apart(
-    bucket.summary.earliest - bucket.summary.earliest.floor_mod(width),
-    start,
-    width,
-  )
 }
 
 pub proof fn unused_rings_are_empty(rings: [Ring], forgotten: Bucket) {

@@ -57,7 +57,6 @@ proof fn next_is_listed(
   prove bucket.holds(recorded, start, end)
   if bucket.summary.count > 0 {
     prove start <= bucket.summary.earliest and bucket.summary.latest < end
-    prove start % rings[at].width == 0
     prove every i in at..rings.size { bucket.fits(rings[i].start, rings[i].width) } by {
       narrow_bucket_fits(bucket, start, rings[at].width, rings[i].start, rings[i].width)
     }
@@ -99,12 +98,7 @@ proof fn neighbors_nest(tiers: [SavedTier]) {
 
   claim tiers_nest(tiers)
 
-  if tiers.size > 1 {
-    neighbors_nest(tiers[1..])
-    prove every wide in 1..tiers.size { tiers[wide].width % tiers[0].width == 0 } by {
-      multiple_of_multiple(tiers[wide].width, tiers[1].width, tiers[0].width)
-    }
-  }
+  if tiers.size > 1 { neighbors_nest(tiers[1..]) }
 }
 
 // A bucket that fits its own tier and the one before it fits them all.
