@@ -54,3 +54,5 @@ None.
 - A save's checksum finds damage, and not forgery. One that's crafted with a right checksum is
   unreadable if its figures contradict one another, or if it counts more than 2^62 readings, which
   would take 40,000 years to record. Otherwise it's believed.
+- In Go, a save is also unreadable if a tier's width or keep doesn't fit in a `time.Duration`. Only a
+  caller in C can write such a save.

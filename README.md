@@ -2,6 +2,7 @@
 A history of one metric, of fixed size, for a Go daemon. It keeps recent readings in fine buckets and
 folds older ones into wider buckets of counts, totals, extremes and histograms. A query returns
 points at the finest resolution still available, with bounds on percentiles and with gaps marked.
+A history can be saved as bytes, and restored after a restart.
 
 ## Build it
 The Go package in go/ calls the Stet library through cgo, so it needs a C compiler.
@@ -245,8 +246,9 @@ func rename(from, to string) error {
 core/seal.stet and core/save.stet describe the format.
 
 ## What's proved
-These hold for any config and any readings, in any order. They're claims on `History` and its
-methods in metrichistory.stet, and are stated against the list of every reading that was accepted.
+These hold of a history that was never restored, for any config and any readings, in any order.
+They're claims on `History` and its methods in metrichistory.stet, and are stated against the list of
+every reading that was accepted.
 
 Of each answer to a query:
 - Its points cover the range, widened to the resolution, with no holes or overlaps.
@@ -275,7 +277,31 @@ Of the history:
   it's confirmed.
 - The library allocates no memory when it records a reading, so a history never grows.
 
+Of saving and restoring:
+- A save that's cut short, lengthened or changed in any one byte is refused.
+- Reading a save ends and doesn't panic, whatever its bytes are, given enough memory. That takes it on
+  trust that Stet's own libraries don't panic.
+- A save is made from a *snapshot*, which lists the history's buckets. Restoring a history's own
+  snapshot, with any keeps and any of its edges, loses no reading and counts none twice. All of the
+  above about answers then still holds, of the old readings and the new, except that a tier that now
+  keeps more only gives its detail from where it begins. **That the bytes bring the snapshot back
+  unchanged is only tested.**
+- A mismatch is reported just if the kind, the number of tiers or a width differs, or an edge is new.
+
+Of any restored history, even from a crafted save:
+- Each tier begins where the save says or where its `Keep` puts it, whichever is later, and only moves
+  on when its `Keep` says so. A snapshot with no readings leaves a new history as it is.
+- An answer's points cover the range with no holes or overlaps, and no rate is negative. A stretch is
+  never missing if it has a reading since the restore, or the first or last one of a saved bucket.
+- A reading is refused for just the reasons above, where a leap is measured from the newest reading,
+  saved or not. A refusal changes nothing.
+- Neither filling it from the snapshot nor recording allocates any memory.
+
 ## Where the proofs stop
+- **Saves.** These are only tested: that a history's own save is always readable and reads back the
+  same, and so that a restored history has the true figures; that with the same config it answers just
+  as one that never stopped, rates included; that a crafted save can't make a restore or a later call
+  stop; and a save's size, the order of the errors and their messages.
 - **Rates.** That a counter's points have a rate, which readings it's measured between, whether it's
   marked exact, and its size and resets if the counter ever drops, are only tested, against a model
   that keeps every reading. The reason given for a bad config is only tested too.
@@ -283,9 +309,9 @@ Of the history:
   time, and are tested at the limits of times, spans and values. If one of those checks ever failed,
   the call would return `ErrStopped`, and in `Record` the history would be lost.
 - **The Go package** is only tested. That includes its defaults, its rounding of times, the bounds
-  of percentiles with more decimal places, `MaxBytes`, its locks, a year of readings in fixed memory,
-  and that it frees all its C memory and returns none of it. The tests for leaks need Linux with
-  glibc 2.33 or later.
+  of percentiles with more decimal places, `MaxBytes`, its locks, that a save is of one instant, a
+  year of readings in fixed memory, and that it frees all its C memory and returns none of it. The
+  tests for leaks need Linux with glibc 2.33 or later.
 
 To check all of this, run `stet prove --thorough` and `stet test --thorough --scripts`. The script
 also runs Go tests under the race detector and the address sanitizer.
