@@ -236,12 +236,14 @@ fn positions_of(wanted: [Int], saved: [Int]) -> List<Int> fails Mismatch {
   claim succeeds == every edge in wanted { saved.has(edge) }
   claim if succeeds { are_picked(wanted, saved, result) }
 
+  // Only the config's edges become keys, since a crafted save could choose ones that collide.
+  needed = Set.of(wanted)
   var known = Map<Int, Int>()
   for at, edge in saved {
     invariant every key, position in known { 0 <= position < at and saved[position] == key }
-    invariant every i in 0..at { known.has(saved[i]) }
+    invariant every i in 0..at { known.has(saved[i]) or not needed.has(saved[i]) }
 
-    known[edge] = at
+    if needed.has(edge) { known[edge] = at }
   }
 
   var positions = List<Int>()
