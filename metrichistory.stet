@@ -47,7 +47,10 @@ pub type History {
 
   // A new history has both of these, so one that's never restored always has them.
   claim every method except [restore] {
-    if (old self).is_exact() { @is_exact() } and if (old self).is_full_grown() { @is_full_grown() }
+    if (old self).is_exact() { @is_exact() }
+  }
+  claim every method except [restore] {
+    if (old self).is_full_grown() { @is_full_grown() }
   }
 
 // Whether every bucket's figures are exactly those of its readings.
