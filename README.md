@@ -241,7 +241,7 @@ func rename(from, to string) error {
 - **Cost.** On the defaults, a gauge's save takes 0.5 KB and 376 bytes for each bucket with readings,
   which is 1.6 MB after a year. Saving or restoring that takes about 2 ms, and `Record` waits while a
   save is made. A restored history has just the memory of a new one. While they run, `Save`, `Restore`
-  and `ReadShape` need about four times the save's size as well, which `MaxBytes` doesn't cover.
+  and `ReadShape` need up to about six times the save's size as well, which `MaxBytes` doesn't cover.
 
 core/seal.stet and core/save.stet describe the format.
 
