@@ -1,14 +1,21 @@
 # Notes
 
 ## Open questions
-None.
+1. **What should a query give when the history can't be cut at its step?** A 15 minute bucket with
+   readings all through it has no true figures for 5 minutes, and nor has a 10 s bucket for 15 s.
+   Guessing would break rules 1, 3 and 6. For now the answer has a wider resolution, and says so.
+   The other choice is to refuse the query.
+2. **What should a step show when only some of its readings have aged out?** Figures for the rest
+   would pass for the whole step's, and break rules 1 and 6. For now it's expired, which hides the
+   rest until they're asked for with a finer step, or with none.
 
 ## Rules that must always hold
 1. Folding never changes the count, total, minimum or maximum of my readings.
 2. A counter that resets never shows a negative rate.
 3. A stretch with no readings shows as missing, and never as zero.
 4. A late reading goes into the bucket for its own time, or I'm told that it was refused.
-5. An answer has the finest resolution that's still available, and says which that is.
+5. An answer has the finest resolution that's still available, but none finer than a step that I ask
+   for, and says which that is.
 6. The true percentile is always within the bounds that I'm given.
 7. However long the daemon runs, the history's memory doesn't grow.
 8. Unless I confirm it, no reading moves my history on by more than `MaxLeap`, and a refused one
@@ -23,6 +30,8 @@ None.
 13. No bytes, even crafted ones, crash the daemon, then or later, or give a history beyond its memory
     limit.
 14. Every later release opens today's saves, on any machine.
+15. My programs that query without a step work unchanged, and get the same answers, as fast.
+16. A query with a step changes nothing in my history.
 
 ## Other rules
 - Times are rounded down to microseconds, and have to be within about 36,000 years of 1970. A
@@ -37,10 +46,21 @@ None.
 - A rate is a lower bound if a late reading lands between two others in one bucket.
 - A reset that leaves no drop isn't seen.
 - Everything from the first to the last reading that has aged out is expired, even an outage.
-- An answer has one resolution, that of the widest bucket with readings that its range meets. That
-  holds even if the range only meets the empty end of that bucket, whose point then shows readings
-  from outside the range.
-- A range with no readings left in it is answered at the finest tier's resolution.
+- Without a step, an answer's resolution is that of the widest bucket with readings that its range
+  meets. That holds even if the range only meets the empty end of that bucket, whose point then shows
+  readings from outside the range.
+- A range with no readings left in it is answered at its step, or else at the finest tier's
+  resolution.
+- With a step, the resolution is the step, even one that's finer than the buckets, unless it splits a
+  bucket. It does if a bucket has readings on both sides of the start or the end of a step in the
+  range. The step is then rounded up to a multiple of a tier's width, for the finest tier with which
+  that splits none.
+- A step that has any reading that has aged out is expired. The next rate is still measured from the
+  last reading before its own point.
+- A step has to be a positive whole number of microseconds. A bad range or percentile, or a closed
+  history, is reported before a bad step.
+- In Go, a step is also refused if it has to be rounded up past the 292 years that a `time.Duration`
+  holds, since the answer couldn't state its resolution.
 - A save is the history at one instant, and changes nothing. Its size follows the buckets that have
   readings. On the defaults, it's under 4 KB if there are none, and never more than the history's
   memory.
