@@ -1,7 +1,7 @@
 // A history of one metric, of fixed size, that folds older readings into wider buckets. Times are
 // in microseconds since 1970.
 
-import ./core/answer { Answer, Range, answer, recent_ranges_are_fine }
+import ./core/answer { Answer, Range, Width, answer, recent_ranges_are_fine }
 import ./core/bucket { Bucket }
 import ./core/config { Config, ConfigProblem }
 import ./core/histogram { Quantile }
@@ -18,7 +18,7 @@ import ./core/snapshot { Mismatch, Snapshot, copies_among, last_is_newest }
 // Why a reading wasn't recorded.
 pub type Refusal = time_out_of_range | in_the_future | too_old | negative_counter | leap
 
-pub type QueryProblem = time_out_of_range | empty_range
+pub type QueryProblem = time_out_of_range | empty_range | bad_step
 
 pub type History {
   kind: Kind,
@@ -272,10 +272,25 @@ export fn History.query(self, start: Int, end: Int, quantiles: [Quantile]) -> An
     recent_ranges_are_fine(@rings, @recorded, Range { start, end }, result.resolution)
   }
 
+  asked = checked_range(start, end)
+  proof rings_are_laid_out(@rings, @forgotten, @recorded)
+  answer(@rings, @forgotten, @edges, asked, none, quantiles, @recorded)
+}
+
+// Is like `query`, but its points are a step wide. If that would split a bucket's readings between
+// two steps, they're wider, and the answer's resolution says so.
+export fn History.query_step(self, start: Int, end: Int, step: Int, quantiles: [Quantile]) -> Answer
+    fails QueryProblem {
+  asked = checked_range(start, end)
+  width = Width.of(step) else fail :bad_step
+  proof rings_are_laid_out(@rings, @forgotten, @recorded)
+  answer(@rings, @forgotten, @edges, asked, width, quantiles, @recorded)
+}
+
+fn checked_range(start: Int, end: Int) -> Range fails QueryProblem {
   if end <= start { fail :empty_range }
   if Time.of(start) is none or Time.of(end - 1) is none { fail :time_out_of_range }
-  proof rings_are_laid_out(@rings, @forgotten, @recorded)
-  answer(@rings, @forgotten, @edges, Range { start, end }, quantiles, @recorded)
+  Range { start, end }
 }
 
 fn History.snapshot(self) -> Snapshot {

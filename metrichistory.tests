@@ -68,8 +68,12 @@ test "times have a range" {
 expect explain(:keeps_less(2)) == "tier 2 keeps less time than the one before"
 
 // Writes each point as its times and then its total, or its increase for a counter.
-fn graph(history: History, start: Int, end: Int) -> Text {
-  found = history.query(start, end, [])
+fn graph(history: History, start: Int, end: Int, step: Int? = none) -> Text {
+  found = match step {
+    some(width) => history.query_step(start, end, width, [])
+    none => history.query(start, end, [])
+  }
+
   points = found.points.map(point => {
     content = match point.content {
       :missing => "missing"
@@ -125,6 +129,59 @@ test "a query's range has to hold a time" {
   expect history.query(Int.min_value(), 0, []) fails :time_out_of_range
   expect history.query(0, time_limit + 2, []) fails :time_out_of_range
   expect history.query(-time_limit, time_limit + 1, []).points.size == 2
+}
+
+test "points are a step wide, and begin at its multiples" {
+  expect graph(history_of(:gauge, []), 3, 90, step: 60) == "by 60: 0..120 missing"
+  history = history_of(:gauge, [(-101, 1), (-11, 2), (-1, 4), (0, 8), (19, 16)])
+  expect graph(history, -25, 21, step: 20)
+    == "by 20: -40..-20 missing, -20..0 6, 0..20 24, 20..40 missing"
+  expect graph(history, -1, 1, step: 450) == "by 450: -450..0 7, 0..450 24"
+}
+
+test "a step needn't fit the tiers, if it splits no bucket's readings" {
+  history = history_of(:gauge, [(100, 1), (104, 2), (270, 4), (285, 8), (300, 16)])
+  expect graph(history, 270, 315, step: 15) == "by 15: 270..285 4, 285..300 8, 300..315 16"
+  expect graph(history, 95, 110, step: 5) == "by 5: 95..100 missing, 100..105 3, 105..110 missing"
+  expect graph(history, 105, 107, step: 1) == "by 1: 105..107 missing"
+}
+
+test "a step that splits a bucket is rounded up to a multiple of a tier's width" {
+  history = history_of(:gauge, [(100, 1), (170, 2), (215, 4), (235, 8), (281, 16), (289, 32)])
+  expect graph(history, 280, 290, step: 1) == "by 10: 280..290 48"
+  expect graph(history, 280, 290, step: 15) == "by 20: 280..300 48"
+  expect graph(history, 220, 230, step: 10) == "by 30: 210..240 12"
+  expect graph(history, 130, 140, step: 10) == "by 90: 90..180 3"
+
+  // Only widening these ranges takes them to a bucket that's split.
+  expect graph(history, 270, 271, step: 110) == "by 120: 240..360 48"
+  expect graph(history, 295, 296, step: 41) == "by 50: 250..300 48"
+}
+
+test "a step is expired if any of its readings has aged out" {
+  history = history_of(:counter, [(15, 1), (100, 10), (200, 100), (290, 1000)])
+  expect graph(history, 0, 300, step: 90)
+    == "by 90: 0..90 expired, 90..180 9, 180..270 90, 270..360 900"
+  expect graph(history, 0, 300, step: 180) == "by 180: 0..180 expired, 180..360 990"
+  expect graph(history, 100, 101, step: 180) == "by 180: 0..180 expired"
+
+  // The last tier begins in the middle of the second step, which has lost nothing.
+  expect graph(history, 0, 120, step: 60) == "by 60: 0..60 expired, 60..120 9"
+}
+
+test "a step has to be positive, and a bad range is reported first" {
+  history = history_of(:gauge, [(0, 1)])
+  step = each(0, -1, Int.min_value())
+  expect history.query_step(0, 1, step, []) fails :bad_step
+  expect history.query_step(0, 0, step, []) fails :empty_range
+  expect history.query_step(0, time_limit + 2, step, []) fails :time_out_of_range
+}
+
+test "a step may be longer than all of time" {
+  step = Int.max_value()
+  history = history_of(:gauge, [(-time_limit, 1), (time_limit, 2)])
+  expect graph(history, -time_limit, time_limit + 1, step)
+    == "by {step}: {-step}..0 expired, 0..{step} 2"
 }
 
 fn restored(history: History, keeps: [Int] = [20, 60, 180], max_leap: Int = 0) -> History {

@@ -5,7 +5,7 @@ part proofs/answer
 import ./bucket { Bucket }
 import ./counter { Rate, Sample, is_recorded_before }
 import ./histogram { Bounds, Histogram, Quantile, bounds_hold, nearest_rank }
-import ./reading { Reading, Span, between, is_gap, newest_time, time_limit }
+import ./reading { Reading, between, is_gap, newest_time, time_limit }
 import ./ring {
   Ring, are_laid_out, end_of, have_figures, multiple_of_multiple, multiples_are_apart, oldest_time,
   starts_descend, tiers_follow, widths_nest,
@@ -36,6 +36,9 @@ pub data Figures {
 
 // The times from `start` up to, but not including, `end`.
 pub data Range { start: Int, end: Int }
+
+// How wide a point is. A step can make it wider than any tier may be.
+pub type Width = Int where it >= 1
 
 // A point never shows figures for no readings, or for readings from before it, or a negative rate.
 pub spec fn Point.is_honest(self) -> Bool {
@@ -109,7 +112,7 @@ spec fn Figures.describe(self, readings: [Reading], edges: [Int], quantiles: [Qu
 }
 
 // Where the bucket of this width that has this time begins.
-pub spec fn bucket_start(time: Int, width: Span) -> Int {
+pub spec fn bucket_start(time: Int, width: Width) -> Int {
   claim result % width == 0 and result <= time < result + width
 
   time - time.floor_mod(width)
@@ -138,6 +141,7 @@ pub fn answer(
   forgotten: Bucket,
   edges: [Int],
   asked: Range,
+  step: Width?,
   quantiles: [Quantile],
   recorded: ProofOnly<List<Reading>>,
 ) -> Answer {
@@ -146,7 +150,7 @@ pub fn answer(
 
   spec is_exact = have_figures(rings, forgotten, edges)
 
-  claim asked.has_resolution(result.resolution, rings, recorded)
+  claim if step is none { asked.has_resolution(result.resolution, rings, recorded) }
   claim result.points.all(point => point.is_honest())
   claim result.covers(asked)
   claim if is_exact {
@@ -161,7 +165,11 @@ pub fn answer(
     point.has_true_status(recorded, oldest_time(rings), result.resolution)
   }
 
-  resolution = resolution_for(rings, asked)
+  resolution = match step {
+    some(width) => resolution_near(width, rings, asked)
+    none => resolution_for(rings, asked)
+  }
+
   proof resolution_is_finest(rings, forgotten, recorded, asked, resolution)
   range = widened(asked, resolution)
   proof widened_range_fits(rings, recorded, asked, resolution, range)
@@ -170,14 +178,18 @@ pub fn answer(
   spec oldest = oldest_time(rings)
   spec from = range.clamp(oldest)
   proof expired_part_is_true(forgotten, recorded, oldest, range, resolution)
+
+  // A step that's expired may also have readings that the rings still hold, and those aren't shown.
+  var unexpired = copy range
   if expired_part(forgotten.summary, range, resolution) is some(part) {
     mark_missing(edit points, range.start, part.start)
     points.push(Point { start: part.start, end: part.end, content: :expired })
+    unexpired.start = part.end
   }
 
   proof trace_is_of_stretch(forgotten, recorded, -time_limit, oldest)
-  var previous = sample_before(rings, range.start, recorded) else forgotten.trace?.last
-  groups = regrouped(rings, range, resolution, recorded)
+  var previous = sample_before(rings, unexpired.start, recorded) else forgotten.trace?.last
+  groups = regrouped(rings, unexpired, resolution, recorded)
   for at, bucket in groups {
     // The prover can find these two by itself, but only after a long search.
     invariant every point in points { point.is_honest() }
@@ -237,7 +249,7 @@ pub fn answer(
 
 // A wide bucket can't be split, so the widest that has readings in the range sets the resolution.
 // An empty one has lost no detail, so a young history answers even a year's range finely.
-fn resolution_for(rings: [Ring], range: Range) -> Span {
+fn resolution_for(rings: [Ring], range: Range) -> Width {
   claim is_widest_with_readings(result, rings, range)
 
   ring = rings.last_where(each => has_readings_in(each, range)) else rings[0]
@@ -253,11 +265,38 @@ fn has_readings_in(ring: Ring, range: Range) -> Bool {
   })
 }
 
-fn widened(range: Range, width: Span) -> Range {
+// Returns the step, unless it splits a bucket. It's then rounded up to a multiple of a ring's
+// width, for the finest ring with which it splits none. A multiple of the widest never does.
+fn resolution_near(step: Width, rings: [Ring], asked: Range) -> Width {
+  var width = step
+  for ring in rings {
+    if width % ring.width == 0 { continue }
+
+    range = widened(asked, width)
+    if not rings.any(each => has_split_bucket(each, range, width)) { break }
+    width = step.round_up(ring.width)
+  }
+
+  width
+}
+
+// Whether a bucket has readings on both sides of a multiple of the width, within the range or at
+// one of its ends.
+fn has_split_bucket(ring: Ring, range: Range, width: Width) -> Bool {
+  ring.size().any_below(place => {
+    Summary { count, earliest, latest, .. } = ring.bucket(place).summary
+    count > 0
+      and earliest < range.end
+      and range.start <= latest
+      and earliest < latest.round_down(width)
+  })
+}
+
+fn widened(range: Range, width: Width) -> Range {
   Range { start: range.start.round_down(width), end: range.end.round_up(width) }
 }
 
-fn expired_part(forgotten: Summary, range: Range, width: Span) -> Range? {
+fn expired_part(forgotten: Summary, range: Range, width: Width) -> Range? {
   if forgotten.is_empty() { return none }
   all = widened(Range { start: forgotten.earliest, end: forgotten.latest + 1 }, width)
   part = Range { start: max(all.start, range.start), end: min(all.end, range.end) }
@@ -278,7 +317,7 @@ fn mark_missing(edit points: List<Point>, start: Int, end: Int) {
 fn regrouped(
   rings: [Ring],
   range: Range,
-  width: Span,
+  width: Width,
   recorded: ProofOnly<List<Reading>>,
 ) -> List<Bucket> {
   proved require range.fits(width, rings, recorded)

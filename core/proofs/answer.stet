@@ -123,7 +123,7 @@ spec fn Range.reached(self, rings: [Ring], at: Int, place: Int) -> Int {
 }
 
 // Whether the readings in the range can be put in buckets of this width, with no bucket split.
-spec fn Range.fits(self, width: Span, rings: [Ring], recorded: [Reading]) -> Bool {
+spec fn Range.fits(self, width: Width, rings: [Ring], recorded: [Reading]) -> Bool {
   @start < @end
     and @start % width == 0
     and @end % width == 0
@@ -136,7 +136,7 @@ spec fn Range.fits(self, width: Span, rings: [Ring], recorded: [Reading]) -> Boo
     }
 }
 
-spec fn Range.is_widening_of(self, asked: Range, width: Span) -> Bool {
+spec fn Range.is_widening_of(self, asked: Range, width: Width) -> Bool {
   @start % width == 0
     and @end % width == 0
     and @start <= asked.start < @start + width
@@ -147,7 +147,7 @@ proof fn widened_range_fits(
   rings: [Ring],
   recorded: [Reading],
   asked: Range,
-  width: Span,
+  width: Width,
   range: Range,
 ) {
   require widths_nest(rings), asked.start < asked.end, range.is_widening_of(asked, width)
@@ -173,12 +173,12 @@ proof fn widened_range_fits(
   }
 }
 
-spec fn group_start(group: Bucket, width: Span) -> Int {
+spec fn group_start(group: Bucket, width: Width) -> Int {
   bucket_start(group.summary.earliest, width)
 }
 
 // Where the groups before this position end.
-spec fn end_before(groups: [Bucket], at: Int, width: Span, from: Int) -> Int {
+spec fn end_before(groups: [Bucket], at: Int, width: Width, from: Int) -> Int {
   if 0 < at <= groups.size { group_start(groups[at - 1], width) + width } else { from }
 }
 
@@ -186,7 +186,7 @@ spec fn end_before(groups: [Bucket], at: Int, width: Span, from: Int) -> Int {
 // order.
 spec fn are_grouped(
   groups: [Bucket],
-  width: Span,
+  width: Width,
   recorded: [Reading],
   from: Int,
   to: Int,
@@ -198,7 +198,7 @@ spec fn are_grouped(
 }
 
 // Whether this is the first bucket of this width that has readings from `from` up to `to`.
-spec fn is_group(group: Bucket, width: Span, recorded: [Reading], from: Int, to: Int) -> Bool {
+spec fn is_group(group: Bucket, width: Width, recorded: [Reading], from: Int, to: Int) -> Bool {
   start = group_start(group, width)
   group.summary.count > 0
     and from <= start < to
@@ -207,7 +207,7 @@ spec fn is_group(group: Bucket, width: Span, recorded: [Reading], from: Int, to:
 }
 
 // Whether this bucket has the readings from `from` up to `to`, and those are all in one group.
-spec fn is_piece(bucket: Bucket, width: Span, recorded: [Reading], from: Int, to: Int) -> Bool {
+spec fn is_piece(bucket: Bucket, width: Width, recorded: [Reading], from: Int, to: Int) -> Bool {
   bucket.summary.count > 0
     and bucket.holds(recorded, from, to)
     and group_start(bucket, width) <= from < to <= group_start(bucket, width) + width
@@ -220,7 +220,7 @@ proof fn bucket_is_in_or_out(
   place: Int,
   recorded: [Reading],
   range: Range,
-  width: Span,
+  width: Width,
 ) {
   require range.fits(width, rings, recorded), 0 <= at < rings.size, 0 <= place < rings[at].size()
 
@@ -260,7 +260,7 @@ proof fn held_readings(bucket: Bucket, recorded: [Reading], start: Int, end: Int
 
 proof fn groups_pass_gap(
   groups: [Bucket],
-  width: Span,
+  width: Width,
   recorded: [Reading],
   from: Int,
   to: Int,
@@ -274,7 +274,7 @@ proof fn groups_pass_gap(
 // Only the last group can still be waiting for readings.
 proof fn earlier_groups_are_whole(
   groups: [Bucket],
-  width: Span,
+  width: Width,
   recorded: [Reading],
   from: Int,
   to: Int,
@@ -290,7 +290,7 @@ proof fn earlier_groups_are_whole(
 proof fn last_group_is_before(
   groups: [Bucket],
   bucket: Bucket,
-  width: Span,
+  width: Width,
   recorded: [Reading],
   from: Int,
   to: Int,
@@ -312,7 +312,7 @@ proof fn last_group_grows(
   before: [Bucket],
   bucket: Bucket,
   after: [Bucket],
-  width: Span,
+  width: Width,
   recorded: [Reading],
   from: Int,
   to: Int,
@@ -343,7 +343,7 @@ proof fn last_group_grows(
 proof fn new_group_follows(
   groups: [Bucket],
   bucket: Bucket,
-  width: Span,
+  width: Width,
   recorded: [Reading],
   from: Int,
   to: Int,
@@ -373,7 +373,7 @@ proof fn new_group_follows(
 spec fn are_drawn(
   points: [Point],
   range: Range,
-  width: Span,
+  width: Width,
   recorded: [Reading],
   oldest: Int,
   next: Int,
@@ -408,7 +408,7 @@ proof fn point_follows(
   marked: [Point],
   point: Point,
   range: Range,
-  width: Span,
+  width: Width,
   recorded: [Reading],
   oldest: Int,
   next: Int,
@@ -429,7 +429,7 @@ proof fn expired_part_is_true(
   recorded: [Reading],
   oldest: Int,
   range: Range,
-  width: Span,
+  width: Width,
 ) {
   require forgotten.holds(recorded, -time_limit, oldest), oldest % width == 0
   require range.start < range.end, range.start % width == 0, range.end % width == 0
@@ -460,7 +460,7 @@ proof fn expired_part_is_true(
 proof fn group_is_whole(
   groups: [Bucket],
   at: Int,
-  width: Span,
+  width: Width,
   recorded: [Reading],
   from: Int,
   range: Range,
