@@ -110,7 +110,12 @@ fn exercise(save: [u8], checks_saves: Bool = true) {
   for by in [0, 1, 30, 60, 1000, 2 * time_limit] {
     time = min(newest + by, time_limit)
     for value in [0, Int.max_value()] { history.record(time, value, time) }
-    for point in history.query(-time_limit, time_limit + 1, [500_000]).points {
+    var points = history.query(-time_limit, time_limit + 1, [500_000]).points
+    for step in [7, 900] {
+      points.append(history.query_step(-time_limit, time_limit + 1, step, [500_000]).points)
+    }
+
+    for point in points {
       :readings(figures) = point.content else continue
       expect figures.summary.is_possible()
       expect figures.percentiles[0].low <= figures.percentiles[0].high

@@ -2,7 +2,7 @@
 // The model shares only the library's data types.
 
 import random
-import /core/answer { Figures, Point }
+import /core/answer { Answer, Figures, Point }
 import /core/config { Config, Tier }
 import /core/histogram { Quantile }
 import /core/reading { Kind, Reading, time_limit }
@@ -71,9 +71,38 @@ fn Model.resolution(self, start: Int, end: Int) -> Int {
   resolution
 }
 
+// Whether some step in the range begins or ends between two readings that share a bucket.
+fn Model.splits(self, start: Int, end: Int, step: Int) -> Bool {
+  from = floor_to(start, step)
+  to = floor_to(end - 1, step) + step
+  times = @readings.map(each => each.time).sorted()
+  for at in 1..times.size {
+    (early, late) = (times[at - 1], times[at])
+    if floor_to(early, step) == floor_to(late, step) or late < from or to <= early { continue }
+    if @width_at(early) is some(width) and floor_to(early, width) == floor_to(late, width) {
+      return true
+    }
+  }
+
+  false
+}
+
+fn Model.resolution_near(self, start: Int, end: Int, step: Int) -> Int {
+  if not @splits(start, end, step) { return step }
+  rounded = @tiers.map(tier => floor_to(step - 1, tier.width) + tier.width)
+  rounded.filter(width => not @splits(start, end, width)).min() else panic("the widest splits none")
+}
+
 fn Model.check_query(self, history: History, start: Int, end: Int) {
-  found = history.query(start, end, quantiles)
-  width = @resolution(start, end)
+  @check_answer(history.query(start, end, quantiles), start, end, @resolution(start, end))
+}
+
+fn Model.check_step(self, history: History, start: Int, end: Int, step: Int) {
+  found = history.query_step(start, end, step, quantiles)
+  @check_answer(found, start, end, @resolution_near(start, end, step))
+}
+
+fn Model.check_answer(self, found: Answer, start: Int, end: Int, width: Int) {
   expect found.resolution == width
 
   var reached = floor_to(start, width)
@@ -95,12 +124,15 @@ fn Model.check_point(self, point: Point, width: Int) {
   match point.content {
     :missing => expect inside.is_empty() and not overlaps_lost
     :expired => {
-      expect inside.all(each => lost.has(each.time))
+      // Only its last step can have readings that are still held, and only if a tier begins there.
+      held = inside.filter(each => not lost.has(each.time))
+      expect held.all(each => each.time >= point.end - width)
+      expect held.is_empty() or @tiers[@tiers.size - 1].width % width != 0
       expect lost.any(time => time < point.start + width)
       expect lost.any(time => time >= point.end - width)
     }
     :readings(figures) => {
-      expect point.end == point.start + width
+      expect point.end == point.start + width and not overlaps_lost
       @check_figures(figures, inside)
       if @kind == :gauge {
         expect figures.rate is none
@@ -201,13 +233,18 @@ fn play(edit history: History, edit model: Model, steps: [Step]) {
       }
       :query(back, length) => {
         start = newest - back.abs()
-        model.check_query(history, start, start + length.abs() + 1)
+        end = start + length.abs() + 1
+        model.check_query(history, start, end)
+        model.check_step(history, start, end, 1 + (back * length).abs() % 97)
       }
     }
   }
 
   last = model.readings.map(each => each.time).max() else 0
-  for back in [0, 5, 20, 60, 100_000] { model.check_query(history, last - back, last + 1) }
+  for back in [0, 5, 20, 60, 100_000] {
+    model.check_query(history, last - back, last + 1)
+    for width in [1, 7, 12, 50] { model.check_step(history, last - back, last + 1, width) }
+  }
 }
 
 fn record(edit history: History, edit model: Model, reading: Reading, may_leap: Bool = false) {
@@ -390,5 +427,25 @@ test "a history at its limits is restored as the model says" (kind: Kind, arriva
     config.tiers[1].keep = 4 * keep * unit
     restart(edit history, edit model, config)
     model.check_query(history, -time_limit, time_limit + 1)
+  }
+}
+
+test "a step at the limits agrees with the model" (kind: Kind, arrivals: Leaps, any_step: Int) {
+  origin = each(-time_limit, time_limit)
+  unit = each(1, 1 << 50)
+  tiers: List<Tier> = [Tier { width: unit, keep: 1 }, Tier { width: 15 * unit, keep: 16 * unit }]
+  var history = History.new(Config { kind, tiers, edges, max_lead: 0, max_leap: 0 })
+  var model = Model { kind, tiers }
+  for (units, parts, value) in arrivals {
+    time = (origin + units * unit / parts).clamp(-time_limit, time_limit)
+    for extreme in [value, Int.max_value()] {
+      record(edit history, edit model, Reading { time, value: extreme })
+    }
+
+    model.check_step(history, time, time + 1, max(1, any_step))
+  }
+
+  for step in [1, unit + 1, 1 << 54, time_limit - 1, time_limit + 1, Int.max_value()] {
+    model.check_step(history, -time_limit, time_limit + 1, step)
   }
 }
