@@ -39,6 +39,7 @@ func TestRecordsAndQueriesDoNotLeak(t *testing.T) {
 		at = at.Add(time.Second)
 		record(t, history, at, 1)
 		query(t, history, start, now, 50)
+		queryStep(t, history, start, now, 3*time.Second, 50)
 	})
 }
 
@@ -54,6 +55,8 @@ func TestRefusedCallsDoNotLeak(t *testing.T) {
 		wantError(t, history.Record(now, -1), ErrNegativeCounter)
 		_, err := history.Query(start, start.AddDate(40_000, 0, 0))
 		wantError(t, err, ErrTimeRange)
+		_, err = history.QueryStep(start, now, 0)
+		wantError(t, err, ErrStep)
 		_, err = closed.Query(start, now)
 		wantError(t, err, ErrClosed)
 		_, err = New(invalid)

@@ -5,6 +5,7 @@ import "C"
 
 import (
 	"errors"
+	"fmt"
 	"math"
 	"math/big"
 	"slices"
@@ -15,11 +16,14 @@ import (
 var (
 	ErrEmptyRange = errors.New("metrichistory: a range has to end after it starts")
 	ErrPercentile = errors.New("metrichistory: a percentile has to be from 0 to 100")
+	ErrStep       = errors.New("metrichistory: bad step")
 )
 
 var queryProblems = map[C.metrichistory_QueryProblem]error{
 	C.metrichistory_QueryProblem_time_out_of_range: ErrTimeRange,
 	C.metrichistory_QueryProblem_empty_range:       ErrEmptyRange,
+	C.metrichistory_QueryProblem_bad_step: fmt.Errorf(
+		"%w: it has to be a positive whole number of microseconds", ErrStep),
 }
 
 // An Answer's points follow one another with no holes. They cover the range that was asked for,
@@ -46,6 +50,7 @@ const (
 	// Missing means that no reading was recorded.
 	Missing Status = "missing"
 	// Expired covers the time from the first to the last of the readings that have aged out.
+	// That includes the whole of a step in which only some have.
 	Expired Status = "expired"
 )
 
@@ -93,6 +98,27 @@ type Rate struct {
 // and follow the nearest-rank definition. One with more than four decimal places gets bounds that
 // cover the nearest four-place percentile on each side of it.
 func (h *History) Query(start, end time.Time, percentiles ...float64) (Answer, error) {
+	return h.answer(start, end, nil, percentiles)
+}
+
+// QueryStep is Query with points that are a step wide, and begin at multiples of the step from 1970
+// in UTC. If a bucket has readings on both sides of such a multiple, they can't be told apart, so the
+// step is rounded up to a multiple of a tier's Width. The answer's Resolution is the width it used.
+//
+// It returns ErrStep unless the step is a positive whole number of microseconds, or if rounding it up
+// overflows a time.Duration. Any other error comes first.
+func (h *History) QueryStep(
+	start, end time.Time, step time.Duration, percentiles ...float64,
+) (Answer, error) {
+	micros := C.int64_t(step.Microseconds())
+	if step%time.Microsecond != 0 {
+		micros = 0 // The library refuses this, but only once it has checked the range.
+	}
+	return h.answer(start, end, &micros, percentiles)
+}
+
+// The step is in microseconds, or nil if there's none.
+func (h *History) answer(start, end time.Time, step *C.int64_t, percentiles []float64) (Answer, error) {
 	// Round(0) drops the monotonic reading, since a history's times are those of the wall clock.
 	if !end.Round(0).After(start) {
 		return Answer{}, ErrEmptyRange
@@ -120,9 +146,12 @@ func (h *History) Query(start, end time.Time, percentiles ...float64) (Answer, e
 	}
 	defer freeHeap(heap)
 
-	answer, err := h.query(heap, first, last+1, quantiles)
+	answer, err := h.query(heap, first, last+1, step, quantiles)
 	if err != nil {
 		return Answer{}, err
+	}
+	if step != nil && int64(answer.resolution) > math.MaxInt64/int64(time.Microsecond) {
+		return Answer{}, fmt.Errorf("%w: it splits a bucket, and is too long to round up", ErrStep)
 	}
 	points := make([]Point, answer.points.size)
 	for at, point := range unsafe.Slice(answer.points.data, answer.points.size) {
@@ -145,7 +174,7 @@ func quantilesAround(percentile float64) (below, above C.int64_t) {
 }
 
 func (h *History) query(
-	heap *C.metrichistory_Heap, start, end C.int64_t, quantiles []C.int64_t,
+	heap *C.metrichistory_Heap, start, end C.int64_t, step *C.int64_t, quantiles []C.int64_t,
 ) (*C.metrichistory_Answer, error) {
 	h.mutex.RLock()
 	defer h.mutex.RUnlock()
@@ -156,6 +185,10 @@ func (h *History) query(
 	asked := C.metrichistory_IntSlice{data: unsafe.SliceData(quantiles), size: C.size_t(len(quantiles))}
 	var result C.metrichistory_AnswerOrQueryProblem
 	if _, err := call(func() C.metrichistory_TryStatus {
+		if step != nil {
+			return C.metrichistory_try_History_query_step(
+				heap, &h.state.history, start, end, *step, asked, &result)
+		}
 		return C.metrichistory_try_History_query(heap, &h.state.history, start, end, asked, &result)
 	}); err != nil {
 		return nil, err

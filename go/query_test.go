@@ -286,6 +286,7 @@ func TestGoroutinesWaitForTheLock(t *testing.T) {
 		"RecordLeap": {func(h *History) { h.RecordLeap(start, 1) }, false},
 		"Close":      {func(h *History) { h.Close() }, false},
 		"Query":      {func(h *History) { h.Query(start, now) }, true},
+		"QueryStep":  {func(h *History) { h.QueryStep(start, now, day) }, true},
 		"Save":       {func(h *History) { h.Save() }, true},
 		"Bytes":      {func(h *History) { h.Bytes() }, true},
 	} {
