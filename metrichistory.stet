@@ -1,7 +1,10 @@
 // A history of one metric, of fixed size, that folds older readings into wider buckets. Times are
 // in microseconds since 1970.
 
-import ./core/answer { Answer, Range, Width, answer, recent_ranges_are_fine }
+import ./core/answer {
+  Answer, Range, Width, answer, bucket_start, own_resolution_straddles_nothing,
+  recent_ranges_are_fine, recent_steps_are_kept,
+}
 import ./core/bucket { Bucket }
 import ./core/config { Config, ConfigProblem }
 import ./core/histogram { Quantile }
@@ -238,6 +241,7 @@ export fn History.query(self, start: Int, end: Int, quantiles: [Quantile]) -> An
   claim succeeds == (-time_limit <= start < end <= time_limit + 1)
   claim if fails :empty_range { end <= start }
   claim if fails :time_out_of_range { start < -time_limit or end > time_limit + 1 }
+  claim never fails :bad_step
   claim if succeeds { result.covers(Range { start, end }) }
 
   // A point's count, total, extremes, histogram and percentiles are those of its readings.
@@ -255,6 +259,12 @@ export fn History.query(self, start: Int, end: Int, quantiles: [Quantile]) -> An
     every point in result.points {
       point.has_true_status(@recorded, oldest_time(@rings), result.resolution)
     }
+  }
+
+  claim if succeeds {
+    every point in result.points { point.is_on_its_side_of(oldest_time(@rings)) }
+  } by {
+    own_resolution_straddles_nothing(result, @rings, @recorded, Range { start, end })
   }
 
   claim if succeeds {
@@ -281,6 +291,45 @@ export fn History.query(self, start: Int, end: Int, quantiles: [Quantile]) -> An
 // two steps, they're wider, and the answer's resolution says so.
 export fn History.query_step(self, start: Int, end: Int, step: Int, quantiles: [Quantile]) -> Answer
     fails QueryProblem {
+  spec is_range_good = -time_limit <= start < end <= time_limit + 1
+
+  claim succeeds == (is_range_good and step > 0)
+  claim if fails :empty_range { end <= start }
+  claim if fails :time_out_of_range { start < -time_limit or end > time_limit + 1 }
+  claim if fails :bad_step { is_range_good }
+
+  // All that's true of the points of `query` is true of these.
+  claim if succeeds { result.covers(Range { start, end }) }
+  claim if succeeds {
+    every point in result.points {
+      point.is_honest() and point.has_true_status(@recorded, oldest_time(@rings), result.resolution)
+    }
+  }
+
+  claim if succeeds and @is_exact() {
+    every point in result.points {
+      point.has_true_figures(@recorded, @edges, quantiles) and point.has_no_false_spike(@recorded)
+    }
+  }
+
+  claim if succeeds {
+    Range { start, end }.has_resolution_near(step, result.resolution, @rings, @recorded)
+  }
+
+  // A multiple of a tier's width is never rounded, if that tier has the range or has to keep it.
+  claim if succeeds {
+    spec first = bucket_start(start, step)
+    every ring in @rings {
+      if step % ring.width == 0
+          and (first >= ring.start
+            or (@is_full_grown() and first >= newest_time(@recorded) - ring.keep)) {
+        result.resolution == step
+      }
+    }
+  } by {
+    recent_steps_are_kept(@rings, @recorded, Range { start, end }, step)
+  }
+
   asked = checked_range(start, end)
   width = Width.of(step) else fail :bad_step
   proof rings_are_laid_out(@rings, @forgotten, @recorded)

@@ -14,7 +14,7 @@ import ./summary { Summary }
 
 // The points follow one another with no holes, and cover the range that was asked for, widened to
 // multiples of the resolution.
-pub data Answer { resolution: Int, points: List<Point> }
+pub data Answer { resolution: Width, points: List<Point> }
 
 // It covers the times from `start` up to, but not including, `end`. A point that has readings is as
 // wide as the resolution. A gap is one point however long it is, so an answer's size is bounded.
@@ -84,11 +84,17 @@ pub spec fn Point.has_true_status(self, recorded: [Reading], oldest: Int, width:
   match @content {
     :missing => is_gap(recorded, @start, @end)
       and (is_gap(recorded, -time_limit, @start) or is_gap(recorded, @end, oldest))
-    :expired => @end <= oldest
-      and not is_gap(recorded, -time_limit, @start + width)
+    :expired => not is_gap(recorded, -time_limit, min(@start + width, oldest))
       and not is_gap(recorded, @end - width, oldest)
-    :readings(_) => oldest <= @start and not is_gap(recorded, @start, @end)
+    :readings(_) => is_gap(recorded, @start, oldest) and not is_gap(recorded, @start, @end)
   }
+}
+
+// Whether an expired point ends by `oldest`, and one with readings begins no earlier. That needn't
+// be so of a step.
+pub spec fn Point.is_on_its_side_of(self, oldest: Int) -> Bool {
+  (@content is not :expired or @end <= oldest)
+    and (@content is not :readings(_) or oldest <= @start)
 }
 
 // Whether any figures that the point has are those of all the readings recorded in its time.
@@ -136,6 +142,47 @@ pub spec fn Range.has_resolution(self, width: Int, rings: [Ring], recorded: [Rea
   }
 }
 
+// Whether two readings that share a bucket are on either side of a multiple of the width, within
+// the widened range or at one of its ends.
+pub spec fn Range.is_split(self, width: Width, rings: [Ring], recorded: [Reading]) -> Bool {
+  any at, ring in rings {
+    any early in recorded {
+      any late in recorded {
+        ring.start <= early.time
+          and late.time < end_of(rings, at)
+          and bucket_start(early.time, ring.width) == bucket_start(late.time, ring.width)
+          and @parts(early.time, late.time, width)
+      }
+    }
+  }
+}
+
+spec fn Range.parts(self, early: Int, late: Int, width: Width) -> Bool {
+  early < bucket_start(late, width)
+    and early < bucket_start(@end - 1, width) + width
+    and bucket_start(@start, width) <= late
+}
+
+// Whether the width is the step, or the step rounded up to a multiple of some ring's width.
+spec fn is_near(width: Int, step: Int, rings: [Ring]) -> Bool {
+  width == step or any ring in rings {
+    width % ring.width == 0 and step <= width < step + ring.width
+  }
+}
+
+// Whether this is the finest width near the step that splits no bucket.
+pub spec fn Range.has_resolution_near(
+  self,
+  step: Int,
+  width: Width,
+  rings: [Ring],
+  recorded: [Reading],
+) -> Bool {
+  is_near(width, step, rings) and not @is_split(width, rings, recorded) and every finer: Width {
+    if finer < width and is_near(finer, step, rings) { @is_split(finer, rings, recorded) }
+  }
+}
+
 pub fn answer(
   rings: [Ring],
   forgotten: Bucket,
@@ -150,7 +197,11 @@ pub fn answer(
 
   spec is_exact = have_figures(rings, forgotten, edges)
 
-  claim if step is none { asked.has_resolution(result.resolution, rings, recorded) }
+  claim match step {
+    some(width) => asked.has_resolution_near(width, result.resolution, rings, recorded)
+    none => asked.has_resolution(result.resolution, rings, recorded)
+  }
+
   claim result.points.all(point => point.is_honest())
   claim result.covers(asked)
   claim if is_exact {
@@ -166,17 +217,22 @@ pub fn answer(
   }
 
   resolution = match step {
-    some(width) => resolution_near(width, rings, asked)
+    some(width) => resolution_near(width, rings, asked, recorded)
     none => resolution_for(rings, asked)
   }
 
-  proof resolution_is_finest(rings, forgotten, recorded, asked, resolution)
+  prove if step is none {
+    asked.has_resolution(resolution, rings, recorded)
+      and not asked.is_split(resolution, rings, recorded)
+  } by {
+    resolution_is_finest(rings, forgotten, recorded, asked, resolution)
+    own_resolution_splits_nothing(rings, recorded, asked, resolution)
+  }
+
   range = widened(asked, resolution)
-  proof widened_range_fits(rings, recorded, asked, resolution, range)
   var points = List<Point>()
 
   spec oldest = oldest_time(rings)
-  spec from = range.clamp(oldest)
   proof expired_part_is_true(forgotten, recorded, oldest, range, resolution)
 
   // A step that's expired may also have readings that the rings still hold, and those aren't shown.
@@ -187,9 +243,18 @@ pub fn answer(
     unexpired.start = part.end
   }
 
+  spec from = unexpired.start
+  proof split_buckets_tell(rings, recorded, asked, resolution, range)
   proof trace_is_of_stretch(forgotten, recorded, -time_limit, oldest)
   var previous = sample_before(rings, unexpired.start, recorded) else forgotten.trace?.last
   groups = regrouped(rings, unexpired, resolution, recorded)
+
+  // If there's a group, then all that has aged out is before it.
+  prove if not groups.is_empty() { forgotten.is_before(from) } by {
+    group_is_whole(groups, 0, resolution, recorded, unexpired, group_start(groups[0], resolution))
+    held_readings(forgotten, recorded, -time_limit, oldest)
+  }
+
   for at, bucket in groups {
     // The prover can find these two by itself, but only after a long search.
     invariant every point in points { point.is_honest() }
@@ -203,7 +268,8 @@ pub fn answer(
     }
 
     invariant if is_exact {
-      is_recorded_before(previous, recorded, max(oldest, end_before(groups, at, resolution, from)))
+      groups.is_empty()
+        or is_recorded_before(previous, recorded, end_before(groups, at, resolution, from))
     }
 
     // The points are right up to the last group that was drawn.
@@ -217,7 +283,7 @@ pub fn answer(
     )
 
     start = bucket.summary.earliest.round_down(resolution)
-    proof group_is_whole(groups, at, resolution, recorded, from, range, start)
+    proof group_is_whole(groups, at, resolution, recorded, unexpired, start)
     proof trace_is_of_stretch(bucket, recorded, start, start + resolution)
     found = figures(bucket, edges, quantiles, previous, recorded)
     proof figures_are_of_stretch(
@@ -267,22 +333,43 @@ fn has_readings_in(ring: Ring, range: Range) -> Bool {
 
 // Returns the step, unless it splits a bucket. It's then rounded up to a multiple of a ring's
 // width, for the finest ring with which it splits none. A multiple of the widest never does.
-fn resolution_near(step: Width, rings: [Ring], asked: Range) -> Width {
+fn resolution_near(
+  step: Width,
+  rings: [Ring],
+  asked: Range,
+  recorded: ProofOnly<List<Reading>>,
+) -> Width {
+  proved require widths_nest(rings)
+  proved require every at, ring in rings { ring.is_laid_out(recorded, end_of(rings, at)) }
+
+  claim asked.has_resolution_near(step, result, rings, recorded)
+
   var width = step
-  for ring in rings {
+  for at, ring in rings {
+    invariant is_near(width, step, rings) and every fine in 0..at { width % rings[fine].width == 0 }
+    invariant every finer: Width {
+      if finer < width and is_near(finer, step, rings) { asked.is_split(finer, rings, recorded) }
+    }
+
     if width % ring.width == 0 { continue }
 
     range = widened(asked, width)
-    if not rings.any(each => has_split_bucket(each, range, width)) { break }
+    proof split_buckets_tell(rings, recorded, asked, width, range)
+    if not rings.any(each => has_split_bucket(each, range, width)) { return width }
+    spec before = width
     width = step.round_up(ring.width)
+    proof no_width_is_skipped(step, rings, at, before, width)
   }
 
+  proof multiple_splits_nothing(rings, recorded, asked, width)
   width
 }
 
 // Whether a bucket has readings on both sides of a multiple of the width, within the range or at
 // one of its ends.
 fn has_split_bucket(ring: Ring, range: Range, width: Width) -> Bool {
+  claim result == range.splits_ring(ring, width)
+
   ring.size().any_below(place => {
     Summary { count, earliest, latest, .. } = ring.bucket(place).summary
     count > 0
@@ -293,10 +380,16 @@ fn has_split_bucket(ring: Ring, range: Range, width: Width) -> Bool {
 }
 
 fn widened(range: Range, width: Width) -> Range {
+  claim result.is_widening_of(range, width)
+
   Range { start: range.start.round_down(width), end: range.end.round_up(width) }
 }
 
 fn expired_part(forgotten: Summary, range: Range, width: Width) -> Range? {
+  claim if result is some(part) and range.start % width == 0 and range.end % width == 0 {
+    part.start % width == 0 and part.end % width == 0
+  }
+
   if forgotten.is_empty() { return none }
   all = widened(Range { start: forgotten.earliest, end: forgotten.latest + 1 }, width)
   part = Range { start: max(all.start, range.start), end: min(all.end, range.end) }
@@ -322,7 +415,7 @@ fn regrouped(
 ) -> List<Bucket> {
   proved require range.fits(width, rings, recorded)
 
-  spec from = range.clamp(oldest_time(rings))
+  spec from = range.start
 
   claim are_grouped(result, width, recorded, from, range.clamp(time_limit + 1))
   claim every edges: List<Int> {
@@ -350,15 +443,20 @@ fn regrouped(
         continue
       }
 
+      // Its readings are all in one group, though the rest of its time needn't be.
+      spec end = bucket.summary.latest + 1
+      proof groups_pass_gap(groups, width, recorded, from, reached, time)
       spec before = groups
       if groups.last() is some(group) and group.summary.earliest >= time.round_down(width) {
-        proof last_group_is_before(groups, bucket, width, recorded, from, reached, next)
+        proof last_group_is_before(groups, bucket, width, recorded, from, time, end)
         groups[groups.size - 1].merge(bucket)
-        proof last_group_grows(before, bucket, groups, width, recorded, from, reached, next)
+        proof last_group_grows(before, bucket, groups, width, recorded, from, time, end)
       } else {
         groups.push(bucket)
-        proof new_group_follows(before, bucket, width, recorded, from, reached, next)
+        proof new_group_follows(before, bucket, width, recorded, from, time, end)
       }
+
+      proof groups_pass_gap(groups, width, recorded, from, end, next)
     }
 
     proof groups_pass_gap(

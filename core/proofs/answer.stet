@@ -1,9 +1,10 @@
 // Why an answer is true to what was recorded. None of this is built.
 //
-// The proof follows the code. The resolution is that of the widest ring that the range needs, so no
-// bucket has to be split (`Range.fits`). The walk from the oldest bucket to the newest then keeps
-// the groups true up to the time that it has reached (`are_grouped`). Last, each group becomes a
-// point, and only stretches with no readings are left between them (`are_drawn`).
+// The proof follows the code. The resolution is that of the widest ring that the range needs, or
+// one near the step that was checked, so no bucket has to be split (`Range.fits`). The walk from
+// the oldest bucket to the newest then keeps the groups true up to the time that it has reached
+// (`are_grouped`). Last, each group becomes a point, and only stretches with no readings are left
+// between them (`are_drawn`).
 
 part of answer
 
@@ -87,6 +88,26 @@ proof fn place_has_time(ring: Ring, place: Int, time: Int) {
   prove ring.time_at(place) % ring.width == 0
 }
 
+// A tier's width divides the time at which the last tier begins.
+pub proof fn own_resolution_straddles_nothing(
+  found: Answer,
+  rings: [Ring],
+  recorded: [Reading],
+  asked: Range,
+) {
+  spec oldest = oldest_time(rings)
+  spec width = found.resolution
+
+  require widths_nest(rings), asked.has_resolution(width, rings, recorded), found.covers(asked)
+  require every point in found.points { point.has_true_status(recorded, oldest, width) }
+
+  claim every point in found.points { point.is_on_its_side_of(oldest) } by {
+    multiple_of_multiple(oldest, rings[rings.size - 1].width, width)
+    multiples_are_apart(point.start, oldest, width)
+    multiples_are_apart(oldest, point.end, width)
+  }
+}
+
 // The harm that a wrong resolution would do is to blur detail that a tier still has to keep.
 pub proof fn recent_ranges_are_fine(rings: [Ring], recorded: [Reading], asked: Range, width: Int) {
   require widths_nest(rings), tiers_follow(rings), starts_descend(rings)
@@ -122,17 +143,29 @@ spec fn Range.reached(self, rings: [Ring], at: Int, place: Int) -> Int {
   @clamp(min(ring.time_at(place), end_of(rings, at)))
 }
 
-// Whether the readings in the range can be put in buckets of this width, with no bucket split.
+spec fn Range.splits_ring(self, ring: Ring, width: Width) -> Bool {
+  any place in 0..ring.size() { @splits_bucket(ring, place, width) }
+}
+
+// Whether the bucket's readings reach into the range, and cross a multiple of the width.
+spec fn Range.splits_bucket(self, ring: Ring, place: Int, width: Width) -> Bool {
+  0 <= place < ring.size()
+    and ring.bucket(place).summary.count > 0
+    and ring.bucket(place).summary.earliest < @end
+    and @start <= ring.bucket(place).summary.latest
+    and ring.bucket(place).summary.earliest < bucket_start(ring.bucket(place).summary.latest, width)
+}
+
+// Whether the rings have all the readings in the range, and they can be put in buckets of this
+// width with no bucket split.
 spec fn Range.fits(self, width: Width, rings: [Ring], recorded: [Reading]) -> Bool {
-  @start < @end
+  @start <= @end
     and @start % width == 0
     and @end % width == 0
     and rings.size > 0
-    and oldest_time(rings) % width == 0
+    and is_gap(recorded, @start, @clamp(oldest_time(rings)))
     and every at, ring in rings {
-      ring.is_laid_out(recorded, end_of(rings, at))
-        and (width % ring.width == 0
-          or is_gap(recorded, max(ring.start, @start), min(end_of(rings, at), @end)))
+      ring.is_laid_out(recorded, end_of(rings, at)) and not @splits_ring(ring, width)
     }
 }
 
@@ -143,32 +176,201 @@ spec fn Range.is_widening_of(self, asked: Range, width: Width) -> Bool {
     and @end - width < asked.end <= @end
 }
 
-proof fn widened_range_fits(
+// The code finds a split from each bucket's first and last times, where the claims speak of
+// readings.
+proof fn split_buckets_tell(
   rings: [Ring],
   recorded: [Reading],
   asked: Range,
   width: Width,
   range: Range,
 ) {
-  require widths_nest(rings), asked.start < asked.end, range.is_widening_of(asked, width)
+  require range.is_widening_of(asked, width)
   require every at, ring in rings { ring.is_laid_out(recorded, end_of(rings, at)) }
-  require asked.has_resolution(width, rings, recorded)
 
-  claim range.fits(width, rings, recorded)
+  claim asked.is_split(width, rings, recorded)
+    == any ring in rings { range.splits_ring(ring, width) }
 
-  last = rings[rings.size - 1]
-  prove last.width % width == 0
+  multiples_are_apart(range.start, bucket_start(asked.start, width), width)
+  multiples_are_apart(bucket_start(asked.start, width), range.start, width)
+  multiples_are_apart(range.end, bucket_start(asked.end - 1, width) + width, width)
+  multiples_are_apart(bucket_start(asked.end - 1, width) + width, range.end, width)
+  prove range.start == bucket_start(asked.start, width)
+  prove range.end == bucket_start(asked.end - 1, width) + width
+
   prove every at, ring in rings {
-    if width % ring.width != 0 {
-      is_gap(recorded, max(ring.start, range.start), min(end_of(rings, at), range.end))
+    every place in 0..ring.size() {
+      if range.splits_bucket(ring, place, width) { asked.is_split(width, rings, recorded) }
     }
   } by {
+    bucket = ring.bucket(place)
+    end = min(ring.time_at(place + 1), end_of(rings, at))
+    held_readings(bucket, recorded, ring.time_at(place), end)
+    place_has_time(ring, place, bucket.summary.earliest)
+    place_has_time(ring, place, bucket.summary.latest)
+  }
+
+  prove every at, ring in rings {
+    every early in recorded {
+      every late in recorded {
+        if ring.start <= early.time
+            and late.time < end_of(rings, at)
+            and bucket_start(early.time, ring.width) == bucket_start(late.time, ring.width)
+            and asked.parts(early.time, late.time, width) {
+          range.splits_ring(ring, width)
+        }
+      }
+    }
+  } by {
+    parted_readings_split(ring, end_of(rings, at), recorded, range, width, early, late)
+  }
+}
+
+proof fn parted_readings_split(
+  ring: Ring,
+  end: Int,
+  recorded: [Reading],
+  range: Range,
+  width: Width,
+  early: Reading,
+  late: Reading,
+) {
+  require ring.is_laid_out(recorded, end), recorded.has(early), recorded.has(late)
+  require ring.start <= early.time < range.end, range.start <= late.time < end
+  require bucket_start(early.time, ring.width) == bucket_start(late.time, ring.width)
+  require early.time < bucket_start(late.time, width)
+
+  claim range.splits_ring(ring, width)
+
+  place = (early.time - ring.start) / ring.width
+  place_has_time(ring, place, early.time)
+  bucket = ring.bucket(place)
+  prove bucket.readings.count_of(early) > 0 and bucket.readings.count_of(late) > 0
+  last = bucket_start(bucket.summary.latest, width)
+  multiples_are_apart(last, bucket_start(late.time, width), width)
+  prove range.splits_bucket(ring, place, width)
+}
+
+// Two times in one bucket are also in one step, if that's a multiple of the bucket's width.
+proof fn multiple_keeps_together(narrow: Width, width: Width, recorded: [Reading]) {
+  require width % narrow == 0
+
+  claim every late in recorded {
+    bucket_start(late.time, width) <= bucket_start(late.time, narrow)
+  } by {
+    multiple_of_multiple(bucket_start(late.time, width), width, narrow)
+    multiples_are_apart(bucket_start(late.time, narrow), bucket_start(late.time, width), narrow)
+  }
+}
+
+proof fn multiple_splits_nothing(rings: [Ring], recorded: [Reading], asked: Range, width: Width) {
+  require every ring in rings { width % ring.width == 0 }
+
+  claim not asked.is_split(width, rings, recorded)
+
+  prove every ring in rings {
+    every late in recorded {
+      bucket_start(late.time, width) <= bucket_start(late.time, ring.width)
+    }
+  } by {
+    multiple_keeps_together(ring.width, width, recorded)
+  }
+}
+
+// The harm that rounding a step would do is to blur detail that a tier has.
+pub proof fn recent_steps_are_kept(rings: [Ring], recorded: [Reading], asked: Range, step: Width) {
+  require widths_nest(rings), starts_descend(rings)
+
+  claim every at, ring in rings {
+    if step % ring.width == 0 and bucket_start(asked.start, step) >= ring.start {
+      not asked.is_split(step, rings, recorded)
+    }
+  } by {
+    prove every fine in 0..=at {
+      every late in recorded {
+        bucket_start(late.time, step) <= bucket_start(late.time, rings[fine].width)
+      }
+    } by {
+      multiple_of_multiple(step, ring.width, rings[fine].width)
+      multiple_keeps_together(rings[fine].width, step, recorded)
+    }
+
+    prove every wide in at + 1..rings.size { end_of(rings, wide) <= ring.start }
+  }
+}
+
+// Each width near the step is at most the one that was just tried, or at least the next.
+proof fn no_width_is_skipped(step: Width, rings: [Ring], at: Int, tried: Int, next: Int) {
+  require widths_nest(rings), 0 <= at < rings.size, step <= tried
+  require every fine in 0..at { tried % rings[fine].width == 0 }
+  require next % rings[at].width == 0, step <= next < step + rings[at].width
+
+  claim every fine in 0..=at { next % rings[fine].width == 0 } by {
+    multiple_of_multiple(next, rings[at].width, rings[fine].width)
+  }
+
+  claim every width: Width {
+    if is_near(width, step, rings) { width <= tried or next <= width }
+  } by {
+    prove every i, ring in rings {
+      if width % ring.width == 0 and step <= width < step + ring.width {
+        width <= tried or next <= width
+      }
+    } by {
+      if i < at {
+        multiples_are_apart(tried, width, ring.width)
+      } else {
+        multiple_of_multiple(width, ring.width, rings[at].width)
+        multiples_are_apart(width, next, rings[at].width)
+      }
+    }
+  }
+}
+
+proof fn own_resolution_splits_nothing(
+  rings: [Ring],
+  recorded: [Reading],
+  asked: Range,
+  width: Width,
+) {
+  require widths_nest(rings), asked.has_resolution(width, rings, recorded)
+
+  claim not asked.is_split(width, rings, recorded)
+
+  prove every ring in rings {
+    if width % ring.width == 0 {
+      every late in recorded {
+        bucket_start(late.time, width) <= bucket_start(late.time, ring.width)
+      }
+    }
+  } by {
+    multiple_keeps_together(ring.width, width, recorded)
+  }
+
+  prove every at, ring in rings {
+    if width % ring.width != 0 {
+      every each in recorded {
+        spec start = bucket_start(each.time, ring.width)
+        if ring.start <= each.time < end_of(rings, at) {
+          start + ring.width <= bucket_start(asked.start, width)
+            or bucket_start(asked.end - 1, width) + width <= start
+        }
+      }
+    }
+  } by {
+    prove ring.width % width == 0 and not asked.needs_ring(rings, at, recorded)
     prove every each in recorded {
-      not max(ring.start, range.start) <= each.time < min(end_of(rings, at), range.end)
+      spec start = bucket_start(each.time, ring.width)
+      if ring.start <= each.time < end_of(rings, at) {
+        start + ring.width <= bucket_start(asked.start, width)
+          or bucket_start(asked.end - 1, width) + width <= start
+      }
     } by {
       start = bucket_start(each.time, ring.width)
+      multiple_of_multiple(start, ring.width, width)
       multiple_of_multiple(start + ring.width, ring.width, width)
-      multiples_are_apart(start, range.end, width)
+      multiples_are_apart(bucket_start(asked.start, width), start + ring.width, width)
+      multiples_are_apart(bucket_start(asked.end - 1, width), start, width)
     }
   }
 }
@@ -230,7 +432,11 @@ proof fn bucket_is_in_or_out(
 
   claim reached <= next
   claim if bucket.summary.count > 0 and range.start <= bucket.summary.earliest < range.end {
-    is_piece(bucket, width, recorded, reached, next)
+    reached <= bucket.summary.earliest
+      and bucket.summary.latest < next
+      and is_gap(recorded, reached, bucket.summary.earliest)
+      and is_piece(bucket, width, recorded, bucket.summary.earliest, bucket.summary.latest + 1)
+      and is_gap(recorded, bucket.summary.latest + 1, next)
   } else {
     is_gap(recorded, reached, next)
   }
@@ -239,11 +445,19 @@ proof fn bucket_is_in_or_out(
   start = ring.time_at(place)
   end = min(ring.time_at(place + 1), end_of(rings, at))
   held_readings(bucket, recorded, start, end)
-  if bucket.summary.count > 0 and width % ring.width == 0 {
-    group = group_start(bucket, width)
-    multiples_are_apart(start, group, ring.width)
-    multiples_are_apart(start, group + width, ring.width)
-    multiples_are_apart(group, range.start, width)
+  prove not range.splits_bucket(ring, place, width)
+  if bucket.summary.count > 0 {
+    prove every each in recorded {
+      if start <= each.time < end {
+        bucket.summary.earliest <= each.time <= bucket.summary.latest
+      }
+    }
+
+    last = bucket_start(bucket.summary.latest, width)
+    multiples_are_apart(last, range.start, width)
+    multiples_are_apart(last, range.end, width)
+    multiples_are_apart(group_start(bucket, width), last, width)
+    multiples_are_apart(last, group_start(bucket, width), width)
   }
 }
 
@@ -383,7 +597,9 @@ spec fn are_drawn(
     and (points.is_empty()
       or (points[0].start == range.start and points[points.size - 1].content is not :missing))
     and every point in points { point.has_true_status(recorded, oldest, width) }
-    and range.clamp(oldest) <= next
+    and (is_gap(recorded, next, oldest)
+      or next == range.end
+      or is_gap(recorded, -time_limit, range.end))
     and reached <= next <= range.end
     and is_gap(recorded, reached, next)
     and (reached == range.end
@@ -431,16 +647,16 @@ proof fn expired_part_is_true(
   range: Range,
   width: Width,
 ) {
-  require forgotten.holds(recorded, -time_limit, oldest), oldest % width == 0
+  require forgotten.holds(recorded, -time_limit, oldest)
   require range.start < range.end, range.start % width == 0, range.end % width == 0
 
   claim match expired_part(forgotten.summary, range, width) {
-    some(part) => range.start <= part.start < part.end <= min(range.end, oldest)
+    some(part) => range.start <= part.start < part.end <= range.end
       and part.start % width == 0
       and part.end % width == 0
       and (part.start == range.start or is_gap(recorded, -time_limit, part.start))
       and (part.end == range.end or is_gap(recorded, part.end, oldest))
-      and not is_gap(recorded, -time_limit, part.start + width)
+      and not is_gap(recorded, -time_limit, min(part.start + width, oldest))
       and not is_gap(recorded, part.end - width, oldest)
     none => is_gap(recorded, range.start, oldest) or is_gap(recorded, -time_limit, range.end)
   }
@@ -452,8 +668,6 @@ proof fn expired_part_is_true(
         forgotten.summary.earliest <= each.time <= forgotten.summary.latest
       }
     }
-
-    multiples_are_apart(oldest, (forgotten.summary.latest + 1).round_up(width), width)
   }
 }
 
@@ -462,13 +676,14 @@ proof fn group_is_whole(
   at: Int,
   width: Width,
   recorded: [Reading],
-  from: Int,
   range: Range,
   start: Int,
 ) {
+  spec from = range.start
+
   require are_grouped(groups, width, recorded, from, range.clamp(time_limit + 1)),
     0 <= at < groups.size
-  require range.start < range.end, range.end % width == 0
+  require range.start <= range.end, range.end % width == 0
   require start % width == 0, start <= groups[at].summary.earliest < start + width
 
   claim start == group_start(groups[at], width) and groups[at].summary.count > 0
