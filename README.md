@@ -1,8 +1,8 @@
 # metrichistory
 A history of one metric, of fixed size, for a Go daemon. It keeps recent readings in fine buckets and
 folds older ones into wider buckets of counts, totals, extremes and histograms. A query returns
-points at the finest resolution still available, with bounds on percentiles and with gaps marked.
-A history can be saved as bytes, and restored after a restart.
+points at the finest resolution still available, or at a step that you choose, with bounds on
+percentiles and with gaps marked. A history can be saved as bytes, and restored after a restart.
 
 ## Build it
 The Go package in go/ calls the Stet library through cgo, so it needs a C compiler.
@@ -60,8 +60,8 @@ describes each field.
 - **Tiers.** By default, buckets are 10 s wide for an hour, 1 minute for a day, 15 minutes for a
   week, 1 hour for 31 days and 6 hours for 366 days. That takes 2.7 MB for a gauge and 0.8 MB for a
   counter, all allocated by `New`. `Config` sets the tiers and the histogram's edges.
-- **Resolution.** An answer has one: that of the widest bucket that has readings and reaches into
-  the range. The range is widened to multiples of it.
+- **Resolution.** An answer has one. Without a step, it's that of the widest bucket that has readings
+  and reaches into the range. The range is widened to multiples of it.
 - **Gaps.** A stretch with no readings is one `Missing` point. One whose readings have aged out of
   the last tier is `Expired`.
 - **Percentiles.** One with more than four decimal places, such as `200.0 / 3`, gets bounds that
@@ -85,6 +85,34 @@ describes each field.
   unless `MaxLeap` refuses it.
 
 On a server core, `Record` takes about 0.3 µs, and a query for a year about 3 ms.
+
+## Choose a step
+`QueryStep` is `Query` with points that are a step wide. This reports the last week by the day:
+```go
+answer, err = latency.QueryStep(now.AddDate(0, 0, -7), now, 24*time.Hour, 75)
+if err != nil {
+	log.Fatal(err)
+}
+fmt.Println(answer.Resolution) // 24h0m0s
+for _, point := range answer.Points {
+	if point.Status == metrichistory.Present {
+		fmt.Println(point.Start.Format(time.DateOnly), point.Figures.Count, point.Figures.Percentiles[0])
+	}
+}
+```
+- **Steps** begin at multiples of the step from 1970 in UTC, and the range is widened to those. So a
+  day begins at midnight UTC, and a week on a Thursday. A run of steps with no readings is one point.
+- **The resolution may be wider than the step,** so read it from the answer. If a bucket has readings
+  on both sides of a step's start or end, they can't be told apart. The step is then rounded up to a
+  multiple of a tier's width, for the finest tier with which that splits no bucket. With a reading
+  each second, 15 s becomes 20 s in the last hour, and 5 minutes becomes 15 for the last week.
+- **To be sure of your step,** make it a multiple of the width of a tier that keeps all of the widened
+  range. A multiple of the last tier's width, such as a day on the defaults, is never rounded.
+- **A step is `Expired` if any of its readings has aged out,** since figures for the rest would pass
+  for the whole step's. A finer step, or none, shows the rest.
+- **Errors.** A step that's zero, negative or not a whole number of microseconds gives `ErrStep`,
+  unless another error applies. So does one that would be rounded up past the 292 years that a
+  `time.Duration` holds.
 
 ## When the clock leaps
 A history can't tell a wrong clock from a long sleep. So `Record` returns `ErrLeap` for a reading
@@ -250,7 +278,7 @@ These hold of a history that was never restored, for any config and any readings
 They're claims on `History` and its methods in metrichistory.stet, and are stated against the list of
 every reading that was accepted.
 
-Of each answer to a query:
+Of each answer to a query, with a step or without:
 - Its points cover the range, widened to the resolution, with no holes or overlaps.
 - A point's count, total, minimum, maximum, first and last times and histogram are exactly those of
   all the readings recorded in its time, however late they came and however often they were folded.
@@ -258,9 +286,12 @@ Of each answer to a query:
   minimum and maximum, and no edge divides them. That's for percentiles of up to four decimal places.
 - A missing stretch has no readings, and a point with figures has some. Just the stretch from the
   first to the last reading that has aged out, widened to the resolution, is expired.
-- The resolution is that of the widest bucket with readings that reaches into the range, or else the
-  finest tier's. So a range that starts within a tier's `Keep` of the newest reading is at least as
-  fine as that tier.
+- Without a step, the resolution is that of the widest bucket with readings that reaches into the
+  range, or else the finest tier's. So a range that starts within a tier's `Keep` of the newest
+  reading is at least as fine as that tier.
+- With a step, the resolution is the step, unless that splits a bucket's readings. It's then the
+  finest that splits none, among the step's roundings up to each tier's width. A multiple of a tier's
+  width is never rounded if the widened range starts within that tier's `Keep` of the newest reading.
 - No rate is negative.
 - If no reading of a counter is lower than one with an earlier time, no point shows a reset. Each
   point's increase is then the difference between two readings, at the times that its rate gives, so
@@ -272,7 +303,8 @@ Of the history:
 - A reading is refused only if it's out of range, too far ahead, older than the last tier reaches,
   negative for a counter or an unconfirmed leap, and then nothing changes. A config or a query is
   refused only if it's invalid. The reason given for refusing a reading or a query is a true one, and
-  is a leap only if there's no other.
+  is a leap or a bad step only if there's no other.
+- A query can't change the history, which the compiler checks.
 - If there's a `MaxLeap`, no reading after the first moves the history on by more than that, unless
   it's confirmed.
 - The library allocates no memory when it records a reading, so a history never grows.
@@ -309,9 +341,10 @@ Of any restored history, even from a crafted save:
   time, and are tested at the limits of times, spans and values. If one of those checks ever failed,
   the call would return `ErrStopped`, and in `Record` the history would be lost.
 - **The Go package** is only tested. That includes its defaults, its rounding of times, the bounds
-  of percentiles with more decimal places, `MaxBytes`, its locks, that a save is of one instant, a
-  year of readings in fixed memory, and that it frees all its C memory and returns none of it. The
-  tests for leaks need Linux with glibc 2.33 or later.
+  of percentiles with more decimal places, its own reasons to refuse a step and their order,
+  `MaxBytes`, its locks, that a save is of one instant, a year of readings in fixed memory, and that
+  it frees all its C memory and returns none of it. The tests for leaks need Linux with glibc 2.33 or
+  later.
 
 To check all of this, run `stet prove --thorough` and `stet test --thorough --scripts`. The script
 also runs Go tests under the race detector and the address sanitizer.
