@@ -274,9 +274,11 @@ func rename(from, to string) error {
 core/seal.stet and core/save.stet describe the format.
 
 ## What's proved
-These hold of a history that was never restored, for any config and any readings, in any order.
-They're claims on `History` and its methods in metrichistory.stet, and are stated against the list of
-every reading that was accepted.
+The proofs are of the Stet library, and **the Go package that calls it is only tested.** Most of the
+claims are in metrichistory.stet, and are stated against the list of every reading that was accepted.
+
+The first two lists hold of a history that was never restored, for any config and any readings, in any
+order.
 
 Of each answer to a query, with a step or without:
 - Its points cover the range, widened to the resolution, with no holes or overlaps.
@@ -284,18 +286,20 @@ Of each answer to a query, with a step or without:
   all the readings recorded in its time, however late they came and however often they were folded.
 - Each true percentile of those readings is within the bounds given. The bounds are within the
   minimum and maximum, and no edge divides them. That's for percentiles of up to four decimal places.
-- A missing stretch has no readings, and a point with figures has some. Just the stretch from the
-  first to the last reading that has aged out, widened to the resolution, is expired.
+- A missing stretch has no readings, and a point with figures has some.
+- The stretch from the first to the last reading that has aged out is expired, and nothing else is.
+  It's widened to the resolution, so with a step it can hide readings that are still held.
 - Without a step, the resolution is that of the widest bucket with readings that reaches into the
   range, or else the finest tier's. So a range that starts within a tier's `Keep` of the newest
   reading is at least as fine as that tier.
-- With a step, the resolution is the step, unless that splits a bucket's readings. It's then the
-  finest that splits none, among the step's roundings up to each tier's width. A multiple of a tier's
-  width is never rounded if the widened range starts within that tier's `Keep` of the newest reading.
+- With a step, the resolution is the step, unless that splits a bucket's readings. The step is then
+  rounded up to a multiple of a tier's width, for the finest tier with which that splits none.
+- A step that's a multiple of a tier's width is never rounded, if the widened range starts within that
+  tier's `Keep` of the newest reading.
 - No rate is negative.
 - If no reading of a counter is lower than one with an earlier time, no point shows a reset. Each
   point's increase is then the difference between two readings, at the times that its rate gives, so
-  it's at most the highest reading less the lowest.
+  it's at most the highest reading less the lowest. Turning that into `PerSecond` is only tested.
 
 Of the history:
 - Each tier reaches back its `Keep` from the newest reading, and less than one bucket of the next
@@ -313,16 +317,19 @@ Of saving and restoring:
 - A save that's cut short, lengthened or changed in any one byte is refused.
 - Reading a save ends and doesn't panic, whatever its bytes are, given enough memory. That takes it on
   trust that Stet's own libraries don't panic.
-- A save is made from a *snapshot*, which lists the history's buckets. Restoring a history's own
-  snapshot, with any keeps and any of its edges, loses no reading and counts none twice. All of the
-  above about answers then still holds, of the old readings and the new, except that a tier that now
-  keeps more only gives its detail from where it begins. **That the bytes bring the snapshot back
-  unchanged is only tested.**
-- A mismatch is reported just if the kind, the number of tiers or a width differs, or an edge is new.
+
+The rest is proved of a *snapshot*, which is the list of a history's buckets that a save is written
+from and read back into. **That the bytes bring the snapshot back unchanged is only tested.**
+- Restoring a history's own snapshot, with any keeps and any of its edges, counts no reading twice. It
+  loses none either, except that **a shorter `Keep` for the last tier expires the old ones.**
+- All of the above about answers then still holds, of the old readings and the new. But a tier that
+  now keeps more doesn't get back the detail that it had already folded away.
+- A mismatch is reported if the kind, the number of tiers or a width differs, or an edge is new, and
+  never otherwise.
 
 Of any restored history, even from a crafted save:
-- Each tier begins where the save says or where its `Keep` puts it, whichever is later, and only moves
-  on when its `Keep` says so. A snapshot with no readings leaves a new history as it is.
+- Each tier begins where the snapshot says or where its `Keep` puts it, whichever is later, and only
+  moves on when its `Keep` says so. A snapshot with no readings leaves a new history as it is.
 - An answer's points cover the range with no holes or overlaps, and no rate is negative. A stretch is
   never missing if it has a reading since the restore, or the first or last one of a saved bucket.
 - A reading is refused for just the reasons above, where a leap is measured from the newest reading,
@@ -334,9 +341,10 @@ Of any restored history, even from a crafted save:
   same, and so that a restored history has the true figures; that with the same config it answers just
   as one that never stopped, rates included; that a crafted save can't make a restore or a later call
   stop; and a save's size, the order of the errors and their messages.
-- **Rates.** That a counter's points have a rate, which readings it's measured between, whether it's
-  marked exact, and its size and resets if the counter ever drops, are only tested, against a model
-  that keeps every reading. The reason given for a bad config is only tested too.
+- **Rates.** These are only tested, against a model that keeps every reading: that a counter's points
+  have a rate; which readings it's measured between; whether it's marked exact; that `PerSecond` is the
+  increase divided by the time; and every increase and reset of a counter that has ever dropped.
+- **Configs.** The reason given for a bad config is only tested.
 - **Calls that stop.** The proofs are about calls that return. Indexes and overflow are checked at run
   time, and are tested at the limits of times, spans and values. If one of those checks ever failed,
   the call would return `ErrStopped`, and in `Record` the history would be lost.
