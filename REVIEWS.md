@@ -65,3 +65,74 @@ could hurt a user. The configs are the defaults, and T is 2027-01-01 00:00 UTC.
   longest step over 32,000 years.
 - A 238 MB history of 8.6 million readings. No query, save or restore took over 1.4 s.
 - The demo, and the sample daemon with no save, a good one and one that's cut short.
+
+## 2027-01-07, at 39142ac
+This second review looked where the first didn't: running out of memory, ties, crafted saves, ways to
+build, and the release before steps. I called a release build from Go 1.26.8, and found one small bug.
+I found no wrong figure, lost reading or crash. The code hasn't changed, so the bug above is still open.
+
+### Bug: running out of memory is reported as a bad config
+Build this, and run it after `ulimit -d 300000`, which gives the process about 300 MB:
+```go
+func main() {
+	var all []*metrichistory.History
+	for range 200 {
+		h, err := metrichistory.New(metrichistory.DefaultConfig(metrichistory.Gauge))
+		if err != nil {
+			fmt.Println(len(all), err)
+			return
+		}
+		all = append(all, h)
+	}
+}
+```
+- **The right answer** is `ErrStopped`, which go/history.go gives as the error for running out of
+  memory. README.md says that a config is refused only if it's invalid, and this one is the default.
+  Its history takes 2.7 MB, a hundredth of `MaxBytes`. With `MaxBytes` at 0, it does get `ErrStopped`.
+- **The program** makes about 80 histories, and then returns `ErrConfig`: `metrichistory: bad config:
+  it doesn't fit in MaxBytes, which is 268435456`. That's false, and sends an operator to raise a limit
+  that wasn't reached. A daemon that retries after `ErrStopped` would give up.
+- `Restore` does the same, with a sound save and the config that made it. No data is lost.
+
+### For the owner to decide
+I don't count these as bugs, but each could hurt a user. The configs are the defaults, unless I say.
+
+1. **A mistake in a config loses most of a save, with no warning.** I restored a year of 8,760 hourly
+   readings with a last `Keep` of 36 days for 366, and with no edges. There was no error, and 870 were
+   left. After the next save, the right `Keep` doesn't bring them back, and the right edges are a
+   mismatch. The sample daemon keeps no copy of a save that restored, and replaces it in five minutes.
+2. **Goroutines that share an atomic counter get huge false rates.** Four of them each called
+   `Record(time.Now(), n.Add(1))` 100,000 times, from 1,000,000,000. That showed 30 to 37 resets and an
+   increase of over 30 billion, marked as a lower bound, for a true 400,000. README.md says to take a
+   lock, but `go doc` only says that any number of goroutines may use a history.
+3. **A query can take three times the history's memory.** On a 192 MB gauge with one tier of 1 s, a
+   query for all of it, with no step, took 579 MB more. `MaxBytes` doesn't cover that, and README.md
+   only warns of saves and restores.
+4. **Histories that are dropped without `Close` pile up.** Go's collector doesn't see their size. A
+   loop that made and dropped 2,000 gauges reached 4.4 GB, and had been collected just once.
+5. **A daily report puts an outage's growth on the day after.** A counter gains 2,400 a day, and isn't
+   read for three days. At a step of a day, the next day's increase is 9,600, marked exact. `Since` and
+   `PerSecond` allow for the gap, so it only misleads a report that reads `Increase`.
+6. **A young counter's answer can't be sent as JSON.** `PerSecond` is NaN in a point that has only the
+   very first reading, so `json.Marshal` fails for the whole answer.
+7. **A point can show a reading from outside the range.** With one reading of 999 at 01:00, 40 days
+   ago, a query from 04:00 to 05:00 that day has a maximum of 999. Only its `Start` and `End` say why.
+
+### What else I tried, and found right
+- 200,000 random counters with many ties and repeats, up to six tiers, times finer than a microsecond,
+  and restores with changed keeps, against my own model: 2 million points. I didn't check a lower bound
+  where a late reading may have tied inside a bucket, which README.md treats as any late reading.
+- 3 million altered saves with right checksums. I recorded into, queried and saved each of the 187,000
+  that opened, and no call stopped.
+- 20,000 random histories gave the same answers and the same saves as at ab7d0b9, before steps, and
+  queries are as fast.
+- `Query` and `Save` return `ErrStopped` when memory runs out, and the history is unchanged.
+- `MaxBytes` at a history's size and a byte under, for 5,000 configs. 1,000 histories take what `Bytes`
+  says, and a save or restore took at most 5.1 times the save's size.
+- Memory stayed level over a minute of mixed calls from 32 goroutines, under the CPU profiler, and over
+  200,000 threads that each made two calls and ended.
+- Saves that are unaligned, or a slice of an array in a struct with pointers, as in the bug above.
+- README.md's first two examples, built static, as a PIE, unoptimized, with `-race`, `checkptr` and
+  `cgocheck2`, from a folder with a space in its name.
+- The sample daemon with a full disk, an empty file, a folder in the save's place, and 300 kills just
+  after it was told to stop. It never damaged its last save.
