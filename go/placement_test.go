@@ -1,6 +1,9 @@
 package metrichistory
 
 import (
+	"math"
+	"math/rand/v2"
+	"slices"
 	"testing"
 	"time"
 )
@@ -51,5 +54,95 @@ func TestEdgesBesideTheirHistoryAreRestored(t *testing.T) {
 	for range 2 {
 		metric.history = restore(t, saved, config)
 		wantOneReading(t, metric.history, 0, 1, 1, 1)
+	}
+}
+
+// A crowded has room for each list that a caller passes in, between pointers that aren't pinned.
+type crowded struct {
+	before      *int
+	tiers       [4]Tier
+	edges       [6]int64
+	percentiles [3]float64
+	save        [4000]byte
+	after       *int
+}
+
+var globalCrowded crowded
+
+// moved copies a list to somewhere in the room. Even an empty one points into it.
+func moved[T any](random *rand.Rand, room, list []T) []T {
+	room = room[random.IntN(len(room)-len(list)+1):]
+	return room[:copy(room, list)]
+}
+
+// drawConfig returns a valid config. Its edges may be unsorted, repeated or absent.
+func drawConfig(random *rand.Rand) Config {
+	config := configAt(Kind(random.IntN(2)), 0)
+	config.Tiers, config.Edges = nil, nil
+	width, keep := time.Microsecond<<random.IntN(40), time.Duration(0)
+	for range 1 + random.IntN(4) {
+		width *= time.Duration(1 + random.IntN(4))
+		keep += time.Microsecond + time.Duration(random.Int64N(int64(8*width))).Truncate(time.Microsecond)
+		config.Tiers = append(config.Tiers, Tier{width, keep})
+	}
+	for range random.IntN(7) {
+		config.Edges = append(config.Edges, random.Int64N(12)-2)
+	}
+	return config
+}
+
+// lifeOf makes, fills, saves, restores and queries a history, with lists that are where it's told.
+func lifeOf(
+	t *testing.T, config Config, percentiles []float64, place func(save []byte) []byte,
+) (saved []byte, shape Shape, answers []Answer) {
+	t.Helper()
+	history, err := New(config)
+	wantError(t, err, nil)
+	defer history.Close()
+	last := config.Tiers[len(config.Tiers)-1]
+	for back := range int64(10) {
+		record(t, history, newYear.Add(-last.Keep/10*time.Duration(back)), back)
+	}
+
+	saved = save(t, history)
+	shape, err = ReadShape(place(saved))
+	wantError(t, err, nil)
+	restored := restore(t, place(saved), config)
+	wantEqual(t, save(t, restored), saved)
+	from, to := newYear.Add(-last.Keep), newYear.Add(1)
+	return saved, shape, []Answer{
+		withoutNaN(query(t, restored, from, to, percentiles...)),
+		withoutNaN(queryStep(t, restored, from, to, last.Width, percentiles...)),
+	}
+}
+
+// withoutNaN puts -1, which no rate can be, in place of each NaN, so that answers can be compared.
+func withoutNaN(answer Answer) Answer {
+	for _, point := range answer.Points {
+		if figures := point.Figures; figures != nil && figures.Rate != nil && math.IsNaN(figures.Rate.PerSecond) {
+			figures.Rate.PerSecond = -1
+		}
+	}
+	return answer
+}
+
+func TestNoCallCaresWhereItsListsAreKept(t *testing.T) {
+	random := rand.New(rand.NewPCG(7, 8))
+	for range 500 {
+		config := drawConfig(random)
+		percentiles := []float64{50, 0, 99.9}[:random.IntN(4)]
+		wantSave, wantShape, wantAnswers := lifeOf(t, config, percentiles, slices.Clone)
+
+		for _, room := range []*crowded{&globalCrowded, new(crowded), &make([]crowded, 20)[7]} {
+			room.before, room.after = new(int), new(int)
+			placed := config
+			placed.Tiers = moved(random, room.tiers[:], config.Tiers)
+			placed.Edges = moved(random, room.edges[:], config.Edges)
+			saved, shape, answers := lifeOf(t, placed, moved(random, room.percentiles[:], percentiles),
+				func(save []byte) []byte { return moved(random, room.save[:], save) })
+			wantEqual(t, saved, wantSave)
+			wantEqual(t, shape, wantShape)
+			wantEqual(t, answers, wantAnswers)
+		}
 	}
 }
