@@ -32,6 +32,8 @@
 14. Every later release opens today's saves, on any machine.
 15. My programs that query without a step work unchanged, and get the same answers, as fast.
 16. A query with a step changes nothing in my history.
+17. Given enough memory, any config that makes a history also restores that history's save, wherever
+    its lists and the save's bytes are kept.
 
 ## Other rules
 - Times are rounded down to microseconds, and have to be within about 36,000 years of 1970. A

@@ -125,9 +125,12 @@ func convertConfig(config Config, pinner *runtime.Pinner) (C.metrichistory_Confi
 		})
 	}
 
+	// The caller's slice may be part of a variable that has pointers, which cgo wouldn't let C reach.
+	edges := make([]int64, len(config.Edges))
+	copy(edges, config.Edges)
+
 	converted.tiers.data, converted.tiers.size = unsafe.SliceData(tiers), C.size_t(len(tiers))
-	converted.edges.data = (*C.int64_t)(unsafe.SliceData(config.Edges))
-	converted.edges.size = C.size_t(len(config.Edges))
+	converted.edges.data, converted.edges.size = (*C.int64_t)(unsafe.SliceData(edges)), C.size_t(len(edges))
 	pinner.Pin(converted.tiers.data)
 	pinner.Pin(converted.edges.data)
 	return converted, nil
