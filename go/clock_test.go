@@ -2,11 +2,14 @@
 package metrichistory_test
 
 import (
+	"errors"
 	"fmt"
+	"math/rand/v2"
 	"os"
 	"strings"
 	"testing"
 	"time"
+	"unsafe"
 
 	"metrichistory"
 )
@@ -62,6 +65,80 @@ func TestSkippingAvoidsTheSpikeOfAClockThatStepsBack(t *testing.T) {
 	want := "count 7, increase 800, resets 0, exact true; count 3, increase 300, resets 0, exact true"
 	if got != want {
 		t.Fatalf("got %q, want %q", got, want)
+	}
+}
+
+// systemTime returns what time.Now would if the wall clock showed this time, in a process that has
+// run for this long. Go has no call for that, so it writes the field with the monotonic reading.
+func systemTime(wall time.Time, running time.Duration) time.Time {
+	at := time.Now()
+	at = at.Add(wall.Sub(at))
+	(*struct {
+		_         uint64
+		monotonic time.Duration
+	})(unsafe.Pointer(&at)).monotonic = running
+	return at
+}
+
+func TestSystemTimesKeepTheirOrderWhenTheWallClockStepsBack(t *testing.T) {
+	first, second := systemTime(newYear, 1), systemTime(newYear.Add(-time.Hour), 2)
+	if !second.After(first) || !second.Round(0).Equal(newYear.Add(-time.Hour)) {
+		t.Fatalf("got %v and then %v", first, second)
+	}
+}
+
+// The counter never resets, so whatever its clock does, it has to show just its true growth. Only
+// the readings that aren't after the last recorded one may be left out, even across a restore.
+func TestNoClockGivesASpikeToACounterThatSkips(t *testing.T) {
+	const day = 24 * time.Hour
+	moves := []time.Duration{
+		0, 300, time.Microsecond, time.Second, 10 * time.Second, 10 * time.Second, time.Hour, 2 * day,
+		-300, -time.Second, -25 * time.Second, -time.Hour, -2 * day,
+	}
+	random := rand.New(rand.NewPCG(9, 10))
+	for range 300 {
+		var clock time.Time
+		config := metrichistory.DefaultConfig(metrichistory.Counter)
+		config.Now = func() time.Time { return clock }
+		history := must(metrichistory.New(config))
+
+		wall, value := newYear, int64(1e9)
+		var last time.Time
+		var wantCount, wantIncrease int64
+		for n := range 30 {
+			clock = systemTime(wall, time.Duration(n)*10*time.Second)
+			check(recordInOrder(history, clock, value))
+			if wall.UnixMicro() > last.UnixMicro() {
+				last, wantCount, wantIncrease = wall, wantCount+1, value-1e9
+			}
+			wall, value = wall.Add(moves[random.IntN(len(moves))]), value+1+random.Int64N(100)
+
+			switch random.IntN(15) {
+			case 0:
+				saved := must(history.Save())
+				history.Close()
+				history = must(metrichistory.Restore(saved, config))
+			case 1: // A reading that's refused mustn't hold up the ones after it.
+				clock = clock.AddDate(2, 0, 0)
+				if err := recordInOrder(history, clock, value); !errors.Is(err, metrichistory.ErrLeap) {
+					t.Fatalf("got %v, want a leap", err)
+				}
+			}
+		}
+
+		var count, increase, resets int64
+		for _, point := range must(history.Query(newYear.Add(-100*day), newYear.Add(100*day))).Points {
+			if figures := point.Figures; figures != nil {
+				count += figures.Count
+				increase += figures.Rate.Increase.Int64()
+				resets += figures.Rate.Resets
+			}
+		}
+		if count != wantCount || increase != wantIncrease || resets != 0 {
+			t.Fatalf("%d readings grew by %d, but it shows %d that grew by %d, with %d resets",
+				wantCount, wantIncrease, count, increase, resets)
+		}
+		history.Close()
 	}
 }
 
