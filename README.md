@@ -69,7 +69,8 @@ describes each field.
 - **Counters.** A `Counter`'s points have a `Rate`. A drop from one time to a later one is a reset to
   zero. Growth is measured from the reading before the point, so a gap doesn't cause a spike. If a
   late reading lands between two others in one bucket, the rate is marked as a lower bound. It can be
-  far too low: six hours with five resets, filled in late, can show a sixth of their growth.
+  far too low: six hours with five resets, filled in late, can show a sixth of their growth. **A clock
+  that steps back can give a false spike,** unless you [skip some readings](#when-the-clock-steps-back).
 - **Restarts.** A reset that leaves no drop isn't seen. If the counter passes its old value before the
   next reading, the rate is too low, and is still marked exact. So record a 0 when your counter
   restarts, before its next reading and with a later time than its last.
@@ -137,6 +138,44 @@ Don't confirm every leap, since that's the same as having no limit.
 A smaller leap and the first reading are still trusted. If the clock is 34 days ahead for one
 reading, the history ages by 34 days, and true readings go into wide buckets until time catches up.
 If it's two years ahead for the first reading, true ones are too old, and you need a new history.
+
+## When the clock steps back
+**A counter's readings are put in order by their times alone, so a clock that steps back can give it a
+huge false spike, marked exact.** New, higher readings land among the old ones, and each drop after
+one is taken for a reset. A history can't tell that from late readings around real resets. If a
+counter at a billion grows by 800 in a minute, during which the clock goes back 25 s, that minute can
+show two resets and an increase of 2,000,002,100.
+
+To avoid that, skip a counter's readings until the wall clock passes the last one that was recorded.
+Call this in place of `Record`, as in `recordInOrder(requests, time.Now(), served)`:
+```go
+// recordInOrder skips a reading unless its wall clock time is after that of every recorded one.
+func recordInOrder(history *metrichistory.History, at time.Time, value int64) error {
+	later, err := history.Query(at, at.AddDate(10_000, 0, 0))
+	if err != nil {
+		return err
+	}
+	for _, point := range later.Points {
+		if point.Figures != nil && point.Figures.Latest.UnixMicro() >= at.UnixMicro() {
+			return nil
+		}
+	}
+	return history.Record(at, value)
+}
+```
+It asks the history for the last reading, so it also works after a restore, and a reading that was
+refused holds nothing up. It compares wall clock times, where `After` would compare two results of
+`time.Now` by the monotonic clock, which never steps back. If several goroutines record one counter,
+each has to take its time and its value and make this call under one lock.
+
+Skipping has its costs:
+- **Nothing is recorded for as long as the clock went back.** If a reading was accepted while the clock
+  was 34 days ahead, that's 34 days. The skipped readings are in no count, total or percentile.
+- **Their growth shows at the next recorded reading.** It's divided by the time on the wall clock,
+  which is less than really passed, so that point's `PerSecond` is too high, and is still marked exact.
+- **A restart among the skipped readings loses growth,** and isn't seen at all unless it leaves a drop.
+- A reading that's really late is skipped too, and so is one in the same microsecond as the last.
+- The query adds about 12 µs to each reading.
 
 ## Save it and restore it
 `history.Save()` returns the history at one instant, as bytes for you to store.
@@ -353,6 +392,8 @@ Of any restored history, even from a crafted save:
   `MaxBytes`, its locks, that a save is of one instant, a year of readings in fixed memory, and that
   it frees all its C memory and returns none of it. The tests for leaks need Linux with glibc 2.33 or
   later.
+- **A clock that steps back.** The claims take each reading's time to be true. That `recordInOrder`
+  avoids a false spike is only tested.
 
 To check all of this, run `stet prove --thorough` and `stet test --thorough --scripts`. The script
 also runs Go tests under the race detector and the address sanitizer.

@@ -119,6 +119,9 @@ export fn explain_mismatch(problem: Mismatch) -> Text { "{problem}" }
 // Adds a reading to the bucket for its own time. `now` is the caller's clock, and only serves to
 // refuse a reading from the future. It's the newest reading that ages the others. `nanos` is what
 // was rounded off its time. `may_leap` lifts `max_leap` for this reading alone.
+//
+// A counter's readings are put in order by their times alone, so a clock that steps back can give
+// it false resets and a huge increase, marked exact.
 export fn History.record(
   edit self,
   time: Int,

@@ -14,7 +14,17 @@ import (
 	"metrichistory"
 )
 
+// recordInOrder skips a reading unless its wall clock time is after that of every recorded one.
 func recordInOrder(history *metrichistory.History, at time.Time, value int64) error {
+	later, err := history.Query(at, at.AddDate(10_000, 0, 0))
+	if err != nil {
+		return err
+	}
+	for _, point := range later.Points {
+		if point.Figures != nil && point.Figures.Latest.UnixMicro() >= at.UnixMicro() {
+			return nil
+		}
+	}
 	return history.Record(at, value)
 }
 

@@ -163,6 +163,10 @@ func build(state *C.state, config *C.metrichistory_Config, maxBytes uint64) erro
 
 // Record adds a reading to the bucket for its own time, however late it is. A reading that's refused
 // changes nothing. After ErrStopped, the history is lost and closed.
+//
+// A counter's readings are put in order by their wall clock times alone. So if the clock steps back,
+// they can show false resets and a huge increase, marked exact. To avoid that, skip its readings
+// until the wall clock passes the last one that was recorded, as README.md shows.
 func (h *History) Record(at time.Time, value int64) error {
 	return h.record(at, value, false)
 }
