@@ -3,6 +3,9 @@ package metrichistory
 import (
 	"encoding/json"
 	"fmt"
+	"math"
+	"math/big"
+	"math/rand/v2"
 	"strings"
 	"testing"
 	"time"
@@ -53,5 +56,69 @@ func TestNoFigurePerSecondIsNotReadBackAsZero(t *testing.T) {
 			wantEqual(t, fmt.Sprint(rate.Increase, rate.PerSecond), want)
 		}
 		wantEqual(t, answer.Points[2], Point{newYear.Add(20 * time.Second), sent.Points[2].End, Missing, nil})
+	}
+}
+
+// drawAnswer returns an answer from anywhere in the years 1 to 9999, with ties and extreme values.
+func drawAnswer(t *testing.T, random *rand.Rand) Answer {
+	config := drawConfig(random)
+	config.MaxLeap, config.Now = 0, func() time.Time { return newYear.AddDate(9000, 0, 0) }
+	history, err := New(config)
+	wantError(t, err, nil)
+	defer history.Close()
+
+	// The years leave room for the readings, and for the range to be widened.
+	from := time.Date([]int{100, 1969, 2027, 9700}[random.IntN(4)], 1, 1, 0, 0, 0, 0, time.UTC)
+	at, width := from, config.Tiers[random.IntN(len(config.Tiers))].Width
+	for range random.IntN(12) {
+		at = at.Add([]time.Duration{0, 1, time.Microsecond, width, 3 * width}[random.IntN(5)])
+		value := []int64{0, 5, random.Int64(), math.MaxInt64}[random.IntN(4)]
+		if config.Kind == Gauge && random.IntN(2) == 0 {
+			value = -value - 1
+		}
+		record(t, history, at, value)
+	}
+
+	to, percentiles := at.Add(width), []float64{50, 100}[:random.IntN(3)]
+	if random.IntN(2) == 0 {
+		return queryStep(t, history, from, to, 2*width, percentiles...)
+	}
+	return query(t, history, from, to, percentiles...)
+}
+
+// A zero big.Int can be stored in two ways, so this compares what each field prints.
+func described(answer Answer) (lines []string) {
+	for _, point := range answer.Points {
+		if point.Figures != nil {
+			figures := *point.Figures
+			if figures.Rate != nil {
+				lines = append(lines, fmt.Sprintf("%+v", *figures.Rate))
+			}
+			point.Figures, figures.Rate = nil, nil
+			lines = append(lines, fmt.Sprintf("%+v", figures))
+		}
+		lines = append(lines, fmt.Sprintf("%+v", point))
+	}
+	return append(lines, answer.Resolution.String())
+}
+
+func TestEveryAnswerReadsBackFromJSON(t *testing.T) {
+	random := rand.New(rand.NewPCG(11, 12))
+	for range 3000 {
+		answer := drawAnswer(t, random)
+		wantEqual(t, described(decoded[Answer](t, encoded(t, answer))), described(answer))
+	}
+}
+
+func TestARateWithAFigureIsEncodedAsItsFieldsAre(t *testing.T) {
+	type fields Rate // This has none of Rate's methods.
+	random := rand.New(rand.NewPCG(13, 14))
+	for range 1000 {
+		rate := Rate{
+			Since: second(-random.IntN(1e9)), Until: start.Add(time.Duration(random.Int64())),
+			Increase: big.NewInt(random.Int64()), Resets: random.Int64N(3),
+			PerSecond: math.Ldexp(float64(random.IntN(1000)), random.IntN(200)-60), Exact: random.IntN(2) == 0,
+		}
+		wantEqual(t, encoded(t, rate), encoded(t, fields(rate)))
 	}
 }
