@@ -34,6 +34,7 @@
 16. A query with a step changes nothing in my history.
 17. Given enough memory, any config that makes a history also restores that history's save, wherever
     its lists and the save's bytes are kept.
+18. Any answer whose times are in the years 1 to 9999 can be sent as JSON, and reads back the same.
 
 ## Other rules
 - Times are rounded down to microseconds, and have to be within about 36,000 years of 1970. A
@@ -47,6 +48,8 @@
 - A counter's count, total, extremes and percentiles are of its raw readings.
 - A rate is a lower bound if a late reading lands between two others in one bucket.
 - A reset that leaves no drop isn't seen.
+- A struct that embeds a `Rate` takes its JSON methods, and is sent as just that rate. One that has it
+  as a named field keeps its other fields.
 - Everything from the first to the last reading that has aged out is expired, even an outage.
 - Without a step, an answer's resolution is that of the widest bucket with readings that its range
   meets. That holds even if the range only meets the empty end of that bucket, whose point then shows

@@ -80,6 +80,9 @@ describes each field.
   strictly between its first and last times, so there it's a late reading like any other. If several
   goroutines record one counter, each still has to take its time and its value under one lock.
   Otherwise a lower value can get a later time, and that's a reset.
+- **JSON.** An answer, a point or a rate can be sent with `encoding/json`, and reads back the same, if
+  its times are in the years 1 to 9999. Where no time has passed, as at a counter's very first
+  reading, `PerSecond` is NaN. That's `null` in JSON, and is read back as NaN.
 - **Refusals.** `Record` returns an error for a reading that's older than the last tier, more than
   `MaxLead` (a minute) ahead of the clock, negative for a counter, or a leap. Keep `MaxLead` short.
   It may be longer than the last tier keeps, and then one early reading can expire all the others,
@@ -389,7 +392,7 @@ Of any restored history, even from a crafted save:
   the call would return `ErrStopped`, and in `Record` the history would be lost.
 - **The Go package** is only tested. That includes its defaults, its rounding of times, the bounds
   of percentiles with more decimal places, its own reasons to refuse a step and their order,
-  `MaxBytes`, its locks, that a save is of one instant, a year of readings in fixed memory, and that
+  JSON, `MaxBytes`, its locks, that a save is of one instant, a year of readings in fixed memory, and that
   it frees all its C memory and returns none of it. The tests for leaks need Linux with glibc 2.33 or
   later.
 - **A clock that steps back.** The claims take each reading's time to be true. That `recordInOrder`

@@ -87,6 +87,7 @@ type Rate struct {
 	Increase     *big.Int
 	Resets       int64
 	// PerSecond is never negative. It's NaN if Since equals Until, as for the very first reading.
+	// In JSON, that's null.
 	PerSecond float64
 	// If Exact is false, Increase, Resets and PerSecond are lower bounds, which can be far too low if
 	// the counter reset. Either a late reading came between two others in a bucket, or one was left
