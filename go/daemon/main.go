@@ -16,6 +16,8 @@ import (
 	"metrichistory"
 )
 
+var clock = time.Now // Tests replace this.
+
 func main() {
 	ctx, stop := signal.NotifyContext(context.Background(), os.Interrupt, syscall.SIGTERM)
 	defer stop()
@@ -25,7 +27,9 @@ func main() {
 }
 
 func run(ctx context.Context, path string) error {
-	history, err := open(path, metrichistory.DefaultConfig(metrichistory.Gauge))
+	config := metrichistory.DefaultConfig(metrichistory.Gauge)
+	config.Now = clock
+	history, err := open(path, config)
 	if err != nil {
 		return err
 	}
@@ -35,7 +39,7 @@ func run(ctx context.Context, path string) error {
 	for {
 		select {
 		case <-readings:
-			err = history.Record(time.Now(), int64(runtime.NumGoroutine()))
+			err = history.Record(clock(), int64(runtime.NumGoroutine()))
 		case <-saves:
 			err = store(path, history)
 		case <-ctx.Done():

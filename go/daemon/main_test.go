@@ -5,6 +5,7 @@ import (
 	"context"
 	"errors"
 	"os"
+	"os/exec"
 	"path/filepath"
 	"slices"
 	"testing"
@@ -82,6 +83,20 @@ func TestABadConfigOrAFailedStoreLeavesTheLastSave(t *testing.T) {
 	}
 	if !bytes.Equal(must(os.ReadFile(path)), last) {
 		t.Fatal("the last save changed")
+	}
+}
+
+func TestTheDaemonReadsItsOptions(t *testing.T) {
+	if os.Getenv("BE_THE_DAEMON") != "" {
+		os.Args = []string{"daemon", "-confirm-leap", "-help"}
+		main()
+	}
+	ctx, stop := context.WithTimeout(t.Context(), 30*time.Second)
+	defer stop()
+	daemon := exec.CommandContext(ctx, must(os.Executable()), "-test.run=^"+t.Name()+"$")
+	daemon.Dir, daemon.Env = t.TempDir(), append(os.Environ(), "BE_THE_DAEMON=1")
+	if usage, err := daemon.CombinedOutput(); err != nil || !bytes.Contains(usage, []byte("-confirm-leap")) {
+		t.Fatalf("got error %v and %q, want its usage", err, usage)
 	}
 }
 
