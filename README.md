@@ -195,6 +195,7 @@ package main
 import (
 	"context"
 	"errors"
+	"flag"
 	"io/fs"
 	"log"
 	"os"
@@ -207,9 +208,13 @@ import (
 	"metrichistory"
 )
 
+var confirmLeap = flag.Bool("confirm-leap", false,
+	"record the first reading even if it's a leap; check the clock first, and don't leave this on")
+
 var clock = time.Now // Tests replace this.
 
 func main() {
+	flag.Parse()
 	ctx, stop := signal.NotifyContext(context.Background(), os.Interrupt, syscall.SIGTERM)
 	defer stop()
 	if err := run(ctx, "goroutines.history"); err != nil {
@@ -226,17 +231,25 @@ func run(ctx context.Context, path string) error {
 	}
 	defer history.Close()
 
+	record := history.Record
+	if *confirmLeap {
+		record = history.RecordLeap
+	}
+
 	readings, saves := time.Tick(10*time.Second), time.Tick(5*time.Minute)
 	for {
 		select {
 		case <-readings:
-			err = history.Record(clock(), int64(runtime.NumGoroutine()))
+			err = record(clock(), int64(runtime.NumGoroutine()))
+			record = history.Record // Only the first reading is ever confirmed.
 		case <-saves:
 			err = store(path, history)
 		case <-ctx.Done():
 			return store(path, history)
 		}
-		if err != nil {
+		if errors.Is(err, metrichistory.ErrLeap) {
+			log.Printf("%v: check the clock, and if it's right, restart with -confirm-leap", err)
+		} else if err != nil {
 			log.Print(err)
 		}
 	}
@@ -302,6 +315,10 @@ func rename(from, to string) error {
 - **Downtime.** The clock ages nothing, and the downtime shows as missing. If it was longer than
   `MaxLeap`, every reading is a leap until you confirm one, as above. A counter goes on from its saved
   readings, so a drop across the restart is a reset.
+- **After more than 35 days off,** this daemon logs each reading as a leap. Check the clock, and if it's
+  right, stop the daemon and start it once as `daemon -confirm-leap`. That confirms its first reading,
+  10 s after it starts, and no later one. **Don't leave the option on,** as in a service's file. Any
+  start with a wrong clock could then expire the whole history for good.
 - **A changed config.** The clock, `MaxLead`, `MaxLeap` and `MaxBytes` are the config's. The kind, the
   number of tiers and their widths have to be as saved. Edges may be dropped or reordered, but not
   added, so one that's dropped is gone from later saves for good.
@@ -403,4 +420,5 @@ Of any restored history, even from a crafted save:
   avoids a false spike is only tested.
 
 To check all of this, run `stet prove --thorough` and `stet test --thorough --scripts`. The script
-also runs Go tests under the race detector and the address sanitizer.
+also runs Go tests under the race detector and the address sanitizer. The tests of the daemon's leaps
+need Go 1.25 or later.

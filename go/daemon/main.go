@@ -4,6 +4,7 @@ package main
 import (
 	"context"
 	"errors"
+	"flag"
 	"io/fs"
 	"log"
 	"os"
@@ -16,9 +17,13 @@ import (
 	"metrichistory"
 )
 
+var confirmLeap = flag.Bool("confirm-leap", false,
+	"record the first reading even if it's a leap; check the clock first, and don't leave this on")
+
 var clock = time.Now // Tests replace this.
 
 func main() {
+	flag.Parse()
 	ctx, stop := signal.NotifyContext(context.Background(), os.Interrupt, syscall.SIGTERM)
 	defer stop()
 	if err := run(ctx, "goroutines.history"); err != nil {
@@ -35,17 +40,25 @@ func run(ctx context.Context, path string) error {
 	}
 	defer history.Close()
 
+	record := history.Record
+	if *confirmLeap {
+		record = history.RecordLeap
+	}
+
 	readings, saves := time.Tick(10*time.Second), time.Tick(5*time.Minute)
 	for {
 		select {
 		case <-readings:
-			err = history.Record(clock(), int64(runtime.NumGoroutine()))
+			err = record(clock(), int64(runtime.NumGoroutine()))
+			record = history.Record // Only the first reading is ever confirmed.
 		case <-saves:
 			err = store(path, history)
 		case <-ctx.Done():
 			return store(path, history)
 		}
-		if err != nil {
+		if errors.Is(err, metrichistory.ErrLeap) {
+			log.Printf("%v: check the clock, and if it's right, restart with -confirm-leap", err)
+		} else if err != nil {
 			log.Print(err)
 		}
 	}
