@@ -1,5 +1,5 @@
-// Package malloc lets tests watch C's memory, which Go's own tools can't see. It needs glibc, and is
-// a package because a test file can't use cgo.
+// Package malloc lets tests watch and deny C's memory, which Go's own tools can't see. It needs glibc,
+// and is a package because a test file can't use cgo.
 package malloc
 
 // #include <malloc.h>
