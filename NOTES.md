@@ -35,6 +35,7 @@
 17. Given enough memory, any config that makes a history also restores that history's save, wherever
     its lists and the save's bytes are kept.
 18. Any answer whose times are in the years 1 to 9999 can be sent as JSON, and reads back the same.
+19. I'm told that my config is bad only if it is.
 
 ## Other rules
 - Times are rounded down to microseconds, and have to be within about 36,000 years of 1970. A

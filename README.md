@@ -60,6 +60,9 @@ describes each field.
 - **Tiers.** By default, buckets are 10 s wide for an hour, 1 minute for a day, 15 minutes for a
   week, 1 hour for 31 days and 6 hours for 366 days. That takes 2.7 MB for a gauge and 0.8 MB for a
   counter, all allocated by `New`. `Config` sets the tiers and the histogram's edges.
+- **Memory.** A history that would take more than `MaxBytes` is `ErrConfig`. If it's the process that
+  has no memory left, `New` and `Restore` give `ErrStopped`, and may work once some is freed. If both
+  are so, the error may be either.
 - **Resolution.** An answer has one. Without a step, it's that of the widest bucket that has readings
   and reaches into the range. The range is widened to multiples of it.
 - **Gaps.** A stretch with no readings is one `Missing` point. One whose readings have aged out of
@@ -412,10 +415,10 @@ Of any restored history, even from a crafted save:
   time, and are tested at the limits of times, spans and values. If one of those checks ever failed,
   the call would return `ErrStopped`, and in `Record` the history would be lost.
 - **The Go package** is only tested. That includes its defaults, its rounding of times, the bounds
-  of percentiles with more decimal places, its own reasons to refuse a step and their order,
-  JSON, `MaxBytes`, its locks, that a save is of one instant, a year of readings in fixed memory, and that
-  it frees all its C memory and returns none of it. The tests for leaks need Linux with glibc 2.33 or
-  later.
+  of percentiles with more decimal places, its own reasons to refuse a step and their order, JSON,
+  `MaxBytes` and telling that from running out of memory, that a caller's lists may be kept anywhere,
+  its locks, that a save is of one instant, a year of readings in fixed memory, and that it frees all
+  its C memory and returns none of it. The tests of memory need Linux with glibc 2.33 or later.
 - **A clock that steps back.** The claims take each reading's time to be true. That `recordInOrder`
   avoids a false spike is only tested.
 

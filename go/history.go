@@ -68,7 +68,8 @@ type History struct {
 	cleanup runtime.Cleanup
 }
 
-// New makes an empty history, with all the memory that it will ever hold.
+// New makes an empty history, with all the memory that it will ever hold. If the history is within
+// MaxBytes but the process has no memory for it, the error is ErrStopped, and not ErrConfig.
 func New(config Config) (*History, error) {
 	var pinner runtime.Pinner
 	defer pinner.Unpin()
@@ -139,10 +140,10 @@ func convertConfig(config Config, pinner *runtime.Pinner) (C.metrichistory_Confi
 func build(state *C.state, config *C.metrichistory_Config, maxBytes uint64) error {
 	state.heap.limit = C.size_t(maxBytes)
 	var result C.metrichistory_HistoryOrConfigProblem
-	status, err := call(func() C.metrichistory_TryStatus {
+	status, wasDenied, err := callNotingDenials(func() C.metrichistory_TryStatus {
 		return C.metrichistory_try_History_new(&state.heap, config, &result)
 	})
-	if status == C.metrichistory_OUT_OF_MEMORY && maxBytes != 0 {
+	if status == C.metrichistory_OUT_OF_MEMORY && maxBytes != 0 && !wasDenied {
 		return fmt.Errorf("%w: it doesn't fit in MaxBytes, which is %d", ErrConfig, maxBytes)
 	}
 	if err != nil {

@@ -62,7 +62,8 @@ func (h *History) save(heap *C.metrichistory_Heap, save *C.metrichistory_U8List)
 // Edges has to be among the saved ones. A tier that keeps less folds or expires what's now too old
 // for it, and one that keeps more grows into that as newer readings come.
 //
-// It gives the first of ErrConfig, ErrUnreadable and ErrMismatch that applies.
+// It gives the first of ErrConfig, ErrUnreadable and ErrMismatch that applies, or ErrStopped if the
+// process runs out of memory.
 func Restore(save []byte, config Config) (*History, error) {
 	h, err := New(config)
 	if err != nil {
