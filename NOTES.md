@@ -1,14 +1,5 @@
 # Notes
 
-## Open questions
-1. **What should a query give when the history can't be cut at its step?** A 15 minute bucket with
-   readings all through it has no true figures for 5 minutes, and nor has a 10 s bucket for 15 s.
-   Guessing would break rules 1, 3 and 6. For now the answer has a wider resolution, and says so.
-   The other choice is to refuse the query.
-2. **What should a step show when only some of its readings have aged out?** Figures for the rest
-   would pass for the whole step's, and break rules 1 and 6. For now it's expired, which hides the
-   rest until they're asked for with a finer step, or with none.
-
 ## Rules that must always hold
 1. Folding never changes the count, total, minimum or maximum of my readings.
 2. A counter that resets never shows a negative rate.

@@ -1,4 +1,7 @@
 # Reviews
+Each review describes the commit that it names. Both bugs have since been fixed, as have the stuck
+daemon and the JSON. README.md now warns of a clock that steps back, and the owner has kept both of
+the open questions about steps as they were built.
 
 ## 2027-01-07, at bf30a7a
 I called a release build from a Go module of my own, with Go 1.26.8, and found one bug.
