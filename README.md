@@ -179,7 +179,7 @@ Skipping has its costs:
   was 34 days ahead, that's 34 days. The skipped readings are in no count, total or percentile.
 - **Their growth shows at the next recorded reading.** It's divided by the time on the wall clock,
   which is less than really passed, so that point's `PerSecond` is too high, and is still marked exact.
-- **A restart among the skipped readings loses growth,** and isn't seen at all unless it leaves a drop.
+- **A restart among the skipped readings can lose growth,** and isn't seen unless it leaves a drop.
 - A reading that's really late is skipped too, and so is one in the same microsecond as the last.
 - The query adds about 12 µs to each reading.
 
