@@ -9,24 +9,21 @@
    for, and says which that is.
 6. The true percentile is always within the bounds that I'm given.
 7. However long the daemon runs, the history's memory doesn't grow.
-8. Unless I confirm it, no reading moves my history on by more than `MaxLeap`, and a refused one
-   changes nothing.
+8. Unless I confirm it, no reading moves my history on by more than `MaxLeap`.
 9. If no reading of my counter is lower than one with an earlier time, I never see a reset, or an
    increase above its highest reading less its lowest, in whatever order they arrive.
-10. Restored with the same config, my history gives every answer and refusal that it would have given
-    had it never stopped, whatever I record next.
+10. Given enough memory, any config that makes a history also restores that history's save, wherever
+    its lists and the save's bytes are kept. The history then gives every answer and refusal that it
+    would have given had it never stopped, whatever I record next.
 11. With a changed config, no reading is lost, counted twice or shown outside its own time, except
     that a shorter last tier expires old ones.
 12. A save that's cut short, or has any one byte changed, is refused.
 13. No bytes, even crafted ones, crash the daemon, then or later, or give a history beyond its memory
     limit.
 14. Every later release opens today's saves, on any machine.
-15. My programs that query without a step work unchanged, and get the same answers, as fast.
-16. A query with a step changes nothing in my history.
-17. Given enough memory, any config that makes a history also restores that history's save, wherever
-    its lists and the save's bytes are kept.
-18. Any answer whose times are in the years 1 to 9999 can be sent as JSON, and reads back the same.
-19. I'm told that my config is bad only if it is.
+15. A query, a save or a refused reading changes nothing in my history.
+16. Any answer whose times are in the years 1 to 9999 can be sent as JSON, and reads back the same.
+17. I'm told that my config is bad only if it is.
 
 ## Other rules
 - Times are rounded down to microseconds, and have to be within about 36,000 years of 1970. A
@@ -58,9 +55,8 @@
   history, is reported before a bad step.
 - In Go, a step is also refused if it has to be rounded up past the 292 years that a `time.Duration`
   holds, since the answer couldn't state its resolution.
-- A save is the history at one instant, and changes nothing. Its size follows the buckets that have
-  readings. On the defaults, it's under 4 KB if there are none, and never more than the history's
-  memory.
+- A save is the history at one instant. Its size follows the buckets that have readings. On the
+  defaults, it's under 4 KB if there are none, and never more than the history's memory.
 - A restored history has just the memory of a new one, and takes its clock and its limits from the
   config. The clock ages nothing, and a leap is measured from the newest saved reading.
 - The kind, the number of tiers and their widths have to be as saved, and each edge has to be among
