@@ -7,15 +7,6 @@ import (
 	"time"
 )
 
-// The defaults are written out here as README.md gives them, and aren't read from DefaultConfig.
-var documentedTiers = []Tier{
-	{10 * time.Second, time.Hour},
-	{time.Minute, day},
-	{15 * time.Minute, 7 * day},
-	{time.Hour, 31 * day},
-	{6 * time.Hour, 366 * day},
-}
-
 var documentedEdges = []int64{
 	0, 1, 2, 5, 10, 20, 50, 100, 200, 500,
 	1e3, 2e3, 5e3, 1e4, 2e4, 5e4, 1e5, 2e5, 5e5,

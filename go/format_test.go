@@ -1,8 +1,6 @@
 package metrichistory
 
 import (
-	"encoding/binary"
-	"hash/crc32"
 	"math"
 	"math/rand/v2"
 	"slices"
@@ -10,38 +8,6 @@ import (
 	"testing"
 	"time"
 )
-
-// sealed writes a save as core/seal.stet and core/save.stet describe it, with none of their code.
-func sealed(version uint32, numbers []int64) []byte {
-	saved := binary.BigEndian.AppendUint32([]byte("METRHIST"), version)
-	saved = binary.BigEndian.AppendUint64(saved, uint64(24+8*len(numbers)))
-	for _, number := range numbers {
-		saved = binary.BigEndian.AppendUint64(saved, uint64(number))
-	}
-	return binary.BigEndian.AppendUint32(saved, crc32.ChecksumIEEE(saved))
-}
-
-// Users have saves like these, so every later release has to open them. Don't change them.
-var firstVersion = map[Kind][]int64{
-	Gauge: {
-		0, 2, 1e6, 2e6, 8e6, 2e6, 4e6, 6e6, 1, 10,
-		1, -1, -5, -5, -5, 0, 0, 1,
-		2, 0, 37, 7, 30, 6e6, 7e6, 1,
-		1, 0, 9, 9, 9, 10e6, 10e6, 1,
-	},
-	Counter: {
-		1, 2, 1e6, 2e6, 8e6, 2e6, 4e6, 6e6, 1, 10,
-		1, 0, 5, 5, 5, 0, 0, 1, 0, 5, 0, 5, 0, 0, 0, 1,
-		2, 0, 37, 7, 30, 6e6, 7e6, 1, 0, 30, 500, 7, 0, 7, 1, 1,
-		1, 0, 9, 9, 9, 10e6, 10e6, 1, 0, 9, 0, 9, 0, 0, 0, 1,
-	},
-}
-
-func smallConfigOf(kind Kind) Config {
-	config := smallConfig()
-	config.Kind = kind
-	return config
-}
 
 func TestTheFirstVersionOfTheFormatOpens(t *testing.T) {
 	for kind, first := range map[Kind]int64{Gauge: -5, Counter: 5} {

@@ -7,37 +7,6 @@ import (
 	"time"
 )
 
-const day = 24 * time.Hour
-
-// The clock in every test stands still, over a year after start.
-var start = time.Date(2026, 1, 1, 0, 0, 0, 0, time.UTC)
-var now = start.Add(500 * day)
-
-func newHistory(t testing.TB, kind Kind) *History {
-	t.Helper()
-	config := DefaultConfig(kind)
-	config.Now = func() time.Time { return now }
-	history, err := New(config)
-	wantError(t, err, nil)
-	t.Cleanup(history.Close)
-	return history
-}
-
-func smallConfig() Config {
-	return Config{
-		Tiers: []Tier{{time.Second, 2 * time.Second}, {2 * time.Second, 4 * time.Second}},
-		Edges: []int64{10},
-		Now:   func() time.Time { return now },
-	}
-}
-
-func wantError(t testing.TB, got, want error) {
-	t.Helper()
-	if !errors.Is(got, want) {
-		t.Fatalf("got error %v, want %v", got, want)
-	}
-}
-
 func TestBadConfigs(t *testing.T) {
 	for message, change := range map[string]func(*Config){
 		"at least one tier":               func(c *Config) { c.Tiers = nil },

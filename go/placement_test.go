@@ -75,22 +75,6 @@ func moved[T any](random *rand.Rand, room, list []T) []T {
 	return room[:copy(room, list)]
 }
 
-// drawConfig returns a valid config. Its edges may be unsorted, repeated or absent.
-func drawConfig(random *rand.Rand) Config {
-	config := configAt(Kind(random.IntN(2)), 0)
-	config.Tiers, config.Edges = nil, nil
-	width, keep := time.Microsecond<<random.IntN(40), time.Duration(0)
-	for range 1 + random.IntN(4) {
-		width *= time.Duration(1 + random.IntN(4))
-		keep += time.Microsecond + time.Duration(random.Int64N(int64(8*width))).Truncate(time.Microsecond)
-		config.Tiers = append(config.Tiers, Tier{width, keep})
-	}
-	for range random.IntN(7) {
-		config.Edges = append(config.Edges, random.Int64N(12)-2)
-	}
-	return config
-}
-
 // lifeOf makes, fills, saves, restores and queries a history, with lists that are where it's told.
 func lifeOf(
 	t *testing.T, config Config, percentiles []float64, place func(save []byte) []byte,

@@ -5,35 +5,11 @@ import (
 	"fmt"
 	"math"
 	"math/big"
-	"reflect"
 	"sync"
 	"sync/atomic"
 	"testing"
 	"time"
 )
-
-func second(n int) time.Time { return start.Add(time.Duration(n) * time.Second) }
-
-func record(t testing.TB, history *History, at time.Time, values ...int64) {
-	t.Helper()
-	for _, value := range values {
-		wantError(t, history.Record(at, value), nil)
-	}
-}
-
-func query(t testing.TB, history *History, from, to time.Time, percentiles ...float64) Answer {
-	t.Helper()
-	answer, err := history.Query(from, to, percentiles...)
-	wantError(t, err, nil)
-	return answer
-}
-
-func wantEqual(t testing.TB, got, want any) {
-	t.Helper()
-	if !reflect.DeepEqual(got, want) {
-		t.Fatalf("got %+v, want %+v", got, want)
-	}
-}
 
 func TestFiguresAndGaps(t *testing.T) {
 	history := newHistory(t, Gauge)
@@ -207,16 +183,6 @@ func TestARangeGoesByTheWallClock(t *testing.T) {
 		}
 	}
 	t.Skip("this machine's two clocks never differ")
-}
-
-func countAndTotal(answer Answer) (count, total int64) {
-	for _, point := range answer.Points {
-		if point.Status == Present {
-			count += point.Figures.Count
-			total += point.Figures.Total.Int64()
-		}
-	}
-	return count, total
 }
 
 func TestAYearInFixedMemory(t *testing.T) {

@@ -25,12 +25,6 @@ func counterPoints(t *testing.T, readings [][2]int) []Point {
 	return query(t, history, second(0), second(20)).Points
 }
 
-func wantGrowth(t *testing.T, point Point, increase, resets int, exact bool) {
-	t.Helper()
-	rate := point.Figures.Rate
-	wantEqual(t, fmt.Sprint(rate.Increase, rate.Resets, rate.Exact), fmt.Sprint(increase, resets, exact))
-}
-
 func TestADropAtOneTimeIsNotAReset(t *testing.T) {
 	drop := counterPoints(t, [][2]int{{0, 1_000_000}, {1, 1_000_002}, {1, 1_000_001}, {2, 1_000_003}})[0]
 	rise := counterPoints(t, [][2]int{{0, 1_000_000}, {1, 1_000_001}, {1, 1_000_002}, {2, 1_000_003}})[0]

@@ -11,36 +11,6 @@ import (
 	"time"
 )
 
-// configAt returns the defaults, with a clock that stands this long after newYear.
-func configAt(kind Kind, after time.Duration) Config {
-	config := DefaultConfig(kind)
-	config.Now = func() time.Time { return newYear.Add(after) }
-	return config
-}
-
-func save(t testing.TB, history *History) []byte {
-	t.Helper()
-	saved, err := history.Save()
-	wantError(t, err, nil)
-	return saved
-}
-
-func restore(t testing.TB, saved []byte, config Config) *History {
-	t.Helper()
-	history, err := Restore(saved, config)
-	wantError(t, err, nil)
-	t.Cleanup(history.Close)
-	return history
-}
-
-func wantNoRestore(t testing.TB, saved []byte, config Config, want error) error {
-	t.Helper()
-	history, err := Restore(saved, config)
-	wantError(t, err, want)
-	wantEqual(t, history, (*History)(nil))
-	return err
-}
-
 // tenSeconds describes the answer for the 10 s from this long after newYear, which has one point.
 func tenSeconds(t *testing.T, history *History, after time.Duration) string {
 	t.Helper()
@@ -54,13 +24,6 @@ func onePoint(t *testing.T, answer Answer) string {
 		return fmt.Sprintf("by %v: count %d, total %v", answer.Resolution, figures.Count, figures.Total)
 	}
 	return string(answer.Points[0].Status)
-}
-
-func fourLatencies(t *testing.T) []byte {
-	history := newHistory(t, Gauge)
-	defer history.Close()
-	record(t, history, setClock(history, 0), 12, 15, 31, 240)
-	return save(t, history)
 }
 
 func TestAGaugeIsRestoredInAnotherProcess(t *testing.T) {
@@ -204,13 +167,6 @@ func TestASaveTellsItsShape(t *testing.T) {
 	}
 }
 
-func wantUnreadable(t *testing.T, saved []byte) {
-	t.Helper()
-	_, err := ReadShape(saved)
-	wantError(t, err, ErrUnreadable)
-	wantNoRestore(t, saved, smallConfig(), ErrUnreadable)
-}
-
 func TestADamagedSaveIsUnreadable(t *testing.T) {
 	saved := fourLatencies(t)
 	wantUnreadable(t, nil)
@@ -243,17 +199,6 @@ func TestAClosedHistoryIsNotSaved(t *testing.T) {
 	history.Close()
 	_, err := history.Save()
 	wantError(t, err, ErrClosed)
-}
-
-// fill records a reading in every bucket that the config keeps, up to now.
-func fill(t testing.TB, history *History, config Config) {
-	for _, tier := range slices.Backward(config.Tiers) {
-		for back := tier.Keep; back >= 0; back -= tier.Width {
-			if err := history.Record(now.Add(-back), int64(back%(1<<40))); err != nil {
-				t.Fatal(err)
-			}
-		}
-	}
 }
 
 func TestASavesSizeFollowsItsBuckets(t *testing.T) {

@@ -10,23 +10,6 @@ import (
 	"time"
 )
 
-func queryStep(
-	t testing.TB, history *History, from, to time.Time, step time.Duration, percentiles ...float64,
-) Answer {
-	t.Helper()
-	answer, err := history.QueryStep(from, to, step, percentiles...)
-	wantError(t, err, nil)
-	return answer
-}
-
-// recordEvery records the values this far apart, from newYear.
-func recordEvery(t testing.TB, history *History, apart time.Duration, values ...int64) {
-	t.Helper()
-	for i, value := range values {
-		record(t, history, newYear.Add(time.Duration(i)*apart), value)
-	}
-}
-
 // totals gives the resolution, and then each point's times from newYear, with its total or status.
 func totals(answer Answer) string {
 	text := fmt.Sprint("by ", answer.Resolution)

@@ -1,0 +1,223 @@
+// This file has each helper that the tests of more than one subject use.
+
+package metrichistory
+
+import (
+	"encoding/binary"
+	"errors"
+	"fmt"
+	"hash/crc32"
+	"math/rand/v2"
+	"reflect"
+	"slices"
+	"testing"
+	"time"
+)
+
+const day = 24 * time.Hour
+
+// The clock in every test stands still, over a year after start.
+var start = time.Date(2026, 1, 1, 0, 0, 0, 0, time.UTC)
+var now = start.Add(500 * day)
+
+var newYear = time.Date(2027, 1, 1, 0, 0, 0, 0, time.UTC)
+
+// setClock sets a history's clock to this long after newYear, and returns that time.
+func setClock(history *History, after time.Duration) time.Time {
+	at := newYear.Add(after)
+	history.now = func() time.Time { return at }
+	return at
+}
+
+func second(n int) time.Time { return start.Add(time.Duration(n) * time.Second) }
+
+// configAt returns the defaults, with a clock that stands this long after newYear.
+func configAt(kind Kind, after time.Duration) Config {
+	config := DefaultConfig(kind)
+	config.Now = func() time.Time { return newYear.Add(after) }
+	return config
+}
+
+func smallConfig() Config {
+	return Config{
+		Tiers: []Tier{{time.Second, 2 * time.Second}, {2 * time.Second, 4 * time.Second}},
+		Edges: []int64{10},
+		Now:   func() time.Time { return now },
+	}
+}
+
+func smallConfigOf(kind Kind) Config {
+	config := smallConfig()
+	config.Kind = kind
+	return config
+}
+
+// drawConfig returns a valid config. Its edges may be unsorted, repeated or absent.
+func drawConfig(random *rand.Rand) Config {
+	config := configAt(Kind(random.IntN(2)), 0)
+	config.Tiers, config.Edges = nil, nil
+	width, keep := time.Microsecond<<random.IntN(40), time.Duration(0)
+	for range 1 + random.IntN(4) {
+		width *= time.Duration(1 + random.IntN(4))
+		keep += time.Microsecond + time.Duration(random.Int64N(int64(8*width))).Truncate(time.Microsecond)
+		config.Tiers = append(config.Tiers, Tier{width, keep})
+	}
+	for range random.IntN(7) {
+		config.Edges = append(config.Edges, random.Int64N(12)-2)
+	}
+	return config
+}
+
+// The defaults are written out here as README.md gives them, and aren't read from DefaultConfig.
+var documentedTiers = []Tier{
+	{10 * time.Second, time.Hour},
+	{time.Minute, day},
+	{15 * time.Minute, 7 * day},
+	{time.Hour, 31 * day},
+	{6 * time.Hour, 366 * day},
+}
+
+func newHistory(t testing.TB, kind Kind) *History {
+	t.Helper()
+	config := DefaultConfig(kind)
+	config.Now = func() time.Time { return now }
+	history, err := New(config)
+	wantError(t, err, nil)
+	t.Cleanup(history.Close)
+	return history
+}
+
+func record(t testing.TB, history *History, at time.Time, values ...int64) {
+	t.Helper()
+	for _, value := range values {
+		wantError(t, history.Record(at, value), nil)
+	}
+}
+
+// recordEvery records the values this far apart, from newYear.
+func recordEvery(t testing.TB, history *History, apart time.Duration, values ...int64) {
+	t.Helper()
+	for i, value := range values {
+		record(t, history, newYear.Add(time.Duration(i)*apart), value)
+	}
+}
+
+// fill records a reading in every bucket that the config keeps, up to now.
+func fill(t testing.TB, history *History, config Config) {
+	for _, tier := range slices.Backward(config.Tiers) {
+		for back := tier.Keep; back >= 0; back -= tier.Width {
+			if err := history.Record(now.Add(-back), int64(back%(1<<40))); err != nil {
+				t.Fatal(err)
+			}
+		}
+	}
+}
+
+func query(t testing.TB, history *History, from, to time.Time, percentiles ...float64) Answer {
+	t.Helper()
+	answer, err := history.Query(from, to, percentiles...)
+	wantError(t, err, nil)
+	return answer
+}
+
+func queryStep(
+	t testing.TB, history *History, from, to time.Time, step time.Duration, percentiles ...float64,
+) Answer {
+	t.Helper()
+	answer, err := history.QueryStep(from, to, step, percentiles...)
+	wantError(t, err, nil)
+	return answer
+}
+
+func save(t testing.TB, history *History) []byte {
+	t.Helper()
+	saved, err := history.Save()
+	wantError(t, err, nil)
+	return saved
+}
+
+func restore(t testing.TB, saved []byte, config Config) *History {
+	t.Helper()
+	history, err := Restore(saved, config)
+	wantError(t, err, nil)
+	t.Cleanup(history.Close)
+	return history
+}
+
+func fourLatencies(t *testing.T) []byte {
+	history := newHistory(t, Gauge)
+	defer history.Close()
+	record(t, history, setClock(history, 0), 12, 15, 31, 240)
+	return save(t, history)
+}
+
+// sealed writes a save as core/seal.stet and core/save.stet describe it, with none of their code.
+func sealed(version uint32, numbers []int64) []byte {
+	saved := binary.BigEndian.AppendUint32([]byte("METRHIST"), version)
+	saved = binary.BigEndian.AppendUint64(saved, uint64(24+8*len(numbers)))
+	for _, number := range numbers {
+		saved = binary.BigEndian.AppendUint64(saved, uint64(number))
+	}
+	return binary.BigEndian.AppendUint32(saved, crc32.ChecksumIEEE(saved))
+}
+
+// Users have saves like these, so every later release has to open them. Don't change them.
+var firstVersion = map[Kind][]int64{
+	Gauge: {
+		0, 2, 1e6, 2e6, 8e6, 2e6, 4e6, 6e6, 1, 10,
+		1, -1, -5, -5, -5, 0, 0, 1,
+		2, 0, 37, 7, 30, 6e6, 7e6, 1,
+		1, 0, 9, 9, 9, 10e6, 10e6, 1,
+	},
+	Counter: {
+		1, 2, 1e6, 2e6, 8e6, 2e6, 4e6, 6e6, 1, 10,
+		1, 0, 5, 5, 5, 0, 0, 1, 0, 5, 0, 5, 0, 0, 0, 1,
+		2, 0, 37, 7, 30, 6e6, 7e6, 1, 0, 30, 500, 7, 0, 7, 1, 1,
+		1, 0, 9, 9, 9, 10e6, 10e6, 1, 0, 9, 0, 9, 0, 0, 0, 1,
+	},
+}
+
+func countAndTotal(answer Answer) (count, total int64) {
+	for _, point := range answer.Points {
+		if point.Status == Present {
+			count += point.Figures.Count
+			total += point.Figures.Total.Int64()
+		}
+	}
+	return count, total
+}
+
+func wantEqual(t testing.TB, got, want any) {
+	t.Helper()
+	if !reflect.DeepEqual(got, want) {
+		t.Fatalf("got %+v, want %+v", got, want)
+	}
+}
+
+func wantError(t testing.TB, got, want error) {
+	t.Helper()
+	if !errors.Is(got, want) {
+		t.Fatalf("got error %v, want %v", got, want)
+	}
+}
+
+func wantGrowth(t *testing.T, point Point, increase, resets int, exact bool) {
+	t.Helper()
+	rate := point.Figures.Rate
+	wantEqual(t, fmt.Sprint(rate.Increase, rate.Resets, rate.Exact), fmt.Sprint(increase, resets, exact))
+}
+
+func wantNoRestore(t testing.TB, saved []byte, config Config, want error) error {
+	t.Helper()
+	history, err := Restore(saved, config)
+	wantError(t, err, want)
+	wantEqual(t, history, (*History)(nil))
+	return err
+}
+
+func wantUnreadable(t *testing.T, saved []byte) {
+	t.Helper()
+	_, err := ReadShape(saved)
+	wantError(t, err, ErrUnreadable)
+	wantNoRestore(t, saved, smallConfig(), ErrUnreadable)
+}
