@@ -54,7 +54,7 @@ func TestEveryDurationIsJudgedAsItWasGiven(t *testing.T) {
 
 func TestEveryDefaultEdgeBoundsAPercentile(t *testing.T) {
 	for at := 1; at < len(documentedEdges); at++ {
-		history := newHistory(t, Gauge)
+		history := newHistory(t, defaults(Gauge))
 		record(t, history, start, -1, documentedEdges[at], 1e13)
 		figures := query(t, history, start, second(1), 50).Points[0].Figures
 		wantEqual(t, figures.Percentiles, []Bounds{{documentedEdges[at-1] + 1, documentedEdges[at]}})
@@ -65,9 +65,7 @@ func TestEveryDefaultEdgeBoundsAPercentile(t *testing.T) {
 func TestAHistoryHasItsOwnCopyOfTheEdges(t *testing.T) {
 	config := DefaultConfig(Gauge)
 	config.Edges = []int64{10, 20}
-	history, err := New(config)
-	wantError(t, err, nil)
-	defer history.Close()
+	history := newHistory(t, config)
 	clear(config.Edges)
 
 	at := time.Now()

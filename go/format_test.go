@@ -11,16 +11,14 @@ import (
 
 func TestTheFirstVersionOfTheFormatOpens(t *testing.T) {
 	for kind, first := range map[Kind]int64{Gauge: -5, Counter: 5} {
-		history, err := New(smallConfigOf(kind))
-		wantError(t, err, nil)
-		defer history.Close()
+		history := newHistory(t, small(kind))
 		record(t, history, time.Unix(0, 0), first)
 		record(t, history, time.Unix(6, 0), 30)
 		record(t, history, time.Unix(7, 500), 7)
 		record(t, history, time.Unix(10, 0), 9)
 
 		saved := sealed(1, firstVersion[kind])
-		restored := restore(t, saved, smallConfigOf(kind))
+		restored := restore(t, saved, small(kind))
 		wantEqual(t, query(t, restored, time.Unix(0, 0), now, 50), query(t, history, time.Unix(0, 0), now, 50))
 		wantEqual(t, save(t, history), saved)
 	}
@@ -36,8 +34,8 @@ func TestAnUnknownVersionIsUnreadable(t *testing.T) {
 func TestASavedKeepTakesNoMemoryAndHasToFitADuration(t *testing.T) {
 	numbers := slices.Clone(firstVersion[Gauge])
 	numbers[6] = math.MaxInt64 / 1000
-	history := restore(t, sealed(1, numbers), smallConfig())
-	wantEqual(t, history.Bytes(), restore(t, sealed(1, firstVersion[Gauge]), smallConfig()).Bytes())
+	history := restore(t, sealed(1, numbers), small(Gauge))
+	wantEqual(t, history.Bytes(), restore(t, sealed(1, firstVersion[Gauge]), small(Gauge)).Bytes())
 	numbers[6]++
 	wantUnreadable(t, sealed(1, numbers))
 }
@@ -58,7 +56,7 @@ func TestACraftedSaveIsRefusedOrWorks(t *testing.T) {
 			wantUnreadable(t, saved)
 			continue
 		}
-		history, err := Restore(saved, smallConfigOf(kind))
+		history, err := Restore(saved, small(kind))
 		if err != nil {
 			wantError(t, err, ErrMismatch)
 			continue

@@ -16,45 +16,51 @@ import (
 
 const day = 24 * time.Hour
 
-// The clock in every test stands still, over a year after start.
-var start = time.Date(2026, 1, 1, 0, 0, 0, 0, time.UTC)
-var now = start.Add(500 * day)
-
-var newYear = time.Date(2027, 1, 1, 0, 0, 0, 0, time.UTC)
-
-// setClock sets a history's clock to this long after newYear, and returns that time.
-func setClock(history *History, after time.Duration) time.Time {
-	at := newYear.Add(after)
-	history.now = func() time.Time { return at }
-	return at
-}
+// Every test counts its times from start. The clock in these helpers' configs stands at now, which
+// leaves room for over a year of readings. A test that needs to move it calls withClock.
+var (
+	start = time.Date(2027, 1, 1, 0, 0, 0, 0, time.UTC)
+	now   = start.Add(500 * day)
+)
 
 func second(n int) time.Time { return start.Add(time.Duration(n) * time.Second) }
 
-// configAt returns the defaults, with a clock that stands this long after newYear.
-func configAt(kind Kind, after time.Duration) Config {
+// defaults is DefaultConfig with the tests' clock.
+func defaults(kind Kind) Config {
 	config := DefaultConfig(kind)
-	config.Now = func() time.Time { return newYear.Add(after) }
+	config.Now = func() time.Time { return now }
 	return config
 }
 
-func smallConfig() Config {
+// small keeps a few seconds, and has no limits on leaps or memory.
+func small(kind Kind) Config {
 	return Config{
+		Kind:  kind,
 		Tiers: []Tier{{time.Second, 2 * time.Second}, {2 * time.Second, 4 * time.Second}},
 		Edges: []int64{10},
 		Now:   func() time.Time { return now },
 	}
 }
 
-func smallConfigOf(kind Kind) Config {
-	config := smallConfig()
-	config.Kind = kind
-	return config
+// A clock only moves when its test sets it.
+type clock struct{ now time.Time }
+
+// withClock gives a config a clock of its own, which begins at start.
+func withClock(config Config) (Config, *clock) {
+	own := &clock{start}
+	config.Now = func() time.Time { return own.now }
+	return config, own
+}
+
+// set puts the clock this long after start, and returns that time.
+func (c *clock) set(after time.Duration) time.Time {
+	c.now = start.Add(after)
+	return c.now
 }
 
 // drawConfig returns a valid config. Its edges may be unsorted, repeated or absent.
 func drawConfig(random *rand.Rand) Config {
-	config := configAt(Kind(random.IntN(2)), 0)
+	config := defaults(Kind(random.IntN(2)))
 	config.Tiers, config.Edges = nil, nil
 	width, keep := time.Microsecond<<random.IntN(40), time.Duration(0)
 	for range 1 + random.IntN(4) {
@@ -77,10 +83,9 @@ var documentedTiers = []Tier{
 	{6 * time.Hour, 366 * day},
 }
 
-func newHistory(t testing.TB, kind Kind) *History {
+// newHistory makes a history that's closed when the test ends, if not before.
+func newHistory(t testing.TB, config Config) *History {
 	t.Helper()
-	config := DefaultConfig(kind)
-	config.Now = func() time.Time { return now }
 	history, err := New(config)
 	wantError(t, err, nil)
 	t.Cleanup(history.Close)
@@ -94,11 +99,11 @@ func record(t testing.TB, history *History, at time.Time, values ...int64) {
 	}
 }
 
-// recordEvery records the values this far apart, from newYear.
+// recordEvery records the values this far apart, from start.
 func recordEvery(t testing.TB, history *History, apart time.Duration, values ...int64) {
 	t.Helper()
 	for i, value := range values {
-		record(t, history, newYear.Add(time.Duration(i)*apart), value)
+		record(t, history, start.Add(time.Duration(i)*apart), value)
 	}
 }
 
@@ -145,9 +150,9 @@ func restore(t testing.TB, saved []byte, config Config) *History {
 }
 
 func fourLatencies(t *testing.T) []byte {
-	history := newHistory(t, Gauge)
+	history := newHistory(t, defaults(Gauge))
 	defer history.Close()
-	record(t, history, setClock(history, 0), 12, 15, 31, 240)
+	record(t, history, start, 12, 15, 31, 240)
 	return save(t, history)
 }
 
@@ -219,5 +224,5 @@ func wantUnreadable(t *testing.T, saved []byte) {
 	t.Helper()
 	_, err := ReadShape(saved)
 	wantError(t, err, ErrUnreadable)
-	wantNoRestore(t, saved, smallConfig(), ErrUnreadable)
+	wantNoRestore(t, saved, small(Gauge), ErrUnreadable)
 }

@@ -36,7 +36,7 @@ func TestBadConfigs(t *testing.T) {
 }
 
 func TestRefusals(t *testing.T) {
-	history := newHistory(t, Counter)
+	history := newHistory(t, defaults(Counter))
 	wantError(t, history.Record(now.Add(time.Minute), 1), nil)
 	wantError(t, history.Record(now.Add(time.Minute+time.Microsecond), 1), ErrFuture)
 	wantError(t, history.Record(start, 1), ErrTooOld)
@@ -53,7 +53,7 @@ func TestARefusalThatGoDoesNotKnowIsStillAnError(t *testing.T) {
 	known := refusals
 	refusals = nil
 	defer func() { refusals = known }()
-	if newHistory(t, Counter).Record(now, -1) == nil {
+	if newHistory(t, defaults(Counter)).Record(now, -1) == nil {
 		t.Fatal("a refused reading was reported as recorded")
 	}
 }
@@ -61,27 +61,27 @@ func TestARefusalThatGoDoesNotKnowIsStillAnError(t *testing.T) {
 // In microseconds, both of these times wrap around to the present.
 func TestNoTimeWrapsIntoRange(t *testing.T) {
 	farPast, farFuture := time.Unix(now.Unix()-1<<58, 0), time.Unix(now.Unix()+1<<58, 0)
-	history := newHistory(t, Gauge)
+	config, clock := withClock(DefaultConfig(Gauge))
+	history := newHistory(t, config)
+	clock.now = now
 	wantError(t, history.Record(farPast, 1), ErrTimeRange)
 	_, err := history.Query(farPast, now.Add(day))
 	wantError(t, err, ErrTimeRange)
 	_, err = history.Query(start, farFuture)
 	wantError(t, err, ErrTimeRange)
 
-	history.now = func() time.Time { return farPast }
+	clock.now = farPast
 	wantError(t, history.Record(now, 1), ErrTimeRange)
 }
 
 func TestTheDefaultClockIsTheRealOne(t *testing.T) {
-	history, err := New(DefaultConfig(Gauge))
-	wantError(t, err, nil)
-	defer history.Close()
+	history := newHistory(t, DefaultConfig(Gauge))
 	wantError(t, history.Record(time.Now(), 1), nil)
 	wantError(t, history.Record(time.Now().Add(day), 1), ErrFuture)
 }
 
 func BenchmarkRecord(b *testing.B) {
-	history := newHistory(b, Gauge)
+	history := newHistory(b, defaults(Gauge))
 	for i := int64(0); b.Loop(); i++ {
 		if err := history.Record(start.Add(time.Duration(i)*time.Second), i%1000); err != nil {
 			b.Fatal(err)

@@ -25,9 +25,9 @@ func decoded[T any](t *testing.T, text string) (value T) {
 }
 
 func TestAYoungCountersAnswerIsSentAsJSON(t *testing.T) {
-	history := newHistory(t, Counter)
+	history := newHistory(t, defaults(Counter))
 	recordEvery(t, history, 10*time.Second, 100, 150)
-	answer := query(t, history, newYear, newYear.Add(20*time.Second))
+	answer := query(t, history, start, start.Add(20*time.Second))
 
 	for at, want := range []string{
 		`{"Since":"2027-01-01T00:00:00Z","Until":"2027-01-01T00:00:00Z",` +
@@ -44,27 +44,26 @@ func TestAYoungCountersAnswerIsSentAsJSON(t *testing.T) {
 }
 
 func TestNoFigurePerSecondIsNotReadBackAsZero(t *testing.T) {
-	history := newHistory(t, Counter)
-	record(t, history, newYear, 100, 130)
-	record(t, history, newYear.Add(10*time.Second), 130)
+	history := newHistory(t, defaults(Counter))
+	record(t, history, start, 100, 130)
+	record(t, history, start.Add(10*time.Second), 130)
 
-	sent := query(t, history, newYear, newYear.Add(30*time.Second))
+	sent := query(t, history, start, start.Add(30*time.Second))
 	for _, answer := range []Answer{sent, decoded[Answer](t, encoded(t, sent))} {
 		wantEqual(t, len(answer.Points), 3)
 		for at, want := range []string{"30 NaN", "0 0"} {
 			rate := answer.Points[at].Figures.Rate
 			wantEqual(t, fmt.Sprint(rate.Increase, rate.PerSecond), want)
 		}
-		wantEqual(t, answer.Points[2], Point{newYear.Add(20 * time.Second), sent.Points[2].End, Missing, nil})
+		wantEqual(t, answer.Points[2], Point{start.Add(20 * time.Second), sent.Points[2].End, Missing, nil})
 	}
 }
 
 // drawAnswer returns an answer from anywhere in the years 1 to 9999, with ties and extreme values.
 func drawAnswer(t *testing.T, random *rand.Rand) Answer {
-	config := drawConfig(random)
-	config.MaxLeap, config.Now = 0, func() time.Time { return newYear.AddDate(9000, 0, 0) }
-	history, err := New(config)
-	wantError(t, err, nil)
+	config, clock := withClock(drawConfig(random))
+	config.MaxLeap, clock.now = 0, start.AddDate(9000, 0, 0)
+	history := newHistory(t, config)
 	defer history.Close()
 
 	// The years leave room for the readings, and for the range to be widened.

@@ -7,24 +7,26 @@ import (
 )
 
 func TestADayOfReadingsSurvivesAWrongClock(t *testing.T) {
-	history := newHistory(t, Gauge)
+	config, clock := withClock(DefaultConfig(Gauge))
+	history := newHistory(t, config)
 	for after := time.Duration(0); after < day; after += 10 * time.Second {
-		record(t, history, setClock(history, after), 1)
+		record(t, history, clock.set(after), 1)
 	}
-	before := query(t, history, newYear, newYear.Add(day), 50)
+	before := query(t, history, start, start.Add(day), 50)
 
-	wantError(t, history.Record(setClock(history, 730*day), 1), ErrLeap)
-	wantEqual(t, query(t, history, newYear, newYear.Add(day), 50), before)
-	record(t, history, setClock(history, day), 1)
+	wantError(t, history.Record(clock.set(730*day), 1), ErrLeap)
+	wantEqual(t, query(t, history, start, start.Add(day), 50), before)
+	record(t, history, clock.set(day), 1)
 }
 
 func TestARefusedLeapKeepsTheFinestDetail(t *testing.T) {
-	history := newHistory(t, Gauge)
-	record(t, history, setClock(history, 0), 5)
-	wantError(t, history.Record(setClock(history, 730*day), 6), ErrLeap)
-	record(t, history, setClock(history, 10*time.Second), 7)
+	config, clock := withClock(DefaultConfig(Gauge))
+	history := newHistory(t, config)
+	record(t, history, clock.set(0), 5)
+	wantError(t, history.Record(clock.set(730*day), 6), ErrLeap)
+	record(t, history, clock.set(10*time.Second), 7)
 
-	answer := query(t, history, newYear, newYear.Add(20*time.Second))
+	answer := query(t, history, start, start.Add(20*time.Second))
 	wantEqual(t, answer.Resolution, 10*time.Second)
 	wantEqual(t, len(answer.Points), 2)
 	for at, want := range []string{"1 5", "1 7"} {
@@ -34,18 +36,19 @@ func TestARefusedLeapKeepsTheFinestDetail(t *testing.T) {
 }
 
 func TestALeapIsMeasuredFromTheNewestReading(t *testing.T) {
-	history := newHistory(t, Gauge)
-	record(t, history, setClock(history, 0), 1)
-	wantError(t, history.Record(setClock(history, 35*day+time.Microsecond), 1), ErrLeap)
-	record(t, history, newYear.Add(35*day), 1)
-	record(t, history, newYear.Add(day), 1)
-	record(t, history, setClock(history, 70*day), 1)
+	config, clock := withClock(DefaultConfig(Gauge))
+	history := newHistory(t, config)
+	record(t, history, clock.set(0), 1)
+	wantError(t, history.Record(clock.set(35*day+time.Microsecond), 1), ErrLeap)
+	record(t, history, start.Add(35*day), 1)
+	record(t, history, start.Add(day), 1)
+	record(t, history, clock.set(70*day), 1)
 }
 
 // Before 1970, rounding down isn't rounding toward zero.
 func TestALeapIsMeasuredInWholeMicroseconds(t *testing.T) {
 	for _, first := range []time.Time{start, time.Unix(0, 0), start.AddDate(-60, 0, 0)} {
-		history := newHistory(t, Counter)
+		history := newHistory(t, defaults(Counter))
 		record(t, history, first, 1)
 		record(t, history, first.Add(35*day+999), 1)
 		wantError(t, history.Record(first.Add(70*day+1000), 1), ErrLeap)
@@ -53,31 +56,31 @@ func TestALeapIsMeasuredInWholeMicroseconds(t *testing.T) {
 }
 
 func TestRecordLeapLiftsOneCheckForOneReading(t *testing.T) {
-	history := newHistory(t, Gauge)
-	record(t, history, setClock(history, 0), 1)
-	clock := setClock(history, 730*day)
-	wantError(t, history.RecordLeap(clock.Add(2*time.Minute), 1), ErrFuture)
-	wantError(t, history.Record(clock.Add(2*time.Minute), 1), ErrFuture)
-	wantError(t, history.RecordLeap(clock, 1), nil)
-	record(t, history, setClock(history, 730*day+10*time.Second), 1)
+	config, clock := withClock(DefaultConfig(Gauge))
+	history := newHistory(t, config)
+	record(t, history, clock.set(0), 1)
+	later := clock.set(730 * day)
+	wantError(t, history.RecordLeap(later.Add(2*time.Minute), 1), ErrFuture)
+	wantError(t, history.Record(later.Add(2*time.Minute), 1), ErrFuture)
+	wantError(t, history.RecordLeap(later, 1), nil)
+	record(t, history, clock.set(730*day+10*time.Second), 1)
 
-	end := newYear.Add(10 * time.Second)
-	wantEqual(t, query(t, history, newYear, end).Points, []Point{{newYear, end, Expired, nil}})
-	wantError(t, history.Record(setClock(history, 800*day), 1), ErrLeap)
+	end := start.Add(10 * time.Second)
+	wantEqual(t, query(t, history, start, end).Points, []Point{{start, end, Expired, nil}})
+	wantError(t, history.Record(clock.set(800*day), 1), ErrLeap)
 }
 
 func TestAnotherRefusalComesBeforeALeap(t *testing.T) {
-	history := newHistory(t, Counter)
-	record(t, history, setClock(history, 0), 5)
-	wantError(t, history.Record(setClock(history, 730*day), -1), ErrNegativeCounter)
+	config, clock := withClock(DefaultConfig(Counter))
+	history := newHistory(t, config)
+	record(t, history, clock.set(0), 5)
+	wantError(t, history.Record(clock.set(730*day), -1), ErrNegativeCounter)
 }
 
 func TestAMaxLeapOfZeroIsNoLimit(t *testing.T) {
-	config := DefaultConfig(Counter)
+	config, clock := withClock(DefaultConfig(Counter))
 	config.MaxLeap = 0
-	history, err := New(config)
-	wantError(t, err, nil)
-	defer history.Close()
-	record(t, history, setClock(history, 0), 5)
-	record(t, history, setClock(history, 730*day), 6)
+	history := newHistory(t, config)
+	record(t, history, clock.set(0), 5)
+	record(t, history, clock.set(730*day), 6)
 }

@@ -31,9 +31,7 @@ func wantNoLeak(t *testing.T, calls func()) {
 }
 
 func TestRecordsAndQueriesDoNotLeak(t *testing.T) {
-	history, err := New(smallConfig())
-	wantError(t, err, nil)
-	defer history.Close()
+	history := newHistory(t, small(Gauge))
 	at := start
 	wantNoLeak(t, func() {
 		at = at.Add(time.Second)
@@ -44,10 +42,10 @@ func TestRecordsAndQueriesDoNotLeak(t *testing.T) {
 }
 
 func TestRefusedCallsDoNotLeak(t *testing.T) {
-	history := newHistory(t, Counter)
-	closed := newHistory(t, Counter)
+	history := newHistory(t, defaults(Counter))
+	closed := newHistory(t, defaults(Counter))
 	closed.Close()
-	invalid, tooLarge := smallConfig(), smallConfig()
+	invalid, tooLarge := small(Gauge), small(Gauge)
 	invalid.MaxLead = -time.Second
 	tooLarge.MaxBytes = 100
 
@@ -66,9 +64,10 @@ func TestRefusedCallsDoNotLeak(t *testing.T) {
 	})
 }
 
+// This test and the next call New themselves, since newHistory would keep a history from the collector.
 func TestCloseFreesAHistory(t *testing.T) {
 	wantNoLeak(t, func() {
-		history, err := New(smallConfig())
+		history, err := New(small(Gauge))
 		wantError(t, err, nil)
 		history.Close()
 		history.Close()
@@ -95,7 +94,7 @@ func TestAHistoryThatIsDroppedIsFreed(t *testing.T) {
 func TestBytesIsWhatAHistoryHolds(t *testing.T) {
 	for kind, documented := range map[Kind]int64{Gauge: 2_700_000, Counter: 800_000} {
 		before := malloc.InUse()
-		bytes := int64(newHistory(t, kind).Bytes())
+		bytes := int64(newHistory(t, defaults(kind)).Bytes())
 		held := malloc.InUse() - before
 		if max(held-bytes, bytes-held) > slack || max(documented-bytes, bytes-documented) > 50_000 {
 			t.Errorf("it holds %d bytes, says %d, and is documented as %d", held, bytes, documented)
@@ -106,12 +105,12 @@ func TestBytesIsWhatAHistoryHolds(t *testing.T) {
 func TestSavesAndRestoresDoNotLeak(t *testing.T) {
 	saved := sealed(1, firstVersion[Gauge])
 	impossible := sealed(1, append(slices.Clone(firstVersion[Gauge]), 1))
-	tooLarge := smallConfig()
+	tooLarge := small(Gauge)
 	tooLarge.MaxBytes = 100
 
 	defer debug.SetGCPercent(debug.SetGCPercent(-1)) // A cleanup would hide a history that's left open.
 	wantNoLeak(t, func() {
-		history, err := Restore(saved, smallConfig())
+		history, err := Restore(saved, small(Gauge))
 		wantError(t, err, nil)
 		save(t, history)
 		history.Close()
@@ -122,13 +121,13 @@ func TestSavesAndRestoresDoNotLeak(t *testing.T) {
 
 		wantNoRestore(t, saved, tooLarge, ErrConfig)
 		wantUnreadable(t, impossible)
-		wantNoRestore(t, saved, smallConfigOf(Counter), ErrMismatch)
+		wantNoRestore(t, saved, small(Counter), ErrMismatch)
 	})
 }
 
 // These come close to the default MaxBytes, one by its buckets and one by its edges.
 func TestTheLargestHistoriesAreRestored(t *testing.T) {
-	long, detailed := configAt(Counter, 500*day), configAt(Gauge, 500*day)
+	long, detailed := defaults(Counter), defaults(Gauge)
 	long.Tiers = []Tier{{time.Second, 1_400_000 * time.Second}}
 	detailed.Tiers, detailed.Edges = []Tier{{time.Second, 10 * time.Second}}, nil
 	for edge := range int64(2_000_000) {
@@ -136,8 +135,7 @@ func TestTheLargestHistoriesAreRestored(t *testing.T) {
 	}
 
 	for _, config := range []Config{long, detailed} {
-		history, err := New(config)
-		wantError(t, err, nil)
+		history := newHistory(t, config)
 		fill(t, history, config)
 		saved, bytes := save(t, history), history.Bytes()
 		history.Close()

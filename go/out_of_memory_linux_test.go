@@ -103,9 +103,8 @@ func TestAConfigIsOnlyBadIfItIsOverItsLimitWhereverMemoryRunsOut(t *testing.T) {
 		if random.IntN(10) == 0 {
 			config.Edges = make([]int64, 5000) // Blocks this large are allocated one by one.
 		}
-		history, err := New(config)
-		wantError(t, err, nil)
-		record(t, history, newYear, 5)
+		history := newHistory(t, config)
+		record(t, history, start, 5)
 		size, saved := history.Bytes(), save(t, history)
 
 		calls := []func() error{

@@ -23,13 +23,12 @@ func trueRank(percentile float64, count int64) int64 {
 // That's likeliest near a percentile where the rank changes, so that's where they're drawn.
 func TestEveryPercentileIsWithinItsBounds(t *testing.T) {
 	random := rand.New(rand.NewPCG(3, 4))
-	config := Config{Tiers: []Tier{{time.Hour, time.Hour}}, Now: func() time.Time { return now }}
+	config := defaults(Gauge)
+	config.Tiers, config.Edges = []Tier{{time.Hour, time.Hour}}, nil
 	for edge := range int64(50) {
 		config.Edges = append(config.Edges, edge+1)
 	}
-	history, err := New(config)
-	wantError(t, err, nil)
-	defer history.Close()
+	history := newHistory(t, config)
 
 	for _, count := range config.Edges {
 		record(t, history, start, count)

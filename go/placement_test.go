@@ -15,33 +15,29 @@ var latency = struct {
 	edges [4]int64
 }{"latency", [4]int64{1, 10, 100, 1000}}
 
-func configWithEdges(edges []int64) Config {
-	config := configAt(Gauge, 0)
-	config.Edges = edges
-	return config
-}
-
 func saveOfAFive(t *testing.T, config Config) []byte {
 	t.Helper()
-	history, err := New(config)
-	wantError(t, err, nil)
-	defer history.Close()
-	record(t, history, newYear, 5)
+	history := newHistory(t, config)
+	record(t, history, start, 5)
 	return save(t, history)
 }
 
 func wantOneReading(t *testing.T, history *History, atMost ...int64) {
 	t.Helper()
-	figures := query(t, history, newYear, newYear.Add(time.Second)).Points[0].Figures
+	figures := query(t, history, start, start.Add(time.Second)).Points[0].Figures
 	wantEqual(t, figures.Count, int64(1))
 	wantEqual(t, append([]int64(nil), figures.AtMost...), atMost)
 }
 
 func TestEdgesInAGlobalStructAreRestored(t *testing.T) {
-	saved := saveOfAFive(t, configWithEdges(latency.edges[:]))
-	wantOneReading(t, restore(t, saved, configWithEdges(latency.edges[:])), 0, 1, 1, 1)
-	wantOneReading(t, restore(t, saved, configWithEdges(latency.edges[1:3])), 1, 1)
-	wantOneReading(t, restore(t, saved, configWithEdges(latency.edges[:0])))
+	config := defaults(Gauge)
+	config.Edges = latency.edges[:]
+	saved := saveOfAFive(t, config)
+	wantOneReading(t, restore(t, saved, config), 0, 1, 1, 1)
+	config.Edges = latency.edges[1:3]
+	wantOneReading(t, restore(t, saved, config), 1, 1)
+	config.Edges = latency.edges[:0]
+	wantOneReading(t, restore(t, saved, config))
 }
 
 func TestEdgesBesideTheirHistoryAreRestored(t *testing.T) {
@@ -49,7 +45,8 @@ func TestEdgesBesideTheirHistoryAreRestored(t *testing.T) {
 		edges   [4]int64
 		history *History
 	}{edges: latency.edges}
-	config := configWithEdges(metric.edges[:])
+	config := defaults(Gauge)
+	config.Edges = metric.edges[:]
 	saved := saveOfAFive(t, config)
 	for range 2 {
 		metric.history = restore(t, saved, config)
@@ -80,20 +77,18 @@ func lifeOf(
 	t *testing.T, config Config, percentiles []float64, place func(save []byte) []byte,
 ) (saved []byte, shape Shape, answers []Answer) {
 	t.Helper()
-	history, err := New(config)
-	wantError(t, err, nil)
-	defer history.Close()
+	history := newHistory(t, config)
 	last := config.Tiers[len(config.Tiers)-1]
 	for back := range int64(10) {
-		record(t, history, newYear.Add(-last.Keep/10*time.Duration(back)), back)
+		record(t, history, start.Add(-last.Keep/10*time.Duration(back)), back)
 	}
 
 	saved = save(t, history)
-	shape, err = ReadShape(place(saved))
+	shape, err := ReadShape(place(saved))
 	wantError(t, err, nil)
 	restored := restore(t, place(saved), config)
 	wantEqual(t, save(t, restored), saved)
-	from, to := newYear.Add(-last.Keep), newYear.Add(1)
+	from, to := start.Add(-last.Keep), start.Add(1)
 	return saved, shape, []Answer{
 		withoutNaN(query(t, restored, from, to, percentiles...)),
 		withoutNaN(queryStep(t, restored, from, to, last.Width, percentiles...)),

@@ -12,7 +12,7 @@ import (
 )
 
 func TestFiguresAndGaps(t *testing.T) {
-	history := newHistory(t, Gauge)
+	history := newHistory(t, defaults(Gauge))
 	record(t, history, second(38), 7, 30, 40)
 	record(t, history, second(31), -1)
 
@@ -43,13 +43,12 @@ func TestPercentilesGoByMillionths(t *testing.T) {
 		0.57:     {5_700, 5_700}, // As floats, 0.57 * 1e4 is a little under 5700,
 		0.07:     {700, 700},     // and 0.07 * 1e4 is a little over 700.
 	}
-	config := Config{Tiers: []Tier{{time.Hour, time.Hour}}, Now: func() time.Time { return now }}
+	config := defaults(Gauge)
+	config.Tiers, config.Edges = []Tier{{time.Hour, time.Hour}}, nil
 	for _, rank := range ranks {
 		config.Edges = append(config.Edges, rank.Low-1, rank.Low, rank.High)
 	}
-	history, err := New(config)
-	wantError(t, err, nil)
-	defer history.Close()
+	history := newHistory(t, config)
 	for value := range int64(1_000_000) {
 		if err := history.Record(start, value+1); err != nil {
 			t.Fatal(err)
@@ -63,7 +62,7 @@ func TestPercentilesGoByMillionths(t *testing.T) {
 }
 
 func TestAPercentileWithManyDecimalsIsWithinItsBounds(t *testing.T) {
-	history := newHistory(t, Gauge)
+	history := newHistory(t, defaults(Gauge))
 	record(t, history, start, 1, 10, 1000)
 	for percentile, want := range map[float64]int64{66.66666: 10, 33.33334: 10} {
 		bounds := query(t, history, start, second(1), percentile).Points[0].Figures.Percentiles[0]
@@ -76,7 +75,7 @@ func TestAPercentileWithManyDecimalsIsWithinItsBounds(t *testing.T) {
 // Before 1970, rounding down isn't rounding toward zero.
 func TestTimesRoundDownToMicroseconds(t *testing.T) {
 	for _, edge := range []time.Time{start, time.Date(1960, 1, 1, 0, 0, 0, 0, time.UTC)} {
-		history := newHistory(t, Gauge)
+		history := newHistory(t, defaults(Gauge))
 		record(t, history, edge.Add(-time.Nanosecond).In(time.FixedZone("", 3607)), 1)
 
 		points := query(t, history, edge.Add(-time.Nanosecond), edge).Points
@@ -88,7 +87,7 @@ func TestTimesRoundDownToMicroseconds(t *testing.T) {
 }
 
 func TestTotalsBeyondInt64(t *testing.T) {
-	history := newHistory(t, Gauge)
+	history := newHistory(t, defaults(Gauge))
 	record(t, history, second(0), math.MaxInt64, math.MaxInt64, math.MaxInt64)
 	record(t, history, second(10), math.MinInt64, math.MinInt64, -1)
 	points := query(t, history, second(0), second(20)).Points
@@ -97,7 +96,7 @@ func TestTotalsBeyondInt64(t *testing.T) {
 }
 
 func TestRatesAcrossAResetAndAGap(t *testing.T) {
-	history := newHistory(t, Counter)
+	history := newHistory(t, defaults(Counter))
 	for _, reading := range [][2]int{{0, 900}, {10, 950}, {20, 30}, {120, 230}, {128, 246}, {124, 240}} {
 		record(t, history, second(reading[0]), int64(reading[1]))
 	}
@@ -113,7 +112,7 @@ func TestRatesAcrossAResetAndAGap(t *testing.T) {
 }
 
 func TestALateReadingInTheSameMicrosecondIsNotAReset(t *testing.T) {
-	history := newHistory(t, Counter)
+	history := newHistory(t, defaults(Counter))
 	record(t, history, second(0), 1_000_000)
 	record(t, history, second(10).Add(700*time.Nanosecond), 1_000_002)
 	record(t, history, second(10).Add(200*time.Nanosecond), 1_000_001)
@@ -125,11 +124,9 @@ func TestALateReadingInTheSameMicrosecondIsNotAReset(t *testing.T) {
 // Later queries reuse the memory that this answer was made in. test/hosts.sh also runs this under
 // the address sanitizer, which stops at any read of freed memory.
 func TestAnAnswerOutlivesItsHistory(t *testing.T) {
-	config := DefaultConfig(Counter)
+	config := defaults(Counter)
 	config.Edges = []int64{10, 20}
-	config.Now = func() time.Time { return now }
-	history, err := New(config)
-	wantError(t, err, nil)
+	history := newHistory(t, config)
 	record(t, history, second(1), 5)
 	record(t, history, second(3), 15, 25)
 	answer := query(t, history, second(0), second(10), 50)
@@ -152,7 +149,7 @@ func TestAnAnswerOutlivesItsHistory(t *testing.T) {
 }
 
 func TestQueryLimits(t *testing.T) {
-	history := newHistory(t, Gauge)
+	history := newHistory(t, defaults(Gauge))
 	record(t, history, start, 1)
 	wantEqual(t, query(t, history, start, start.Add(1)).Points[0].Status, Present)
 	wantEqual(t, len(query(t, history, time.Time{}, start.AddDate(30_000, 0, 0)).Points), 3)
@@ -173,7 +170,7 @@ func TestQueryLimits(t *testing.T) {
 // Times from time.Now also have a monotonic reading, which falls behind the wall clock when that's
 // set or the machine sleeps. A test can do neither, but the two are read a varying moment apart.
 func TestARangeGoesByTheWallClock(t *testing.T) {
-	history := newHistory(t, Gauge)
+	history := newHistory(t, defaults(Gauge))
 	for range 100_000 {
 		from, to := time.Now(), time.Now()
 		to = to.Add(-to.Sub(from)) // Their monotonic readings are now equal.
@@ -186,7 +183,7 @@ func TestARangeGoesByTheWallClock(t *testing.T) {
 }
 
 func TestAYearInFixedMemory(t *testing.T) {
-	history := newHistory(t, Gauge)
+	history := newHistory(t, defaults(Gauge))
 	bytes := history.Bytes()
 	end := start.Add(366 * day)
 	var count, total int64
@@ -211,7 +208,7 @@ func TestAYearInFixedMemory(t *testing.T) {
 
 func TestGoroutinesShareAHistory(t *testing.T) {
 	const writers, each = 4, 2000
-	history := newHistory(t, Gauge)
+	history := newHistory(t, defaults(Gauge))
 	var group sync.WaitGroup
 	for range writers {
 		group.Add(2)
@@ -256,7 +253,7 @@ func TestGoroutinesWaitForTheLock(t *testing.T) {
 		"Save":       {func(h *History) { h.Save() }, true},
 		"Bytes":      {func(h *History) { h.Bytes() }, true},
 	} {
-		history := newHistory(t, Counter)
+		history := newHistory(t, defaults(Counter))
 		endsWithin := func(limit time.Duration, held sync.Locker) bool {
 			done := make(chan struct{})
 			held.Lock()
@@ -286,7 +283,7 @@ func TestGoroutinesWaitForTheLock(t *testing.T) {
 // count some twice or not at all. One that raced with Close would read freed memory.
 func TestGoroutinesSeeWholeChangesUntilClose(t *testing.T) {
 	for range 10 {
-		history := newHistory(t, Gauge)
+		history := newHistory(t, defaults(Gauge))
 		var group sync.WaitGroup
 		var recorded atomic.Int64
 		for range 3 {
@@ -320,7 +317,7 @@ func TestGoroutinesSeeWholeChangesUntilClose(t *testing.T) {
 }
 
 func BenchmarkQueryAYear(b *testing.B) {
-	history := newHistory(b, Gauge)
+	history := newHistory(b, defaults(Gauge))
 	for at := now.Add(-366 * day); at.Before(now); at = at.Add(time.Minute) {
 		record(b, history, at, at.Unix()%1000)
 	}

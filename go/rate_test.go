@@ -18,7 +18,7 @@ type reading struct {
 // counterPoints records pairs of a second and a value in turn, and returns the first 20 seconds.
 func counterPoints(t *testing.T, readings [][2]int) []Point {
 	t.Helper()
-	history := newHistory(t, Counter)
+	history := newHistory(t, defaults(Counter))
 	for _, each := range readings {
 		record(t, history, second(each[0]), int64(each[1]))
 	}
@@ -137,7 +137,7 @@ func wantTrueRates(t *testing.T, answer Answer, readings []reading) {
 func TestRatesFollowTheTimesThatWereGiven(t *testing.T) {
 	random := rand.New(rand.NewPCG(1, 2))
 	for range 500 {
-		history := newHistory(t, Counter)
+		history := newHistory(t, defaults(Counter))
 		readings := drawCounter(random)
 		for _, each := range readings {
 			record(t, history, each.at, each.value)
@@ -177,7 +177,7 @@ func TestACounterThatNeverDropsHasNoSpikeInAnyOrder(t *testing.T) {
 		}
 		spread := readings[len(readings)-1].value - readings[0].value
 
-		history := newHistory(t, Counter)
+		history := newHistory(t, defaults(Counter))
 		for _, at := range random.Perm(len(readings)) {
 			record(t, history, readings[at].at, readings[at].value)
 		}
@@ -190,7 +190,7 @@ func TestACounterThatNeverDropsHasNoSpikeInAnyOrder(t *testing.T) {
 // The times are in whole seconds, so most of the readings that race have the same one.
 func TestGoroutinesShareACounterAndItsTimes(t *testing.T) {
 	const writers, each = 8, 2000
-	history := newHistory(t, Counter)
+	history := newHistory(t, defaults(Counter))
 	var group sync.WaitGroup
 	var taken atomic.Int64
 	for range writers {
@@ -211,7 +211,7 @@ func TestGoroutinesShareACounterAndItsTimes(t *testing.T) {
 
 // Each goroutine takes its time and its value together, and then races the others to record them.
 func TestGoroutinesShareACounter(t *testing.T) {
-	history := newHistory(t, Counter)
+	history := newHistory(t, defaults(Counter))
 	var group sync.WaitGroup
 	var mutex sync.Mutex
 	var readings []reading

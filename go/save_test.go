@@ -11,10 +11,10 @@ import (
 	"time"
 )
 
-// tenSeconds describes the answer for the 10 s from this long after newYear, which has one point.
+// tenSeconds describes the answer for the 10 s from this long after start, which has one point.
 func tenSeconds(t *testing.T, history *History, after time.Duration) string {
 	t.Helper()
-	return onePoint(t, query(t, history, newYear.Add(after), newYear.Add(after+10*time.Second)))
+	return onePoint(t, query(t, history, start.Add(after), start.Add(after+10*time.Second)))
 }
 
 func onePoint(t *testing.T, answer Answer) string {
@@ -38,36 +38,37 @@ func TestAGaugeIsRestoredInAnotherProcess(t *testing.T) {
 	saved, err := os.ReadFile(path)
 	wantError(t, err, nil)
 
-	history := restore(t, saved, configAt(Gauge, 10*time.Minute))
+	config, clock := withClock(DefaultConfig(Gauge))
+	later := clock.set(10 * time.Minute)
+	history := restore(t, saved, config)
 	clear(saved) // The history doesn't depend on the bytes.
-	later := newYear.Add(10 * time.Minute)
 	record(t, history, later, 7)
 
-	answer := query(t, history, newYear, later.Add(10*time.Second), 75)
+	answer := query(t, history, start, later.Add(10*time.Second), 75)
 	wantEqual(t, answer.Resolution, 10*time.Second)
 	wantEqual(t, len(answer.Points), 3)
 	first, last := answer.Points[0].Figures, answer.Points[2].Figures
 	wantEqual(t, fmt.Sprint(first.Count, first.Total, first.Percentiles), "4 298 [{21 50}]")
-	wantEqual(t, answer.Points[1], Point{newYear.Add(10 * time.Second), later, Missing, nil})
+	wantEqual(t, answer.Points[1], Point{start.Add(10 * time.Second), later, Missing, nil})
 	wantEqual(t, fmt.Sprint(last.Count, last.Total), "1 7")
 }
 
 func TestACounterGoesOnFromItsSave(t *testing.T) {
-	history := newHistory(t, Counter)
-	record(t, history, newYear, 5000)
-	tie := setClock(history, 10*time.Second+500)
+	config, clock := withClock(DefaultConfig(Counter))
+	history := newHistory(t, config)
+	record(t, history, start, 5000)
+	tie := clock.set(10*time.Second + 500)
 	record(t, history, tie, 6000)
 
-	saved, config := save(t, history), configAt(Counter, 30*time.Minute)
+	saved, later := save(t, history), clock.set(30*time.Minute)
 	dropped, risen, tied := restore(t, saved, config), restore(t, saved, config), restore(t, saved, config)
-	later := newYear.Add(30 * time.Minute)
 	record(t, dropped, later, 100)
 	record(t, risen, later, 6500)
 	record(t, tied, tie, 5)
 
 	point := query(t, dropped, later, later.Add(time.Second)).Points[0]
 	wantGrowth(t, point, 100, 1, true)
-	wantEqual(t, point.Figures.Rate.Since, newYear.Add(10*time.Second))
+	wantEqual(t, point.Figures.Rate.Since, start.Add(10*time.Second))
 	wantGrowth(t, query(t, risen, later, later.Add(time.Second)).Points[0], 500, 0, true)
 	point = query(t, tied, tie, tie.Add(time.Second)).Points[0]
 	wantGrowth(t, point, 1000, 0, false)
@@ -75,10 +76,11 @@ func TestACounterGoesOnFromItsSave(t *testing.T) {
 }
 
 func TestTheDowntimeAgesNothingAndMayBeALeap(t *testing.T) {
-	history := newHistory(t, Gauge)
+	config, clock := withClock(DefaultConfig(Gauge))
+	history := newHistory(t, config)
 	empty := save(t, history)
-	record(t, history, newYear, 1)
-	saved, config, later := save(t, history), configAt(Gauge, 40*day), newYear.Add(40*day)
+	record(t, history, start, 1)
+	saved, later := save(t, history), clock.set(40*day)
 
 	history = restore(t, saved, config)
 	wantEqual(t, tenSeconds(t, history, 0), "by 10s: count 1, total 1")
@@ -94,50 +96,50 @@ func TestTheDowntimeAgesNothingAndMayBeALeap(t *testing.T) {
 }
 
 func TestLostDetailDoesNotComeBack(t *testing.T) {
-	history := newHistory(t, Gauge)
-	record(t, history, newYear, 1)
-	record(t, history, newYear.Add(10*time.Second), 2)
-	record(t, history, newYear.Add(30*time.Minute), 3)
+	history := newHistory(t, defaults(Gauge))
+	record(t, history, start, 1)
+	record(t, history, start.Add(10*time.Second), 2)
+	record(t, history, start.Add(30*time.Minute), 3)
 
-	short, defaults := configAt(Gauge, 30*time.Minute), configAt(Gauge, 30*time.Minute)
+	short := defaults(Gauge)
 	short.Tiers[0].Keep = 10 * time.Minute
-	for _, config := range []Config{short, defaults} {
+	for _, config := range []Config{short, defaults(Gauge)} {
 		history = restore(t, save(t, history), config)
-		answer := query(t, history, newYear, newYear.Add(20*time.Second))
+		answer := query(t, history, start, start.Add(20*time.Second))
 		wantEqual(t, onePoint(t, answer), "by 1m0s: count 2, total 3")
 	}
 
-	record(t, history, newYear.Add(5*time.Minute), 4)
-	record(t, history, newYear.Add(20*time.Minute), 5)
+	record(t, history, start.Add(5*time.Minute), 4)
+	record(t, history, start.Add(20*time.Minute), 5)
 	wantEqual(t, tenSeconds(t, history, 5*time.Minute), "by 1m0s: count 1, total 4")
 	wantEqual(t, tenSeconds(t, history, 20*time.Minute), "by 10s: count 1, total 5")
 }
 
 func TestALastTierGrowsIntoALongerKeep(t *testing.T) {
-	history := newHistory(t, Gauge)
-	record(t, history, newYear, 1)
-	wantError(t, history.RecordLeap(setClock(history, 400*day), 2), nil)
+	config, clock := withClock(DefaultConfig(Gauge))
+	history := newHistory(t, config)
+	record(t, history, start, 1)
+	wantError(t, history.RecordLeap(clock.set(400*day), 2), nil)
 
-	config := configAt(Gauge, 400*day)
 	config.Tiers[4].Keep = 732 * day
 	for range 2 {
 		history = restore(t, save(t, history), config)
 	}
 	wantEqual(t, tenSeconds(t, history, 0), "expired")
-	wantError(t, history.Record(newYear.Add(33*day), 3), ErrTooOld)
-	record(t, history, newYear.Add(34*day), 3)
+	wantError(t, history.Record(start.Add(33*day), 3), ErrTooOld)
+	record(t, history, start.Add(34*day), 3)
 
-	wantError(t, history.RecordLeap(setClock(history, 766*day), 4), nil)
+	wantError(t, history.RecordLeap(clock.set(766*day), 4), nil)
 	wantEqual(t, tenSeconds(t, history, 34*day), "by 6h0m0s: count 1, total 3")
-	record(t, history, setClock(history, 767*day), 5)
+	record(t, history, clock.set(767*day), 5)
 	wantEqual(t, tenSeconds(t, history, 34*day), "expired")
 }
 
 func TestEdgesMayBeDroppedOrReordered(t *testing.T) {
-	config := configAt(Gauge, 0)
+	config := defaults(Gauge)
 	config.Edges = []int64{50, 10}
 	history := restore(t, fourLatencies(t), config)
-	figures := query(t, history, newYear, newYear.Add(time.Second), 75).Points[0].Figures
+	figures := query(t, history, start, start.Add(time.Second), 75).Points[0].Figures
 	wantEqual(t, figures.AtMost, []int64{3, 0})
 	wantEqual(t, figures.Percentiles, []Bounds{{12, 50}})
 }
@@ -159,7 +161,7 @@ func TestAMismatchSaysWhatDiffers(t *testing.T) {
 }
 
 func TestASaveTellsItsShape(t *testing.T) {
-	for kind, saved := range map[Kind][]byte{Gauge: fourLatencies(t), Counter: save(t, newHistory(t, Counter))} {
+	for kind, saved := range map[Kind][]byte{Gauge: fourLatencies(t), Counter: save(t, newHistory(t, defaults(Counter)))} {
 		shape, err := ReadShape(saved)
 		wantError(t, err, nil)
 		config := DefaultConfig(kind)
@@ -195,7 +197,7 @@ func TestTheFirstErrorThatAppliesIsGiven(t *testing.T) {
 }
 
 func TestAClosedHistoryIsNotSaved(t *testing.T) {
-	history := newHistory(t, Gauge)
+	history := newHistory(t, defaults(Gauge))
 	history.Close()
 	_, err := history.Save()
 	wantError(t, err, ErrClosed)
@@ -203,7 +205,7 @@ func TestAClosedHistoryIsNotSaved(t *testing.T) {
 
 func TestASavesSizeFollowsItsBuckets(t *testing.T) {
 	for _, kind := range []Kind{Gauge, Counter} {
-		history := newHistory(t, kind)
+		history := newHistory(t, defaults(kind))
 		empty := len(save(t, history))
 		fill(t, history, DefaultConfig(kind))
 		yearAgo := now.Add(-365 * day) // A counter's first rate is NaN, which never compares equal.
@@ -219,17 +221,14 @@ func TestASavesSizeFollowsItsBuckets(t *testing.T) {
 
 // What a restore needs for a while doesn't count against MaxBytes, and isn't kept.
 func TestARestoreFitsWhereANewHistoryDoes(t *testing.T) {
-	history := newHistory(t, Gauge)
+	history := newHistory(t, defaults(Gauge))
 	fill(t, history, DefaultConfig(Gauge))
 	saved := save(t, history)
 
-	small := DefaultConfig(Gauge)
-	small.Edges, small.Tiers[1].Keep = []int64{10}, time.Hour
-	for _, config := range []Config{DefaultConfig(Gauge), small} {
-		fresh, err := New(config)
-		wantError(t, err, nil)
-		config.MaxBytes = fresh.Bytes()
-		fresh.Close()
+	smaller := DefaultConfig(Gauge)
+	smaller.Edges, smaller.Tiers[1].Keep = []int64{10}, time.Hour
+	for _, config := range []Config{DefaultConfig(Gauge), smaller} {
+		config.MaxBytes = newHistory(t, config).Bytes()
 		wantEqual(t, restore(t, saved, config).Bytes(), config.MaxBytes)
 		config.MaxBytes /= 2
 		wantNoRestore(t, saved, config, ErrConfig)
@@ -238,8 +237,8 @@ func TestARestoreFitsWhereANewHistoryDoes(t *testing.T) {
 
 func TestGoroutinesSaveAHistoryAtOneInstant(t *testing.T) {
 	const readings = 20_000
-	at := func(n int64) time.Time { return newYear.Add(time.Duration(n) * time.Second) }
-	history, steady := newHistory(t, Gauge), newHistory(t, Gauge)
+	at := func(n int64) time.Time { return start.Add(time.Duration(n) * time.Second) }
+	history, steady := newHistory(t, defaults(Gauge)), newHistory(t, defaults(Gauge))
 
 	// Each save begins as the recorder begins another run of readings.
 	runs := make(chan struct{})
@@ -261,7 +260,7 @@ func TestGoroutinesSaveAHistoryAtOneInstant(t *testing.T) {
 
 	var recorded int64
 	for _, saved := range append(saves, save(t, history)) {
-		restored := restore(t, saved, configAt(Gauge, readings*time.Second))
+		restored := restore(t, saved, defaults(Gauge))
 		n, _ := countAndTotal(query(t, restored, at(0), at(readings)))
 		for ; recorded < n; recorded++ {
 			record(t, steady, at(recorded), 1)
@@ -276,7 +275,7 @@ func TestGoroutinesSaveAHistoryAtOneInstant(t *testing.T) {
 }
 
 func BenchmarkSaveAndRestore(b *testing.B) {
-	history := newHistory(b, Gauge)
+	history := newHistory(b, defaults(Gauge))
 	fill(b, history, DefaultConfig(Gauge))
 	saved := save(b, history)
 	b.Run("Save", func(b *testing.B) {

@@ -10,7 +10,7 @@ import (
 	"time"
 )
 
-// totals gives the resolution, and then each point's times from newYear, with its total or status.
+// totals gives the resolution, and then each point's times from start, with its total or status.
 func totals(answer Answer) string {
 	text := fmt.Sprint("by ", answer.Resolution)
 	for _, point := range answer.Points {
@@ -18,7 +18,7 @@ func totals(answer Answer) string {
 		if point.Status == Present {
 			content = point.Figures.Total
 		}
-		text += fmt.Sprintf(", %v..%v %v", point.Start.Sub(newYear), point.End.Sub(newYear), content)
+		text += fmt.Sprintf(", %v..%v %v", point.Start.Sub(start), point.End.Sub(start), content)
 	}
 	return text
 }
@@ -31,20 +31,20 @@ func counts(answer Answer) (counts []int64) {
 }
 
 func TestAStepMergesPointsAndChangesNothing(t *testing.T) {
-	history := newHistory(t, Gauge)
+	history := newHistory(t, defaults(Gauge))
 	for _, reading := range [][2]int64{{0, 12}, {70, 15}, {150, 31}, {290, 240}, {300, 7}} {
-		record(t, history, newYear.Add(time.Duration(reading[0])*time.Second), reading[1])
+		record(t, history, start.Add(time.Duration(reading[0])*time.Second), reading[1])
 	}
 	saved, bytes := save(t, history), history.Bytes()
 
-	answer := queryStep(t, history, newYear, newYear.Add(10*time.Minute), 5*time.Minute, 75)
+	answer := queryStep(t, history, start, start.Add(10*time.Minute), 5*time.Minute, 75)
 	wantEqual(t, totals(answer), "by 5m0s, 0s..5m0s 298, 5m0s..10m0s 7")
 	wantEqual(t, counts(answer), []int64{4, 1})
 	first := answer.Points[0].Figures
 	wantEqual(t, []int64{first.Min, first.Max}, []int64{12, 240})
 	wantEqual(t, first.Percentiles, []Bounds{{21, 50}})
 
-	from, to := newYear.Add(4*time.Minute), newYear.Add(6*time.Minute)
+	from, to := start.Add(4*time.Minute), start.Add(6*time.Minute)
 	wantEqual(t, queryStep(t, history, from, to, 5*time.Minute, 75), answer)
 	wantEqual(t, totals(query(t, history, from, to)),
 		"by 10s, 4m0s..4m50s missing, 4m50s..5m0s 240, 5m0s..5m10s 7, 5m10s..6m0s missing")
@@ -53,63 +53,63 @@ func TestAStepMergesPointsAndChangesNothing(t *testing.T) {
 }
 
 func TestARunOfEmptyStepsIsOnePoint(t *testing.T) {
-	history := newHistory(t, Gauge)
+	history := newHistory(t, defaults(Gauge))
 	recordEvery(t, history, 30*time.Minute, 1, 2)
-	wantEqual(t, totals(queryStep(t, history, newYear, newYear.Add(time.Hour), 5*time.Minute)),
+	wantEqual(t, totals(queryStep(t, history, start, start.Add(time.Hour), 5*time.Minute)),
 		"by 5m0s, 0s..5m0s 1, 5m0s..30m0s missing, 30m0s..35m0s 2, 35m0s..1h0m0s missing")
 }
 
 func TestAStepsRateIsFromTheReadingBeforeIt(t *testing.T) {
-	history := newHistory(t, Counter)
+	history := newHistory(t, defaults(Counter))
 	recordEvery(t, history, 30*time.Second, 100, 160, 220, 20, 80)
 	var rates []string
-	for _, point := range queryStep(t, history, newYear, newYear.Add(3*time.Minute), time.Minute).Points {
+	for _, point := range queryStep(t, history, start, start.Add(3*time.Minute), time.Minute).Points {
 		r := point.Figures.Rate
-		rates = append(rates, fmt.Sprint(r.Increase, r.Since.Sub(newYear), r.Resets, r.Exact))
+		rates = append(rates, fmt.Sprint(r.Increase, r.Since.Sub(start), r.Resets, r.Exact))
 	}
 	wantEqual(t, rates, []string{"60 0s 0 true", "80 30s 1 true", "60 1m30s 0 true"})
 }
 
 func TestACounterThatIsReadEvery15SecondsHasNoGaps(t *testing.T) {
-	history := newHistory(t, Counter)
+	history := newHistory(t, defaults(Counter))
 	for i := range 40 {
-		record(t, history, newYear.Add(time.Duration(i)*15*time.Second), int64(i)*150)
+		record(t, history, start.Add(time.Duration(i)*15*time.Second), int64(i)*150)
 	}
-	end := newYear.Add(10 * time.Minute)
-	answer := queryStep(t, history, newYear, end, 30*time.Second)
+	end := start.Add(10 * time.Minute)
+	answer := queryStep(t, history, start, end, 30*time.Second)
 	wantEqual(t, counts(answer), slices.Repeat([]int64{2}, 20))
 	for _, point := range answer.Points {
 		wantEqual(t, point.Figures.Rate.PerSecond, 10.0)
 	}
 
 	// This isn't a multiple of 10 s, but no bucket has two readings for it to split.
-	answer = queryStep(t, history, newYear, end, 15*time.Second)
+	answer = queryStep(t, history, start, end, 15*time.Second)
 	wantEqual(t, answer.Resolution, 15*time.Second)
 	wantEqual(t, counts(answer), slices.Repeat([]int64{1}, 40))
 }
 
 func TestAStepMayBeWiderThanEveryTier(t *testing.T) {
-	history := newHistory(t, Gauge)
+	history := newHistory(t, defaults(Gauge))
 	recordEvery(t, history, time.Hour, slices.Repeat([]int64{1}, 960)...)
-	end := newYear.Add(40 * day)
-	wantEqual(t, counts(queryStep(t, history, newYear, end, day)), slices.Repeat([]int64{24}, 40))
+	end := start.Add(40 * day)
+	wantEqual(t, counts(queryStep(t, history, start, end, day)), slices.Repeat([]int64{24}, 40))
 
-	weeks := queryStep(t, history, newYear, end, 7*day)
-	wantEqual(t, weeks.Points[0].Start, newYear.Add(-day))
+	weeks := queryStep(t, history, start, end, 7*day)
+	wantEqual(t, weeks.Points[0].Start, start.Add(-day))
 	wantEqual(t, counts(weeks), []int64{144, 168, 168, 168, 168, 144})
 }
 
 func TestAStepThatSplitsABucketIsRoundedUp(t *testing.T) {
-	history := newHistory(t, Gauge)
+	history := newHistory(t, defaults(Gauge))
 	recordEvery(t, history, time.Minute, slices.Repeat([]int64{1}, 2*24*60)...)
-	end := newYear.Add(30 * time.Minute)
-	wantEqual(t, totals(queryStep(t, history, newYear, end, 5*time.Minute)),
+	end := start.Add(30 * time.Minute)
+	wantEqual(t, totals(queryStep(t, history, start, end, 5*time.Minute)),
 		"by 15m0s, 0s..15m0s 15, 15m0s..30m0s 15")
-	wantEqual(t, totals(queryStep(t, history, newYear, end, 20*time.Minute)), "by 30m0s, 0s..30m0s 30")
+	wantEqual(t, totals(queryStep(t, history, start, end, 20*time.Minute)), "by 30m0s, 0s..30m0s 30")
 }
 
 func TestAStepThatHasPartlyAgedOutIsExpired(t *testing.T) {
-	history := newHistory(t, Counter)
+	history := newHistory(t, defaults(Counter))
 	for hour := range 366*24 + 13 { // The last tier then begins at noon of the first day.
 		record(t, history, start.Add(time.Duration(hour)*time.Hour), int64(hour))
 	}
@@ -124,14 +124,14 @@ func TestAStepThatHasPartlyAgedOutIsExpired(t *testing.T) {
 }
 
 func TestABadStepIsRefusedAfterAnyOtherError(t *testing.T) {
-	history := newHistory(t, Gauge)
-	end := newYear.Add(90 * time.Minute)
-	wantEqual(t, totals(queryStep(t, history, newYear, end, time.Hour)), "by 1h0m0s, 0s..2h0m0s missing")
+	history := newHistory(t, defaults(Gauge))
+	end := start.Add(90 * time.Minute)
+	wantEqual(t, totals(queryStep(t, history, start, end, time.Hour)), "by 1h0m0s, 0s..2h0m0s missing")
 
 	for _, step := range []time.Duration{0, -time.Minute, 1500, 1, -1, math.MinInt64, math.MaxInt64} {
 		wantOnly := func(want error, to time.Time, percentile float64) {
 			t.Helper()
-			_, err := history.QueryStep(newYear, to, step, percentile)
+			_, err := history.QueryStep(start, to, step, percentile)
 			for _, kind := range []error{ErrStep, ErrEmptyRange, ErrTimeRange, ErrPercentile} {
 				if errors.Is(err, kind) != (kind == want) {
 					t.Errorf("with a step of %v, got error %v, want %v", step, err, want)
@@ -139,23 +139,23 @@ func TestABadStepIsRefusedAfterAnyOtherError(t *testing.T) {
 			}
 		}
 		wantOnly(ErrStep, end, 50)
-		wantOnly(ErrEmptyRange, newYear, 50)
-		wantOnly(ErrTimeRange, newYear.AddDate(40_000, 0, 0), 50)  // The library finds this one,
-		wantOnly(ErrTimeRange, newYear.AddDate(200_000, 0, 0), 50) // and Go finds this.
+		wantOnly(ErrEmptyRange, start, 50)
+		wantOnly(ErrTimeRange, start.AddDate(40_000, 0, 0), 50)  // The library finds this one,
+		wantOnly(ErrTimeRange, start.AddDate(200_000, 0, 0), 50) // and Go finds this.
 		wantOnly(ErrPercentile, end, 101)
 	}
 
 	history.Close()
-	_, err := history.QueryStep(newYear, end, 0)
+	_, err := history.QueryStep(start, end, 0)
 	wantError(t, err, ErrClosed)
 }
 
 func TestTheShortestAndLongestSteps(t *testing.T) {
 	longest := time.Duration(math.MaxInt64).Truncate(time.Microsecond)
 	edge := time.Unix(0, 0).Add(longest)
-	history, err := New(configAt(Gauge, 250*365*day))
-	wantError(t, err, nil)
-	defer history.Close()
+	config, clock := withClock(DefaultConfig(Gauge))
+	clock.set(250 * 365 * day)
+	history := newHistory(t, config)
 
 	record(t, history, edge, 1)
 	for _, step := range []time.Duration{time.Microsecond, longest} {
@@ -167,12 +167,12 @@ func TestTheShortestAndLongestSteps(t *testing.T) {
 
 	// The step now splits a bucket, and no Duration could state a wider resolution.
 	record(t, history, edge.Add(-time.Microsecond), 1)
-	_, err = history.QueryStep(start, edge, longest)
+	_, err := history.QueryStep(start, edge, longest)
 	wantError(t, err, ErrStep)
 }
 
 func TestGoroutinesEachHaveTheirOwnStep(t *testing.T) {
-	history := newHistory(t, Gauge)
+	history := newHistory(t, defaults(Gauge))
 	var group sync.WaitGroup
 	for _, step := range []time.Duration{6 * time.Hour, day, 7 * day} {
 		group.Add(1)
