@@ -1,10 +1,12 @@
-package metrichistory
+package metrichistory_test
 
 import (
 	"errors"
 	"math"
 	"testing"
 	"time"
+
+	. "metrichistory"
 )
 
 var documentedEdges = []int64{

@@ -1,4 +1,4 @@
-package metrichistory
+package metrichistory_test
 
 import (
 	"math"
@@ -7,6 +7,8 @@ import (
 	"strings"
 	"testing"
 	"time"
+
+	. "metrichistory"
 )
 
 func TestTheFirstVersionOfTheFormatOpens(t *testing.T) {

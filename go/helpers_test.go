@@ -1,6 +1,6 @@
 // This file has each helper that the tests of more than one subject use.
 
-package metrichistory
+package metrichistory_test
 
 import (
 	"encoding/binary"
@@ -8,10 +8,13 @@ import (
 	"fmt"
 	"hash/crc32"
 	"math/rand/v2"
+	"os"
 	"reflect"
 	"slices"
 	"testing"
 	"time"
+
+	. "metrichistory"
 )
 
 const day = 24 * time.Hour
@@ -180,6 +183,13 @@ var firstVersion = map[Kind][]int64{
 		2, 0, 37, 7, 30, 6e6, 7e6, 1, 0, 30, 500, 7, 0, 7, 1, 1,
 		1, 0, 9, 9, 9, 10e6, 10e6, 1, 0, 9, 0, 9, 0, 0, 0, 1,
 	},
+}
+
+func readFile(t testing.TB, path string) []byte {
+	t.Helper()
+	contents, err := os.ReadFile(path)
+	wantError(t, err, nil)
+	return contents
 }
 
 func countAndTotal(answer Answer) (count, total int64) {

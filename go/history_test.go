@@ -1,10 +1,12 @@
-package metrichistory
+package metrichistory_test
 
 import (
 	"errors"
 	"strings"
 	"testing"
 	"time"
+
+	. "metrichistory"
 )
 
 func TestBadConfigs(t *testing.T) {
@@ -50,9 +52,7 @@ func TestRefusals(t *testing.T) {
 }
 
 func TestARefusalThatGoDoesNotKnowIsStillAnError(t *testing.T) {
-	known := refusals
-	refusals = nil
-	defer func() { refusals = known }()
+	ForgetRefusals(t)
 	if newHistory(t, defaults(Counter)).Record(now, -1) == nil {
 		t.Fatal("a refused reading was reported as recorded")
 	}

@@ -1,4 +1,4 @@
-package metrichistory
+package metrichistory_test
 
 import (
 	"encoding/json"
@@ -9,6 +9,8 @@ import (
 	"strings"
 	"testing"
 	"time"
+
+	. "metrichistory"
 )
 
 func encoded(t *testing.T, value any) string {

@@ -1,9 +1,11 @@
-package metrichistory
+package metrichistory_test
 
 import (
 	"fmt"
 	"testing"
 	"time"
+
+	. "metrichistory"
 )
 
 func TestADayOfReadingsSurvivesAWrongClock(t *testing.T) {

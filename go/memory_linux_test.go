@@ -1,7 +1,7 @@
 // The address sanitizer replaces malloc, so these tests would see nothing under it.
 //go:build !asan
 
-package metrichistory
+package metrichistory_test
 
 import (
 	"runtime"
@@ -10,6 +10,7 @@ import (
 	"testing"
 	"time"
 
+	. "metrichistory"
 	"metrichistory/internal/malloc"
 )
 

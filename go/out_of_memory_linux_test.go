@@ -1,7 +1,7 @@
 // The address sanitizer replaces malloc, and ends the process when memory runs out.
 //go:build !asan
 
-package metrichistory
+package metrichistory_test
 
 import (
 	"errors"
@@ -17,6 +17,7 @@ import (
 	"testing"
 	"time"
 
+	. "metrichistory"
 	"metrichistory/internal/malloc"
 )
 
@@ -29,11 +30,9 @@ func wantStopped(t *testing.T, err error) {
 
 // limitMemory lets the process take only this much more. What Go has taken depends on the machine.
 func limitMemory(t *testing.T, more uint64) {
-	status, err := os.ReadFile("/proc/self/status")
-	wantError(t, err, nil)
-	_, line, _ := strings.Cut(string(status), "VmData:")
+	_, line, _ := strings.Cut(string(readFile(t, "/proc/self/status")), "VmData:")
 	var kilobytes uint64
-	_, err = fmt.Sscan(line, &kilobytes)
+	_, err := fmt.Sscan(line, &kilobytes)
 	wantError(t, err, nil)
 	limit := kilobytes<<10 + more
 	wantError(t, syscall.Setrlimit(syscall.RLIMIT_DATA, &syscall.Rlimit{Cur: limit, Max: limit}), nil)

@@ -1,4 +1,4 @@
-package metrichistory
+package metrichistory_test
 
 import (
 	"math/big"
@@ -6,6 +6,8 @@ import (
 	"strconv"
 	"testing"
 	"time"
+
+	. "metrichistory"
 )
 
 // trueRank is the nearest rank of a percentile as its caller would write it, with no rounding.

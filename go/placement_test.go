@@ -1,4 +1,4 @@
-package metrichistory
+package metrichistory_test
 
 import (
 	"math"
@@ -6,6 +6,8 @@ import (
 	"slices"
 	"testing"
 	"time"
+
+	. "metrichistory"
 )
 
 // cgo judges a pointer by the whole variable that it points into, so it matters what's kept beside

@@ -1,4 +1,4 @@
-package metrichistory
+package metrichistory_test
 
 import (
 	"errors"
@@ -9,6 +9,8 @@ import (
 	"sync/atomic"
 	"testing"
 	"time"
+
+	. "metrichistory"
 )
 
 func TestFiguresAndGaps(t *testing.T) {
@@ -267,13 +269,13 @@ func TestGoroutinesWaitForTheLock(t *testing.T) {
 			}
 		}
 
-		if endsWithin(100*time.Millisecond, &history.mutex) {
+		if endsWithin(100*time.Millisecond, LockOf(history)) {
 			t.Errorf("%s didn't wait for a call that writes", name)
 		}
-		if test.onlyReads && !endsWithin(30*time.Second, history.mutex.RLocker()) {
+		if test.onlyReads && !endsWithin(30*time.Second, LockOf(history).RLocker()) {
 			t.Errorf("%s waited for a call that only reads", name)
 		}
-		if !test.onlyReads && endsWithin(100*time.Millisecond, history.mutex.RLocker()) {
+		if !test.onlyReads && endsWithin(100*time.Millisecond, LockOf(history).RLocker()) {
 			t.Errorf("%s didn't wait for a call that reads", name)
 		}
 	}

@@ -1,4 +1,4 @@
-package metrichistory
+package metrichistory_test
 
 import (
 	"fmt"
@@ -8,6 +8,8 @@ import (
 	"sync/atomic"
 	"testing"
 	"time"
+
+	. "metrichistory"
 )
 
 type reading struct {

@@ -1,4 +1,4 @@
-package metrichistory
+package metrichistory_test
 
 import (
 	"bytes"
@@ -9,6 +9,8 @@ import (
 	"strings"
 	"testing"
 	"time"
+
+	. "metrichistory"
 )
 
 // tenSeconds describes the answer for the 10 s from this long after start, which has one point.
@@ -35,8 +37,7 @@ func TestAGaugeIsRestoredInAnotherProcess(t *testing.T) {
 	saver := exec.Command(os.Args[0], "-test.run=^"+t.Name()+"$")
 	saver.Env = append(os.Environ(), "SAVE_TO="+path)
 	wantError(t, saver.Run(), nil)
-	saved, err := os.ReadFile(path)
-	wantError(t, err, nil)
+	saved := readFile(t, path)
 
 	config, clock := withClock(DefaultConfig(Gauge))
 	later := clock.set(10 * time.Minute)

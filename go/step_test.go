@@ -1,4 +1,4 @@
-package metrichistory
+package metrichistory_test
 
 import (
 	"errors"
@@ -8,6 +8,8 @@ import (
 	"sync"
 	"testing"
 	"time"
+
+	. "metrichistory"
 )
 
 // totals gives the resolution, and then each point's times from start, with its total or status.
