@@ -21,7 +21,7 @@ func TestTheFirstVersionOfTheFormatOpens(t *testing.T) {
 
 		saved := sealed(1, firstVersion[kind])
 		restored := restore(t, saved, small(kind))
-		wantEqual(t, query(t, restored, time.Unix(0, 0), now, 50), query(t, history, time.Unix(0, 0), now, 50))
+		wantSameAnswer(t, query(t, restored, time.Unix(0, 0), now, 50), query(t, history, time.Unix(0, 0), now, 50))
 		wantEqual(t, save(t, history), saved)
 	}
 }

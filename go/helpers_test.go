@@ -202,6 +202,61 @@ func countAndTotal(answer Answer) (count, total int64) {
 	return count, total
 }
 
+// describe prints an answer, for a test to compare with its own text. It gives the resolution, and
+// then each point's times from start, with its status or its count and total.
+func describe(answer Answer) string {
+	text := "by " + span(answer.Resolution)
+	for _, point := range answer.Points {
+		content := string(point.Status)
+		if point.Status == Present {
+			content = fmt.Sprintf("count %d total %v", point.Figures.Count, point.Figures.Total)
+		}
+		text += fmt.Sprintf(", %s..%s %s", span(point.Start.Sub(start)), span(point.End.Sub(start)), content)
+	}
+	return text
+}
+
+// span prints a duration with days and no zeros, as in 34d6h.
+func span(length time.Duration) (text string) {
+	for at, unit := range []time.Duration{day, time.Hour, time.Minute} {
+		if length >= unit {
+			text, length = fmt.Sprintf("%s%d%c", text, length/unit, "dhm"[at]), length%unit
+		}
+	}
+	if text == "" || length != 0 {
+		text += length.String()
+	}
+	return text
+}
+
+// wantSameAnswer compares every field. wantEqual can't, since NaN isn't equal to itself, and a zero
+// big.Int can be stored in two ways.
+func wantSameAnswer(t testing.TB, got, want Answer) {
+	t.Helper()
+	wantEqual(t, got.Resolution, want.Resolution)
+	wantEqual(t, len(got.Points), len(want.Points))
+	for at := range got.Points {
+		wantEqual(t, partsOf(got.Points[at]), partsOf(want.Points[at]))
+	}
+}
+
+// partsOf takes a point apart, with text in place of the numbers that wantEqual can't compare.
+func partsOf(point Point) []any {
+	if point.Figures == nil {
+		return []any{point}
+	}
+	figures := *point.Figures
+	parts := []any{figures.Total.String()}
+	if figures.Rate != nil {
+		rate := *figures.Rate
+		parts = append(parts, fmt.Sprint(rate.Increase, rate.PerSecond))
+		rate.Increase, rate.PerSecond = nil, 0
+		parts = append(parts, rate)
+	}
+	point.Figures, figures.Total, figures.Rate = nil, nil, nil
+	return append(parts, point, figures)
+}
+
 func wantEqual(t testing.TB, got, want any) {
 	t.Helper()
 	if !reflect.DeepEqual(got, want) {

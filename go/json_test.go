@@ -87,27 +87,11 @@ func drawAnswer(t *testing.T, random *rand.Rand) Answer {
 	return query(t, history, from, to, percentiles...)
 }
 
-// A zero big.Int can be stored in two ways, so this compares what each field prints.
-func described(answer Answer) (lines []string) {
-	for _, point := range answer.Points {
-		if point.Figures != nil {
-			figures := *point.Figures
-			if figures.Rate != nil {
-				lines = append(lines, fmt.Sprintf("%+v", *figures.Rate))
-			}
-			point.Figures, figures.Rate = nil, nil
-			lines = append(lines, fmt.Sprintf("%+v", figures))
-		}
-		lines = append(lines, fmt.Sprintf("%+v", point))
-	}
-	return append(lines, answer.Resolution.String())
-}
-
 func TestEveryAnswerReadsBackFromJSON(t *testing.T) {
 	random := rand.New(rand.NewPCG(11, 12))
 	for range 3000 {
 		answer := drawAnswer(t, random)
-		wantEqual(t, described(decoded[Answer](t, encoded(t, answer))), described(answer))
+		wantSameAnswer(t, decoded[Answer](t, encoded(t, answer)), answer)
 	}
 }
 

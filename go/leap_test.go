@@ -1,7 +1,6 @@
 package metrichistory_test
 
 import (
-	"fmt"
 	"testing"
 	"time"
 
@@ -17,7 +16,7 @@ func TestADayOfReadingsSurvivesAWrongClock(t *testing.T) {
 	before := query(t, history, start, start.Add(day), 50)
 
 	wantError(t, history.Record(clock.set(730*day), 1), ErrLeap)
-	wantEqual(t, query(t, history, start, start.Add(day), 50), before)
+	wantSameAnswer(t, query(t, history, start, start.Add(day), 50), before)
 	record(t, history, clock.set(day), 1)
 }
 
@@ -28,13 +27,8 @@ func TestARefusedLeapKeepsTheFinestDetail(t *testing.T) {
 	wantError(t, history.Record(clock.set(730*day), 6), ErrLeap)
 	record(t, history, clock.set(10*time.Second), 7)
 
-	answer := query(t, history, start, start.Add(20*time.Second))
-	wantEqual(t, answer.Resolution, 10*time.Second)
-	wantEqual(t, len(answer.Points), 2)
-	for at, want := range []string{"1 5", "1 7"} {
-		figures := answer.Points[at].Figures
-		wantEqual(t, fmt.Sprint(figures.Count, figures.Total), want)
-	}
+	wantEqual(t, describe(query(t, history, start, second(20))),
+		"by 10s, 0s..10s count 1 total 5, 10s..20s count 1 total 7")
 }
 
 func TestALeapIsMeasuredFromTheNewestReading(t *testing.T) {

@@ -1,7 +1,6 @@
 package metrichistory_test
 
 import (
-	"math"
 	"math/rand/v2"
 	"slices"
 	"testing"
@@ -92,19 +91,9 @@ func lifeOf(
 	wantEqual(t, save(t, restored), saved)
 	from, to := start.Add(-last.Keep), start.Add(1)
 	return saved, shape, []Answer{
-		withoutNaN(query(t, restored, from, to, percentiles...)),
-		withoutNaN(queryStep(t, restored, from, to, last.Width, percentiles...)),
+		query(t, restored, from, to, percentiles...),
+		queryStep(t, restored, from, to, last.Width, percentiles...),
 	}
-}
-
-// withoutNaN puts -1, which no rate can be, in place of each NaN, so that answers can be compared.
-func withoutNaN(answer Answer) Answer {
-	for _, point := range answer.Points {
-		if figures := point.Figures; figures != nil && figures.Rate != nil && math.IsNaN(figures.Rate.PerSecond) {
-			figures.Rate.PerSecond = -1
-		}
-	}
-	return answer
 }
 
 func TestNoCallCaresWhereItsListsAreKept(t *testing.T) {
@@ -123,7 +112,9 @@ func TestNoCallCaresWhereItsListsAreKept(t *testing.T) {
 				func(save []byte) []byte { return moved(random, room.save[:], save) })
 			wantEqual(t, saved, wantSave)
 			wantEqual(t, shape, wantShape)
-			wantEqual(t, answers, wantAnswers)
+			for at := range answers {
+				wantSameAnswer(t, answers[at], wantAnswers[at])
+			}
 		}
 	}
 }

@@ -13,19 +13,10 @@ import (
 	. "metrichistory"
 )
 
-// tenSeconds describes the answer for the 10 s from this long after start, which has one point.
+// tenSeconds describes the answer for the 10 s from this long after start.
 func tenSeconds(t *testing.T, history *History, after time.Duration) string {
 	t.Helper()
-	return onePoint(t, query(t, history, start.Add(after), start.Add(after+10*time.Second)))
-}
-
-func onePoint(t *testing.T, answer Answer) string {
-	t.Helper()
-	wantEqual(t, len(answer.Points), 1)
-	if figures := answer.Points[0].Figures; figures != nil {
-		return fmt.Sprintf("by %v: count %d, total %v", answer.Resolution, figures.Count, figures.Total)
-	}
-	return string(answer.Points[0].Status)
+	return describe(query(t, history, start.Add(after), start.Add(after+10*time.Second)))
 }
 
 func TestAGaugeIsRestoredInAnotherProcess(t *testing.T) {
@@ -84,10 +75,10 @@ func TestTheDowntimeAgesNothingAndMayBeALeap(t *testing.T) {
 	saved, later := save(t, history), clock.set(40*day)
 
 	history = restore(t, saved, config)
-	wantEqual(t, tenSeconds(t, history, 0), "by 10s: count 1, total 1")
+	wantEqual(t, tenSeconds(t, history, 0), "by 10s, 0s..10s count 1 total 1")
 	wantError(t, history.Record(later, 1), ErrLeap)
 	wantError(t, history.RecordLeap(later, 1), nil)
-	wantEqual(t, tenSeconds(t, history, 0), "by 6h0m0s: count 1, total 1")
+	wantEqual(t, tenSeconds(t, history, 0), "by 6h, 0s..6h count 1 total 1")
 
 	record(t, restore(t, empty, config), later, 1)
 	config.MaxLeap = 60 * day
@@ -107,13 +98,13 @@ func TestLostDetailDoesNotComeBack(t *testing.T) {
 	for _, config := range []Config{short, defaults(Gauge)} {
 		history = restore(t, save(t, history), config)
 		answer := query(t, history, start, start.Add(20*time.Second))
-		wantEqual(t, onePoint(t, answer), "by 1m0s: count 2, total 3")
+		wantEqual(t, describe(answer), "by 1m, 0s..1m count 2 total 3")
 	}
 
 	record(t, history, start.Add(5*time.Minute), 4)
 	record(t, history, start.Add(20*time.Minute), 5)
-	wantEqual(t, tenSeconds(t, history, 5*time.Minute), "by 1m0s: count 1, total 4")
-	wantEqual(t, tenSeconds(t, history, 20*time.Minute), "by 10s: count 1, total 5")
+	wantEqual(t, tenSeconds(t, history, 5*time.Minute), "by 1m, 5m..6m count 1 total 4")
+	wantEqual(t, tenSeconds(t, history, 20*time.Minute), "by 10s, 20m..20m10s count 1 total 5")
 }
 
 func TestALastTierGrowsIntoALongerKeep(t *testing.T) {
@@ -126,14 +117,14 @@ func TestALastTierGrowsIntoALongerKeep(t *testing.T) {
 	for range 2 {
 		history = restore(t, save(t, history), config)
 	}
-	wantEqual(t, tenSeconds(t, history, 0), "expired")
+	wantEqual(t, tenSeconds(t, history, 0), "by 10s, 0s..10s expired")
 	wantError(t, history.Record(start.Add(33*day), 3), ErrTooOld)
 	record(t, history, start.Add(34*day), 3)
 
 	wantError(t, history.RecordLeap(clock.set(766*day), 4), nil)
-	wantEqual(t, tenSeconds(t, history, 34*day), "by 6h0m0s: count 1, total 3")
+	wantEqual(t, tenSeconds(t, history, 34*day), "by 6h, 34d..34d6h count 1 total 3")
 	record(t, history, clock.set(767*day), 5)
-	wantEqual(t, tenSeconds(t, history, 34*day), "expired")
+	wantEqual(t, tenSeconds(t, history, 34*day), "by 10s, 34d..34d10s expired")
 }
 
 func TestEdgesMayBeDroppedOrReordered(t *testing.T) {
@@ -209,13 +200,12 @@ func TestASavesSizeFollowsItsBuckets(t *testing.T) {
 		history := newHistory(t, defaults(kind))
 		empty := len(save(t, history))
 		fill(t, history, DefaultConfig(kind))
-		yearAgo := now.Add(-365 * day) // A counter's first rate is NaN, which never compares equal.
-		before := query(t, history, yearAgo, now, 50)
+		before := query(t, history, start, now, 50)
 		full := save(t, history)
 		if empty >= 4000 || uint64(len(full)) > history.Bytes() {
 			t.Errorf("saves take %d and %d bytes, and the history %d", empty, len(full), history.Bytes())
 		}
-		wantEqual(t, query(t, history, yearAgo, now, 50), before)
+		wantSameAnswer(t, query(t, history, start, now, 50), before)
 		wantEqual(t, save(t, history), full)
 	}
 }
@@ -267,7 +257,7 @@ func TestGoroutinesSaveAHistoryAtOneInstant(t *testing.T) {
 			record(t, steady, at(recorded), 1)
 		}
 		for _, from := range []time.Time{at(0), at(n - 3600)} {
-			wantEqual(t, query(t, restored, from, at(readings), 50), query(t, steady, from, at(readings), 50))
+			wantSameAnswer(t, query(t, restored, from, at(readings), 50), query(t, steady, from, at(readings), 50))
 		}
 		wantEqual(t, restored.Bytes(), steady.Bytes())
 		restored.Close()

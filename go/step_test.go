@@ -12,19 +12,6 @@ import (
 	. "metrichistory"
 )
 
-// totals gives the resolution, and then each point's times from start, with its total or status.
-func totals(answer Answer) string {
-	text := fmt.Sprint("by ", answer.Resolution)
-	for _, point := range answer.Points {
-		var content any = point.Status
-		if point.Status == Present {
-			content = point.Figures.Total
-		}
-		text += fmt.Sprintf(", %v..%v %v", point.Start.Sub(start), point.End.Sub(start), content)
-	}
-	return text
-}
-
 func counts(answer Answer) (counts []int64) {
 	for _, point := range answer.Points {
 		counts = append(counts, point.Figures.Count)
@@ -40,16 +27,15 @@ func TestAStepMergesPointsAndChangesNothing(t *testing.T) {
 	saved, bytes := save(t, history), history.Bytes()
 
 	answer := queryStep(t, history, start, start.Add(10*time.Minute), 5*time.Minute, 75)
-	wantEqual(t, totals(answer), "by 5m0s, 0s..5m0s 298, 5m0s..10m0s 7")
-	wantEqual(t, counts(answer), []int64{4, 1})
+	wantEqual(t, describe(answer), "by 5m, 0s..5m count 4 total 298, 5m..10m count 1 total 7")
 	first := answer.Points[0].Figures
 	wantEqual(t, []int64{first.Min, first.Max}, []int64{12, 240})
 	wantEqual(t, first.Percentiles, []Bounds{{21, 50}})
 
 	from, to := start.Add(4*time.Minute), start.Add(6*time.Minute)
-	wantEqual(t, queryStep(t, history, from, to, 5*time.Minute, 75), answer)
-	wantEqual(t, totals(query(t, history, from, to)),
-		"by 10s, 4m0s..4m50s missing, 4m50s..5m0s 240, 5m0s..5m10s 7, 5m10s..6m0s missing")
+	wantSameAnswer(t, queryStep(t, history, from, to, 5*time.Minute, 75), answer)
+	wantEqual(t, describe(query(t, history, from, to)),
+		"by 10s, 4m..4m50s missing, 4m50s..5m count 1 total 240, 5m..5m10s count 1 total 7, 5m10s..6m missing")
 	wantEqual(t, save(t, history), saved)
 	wantEqual(t, history.Bytes(), bytes)
 }
@@ -57,8 +43,8 @@ func TestAStepMergesPointsAndChangesNothing(t *testing.T) {
 func TestARunOfEmptyStepsIsOnePoint(t *testing.T) {
 	history := newHistory(t, defaults(Gauge))
 	recordEvery(t, history, 30*time.Minute, 1, 2)
-	wantEqual(t, totals(queryStep(t, history, start, start.Add(time.Hour), 5*time.Minute)),
-		"by 5m0s, 0s..5m0s 1, 5m0s..30m0s missing, 30m0s..35m0s 2, 35m0s..1h0m0s missing")
+	wantEqual(t, describe(queryStep(t, history, start, start.Add(time.Hour), 5*time.Minute)),
+		"by 5m, 0s..5m count 1 total 1, 5m..30m missing, 30m..35m count 1 total 2, 35m..1h missing")
 }
 
 func TestAStepsRateIsFromTheReadingBeforeIt(t *testing.T) {
@@ -105,9 +91,10 @@ func TestAStepThatSplitsABucketIsRoundedUp(t *testing.T) {
 	history := newHistory(t, defaults(Gauge))
 	recordEvery(t, history, time.Minute, slices.Repeat([]int64{1}, 2*24*60)...)
 	end := start.Add(30 * time.Minute)
-	wantEqual(t, totals(queryStep(t, history, start, end, 5*time.Minute)),
-		"by 15m0s, 0s..15m0s 15, 15m0s..30m0s 15")
-	wantEqual(t, totals(queryStep(t, history, start, end, 20*time.Minute)), "by 30m0s, 0s..30m0s 30")
+	wantEqual(t, describe(queryStep(t, history, start, end, 5*time.Minute)),
+		"by 15m, 0s..15m count 15 total 15, 15m..30m count 15 total 15")
+	wantEqual(t, describe(queryStep(t, history, start, end, 20*time.Minute)),
+		"by 30m, 0s..30m count 30 total 30")
 }
 
 func TestAStepThatHasPartlyAgedOutIsExpired(t *testing.T) {
@@ -128,7 +115,7 @@ func TestAStepThatHasPartlyAgedOutIsExpired(t *testing.T) {
 func TestABadStepIsRefusedAfterAnyOtherError(t *testing.T) {
 	history := newHistory(t, defaults(Gauge))
 	end := start.Add(90 * time.Minute)
-	wantEqual(t, totals(queryStep(t, history, start, end, time.Hour)), "by 1h0m0s, 0s..2h0m0s missing")
+	wantEqual(t, describe(queryStep(t, history, start, end, time.Hour)), "by 1h, 0s..2h missing")
 
 	for _, step := range []time.Duration{0, -time.Minute, 1500, 1, -1, math.MinInt64, math.MaxInt64} {
 		wantOnly := func(want error, to time.Time, percentile float64) {
