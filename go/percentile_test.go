@@ -56,3 +56,41 @@ func TestEveryPercentileIsWithinItsBounds(t *testing.T) {
 		}
 	}
 }
+
+// With a million readings, each ten-thousandth of a percent has a rank of its own.
+func TestPercentilesGoByMillionths(t *testing.T) {
+	ranks := map[float64]Bounds{
+		50.00004: {500_000, 500_001},
+		50.00006: {500_000, 500_001},
+		99.99:    {999_900, 999_900},
+		0.57:     {5_700, 5_700}, // As floats, 0.57 * 1e4 is a little under 5700,
+		0.07:     {700, 700},     // and 0.07 * 1e4 is a little over 700.
+	}
+	config := defaults(Gauge)
+	config.Tiers, config.Edges = []Tier{{time.Hour, time.Hour}}, nil
+	for _, rank := range ranks {
+		config.Edges = append(config.Edges, rank.Low-1, rank.Low, rank.High)
+	}
+	history := newHistory(t, config)
+	for value := range int64(1_000_000) {
+		if err := history.Record(start, value+1); err != nil {
+			t.Fatal(err)
+		}
+	}
+
+	for percentile, rank := range ranks {
+		figures := query(t, history, start, second(1), percentile).Points[0].Figures
+		wantEqual(t, figures.Percentiles, []Bounds{rank})
+	}
+}
+
+func TestAPercentileWithManyDecimalsIsWithinItsBounds(t *testing.T) {
+	history := newHistory(t, defaults(Gauge))
+	record(t, history, start, 1, 10, 1000)
+	for percentile, want := range map[float64]int64{66.66666: 10, 33.33334: 10} {
+		bounds := query(t, history, start, second(1), percentile).Points[0].Figures.Percentiles[0]
+		if want < bounds.Low || bounds.High < want {
+			t.Errorf("percentile %v is %d, but its bounds are %v", percentile, want, bounds)
+		}
+	}
+}

@@ -27,6 +27,32 @@ func counterPoints(t *testing.T, readings [][2]int) []Point {
 	return query(t, history, second(0), second(20)).Points
 }
 
+func TestRatesAcrossAResetAndAGap(t *testing.T) {
+	history := newHistory(t, defaults(Counter))
+	for _, reading := range [][2]int{{0, 900}, {10, 950}, {20, 30}, {120, 230}, {128, 246}, {124, 240}} {
+		record(t, history, second(reading[0]), int64(reading[1]))
+	}
+
+	var rates []string
+	for _, point := range query(t, history, second(0), second(130)).Points {
+		if point.Status == Present {
+			r := point.Figures.Rate
+			rates = append(rates, fmt.Sprint(r.Increase, r.Until.Sub(r.Since), r.PerSecond, r.Resets, r.Exact))
+		}
+	}
+	wantEqual(t, rates, []string{"0 0s NaN 0 true", "50 10s 5 0 true", "30 10s 3 1 true", "216 1m48s 2 0 false"})
+}
+
+func TestALateReadingInTheSameMicrosecondIsNotAReset(t *testing.T) {
+	history := newHistory(t, defaults(Counter))
+	record(t, history, second(0), 1_000_000)
+	record(t, history, second(10).Add(700*time.Nanosecond), 1_000_002)
+	record(t, history, second(10).Add(200*time.Nanosecond), 1_000_001)
+
+	rate := query(t, history, second(10), second(20)).Points[0].Figures.Rate
+	wantEqual(t, fmt.Sprint(rate.Increase, rate.Resets, rate.Exact), "2 0 true")
+}
+
 func TestADropAtOneTimeIsNotAReset(t *testing.T) {
 	drop := counterPoints(t, [][2]int{{0, 1_000_000}, {1, 1_000_002}, {1, 1_000_001}, {2, 1_000_003}})[0]
 	rise := counterPoints(t, [][2]int{{0, 1_000_000}, {1, 1_000_001}, {1, 1_000_002}, {2, 1_000_003}})[0]

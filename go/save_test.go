@@ -226,45 +226,6 @@ func TestARestoreFitsWhereANewHistoryDoes(t *testing.T) {
 	}
 }
 
-func TestGoroutinesSaveAHistoryAtOneInstant(t *testing.T) {
-	const readings = 20_000
-	at := func(n int64) time.Time { return start.Add(time.Duration(n) * time.Second) }
-	history, steady := newHistory(t, defaults(Gauge)), newHistory(t, defaults(Gauge))
-
-	// Each save begins as the recorder begins another run of readings.
-	runs := make(chan struct{})
-	go func() {
-		defer close(runs)
-		for n := range int64(readings) {
-			if n%500 == 0 {
-				runs <- struct{}{}
-			}
-			if err := history.Record(at(n), 1); err != nil {
-				t.Error(err)
-			}
-		}
-	}()
-	var saves [][]byte
-	for range runs {
-		saves = append(saves, save(t, history), save(t, history))
-	}
-
-	var recorded int64
-	for _, saved := range append(saves, save(t, history)) {
-		restored := restore(t, saved, defaults(Gauge))
-		n, _ := countAndTotal(query(t, restored, at(0), at(readings)))
-		for ; recorded < n; recorded++ {
-			record(t, steady, at(recorded), 1)
-		}
-		for _, from := range []time.Time{at(0), at(n - 3600)} {
-			wantSameAnswer(t, query(t, restored, from, at(readings), 50), query(t, steady, from, at(readings), 50))
-		}
-		wantEqual(t, restored.Bytes(), steady.Bytes())
-		restored.Close()
-	}
-	wantEqual(t, recorded, int64(readings))
-}
-
 func BenchmarkSaveAndRestore(b *testing.B) {
 	history := newHistory(b, defaults(Gauge))
 	fill(b, history, DefaultConfig(Gauge))

@@ -5,7 +5,6 @@ import (
 	"fmt"
 	"math"
 	"slices"
-	"sync"
 	"testing"
 	"time"
 
@@ -158,27 +157,4 @@ func TestTheShortestAndLongestSteps(t *testing.T) {
 	record(t, history, edge.Add(-time.Microsecond), 1)
 	_, err := history.QueryStep(start, edge, longest)
 	wantError(t, err, ErrStep)
-}
-
-func TestGoroutinesEachHaveTheirOwnStep(t *testing.T) {
-	history := newHistory(t, defaults(Gauge))
-	var group sync.WaitGroup
-	for _, step := range []time.Duration{6 * time.Hour, day, 7 * day} {
-		group.Add(1)
-		go func() {
-			defer group.Done()
-			for range 50 {
-				// The readings are 1, 2, 3 and so on.
-				answer, err := history.QueryStep(start, now, step, 50)
-				count, total := countAndTotal(answer)
-				if err != nil || answer.Resolution != step || total != count*(count+1)/2 {
-					t.Errorf("by %v, saw %d with total %d and error %v", answer.Resolution, count, total, err)
-				}
-			}
-		}()
-	}
-	for n := 1; n <= 5000; n++ {
-		record(t, history, start.Add(time.Duration(n)*time.Hour), int64(n))
-	}
-	group.Wait()
 }

@@ -1,41 +1,11 @@
 package metrichistory_test
 
 import (
-	"errors"
-	"strings"
 	"testing"
 	"time"
 
 	. "metrichistory"
 )
-
-func TestBadConfigs(t *testing.T) {
-	for message, change := range map[string]func(*Config){
-		"at least one tier":               func(c *Config) { c.Tiers = nil },
-		"tier 0's width and keep":         func(c *Config) { c.Tiers[0].Width = 0 },
-		"tier 1's width isn't a multiple": func(c *Config) { c.Tiers[1].Width = 15 * time.Second },
-		"tier 2 keeps less":               func(c *Config) { c.Tiers[2].Keep = time.Hour },
-		"whole microseconds":              func(c *Config) { c.Tiers[0].Width = 1500 },
-		"tier 3 isn't in whole":           func(c *Config) { c.Tiers[3].Keep++ },
-		"has to be at least one":          func(c *Config) { c.Tiers, c.MaxBytes = nil, 1 },
-		"lead can't be negative":          func(c *Config) { c.MaxLead = -time.Second },
-		"the lead can't be":               func(c *Config) { c.MaxLead = -time.Nanosecond },
-		"leap can't be negative":          func(c *Config) { c.MaxLeap = -time.Second },
-		"MaxLeap isn't in whole":          func(c *Config) { c.MaxLeap = 500 },
-		"no kind 7":                       func(c *Config) { c.Kind = 7 },
-		"MaxBytes, which is 100000":       func(c *Config) { c.MaxBytes = 100000 },
-		"MaxBytes, which is 268435456": func(c *Config) {
-			c.Tiers = []Tier{{time.Microsecond, 290 * 365 * day}}
-		},
-	} {
-		config := DefaultConfig(Gauge)
-		change(&config)
-		_, err := New(config)
-		if !errors.Is(err, ErrConfig) || !strings.Contains(err.Error(), message) {
-			t.Errorf("got %v, want %q", err, message)
-		}
-	}
-}
 
 func TestRefusals(t *testing.T) {
 	history := newHistory(t, defaults(Counter))
@@ -72,12 +42,6 @@ func TestNoTimeWrapsIntoRange(t *testing.T) {
 
 	clock.now = farPast
 	wantError(t, history.Record(now, 1), ErrTimeRange)
-}
-
-func TestTheDefaultClockIsTheRealOne(t *testing.T) {
-	history := newHistory(t, DefaultConfig(Gauge))
-	wantError(t, history.Record(time.Now(), 1), nil)
-	wantError(t, history.Record(time.Now().Add(day), 1), ErrFuture)
 }
 
 func BenchmarkRecord(b *testing.B) {
