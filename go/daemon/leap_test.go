@@ -28,17 +28,6 @@ func saveOfOneReading(path string, age time.Duration) {
 	check(store(path, history))
 }
 
-func readingsIn(path string) (count int64) {
-	history := must(metrichistory.Restore(must(os.ReadFile(path)), metrichistory.DefaultConfig(metrichistory.Gauge)))
-	defer history.Close()
-	for _, point := range must(history.Query(time.Time{}, time.Now().AddDate(100, 0, 0))).Points {
-		if point.Figures != nil {
-			count += point.Figures.Count
-		}
-	}
-	return count
-}
-
 // takeReadings runs the daemon until it has taken this many readings, and returns how many leaps it
 // logged. It mustn't log anything else.
 func takeReadings(t *testing.T, path string, readings int, confirms bool) (leaps int) {

@@ -14,30 +14,12 @@ import (
 	"metrichistory"
 )
 
-func must[T any](value T, err error) T {
-	check(err)
-	return value
-}
-
-func check(err error) {
-	if err != nil {
-		panic(err)
-	}
-}
-
-// live plays one run of the daemon, and returns how many readings its history ends with.
-func live(path string, kind metrichistory.Kind) (count int64) {
+// live plays one run of the daemon, which takes one reading.
+func live(path string, kind metrichistory.Kind) {
 	history := must(open(path, metrichistory.DefaultConfig(kind)))
 	defer history.Close()
-	now := time.Now()
-	check(history.Record(now, 1))
+	check(history.Record(time.Now(), 1))
 	check(store(path, history))
-	for _, point := range must(history.Query(now.Add(-time.Hour), now.Add(time.Hour))).Points {
-		if point.Figures != nil {
-			count += point.Figures.Count
-		}
-	}
-	return count
 }
 
 func TestReadingsOutliveRestartsAndASaveThatWasCutOff(t *testing.T) {
@@ -48,7 +30,8 @@ func TestReadingsOutliveRestartsAndASaveThatWasCutOff(t *testing.T) {
 	stopped, stop := context.WithCancel(context.Background())
 	stop()
 	check(run(stopped, path))
-	if count := live(path, metrichistory.Gauge); count != 2 {
+	live(path, metrichistory.Gauge)
+	if count := readingsIn(path); count != 2 {
 		t.Fatalf("got %d readings, want 2", count)
 	}
 }
