@@ -109,3 +109,26 @@ func TestTheDefaultClockIsTheRealOne(t *testing.T) {
 	wantError(t, history.Record(time.Now(), 1), nil)
 	wantError(t, history.Record(time.Now().Add(day), 1), ErrFuture)
 }
+
+func TestAConfigsFaultsAreReportedInOrder(t *testing.T) {
+	config := DefaultConfig(Gauge)
+	config.Kind, config.MaxLead, config.Tiers[1].Width, config.MaxBytes = 7, -time.Second, 15*time.Second, 1000
+	for _, fault := range []struct {
+		message string
+		mend    func()
+	}{
+		{"there's no kind 7", func() { config.Kind = Gauge }},
+		{"the lead can't be negative", func() { config.MaxLead = time.Minute }},
+		{"tier 1's width isn't a multiple of the one before", func() { config.Tiers[1].Width = time.Minute }},
+		{"it doesn't fit in MaxBytes, which is 1000", func() { config.MaxBytes = 256 << 20 }},
+	} {
+		want := "metrichistory: bad config: " + fault.message
+		_, err := New(config)
+		wantError(t, err, ErrConfig)
+		wantEqual(t, err.Error(), want)
+		wantEqual(t, wantNoRestore(t, []byte("x"), config, ErrConfig).Error(), want)
+		fault.mend()
+	}
+	newHistory(t, config)
+	wantNoRestore(t, []byte("x"), config, ErrUnreadable)
+}

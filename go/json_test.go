@@ -26,6 +26,20 @@ func decoded[T any](t *testing.T, text string) (value T) {
 	return value
 }
 
+func TestAGaugesAnswerIsSentAsJSON(t *testing.T) {
+	config := defaults(Gauge)
+	config.Edges = []int64{10}
+	history := newHistory(t, config)
+	record(t, history, start, 5, math.MaxInt64, math.MaxInt64)
+	wantEqual(t, encoded(t, query(t, history, start, second(20), 50)),
+		`{"Resolution":10000000000,"Points":[`+
+			`{"Start":"2027-01-01T00:00:00Z","End":"2027-01-01T00:00:10Z","Status":"present","Figures":{`+
+			`"Count":3,"Min":5,"Max":9223372036854775807,"Total":18446744073709551619,`+
+			`"Earliest":"2027-01-01T00:00:00Z","Latest":"2027-01-01T00:00:00Z",`+
+			`"AtMost":[1],"Percentiles":[{"Low":11,"High":9223372036854775807}],"Rate":null}},`+
+			`{"Start":"2027-01-01T00:00:10Z","End":"2027-01-01T00:00:20Z","Status":"missing","Figures":null}]}`)
+}
+
 func TestAYoungCountersAnswerIsSentAsJSON(t *testing.T) {
 	history := newHistory(t, defaults(Counter))
 	recordEvery(t, history, 10*time.Second, 100, 150)
@@ -59,6 +73,23 @@ func TestNoFigurePerSecondIsNotReadBackAsZero(t *testing.T) {
 		}
 		wantEqual(t, answer.Points[2], Point{start.Add(20 * time.Second), sent.Points[2].End, Missing, nil})
 	}
+}
+
+func TestANamedRateIsSentWithItsNeighborsAndReadInPart(t *testing.T) {
+	history := newHistory(t, defaults(Counter))
+	recordEvery(t, history, 10*time.Second, 100, 150)
+	report := struct {
+		Name string
+		Rate Rate
+	}{"requests", *query(t, history, start, second(20)).Points[1].Figures.Rate}
+	const rateBegins = `{"Since":"2027-01-01T00:00:00Z","Until":"2027-01-01T00:00:10Z","Increase":50,`
+	wantEqual(t, encoded(t, report),
+		`{"Name":"requests","Rate":`+rateBegins+`"Resets":0,"PerSecond":5,"Exact":true}}`)
+
+	wantError(t, json.Unmarshal([]byte(`{"Resets":2}`), &report.Rate), nil)
+	wantEqual(t, encoded(t, report.Rate), rateBegins+`"Resets":2,"PerSecond":5,"Exact":true}`)
+	wantError(t, json.Unmarshal([]byte(`{"PerSecond":null}`), &report.Rate), nil)
+	wantEqual(t, fmt.Sprint(report.Rate.Increase, report.Rate.PerSecond), "50 NaN")
 }
 
 // drawAnswer returns an answer from anywhere in the years 1 to 9999, with ties and extreme values.

@@ -74,6 +74,18 @@ func TestQueryLimits(t *testing.T) {
 	wantError(t, err, ErrClosed)
 }
 
+func TestABadRangeOrPercentileIsReportedBeforeAClosedHistory(t *testing.T) {
+	history := newHistory(t, defaults(Counter))
+	record(t, history, start, 1)
+	history.Close()
+	_, err := history.Query(start, start, 101)
+	wantError(t, err, ErrEmptyRange)
+	_, err = history.Query(start, start.Add(time.Hour), 101)
+	wantError(t, err, ErrPercentile)
+	_, err = history.Query(start, start.Add(time.Hour), 50)
+	wantError(t, err, ErrClosed)
+}
+
 // Times from time.Now also have a monotonic reading, which falls behind the wall clock when that's
 // set or the machine sleeps. A test can do neither, but the two are read a varying moment apart.
 func TestARangeGoesByTheWallClock(t *testing.T) {

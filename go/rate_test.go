@@ -43,6 +43,24 @@ func TestRatesAcrossAResetAndAGap(t *testing.T) {
 	wantEqual(t, rates, []string{"0 0s NaN 0 true", "50 10s 5 0 true", "30 10s 3 1 true", "216 1m48s 2 0 false"})
 }
 
+func TestTheIncreaseAfterAGapIncludesTheGapsGrowth(t *testing.T) {
+	config, clock := withClock(DefaultConfig(Counter))
+	history := newHistory(t, config)
+	for hour := range int64(6 * 24) {
+		if hour < 48 || hour >= 120 {
+			record(t, history, clock.set(time.Duration(hour)*time.Hour), 100*hour)
+		}
+	}
+
+	points := queryStep(t, history, start, start.Add(6*day), day).Points
+	wantEqual(t, len(points), 4)
+	wantGrowth(t, points[0], 2300, 0, true)
+	wantGrowth(t, points[1], 2400, 0, true)
+	wantEqual(t, points[2], Point{start.Add(2 * day), start.Add(5 * day), Missing, nil})
+	wantGrowth(t, points[3], 9600, 0, true)
+	wantEqual(t, points[3].Figures.Rate.Since, start.Add(47*time.Hour))
+}
+
 func TestALateReadingInTheSameMicrosecondIsNotAReset(t *testing.T) {
 	history := newHistory(t, defaults(Counter))
 	record(t, history, second(0), 1_000_000)

@@ -21,6 +21,16 @@ func TestRefusals(t *testing.T) {
 	wantError(t, history.Record(now, 1), ErrClosed)
 }
 
+func TestTheFirstRefusalThatAppliesIsGiven(t *testing.T) {
+	config, _ := withClock(DefaultConfig(Counter))
+	history := newHistory(t, config)
+	record(t, history, start, 1)
+	wantError(t, history.Record(second(120), -1), ErrFuture)
+	wantError(t, history.Record(start.Add(-400*day), -1), ErrTooOld)
+	history.Close()
+	wantError(t, history.Record(second(120), -1), ErrClosed)
+}
+
 func TestARefusalThatGoDoesNotKnowIsStillAnError(t *testing.T) {
 	ForgetRefusals(t)
 	if newHistory(t, defaults(Counter)).Record(now, -1) == nil {

@@ -107,6 +107,25 @@ func TestLostDetailDoesNotComeBack(t *testing.T) {
 	wantEqual(t, tenSeconds(t, history, 20*time.Minute), "by 10s, 20m..20m10s count 1 total 5")
 }
 
+func TestWhatAShorterKeepExpiredDoesNotComeBack(t *testing.T) {
+	full, clock := withClock(DefaultConfig(Gauge))
+	history := newHistory(t, full)
+	for after := time.Duration(0); after <= 100*day; after += day {
+		record(t, history, clock.set(after), 1)
+	}
+
+	short := full
+	short.Tiers = slices.Clone(full.Tiers)
+	short.Tiers[4].Keep = 36 * day
+	for _, config := range []Config{short, full} {
+		history = restore(t, save(t, history), config)
+		wantEqual(t, describe(queryStep(t, history, start.Add(62*day), start.Add(65*day), day)),
+			"by 1d, 62d..64d expired, 64d..65d count 1 total 1")
+	}
+	wantError(t, history.Record(start.Add(63*day), 1), ErrTooOld)
+	record(t, history, start.Add(64*day), 1)
+}
+
 func TestALastTierGrowsIntoALongerKeep(t *testing.T) {
 	config, clock := withClock(DefaultConfig(Gauge))
 	history := newHistory(t, config)
@@ -207,6 +226,20 @@ func TestASavesSizeFollowsItsBuckets(t *testing.T) {
 		}
 		wantSameAnswer(t, query(t, history, start, now, 50), before)
 		wantEqual(t, save(t, history), full)
+	}
+}
+
+func TestASavesSizeWhenNewAndAfter400Days(t *testing.T) {
+	for kind, want := range map[Kind][]int{Gauge: {488, 1_487_944}, Counter: {168, 474_888}} {
+		config, clock := withClock(DefaultConfig(kind))
+		history := newHistory(t, config)
+		empty := len(save(t, history))
+		for minute := range int64(576_000) {
+			if err := history.Record(clock.set(time.Duration(minute)*time.Minute), minute); err != nil {
+				t.Fatal(err)
+			}
+		}
+		wantEqual(t, []int{empty, len(save(t, history))}, want)
 	}
 }
 

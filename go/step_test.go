@@ -96,6 +96,20 @@ func TestAStepThatSplitsABucketIsRoundedUp(t *testing.T) {
 		"by 30m, 0s..30m count 30 total 30")
 }
 
+func TestAStepLeavesOutAReadingThatOnlySharesABucketWithTheRange(t *testing.T) {
+	config, clock := withClock(DefaultConfig(Gauge))
+	history := newHistory(t, config)
+	record(t, history, clock.set(time.Hour), 999)
+	record(t, history, clock.set(20*day), 1)
+	record(t, history, clock.set(40*day), 1)
+
+	from, to := start.Add(4*time.Hour), start.Add(5*time.Hour)
+	answer := query(t, history, from, to)
+	wantEqual(t, describe(answer), "by 6h, 0s..6h count 1 total 999")
+	wantEqual(t, answer.Points[0].Figures.Max, int64(999))
+	wantEqual(t, describe(queryStep(t, history, from, to, time.Hour)), "by 1h, 4h..5h missing")
+}
+
 func TestAStepThatHasPartlyAgedOutIsExpired(t *testing.T) {
 	history := newHistory(t, defaults(Counter))
 	for hour := range 366*24 + 13 { // The last tier then begins at noon of the first day.
