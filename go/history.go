@@ -4,19 +4,10 @@
 // The logic is in the Stet library in lib/. This package converts its types and locks its calls.
 package metrichistory
 
-// #cgo LDFLAGS: ${SRCDIR}/lib/libmetrichistory.a
-// #include <stdlib.h>
 // #include "lib/metrichistory.h"
-//
-// // The library keeps pointers to its heap, so this has to be in C's memory.
-// typedef struct {
-//   metrichistory_Heap heap;
-//   metrichistory_History history;
-// } state;
 import "C"
 
 import (
-	"embed"
 	"errors"
 	"fmt"
 	"runtime"
@@ -24,12 +15,6 @@ import (
 	"time"
 	"unsafe"
 )
-
-// Go's build cache doesn't look at an archive in LDFLAGS. This makes it notice a new one, and
-// has `go mod vendor` copy the library's files.
-//
-//go:embed lib/*.a lib/*.c lib/*.h
-var _ embed.FS
 
 var (
 	ErrConfig          = errors.New("metrichistory: bad config")
@@ -51,20 +36,12 @@ var refusals = map[C.metrichistory_Refusal]error{
 	C.metrichistory_Refusal_leap:              ErrLeap,
 }
 
-// errorFor never returns nil, so a case that the library gains later can't pass for a success.
-func errorFor[Problem comparable](known map[Problem]error, problem Problem) error {
-	if err, ok := known[problem]; ok {
-		return err
-	}
-	return fmt.Errorf("metrichistory: the call was refused for an unknown reason, %v", problem)
-}
-
 // History is the history of one metric. Make one with New or Restore. Any number of goroutines may
 // use it.
 type History struct {
 	now     func() time.Time
 	mutex   sync.RWMutex
-	state   *C.state // This is nil once the history is closed.
+	state   *state // This is nil once the history is closed.
 	cleanup runtime.Cleanup
 }
 
@@ -78,9 +55,9 @@ func New(config Config) (*History, error) {
 		return nil, err
 	}
 
-	state := (*C.state)(C.calloc(1, C.sizeof_state))
-	if state == nil {
-		return nil, fmt.Errorf("%w: out of memory", ErrStopped)
+	state, err := newState()
+	if err != nil {
+		return nil, err
 	}
 	if err := build(state, &converted, config.MaxBytes); err != nil {
 		freeState(state)
@@ -95,49 +72,7 @@ func New(config Config) (*History, error) {
 	return h, nil
 }
 
-func convertConfig(config Config, pinner *runtime.Pinner) (C.metrichistory_Config, error) {
-	converted := C.metrichistory_Config{max_lead: C.int64_t(config.MaxLead.Microseconds())}
-	if config.MaxLead%time.Microsecond < 0 {
-		converted.max_lead-- // It's rounded down, so that the library sees every negative lead.
-	}
-
-	switch config.Kind {
-	case Gauge:
-		converted.kind = C.metrichistory_Kind_gauge
-	case Counter:
-		converted.kind = C.metrichistory_Kind_counter
-	default:
-		return converted, fmt.Errorf("%w: there's no kind %d", ErrConfig, config.Kind)
-	}
-
-	if config.MaxLeap%time.Microsecond != 0 {
-		return converted, fmt.Errorf("%w: MaxLeap isn't in whole microseconds", ErrConfig)
-	}
-	converted.max_leap = C.int64_t(config.MaxLeap.Microseconds())
-
-	var tiers []C.metrichistory_Tier
-	for at, tier := range config.Tiers {
-		if tier.Width%time.Microsecond != 0 || tier.Keep%time.Microsecond != 0 {
-			return converted, fmt.Errorf("%w: tier %d isn't in whole microseconds", ErrConfig, at)
-		}
-		tiers = append(tiers, C.metrichistory_Tier{
-			width: C.int64_t(tier.Width.Microseconds()),
-			keep:  C.int64_t(tier.Keep.Microseconds()),
-		})
-	}
-
-	// The caller's slice may be part of a variable that has pointers, which cgo wouldn't let C reach.
-	edges := make([]int64, len(config.Edges))
-	copy(edges, config.Edges)
-
-	converted.tiers.data, converted.tiers.size = unsafe.SliceData(tiers), C.size_t(len(tiers))
-	converted.edges.data, converted.edges.size = (*C.int64_t)(unsafe.SliceData(edges)), C.size_t(len(edges))
-	pinner.Pin(converted.tiers.data)
-	pinner.Pin(converted.edges.data)
-	return converted, nil
-}
-
-func build(state *C.state, config *C.metrichistory_Config, maxBytes uint64) error {
+func build(state *state, config *C.metrichistory_Config, maxBytes uint64) error {
 	state.heap.limit = C.size_t(maxBytes)
 	var result C.metrichistory_HistoryOrConfigProblem
 	status, wasDenied, err := callNotingDenials(func() C.metrichistory_TryStatus {
@@ -229,49 +164,4 @@ func (h *History) release() {
 	h.cleanup.Stop()
 	freeState(h.state)
 	h.state = nil
-}
-
-func freeState(state *C.state) {
-	C.metrichistory_free_heap(&state.heap)
-	C.free(unsafe.Pointer(state))
-}
-
-// newHeap makes a heap for what one call needs, so that a history's own heap never changes.
-func newHeap() (*C.metrichistory_Heap, error) {
-	heap := (*C.metrichistory_Heap)(C.calloc(1, C.sizeof_metrichistory_Heap))
-	if heap == nil {
-		return nil, fmt.Errorf("%w: out of memory", ErrStopped)
-	}
-	return heap, nil
-}
-
-func freeHeap(heap *C.metrichistory_Heap) {
-	C.metrichistory_free_heap(heap)
-	C.free(unsafe.Pointer(heap))
-}
-
-// explained returns an error of this kind, with the message that the call writes.
-func explained(kind error, explain func(*C.metrichistory_Text) C.metrichistory_TryStatus) error {
-	var text C.metrichistory_Text
-	if _, err := call(func() C.metrichistory_TryStatus { return explain(&text) }); err != nil {
-		return err
-	}
-	return fmt.Errorf("%w: %s", kind, C.GoStringN(text.data, C.int(text.size)))
-}
-
-// call stays on one thread, because the reason that a call stopped belongs to its thread.
-func call(try func() C.metrichistory_TryStatus) (C.metrichistory_TryStatus, error) {
-	runtime.LockOSThread()
-	defer runtime.UnlockOSThread()
-	status := try()
-	if status != C.metrichistory_RETURNED {
-		return status, fmt.Errorf("%w: %s", ErrStopped, C.GoString(C.metrichistory_stopped()))
-	}
-	return status, nil
-}
-
-// toMicros rounds down. It refuses a time for which UnixMicro would wrap into the library's range.
-func toMicros(t time.Time) (C.int64_t, bool) {
-	const limit = 1 << 42
-	return C.int64_t(t.UnixMicro()), -limit < t.Unix() && t.Unix() < limit
 }

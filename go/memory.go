@@ -1,7 +1,15 @@
+// This file owns the C memory that the library uses. Every call into it is given a heap, which
+// records the blocks that the call allocates, and frees them all together.
+
 package metrichistory
 
 // #include <stdlib.h>
 // #include "lib/metrichistory.h"
+//
+// typedef struct {
+//   metrichistory_Heap heap;
+//   metrichistory_History history;
+// } state;
 //
 // static _Thread_local bool was_denied;
 //
@@ -22,6 +30,42 @@ package metrichistory
 // static void forget_denials(void) { was_denied = false; }
 // static bool has_denial(void) { return was_denied; }
 import "C"
+
+import (
+	"fmt"
+	"unsafe"
+)
+
+// A state is a history and the heap that holds its buckets. The library keeps pointers to a heap, so
+// each has to be in C's memory.
+type state = C.state
+
+func newState() (*state, error) {
+	made := (*state)(C.calloc(1, C.sizeof_state))
+	if made == nil {
+		return nil, fmt.Errorf("%w: out of memory", ErrStopped)
+	}
+	return made, nil
+}
+
+func freeState(state *state) {
+	C.metrichistory_free_heap(&state.heap)
+	C.free(unsafe.Pointer(state))
+}
+
+// newHeap makes a heap for what one call needs, so that a history's own heap never changes.
+func newHeap() (*C.metrichistory_Heap, error) {
+	heap := (*C.metrichistory_Heap)(C.calloc(1, C.sizeof_metrichistory_Heap))
+	if heap == nil {
+		return nil, fmt.Errorf("%w: out of memory", ErrStopped)
+	}
+	return heap, nil
+}
+
+func freeHeap(heap *C.metrichistory_Heap) {
+	C.metrichistory_free_heap(heap)
+	C.free(unsafe.Pointer(heap))
+}
 
 // The library's status is the same whether a heap reaches its limit or the system has no memory to
 // give. So its blocks come from an allocator that notes the second.

@@ -8,7 +8,6 @@ import (
 	"fmt"
 	"math"
 	"math/big"
-	"slices"
 	"time"
 	"unsafe"
 )
@@ -161,19 +160,6 @@ func (h *History) answer(start, end time.Time, step *C.int64_t, percentiles []fl
 	return Answer{time.Duration(answer.resolution) * time.Microsecond, points}, nil
 }
 
-// quantilesAround returns the nearest millionths at or below a percentile, and at or above it.
-func quantilesAround(percentile float64) (below, above C.int64_t) {
-	nearest := math.Round(percentile * 1e4)
-	below, above = C.int64_t(nearest), C.int64_t(nearest)
-	// Dividing gives just the float that 0.57 is, where 0.57 * 1e4 isn't a whole number.
-	if nearest/1e4 > percentile {
-		below--
-	} else if nearest/1e4 < percentile {
-		above++
-	}
-	return below, above
-}
-
 func (h *History) query(
 	heap *C.metrichistory_Heap, start, end C.int64_t, step *C.int64_t, quantiles []C.int64_t,
 ) (*C.metrichistory_Answer, error) {
@@ -199,60 +185,4 @@ func (h *History) query(
 		return nil, errorFor(queryProblems, problem)
 	}
 	return (*C.metrichistory_Answer)(unsafe.Pointer(&result.anon0)), nil
-}
-
-func convertPoint(from C.metrichistory_Point) Point {
-	point := Point{Start: fromMicros(from.start), End: fromMicros(from.end)}
-	switch from.content.kind {
-	case C.metrichistory_Content_missing:
-		point.Status = Missing
-	case C.metrichistory_Content_expired:
-		point.Status = Expired
-	case C.metrichistory_Content_readings:
-		point.Status = Present
-		point.Figures = convertFigures((*C.metrichistory_Figures)(unsafe.Pointer(&from.content.anon0)))
-	}
-	return point
-}
-
-func convertFigures(from *C.metrichistory_Figures) *Figures {
-	atMost := from.histogram.at_most
-	figures := &Figures{
-		Count:    int64(from.summary.count),
-		Min:      int64(from.summary.min),
-		Max:      int64(from.summary.max),
-		Total:    fromI128(from.summary.total),
-		Earliest: fromMicros(from.summary.earliest),
-		Latest:   fromMicros(from.summary.latest),
-		AtMost:   slices.Clone(unsafe.Slice((*int64)(atMost.data), atMost.size)),
-	}
-	for pair := range slices.Chunk(unsafe.Slice(from.percentiles.data, from.percentiles.size), 2) {
-		figures.Percentiles = append(figures.Percentiles, Bounds{int64(pair[0].low), int64(pair[1].high)})
-	}
-	if from.rate.is_some {
-		figures.Rate = convertRate(from.rate.value)
-	}
-	return figures
-}
-
-func convertRate(from C.metrichistory_Rate) *Rate {
-	rate := &Rate{
-		Since:     fromMicros(from.since),
-		Until:     fromMicros(from.until),
-		Increase:  fromI128(from.growth.increase),
-		Resets:    int64(from.growth.resets),
-		PerSecond: math.NaN(),
-		Exact:     bool(from.growth.is_exact),
-	}
-	if from.per_second.is_some {
-		rate.PerSecond = float64(from.per_second.value)
-	}
-	return rate
-}
-
-func fromMicros(micros C.int64_t) time.Time { return time.UnixMicro(int64(micros)).UTC() }
-
-func fromI128(n C.metrichistory_I128) *big.Int {
-	result := big.NewInt(int64(n.high))
-	return result.Lsh(result, 64).Add(result, new(big.Int).SetUint64(uint64(n.low)))
 }
