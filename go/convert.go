@@ -15,6 +15,8 @@ import (
 	"unsafe"
 )
 
+// convertConfig returns a config that C may read until the pinner is unpinned. It only refuses what
+// the library wouldn't be able to see.
 func convertConfig(config Config, pinner *runtime.Pinner) (C.metrichistory_Config, error) {
 	converted := C.metrichistory_Config{max_lead: C.int64_t(config.MaxLead.Microseconds())}
 	if config.MaxLead%time.Microsecond < 0 {
@@ -57,6 +59,18 @@ func convertConfig(config Config, pinner *runtime.Pinner) (C.metrichistory_Confi
 	return converted, nil
 }
 
+func convertShape(from C.metrichistory_Shape) Shape {
+	shape := Shape{Kind: Gauge}
+	if from.kind == C.metrichistory_Kind_counter {
+		shape.Kind = Counter
+	}
+	shape.Edges = append(shape.Edges, unsafe.Slice((*int64)(from.edges.data), from.edges.size)...)
+	for _, tier := range unsafe.Slice(from.tiers.data, from.tiers.size) {
+		shape.Tiers = append(shape.Tiers, Tier{Width: toDuration(tier.width), Keep: toDuration(tier.keep)})
+	}
+	return shape
+}
+
 // toMicros rounds down. It refuses a time for which UnixMicro would wrap into the library's range.
 func toMicros(t time.Time) (C.int64_t, bool) {
 	const limit = 1 << 42
@@ -64,6 +78,12 @@ func toMicros(t time.Time) (C.int64_t, bool) {
 }
 
 func fromMicros(micros C.int64_t) time.Time { return time.UnixMicro(int64(micros)).UTC() }
+
+func fitsDuration(micros C.int64_t) bool {
+	return int64(micros) <= math.MaxInt64/int64(time.Microsecond)
+}
+
+func toDuration(micros C.int64_t) time.Duration { return time.Duration(micros) * time.Microsecond }
 
 // quantilesAround returns the nearest millionths at or below a percentile, and at or above it.
 func quantilesAround(percentile float64) (below, above C.int64_t) {
@@ -87,7 +107,7 @@ func convertPoint(from C.metrichistory_Point) Point {
 		point.Status = Expired
 	case C.metrichistory_Content_readings:
 		point.Status = Present
-		point.Figures = convertFigures((*C.metrichistory_Figures)(unsafe.Pointer(&from.content.anon0)))
+		point.Figures = convertFigures(payload[C.metrichistory_Figures](&from.content.anon0))
 	}
 	return point
 }

@@ -13,7 +13,6 @@ import (
 	"runtime"
 	"sync"
 	"time"
-	"unsafe"
 )
 
 var (
@@ -38,6 +37,9 @@ var refusals = map[C.metrichistory_Refusal]error{
 
 // History is the history of one metric. Make one with New or Restore. Any number of goroutines may
 // use it.
+//
+// Goroutines that share a counter still have to take each reading's time and its value under one lock
+// of their own. Otherwise a lower value can get a later time, and that's taken for a reset.
 type History struct {
 	now     func() time.Time
 	mutex   sync.RWMutex
@@ -54,12 +56,16 @@ func New(config Config) (*History, error) {
 	if err != nil {
 		return nil, err
 	}
+	return create(config, &converted)
+}
 
+// create is New for a config that's already converted.
+func create(config Config, converted *C.metrichistory_Config) (*History, error) {
 	state, err := newState()
 	if err != nil {
 		return nil, err
 	}
-	if err := build(state, &converted, config.MaxBytes); err != nil {
+	if err := build(state, converted, config.MaxBytes); err != nil {
 		freeState(state)
 		return nil, err
 	}
@@ -72,26 +78,25 @@ func New(config Config) (*History, error) {
 	return h, nil
 }
 
+// build makes an empty history in the state.
 func build(state *state, config *C.metrichistory_Config, maxBytes uint64) error {
-	state.heap.limit = C.size_t(maxBytes)
 	var result C.metrichistory_HistoryOrConfigProblem
-	status, wasDenied, err := callNotingDenials(func() C.metrichistory_TryStatus {
+	isOverLimit, err := callWithin(&state.heap, maxBytes, func() C.metrichistory_TryStatus {
 		return C.metrichistory_try_History_new(&state.heap, config, &result)
 	})
-	if status == C.metrichistory_OUT_OF_MEMORY && maxBytes != 0 && !wasDenied {
+	if isOverLimit {
 		return fmt.Errorf("%w: it doesn't fit in MaxBytes, which is %d", ErrConfig, maxBytes)
 	}
 	if err != nil {
 		return err
 	}
 
-	state.heap.limit = 0
 	if result.kind == C.metrichistory_HistoryOrConfigProblem_ok {
-		state.history = *(*C.metrichistory_History)(unsafe.Pointer(&result.anon0))
+		state.history = *payload[C.metrichistory_History](&result.anon0)
 		return nil
 	}
 
-	problem := (*C.metrichistory_ConfigProblem)(unsafe.Pointer(&result.anon0))
+	problem := payload[C.metrichistory_ConfigProblem](&result.anon0)
 	return explained(ErrConfig, func(text *C.metrichistory_Text) C.metrichistory_TryStatus {
 		return C.metrichistory_try_explain(&state.heap, problem, text)
 	})
@@ -102,7 +107,8 @@ func build(state *state, config *C.metrichistory_Config, maxBytes uint64) error 
 //
 // A counter's readings are put in order by their wall clock times alone. So if the clock steps back,
 // they can show false resets and a huge increase, marked exact. To avoid that, skip its readings
-// until the wall clock passes the last one that was recorded, as README.md shows.
+// until the wall clock passes the last one that was recorded, as README.md shows. For the same
+// reason, goroutines that share a counter have to take its time and its value under one lock.
 func (h *History) Record(at time.Time, value int64) error {
 	return h.record(at, value, false)
 }
@@ -128,7 +134,7 @@ func (h *History) record(at time.Time, value int64, mayLeap bool) error {
 	}
 
 	var result C.metrichistory_NothingOrRefusal
-	if _, err := call(func() C.metrichistory_TryStatus {
+	if err := call(func() C.metrichistory_TryStatus {
 		return C.metrichistory_try_History_record(
 			&h.state.heap, &h.state.history, micros, C.int64_t(value), now, nanos, C.bool(mayLeap), &result)
 	}); err != nil {
@@ -136,7 +142,7 @@ func (h *History) record(at time.Time, value int64, mayLeap bool) error {
 		return err
 	}
 	if result.kind != C.metrichistory_NothingOrRefusal_ok {
-		return errorFor(refusals, *(*C.metrichistory_Refusal)(unsafe.Pointer(&result.anon0)))
+		return errorFor(refusals, *payload[C.metrichistory_Refusal](&result.anon0))
 	}
 	return nil
 }

@@ -71,14 +71,21 @@ func freeHeap(heap *C.metrichistory_Heap) {
 // give. So its blocks come from an allocator that notes the second.
 func init() { C.note_denials() }
 
-// callNotingDenials is call, and also says whether the system denied it any memory.
-func callNotingDenials(
-	try func() C.metrichistory_TryStatus,
-) (status C.metrichistory_TryStatus, wasDenied bool, err error) {
-	status, err = call(func() C.metrichistory_TryStatus {
+// callWithin is call, on a heap that may hold at most this many bytes, where zero means no limit. If
+// the call stops, it also says whether that limit was the reason, and not the system.
+func callWithin(
+	heap *C.metrichistory_Heap, limit uint64, try func() C.metrichistory_TryStatus,
+) (isOverLimit bool, err error) {
+	heap.limit = C.size_t(limit)
+	err = call(func() C.metrichistory_TryStatus {
 		C.forget_denials()
-		defer func() { wasDenied = bool(C.has_denial()) }()
-		return try()
+		status := try()
+		isOverLimit = status == C.metrichistory_OUT_OF_MEMORY && limit != 0 && !bool(C.has_denial())
+		return status
 	})
-	return status, wasDenied, err
+
+	// The limit is for this call alone. A bad config's message is written on the same heap, and a tiny
+	// limit mustn't hide it. A history needs none once it's made, since it never allocates again.
+	heap.limit = 0
+	return isOverLimit, err
 }

@@ -6,7 +6,6 @@ import "C"
 import (
 	"errors"
 	"fmt"
-	"math"
 	"math/big"
 	"time"
 	"unsafe"
@@ -98,7 +97,7 @@ type Rate struct {
 // and follow the nearest-rank definition. One with more than four decimal places gets bounds that
 // cover the nearest four-place percentile on each side of it.
 func (h *History) Query(start, end time.Time, percentiles ...float64) (Answer, error) {
-	return h.answer(start, end, nil, percentiles)
+	return h.checkAndQuery(start, end, nil, percentiles)
 }
 
 // QueryStep is Query with points that are a step wide, and begin at multiples of the step from 1970
@@ -114,11 +113,14 @@ func (h *History) QueryStep(
 	if step%time.Microsecond != 0 {
 		micros = 0 // The library refuses this, but only once it has checked the range.
 	}
-	return h.answer(start, end, &micros, percentiles)
+	return h.checkAndQuery(start, end, &micros, percentiles)
 }
 
+// checkAndQuery checks and converts a query's arguments, asks the library, and converts its answer.
 // The step is in microseconds, or nil if there's none.
-func (h *History) answer(start, end time.Time, step *C.int64_t, percentiles []float64) (Answer, error) {
+func (h *History) checkAndQuery(
+	start, end time.Time, step *C.int64_t, percentiles []float64,
+) (Answer, error) {
 	// Round(0) drops the monotonic reading, since a history's times are those of the wall clock.
 	if !end.Round(0).After(start) {
 		return Answer{}, ErrEmptyRange
@@ -146,21 +148,23 @@ func (h *History) answer(start, end time.Time, step *C.int64_t, percentiles []fl
 	}
 	defer freeHeap(heap)
 
-	answer, err := h.query(heap, first, last+1, step, quantiles)
+	answer, err := h.queryUnderLock(heap, first, last+1, step, quantiles)
 	if err != nil {
 		return Answer{}, err
 	}
-	if step != nil && int64(answer.resolution) > math.MaxInt64/int64(time.Microsecond) {
+	if step != nil && !fitsDuration(answer.resolution) {
 		return Answer{}, fmt.Errorf("%w: it splits a bucket, and is too long to round up", ErrStep)
 	}
 	points := make([]Point, answer.points.size)
 	for at, point := range unsafe.Slice(answer.points.data, answer.points.size) {
 		points[at] = convertPoint(point)
 	}
-	return Answer{time.Duration(answer.resolution) * time.Microsecond, points}, nil
+	return Answer{toDuration(answer.resolution), points}, nil
 }
 
-func (h *History) query(
+// queryUnderLock is the only part of a query that reads the history, so Record waits for no other.
+// Its answer lasts as long as the heap.
+func (h *History) queryUnderLock(
 	heap *C.metrichistory_Heap, start, end C.int64_t, step *C.int64_t, quantiles []C.int64_t,
 ) (*C.metrichistory_Answer, error) {
 	h.mutex.RLock()
@@ -171,7 +175,7 @@ func (h *History) query(
 
 	asked := C.metrichistory_IntSlice{data: unsafe.SliceData(quantiles), size: C.size_t(len(quantiles))}
 	var result C.metrichistory_AnswerOrQueryProblem
-	if _, err := call(func() C.metrichistory_TryStatus {
+	if err := call(func() C.metrichistory_TryStatus {
 		if step != nil {
 			return C.metrichistory_try_History_query_step(
 				heap, &h.state.history, start, end, *step, asked, &result)
@@ -181,8 +185,8 @@ func (h *History) query(
 		return nil, err
 	}
 	if result.kind != C.metrichistory_AnswerOrQueryProblem_ok {
-		problem := *(*C.metrichistory_QueryProblem)(unsafe.Pointer(&result.anon0))
+		problem := *payload[C.metrichistory_QueryProblem](&result.anon0)
 		return nil, errorFor(queryProblems, problem)
 	}
-	return (*C.metrichistory_Answer)(unsafe.Pointer(&result.anon0)), nil
+	return payload[C.metrichistory_Answer](&result.anon0), nil
 }

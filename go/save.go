@@ -6,10 +6,8 @@ import "C"
 import (
 	"errors"
 	"fmt"
-	"math"
 	"runtime"
 	"slices"
-	"time"
 	"unsafe"
 )
 
@@ -38,22 +36,21 @@ func (h *History) Save() ([]byte, error) {
 	defer freeHeap(heap)
 
 	var save C.metrichistory_U8List
-	if err := h.save(heap, &save); err != nil {
+	if err := h.saveUnderLock(heap, &save); err != nil {
 		return nil, err
 	}
 	return slices.Clone(unsafe.Slice((*byte)(save.data), save.size)), nil
 }
 
-func (h *History) save(heap *C.metrichistory_Heap, save *C.metrichistory_U8List) error {
+func (h *History) saveUnderLock(heap *C.metrichistory_Heap, save *C.metrichistory_U8List) error {
 	h.mutex.RLock()
 	defer h.mutex.RUnlock()
 	if h.state == nil {
 		return ErrClosed
 	}
-	_, err := call(func() C.metrichistory_TryStatus {
+	return call(func() C.metrichistory_TryStatus {
 		return C.metrichistory_try_History_save(heap, &h.state.history, save)
 	})
-	return err
 }
 
 // Restore makes a history with the readings of a save, and with just the memory of a new one.
@@ -65,35 +62,40 @@ func (h *History) save(heap *C.metrichistory_Heap, save *C.metrichistory_U8List)
 // It gives the first of ErrConfig, ErrUnreadable and ErrMismatch that applies, or ErrStopped if the
 // process runs out of memory.
 func Restore(save []byte, config Config) (*History, error) {
-	h, err := New(config)
+	var pinner runtime.Pinner
+	defer pinner.Unpin()
+	converted, err := convertConfig(config, &pinner)
 	if err != nil {
 		return nil, err
 	}
-	if err := h.restore(save, config); err != nil {
+	h, err := create(config, &converted)
+	if err != nil {
+		return nil, err
+	}
+	if err := h.restore(save, &converted); err != nil {
 		h.Close()
 		return nil, err
 	}
 	return h, nil
 }
 
-func (h *History) restore(save []byte, config Config) error {
+func (h *History) restore(save []byte, config *C.metrichistory_Config) error {
 	heap, err := newHeap()
 	if err != nil {
 		return err
 	}
 	defer freeHeap(heap)
 
-	snapshot, _, err := decode(heap, save)
+	decoded, err := decode(heap, save)
 	if err != nil {
 		return err
 	}
-	if err := adapt(heap, snapshot, config); err != nil {
+	if err := adapt(heap, decoded.snapshot, config); err != nil {
 		return err
 	}
-	_, err = call(func() C.metrichistory_TryStatus {
-		return C.metrichistory_try_History_restore(&h.state.heap, &h.state.history, snapshot)
+	return call(func() C.metrichistory_TryStatus {
+		return C.metrichistory_try_History_restore(&h.state.heap, &h.state.history, decoded.snapshot)
 	})
-	return err
 }
 
 // ReadShape returns a save's kind, tiers and edges without restoring it. It gives ErrUnreadable for
@@ -105,73 +107,65 @@ func ReadShape(save []byte) (Shape, error) {
 	}
 	defer freeHeap(heap)
 
-	_, shape, err := decode(heap, save)
-	return shape, err
+	decoded, err := decode(heap, save)
+	if err != nil {
+		return Shape{}, err
+	}
+	return convertShape(decoded.shape), nil
 }
 
-// decode returns a snapshot that lasts as long as the heap.
-func decode(heap *C.metrichistory_Heap, save []byte) (*C.metrichistory_Snapshot, Shape, error) {
+// A decodedSave lasts as long as the heap that it was decoded on.
+type decodedSave struct {
+	snapshot *C.metrichistory_Snapshot
+	shape    C.metrichistory_Shape
+}
+
+// decode has every check that gives ErrUnreadable, so that Restore and ReadShape agree. The last is
+// of the save's tiers, so it gets the shape even for Restore, since Go can't see into a snapshot.
+func decode(heap *C.metrichistory_Heap, save []byte) (decodedSave, error) {
 	input := C.metrichistory_Bytes{data: (*C.uint8_t)(unsafe.SliceData(save)), size: C.size_t(len(save))}
 	var result C.metrichistory_SnapshotOrUnreadable
-	if _, err := call(func() C.metrichistory_TryStatus {
+	if err := call(func() C.metrichistory_TryStatus {
 		return C.metrichistory_try_decode(heap, input, &result)
 	}); err != nil {
-		return nil, Shape{}, err
+		return decodedSave{}, err
 	}
 	if result.kind != C.metrichistory_SnapshotOrUnreadable_ok {
-		problem := (*C.metrichistory_Unreadable)(unsafe.Pointer(&result.anon0))
-		return nil, Shape{}, explained(ErrUnreadable, func(text *C.metrichistory_Text) C.metrichistory_TryStatus {
+		problem := payload[C.metrichistory_Unreadable](&result.anon0)
+		return decodedSave{}, explained(ErrUnreadable, func(text *C.metrichistory_Text) C.metrichistory_TryStatus {
 			return C.metrichistory_try_explain_unreadable(heap, problem, text)
 		})
 	}
 
-	snapshot := (*C.metrichistory_Snapshot)(unsafe.Pointer(&result.anon0))
-	shape, err := shapeOf(heap, snapshot)
-	return snapshot, shape, err
-}
-
-func shapeOf(heap *C.metrichistory_Heap, snapshot *C.metrichistory_Snapshot) (Shape, error) {
-	var from C.metrichistory_Shape
-	if _, err := call(func() C.metrichistory_TryStatus {
-		return C.metrichistory_try_Snapshot_shape(heap, snapshot, &from)
+	snapshot := payload[C.metrichistory_Snapshot](&result.anon0)
+	var shape C.metrichistory_Shape
+	if err := call(func() C.metrichistory_TryStatus {
+		return C.metrichistory_try_Snapshot_shape(heap, snapshot, &shape)
 	}); err != nil {
-		return Shape{}, err
+		return decodedSave{}, err
 	}
-
-	shape := Shape{Kind: Gauge}
-	if from.kind == C.metrichistory_Kind_counter {
-		shape.Kind = Counter
-	}
-	shape.Edges = append(shape.Edges, unsafe.Slice((*int64)(from.edges.data), from.edges.size)...)
-	for at, tier := range unsafe.Slice(from.tiers.data, from.tiers.size) {
-		// The library allows 570 years, which no Config in Go can have given it.
-		if int64(max(tier.width, tier.keep)) > math.MaxInt64/int64(time.Microsecond) {
-			return Shape{}, fmt.Errorf("%w: tier %d is too long for a time.Duration", ErrUnreadable, at)
-		}
-		shape.Tiers = append(shape.Tiers, Tier{
-			Width: time.Duration(tier.width) * time.Microsecond,
-			Keep:  time.Duration(tier.keep) * time.Microsecond,
-		})
-	}
-	return shape, nil
+	return decodedSave{snapshot, shape}, checkTierLengths(shape)
 }
 
-func adapt(heap *C.metrichistory_Heap, snapshot *C.metrichistory_Snapshot, config Config) error {
-	var pinner runtime.Pinner
-	defer pinner.Unpin()
-	converted, err := convertConfig(config, &pinner)
-	if err != nil {
-		return err
+// The library allows tiers of 570 years, which no Config in Go can have given it.
+func checkTierLengths(shape C.metrichistory_Shape) error {
+	for at, tier := range unsafe.Slice(shape.tiers.data, shape.tiers.size) {
+		if !fitsDuration(max(tier.width, tier.keep)) {
+			return fmt.Errorf("%w: tier %d is too long for a time.Duration", ErrUnreadable, at)
+		}
 	}
+	return nil
+}
 
+func adapt(heap *C.metrichistory_Heap, snapshot *C.metrichistory_Snapshot, config *C.metrichistory_Config) error {
 	var result C.metrichistory_NothingOrMismatch
-	if _, err := call(func() C.metrichistory_TryStatus {
-		return C.metrichistory_try_Snapshot_adapt(heap, snapshot, &converted, &result)
+	if err := call(func() C.metrichistory_TryStatus {
+		return C.metrichistory_try_Snapshot_adapt(heap, snapshot, config, &result)
 	}); err != nil {
 		return err
 	}
 	if result.kind != C.metrichistory_NothingOrMismatch_ok {
-		problem := (*C.metrichistory_Mismatch)(unsafe.Pointer(&result.anon0))
+		problem := payload[C.metrichistory_Mismatch](&result.anon0)
 		return explained(ErrMismatch, func(text *C.metrichistory_Text) C.metrichistory_TryStatus {
 			return C.metrichistory_try_explain_mismatch(heap, problem, text)
 		})
