@@ -50,14 +50,14 @@ pub type History {
 
   // A new history has both of these, so one that's never restored always has them.
   claim every method except [restore] {
-    if (old self).is_exact() { @is_exact() }
+    if (old self).has_figures() { @has_figures() }
   }
   claim every method except [restore] {
     if (old self).is_full_grown() { @is_full_grown() }
   }
 
 // Whether every bucket's figures are exactly those of its readings.
-spec fn History.is_exact(self) -> Bool { have_figures(@rings, @forgotten, @edges) }
+spec fn History.has_figures(self) -> Bool { have_figures(@rings, @forgotten, @edges) }
 
 // Whether each tier reaches back all of its keep.
 spec fn History.is_full_grown(self) -> Bool { reach_their_keeps(@rings, newest_time(@recorded)) }
@@ -78,7 +78,7 @@ export fn History.new(config: Config) -> History fails ConfigProblem {
   }
 
   claim if succeeds {
-    result.recorded.is_empty() and result.is_exact() and result.is_full_grown()
+    result.recorded.is_empty() and result.has_figures() and result.is_full_grown()
   }
 
   claim if succeeds { result.kind == config.kind and result.edges == config.edges }
@@ -112,7 +112,7 @@ export fn History.new(config: Config) -> History fails ConfigProblem {
 }
 
 // Each of these returns a problem's message, for a caller in another language.
-export fn explain(problem: ConfigProblem) -> Text { "{problem}" }
+export fn explain_config(problem: ConfigProblem) -> Text { "{problem}" }
 export fn explain_unreadable(problem: Unreadable) -> Text { "{problem}" }
 export fn explain_mismatch(problem: Mismatch) -> Text { "{problem}" }
 
@@ -200,7 +200,7 @@ export fn History.record(
       @rings[i].start == max((old @rings)[i].start, (old @rings)[i].start_at(reading.time))
     }
 
-    invariant if (old self).is_exact() { have_figures(@rings, @forgotten, @edges) }
+    invariant if (old self).has_figures() { have_figures(@rings, @forgotten, @edges) }
     invariant are_in_order(@rings, @forgotten)
 
     // Only this ring and the wider ones change, and all that they have is before the finer ones.
@@ -248,12 +248,12 @@ export fn History.query(self, start: Int, end: Int, quantiles: [Quantile]) -> An
   claim if succeeds { result.covers(Range { start, end }) }
 
   // A point's count, total, extremes, histogram and percentiles are those of its readings.
-  claim if succeeds and @is_exact() {
+  claim if succeeds and @has_figures() {
     every point in result.points { point.has_true_figures(@recorded, @edges, quantiles) }
   }
 
   // A counter that never drops shows no reset, and no more growth than its readings do.
-  claim if succeeds and @is_exact() {
+  claim if succeeds and @has_figures() {
     every point in result.points { point.has_no_false_spike(@recorded) }
   }
 
@@ -309,7 +309,7 @@ export fn History.query_step(self, start: Int, end: Int, step: Int, quantiles: [
     }
   }
 
-  claim if succeeds and @is_exact() {
+  claim if succeeds and @has_figures() {
     every point in result.points {
       point.has_true_figures(@recorded, @edges, quantiles) and point.has_no_false_spike(@recorded)
     }
@@ -350,7 +350,7 @@ fn History.snapshot(self) -> Snapshot {
     copies_among(result.buckets, each) == @recorded.count_of(each)
   }
 
-  claim if @is_exact() { result.is_exact() }
+  claim if @has_figures() { result.has_figures() }
   claim result.kind == @kind and result.edges == @edges
   claim result.tiers.size == @rings.size and every at, tier in result.tiers {
     tier.width == @rings[at].width
@@ -383,7 +383,7 @@ export fn History.restore(edit self, snapshot: Snapshot) {
     @recorded.count_of(each) == copies_among(snapshot.buckets, each)
   }
 
-  claim if (old self).is_exact() and snapshot.is_exact() { @is_exact() }
+  claim if (old self).has_figures() and snapshot.has_figures() { @has_figures() }
 
   // Each tier begins where it did or where its keep puts it, whichever is later.
   claim if snapshot.buckets.is_empty() {
@@ -395,7 +395,7 @@ export fn History.restore(edit self, snapshot: Snapshot) {
   }
 
   newest = snapshot.newest() else return
-  spec is_exact = @is_exact() and snapshot.is_exact()
+  spec has_figures = @has_figures() and snapshot.has_figures()
   proof unused_rings_are_empty(@rings, @forgotten)
   proof keeps_descend(@rings, newest)
   for at, tier in snapshot.tiers {
@@ -406,7 +406,7 @@ export fn History.restore(edit self, snapshot: Snapshot) {
 
     invariant every time: Int { are_before(@rings, @forgotten, time) }
     invariant every each: Reading { copies_in(@rings, @forgotten, each) == 0 }
-    invariant if is_exact { have_figures(@rings, @forgotten, @edges) }
+    invariant if has_figures { have_figures(@rings, @forgotten, @edges) }
 
     @rings[at].resume(tier.start, newest)
   }
@@ -423,7 +423,7 @@ export fn History.restore(edit self, snapshot: Snapshot) {
         and copies_in(@rings, @forgotten, each) == @recorded.count_of(each)
     }
 
-    invariant if is_exact { have_figures(@rings, @forgotten, @edges) }
+    invariant if has_figures { have_figures(@rings, @forgotten, @edges) }
 
     prove every i, ring in @rings { bucket.fits(ring.start, ring.width) } by {
       later_start_fits(bucket, snapshot.tiers[i].start, ring.start, ring.width)

@@ -65,7 +65,7 @@ test "times have a range" {
   expect history_of(:gauge, [(time, 1)]) fails Refusal.time_out_of_range
 }
 
-expect explain(:keeps_less(2)) == "tier 2 keeps less time than the one before"
+expect explain_config(:keeps_less(2)) == "tier 2 keeps less time than the one before"
 
 // Writes each point as its times and then its total, or its increase for a counter.
 fn graph(history: History, start: Int, end: Int, step: Int? = none) -> Text {

@@ -195,7 +195,7 @@ pub fn answer(
   proved require rings.size > 0 and are_laid_out(rings, forgotten, recorded)
   proved require widths_nest(rings) and asked.start < asked.end
 
-  spec is_exact = have_figures(rings, forgotten, edges)
+  spec has_figures = have_figures(rings, forgotten, edges)
 
   claim match step {
     some(width) => asked.has_resolution_near(width, result.resolution, rings, recorded)
@@ -204,11 +204,11 @@ pub fn answer(
 
   claim result.points.all(point => point.is_honest())
   claim result.covers(asked)
-  claim if is_exact {
+  claim if has_figures {
     every point in result.points { point.has_no_false_spike(recorded) }
   }
 
-  claim if is_exact {
+  claim if has_figures {
     every point in result.points { point.has_true_figures(recorded, edges, quantiles) }
   }
 
@@ -258,16 +258,16 @@ pub fn answer(
   for at, bucket in groups {
     // The prover can find these two by itself, but only after a long search.
     invariant every point in points { point.is_honest() }
-    invariant if is_exact {
+    invariant if has_figures {
       every point in points { point.has_true_figures(recorded, edges, quantiles) }
     }
 
     // Each rate is measured from a reading that's before its group.
-    invariant if is_exact {
+    invariant if has_figures {
       every point in points { point.has_no_false_spike(recorded) }
     }
 
-    invariant if is_exact {
+    invariant if has_figures {
       groups.is_empty()
         or is_recorded_before(previous, recorded, end_before(groups, at, resolution, from))
     }
@@ -300,7 +300,7 @@ pub fn answer(
     point = Point { start, end: start + resolution, content: :readings(found) }
 
     // Saying this of the one new point saves a long search.
-    prove point.is_honest() and if is_exact { point.has_no_false_spike(recorded) }
+    prove point.is_honest() and if has_figures { point.has_no_false_spike(recorded) }
     spec next = end_before(groups, at, resolution, from)
 
     // The points are now right up to the end of this one.

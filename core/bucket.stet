@@ -3,7 +3,7 @@
 import ./counter { Sample, Trace }
 import ./histogram { Histogram }
 import ./reading { Kind, Reading, Span }
-import ./summary { Summary, merging_is_exact }
+import ./summary { Summary, merging_keeps_figures }
 
 pub type Bucket {
   pub readonly summary: Summary = Summary {},
@@ -95,7 +95,7 @@ pub fn Bucket.merge(edit self, other: Bucket) {
   }
 
   // This is why folding keeps the count, total and extremes exact.
-  proof merging_is_exact(@summary, @readings, other.summary, other.readings)
+  proof merging_keeps_figures(@summary, @readings, other.summary, other.readings)
   @summary = @summary.merged(other.summary)
   @histogram.merge(other.histogram)
   @readings = proof_only(@readings + other.readings)

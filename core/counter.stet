@@ -71,7 +71,7 @@ pub spec fn Rate.has_no_false_spike(self, recorded: [Reading]) -> Bool {
 }
 
 // A drop means that the counter began again at 0, so all that it shows now is new.
-fn step(from: Sample, to: Sample) -> Growth {
+fn growth_between(from: Sample, to: Sample) -> Growth {
   if to.level >= from.level { return Growth { increase: to.level - from.level } }
   Growth { increase: to.level, resets: 1 }
 }
@@ -91,12 +91,12 @@ pub fn Trace.of(sample: Sample) -> Trace {
 // Whether the trace agrees with the summary of its readings. Each one after the first can add one
 // reset, and an increase of at most its own level.
 pub fn Trace.is_possible(self, summary: Summary) -> Bool {
-  steps = i128(summary.count) - 1
+  others = i128(summary.count) - 1
   0 <= summary.min <= min(@first.level, @last.level)
     and max(@first.level, @last.level) <= summary.max
-    and (steps > 0 or @first == @last)
-    and @growth.resets <= steps
-    and @growth.increase <= steps * summary.max
+    and (others > 0 or @first == @last)
+    and @growth.resets <= others
+    and @growth.increase <= others * summary.max
 }
 
 // Returns the trace with a sample that has just arrived. Only a tie with one of the ends can be
@@ -133,14 +133,15 @@ fn join(early: Trace, late: Trace) -> Trace {
   require not late.first.is_before(early.first)
 
   if not late.first.is_before(early.last) {
-    growth = early.growth.plus(step(early.last, late.first)).plus(late.growth)
+    growth = early.growth.plus(growth_between(early.last, late.first)).plus(late.growth)
     return Trace { first: early.first, last: late.last, growth }
   }
 
   // The runs overlap, and the samples that would interleave are gone. Leaving samples out can only
   // hide growth, so each of these two paths gives a lower bound.
   last = if late.last.is_before(early.last) { early.last } else { late.last }
-  via_late = step(early.first, late.first).plus(late.growth).plus(step(late.last, last))
+  via_late =
+    growth_between(early.first, late.first).plus(late.growth).plus(growth_between(late.last, last))
   growth = Growth {
     increase: max(early.growth.increase, via_late.increase),
     resets: max(early.growth.resets, via_late.resets),

@@ -79,13 +79,13 @@ pub fn Histogram.clear(edit self) {
 pub fn Histogram.is_possible(self, summary: Summary, edges: [Int], rising: [Int]) -> Bool {
   proved require @at_most.size == edges.size and every at in rising { 0 <= at < edges.size }
 
-  for step, at in rising {
+  for place, at in rising {
     count = @at_most[at]
     if not 0 <= count <= summary.count { return false }
     if (count == 0) != (edges[at] < summary.min) { return false }
     if (count == summary.count) != (edges[at] >= summary.max) { return false }
 
-    lower = rising.get(step - 1) else continue
+    lower = rising.get(place - 1) else continue
     if count < @at_most[lower] { return false }
     if count > @at_most[lower] and edges[at] == edges[lower] { return false }
   }

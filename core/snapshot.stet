@@ -61,7 +61,7 @@ pub spec fn copies_among(buckets: [Bucket], reading: Reading) -> Int {
 }
 
 // Whether every bucket's figures are exactly those of its readings.
-pub spec fn Snapshot.is_exact(self) -> Bool {
+pub spec fn Snapshot.has_figures(self) -> Bool {
   every bucket in @buckets { bucket.has_figures(@edges) }
 }
 
@@ -91,26 +91,26 @@ pub fn Snapshot.of(
   proved require are_laid_out(rings, forgotten, recorded)
   proved require every ring in rings { ring.is_aged_to(newest_time(recorded)) }
 
-  spec is_exact = have_figures(rings, forgotten, edges)
+  spec has_figures = have_figures(rings, forgotten, edges)
 
   claim every each: Reading {
     copies_among(result.buckets, each) == recorded.count_of(each)
   }
 
-  claim if is_exact { result.is_exact() }
+  claim if has_figures { result.has_figures() }
 
   var buckets = List<Bucket>()
   if not forgotten.is_empty() { buckets.push(forgotten) }
   proof forgotten_is_listed(rings, forgotten, recorded)
   for at, ring in reverse rings {
     invariant are_listed(buckets, rings, recorded, end_of(rings, at))
-    invariant if is_exact {
+    invariant if has_figures {
       every bucket in buckets { bucket.has_figures(edges) }
     }
 
     for place in 0..ring.size() {
       invariant are_listed(buckets, rings, recorded, reached(rings, at, place))
-      invariant if is_exact {
+      invariant if has_figures {
         every bucket in buckets { bucket.has_figures(edges) }
       }
 
@@ -219,7 +219,7 @@ export fn Snapshot.adapt(edit self, config: Config) fails Mismatch {
     copies_among(@buckets, each) == copies_among(old @buckets, each)
   }
 
-  claim if (old self).is_exact() { @is_exact() }
+  claim if (old self).has_figures() { @has_figures() }
 
   if config.kind != @kind { fail :kind }
   if config.tiers.size != @tiers.size { fail :tier_count(@tiers.size) }

@@ -66,7 +66,7 @@ pub fn Summary.merged(self, other: Summary) -> Summary {
   }
 }
 
-pub proof fn merging_is_exact(a: Summary, in_a: [Reading], b: Summary, in_b: [Reading]) {
+pub proof fn merging_keeps_figures(a: Summary, in_a: [Reading], b: Summary, in_b: [Reading]) {
   require a.spans(in_a), b.spans(in_b)
 
   claim a.merged(b).spans(in_a + in_b)

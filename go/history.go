@@ -98,7 +98,7 @@ func build(state *state, config *C.metrichistory_Config, maxBytes uint64) error 
 
 	problem := payload[C.metrichistory_ConfigProblem](&result.anon0)
 	return explained(ErrConfig, func(text *C.metrichistory_Text) C.metrichistory_TryStatus {
-		return C.metrichistory_try_explain(&state.heap, problem, text)
+		return C.metrichistory_try_explain_config(&state.heap, problem, text)
 	})
 }
 

@@ -202,7 +202,7 @@ type Near = Int where -3 <= it <= 8
 type Far = Int where -200 <= it <= 200
 
 // Each time is counted from the newest reading's.
-type Step = soon(Near, Extra) | anywhen(Far, Int) | confirmed(Far, Int) | query(Far, Far)
+type Action = soon(Near, Extra) | anywhen(Far, Int) | confirmed(Far, Int) | query(Far, Far)
 
 fn tiers_of(shape: [(Factor, Extra)]) -> List<Tier> {
   var tiers = List<Tier>(), width = 1, keep = 1
@@ -215,17 +215,17 @@ fn tiers_of(shape: [(Factor, Extra)]) -> List<Tier> {
   tiers
 }
 
-fn run(kind: Kind, shape: [(Factor, Extra)], steps: [Step], max_leap: Int = 0) {
+fn run(kind: Kind, shape: [(Factor, Extra)], actions: [Action], max_leap: Int = 0) {
   tiers = tiers_of(shape)
   var history = History.new(Config { kind, tiers, edges, max_lead: 0, max_leap })
   var model = Model { kind, tiers, max_leap }
-  play(edit history, edit model, steps)
+  play(edit history, edit model, actions)
 }
 
-fn play(edit history: History, edit model: Model, steps: [Step]) {
-  for step in steps {
+fn play(edit history: History, edit model: Model, actions: [Action]) {
+  for action in actions {
     newest = model.readings.map(each => each.time).max() else -20
-    match step {
+    match action {
       :soon(by, value) => record(edit history, edit model, Reading { time: newest + by, value })
       :anywhen(by, value) => record(edit history, edit model, Reading { time: newest + by, value })
       :confirmed(by, value) => {
@@ -263,31 +263,31 @@ test "a history agrees with the model" (
   kind: Kind,
   finest: (Factor, Extra),
   wider: List<(Factor, Extra)>,
-  steps: List<Step>,
+  actions: List<Action>,
 ) {
-  run(kind, [finest] + wider.first_items(3), steps)
+  run(kind, [finest] + wider.first_items(3), actions)
 }
 
 test "a history that limits leaps agrees with the model" (
   kind: Kind,
   max_leap: Extra,
-  steps: List<Step>,
+  actions: List<Action>,
 ) {
-  run(kind, [(2, 6), (3, 20)], steps, max_leap)
+  run(kind, [(2, 6), (3, 20)], actions, max_leap)
 }
 
 // Generated lists are short, so this one turns every ring many times.
 test "a long, steady run agrees with the model" {
-  var rng = random.new(each(1, 2, 3)), steps = List<Step>()
+  var rng = random.new(each(1, 2, 3)), actions = List<Action>()
   for _ in 0..400 {
-    steps.push(match rng.below(10) {
+    actions.push(match rng.below(10) {
       0 => :query(rng.below(200), rng.below(200))
       1 => :anywhen(-rng.below(150), rng.below(200))
       else => :soon(rng.below(9) - 3, rng.below(31))
     })
   }
 
-  run(each(Kind.all), [(2, 6), (3, 20), (2, 30), (2, 30)], steps)
+  run(each(Kind.all), [(2, 6), (3, 20), (2, 30), (2, 30)], actions)
 }
 
 // The proofs are about calls that return, and an overflow in `record` would lose the history. So
@@ -340,10 +340,10 @@ fn restart(edit history: History, edit model: Model, config: Config) {
 }
 
 type TierCount = Int where 1 <= it <= 3
-type Few = List<Step> where it.size <= 12
+type Few = List<Action> where it.size <= 12
 
 // One run of a daemon, with its own config. `picks` chooses its edges from those of the run before.
-data Life { keeps: [Extra; 3], picks: [Extra; 4], max_leap: Extra, steps: Few }
+data Life { keeps: [Extra; 3], picks: [Extra; 4], max_leap: Extra, actions: Few }
 type Lives = List<Life> where it.size <= 6
 
 test "a history that's restored with other configs agrees with the model" (
@@ -366,7 +366,7 @@ test "a history that's restored with other configs agrees with the model" (
 
     restart(edit history, edit model, config)
     play(edit history, edit model, [])
-    play(edit history, edit model, life.steps)
+    play(edit history, edit model, life.actions)
   }
 }
 

@@ -90,10 +90,10 @@ pub proof fn keeps_descend(rings: [Ring], newest: Int) {
   }
 }
 
-pub proof fn multiples_are_apart(a: Int, b: Int, step: Int) {
-  require step > 0, a % step == 0, b % step == 0
+pub proof fn multiples_are_apart(a: Int, b: Int, width: Int) {
+  require width > 0, a % width == 0, b % width == 0
 
-  claim if a < b { a + step <= b }
+  claim if a < b { a + width <= b }
 }
 
 proof fn only_one_ring(rings: [Ring], forgotten: Bucket, at: Int, each: Reading) {
