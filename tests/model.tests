@@ -16,8 +16,8 @@ const quantiles: List<Quantile> = [0, 1, 250_000, 500_000, 900_000, 1_000_000]
 type Model {
   kind: Kind,
   tiers: List<Tier>,
-  max_leap: Int = 0,
-  edges: List<Int> = edges,
+  max_leap: Int,
+  edges: List<Int>,
   readings: List<Reading> = [],
   rated: List<Reading> = [],
   // For each restore of a history with readings, where its tiers began in the save.
@@ -91,15 +91,6 @@ fn Model.resolution_near(self, start: Int, end: Int, step: Int) -> Int {
   if not @splits(start, end, step) { return step }
   rounded = @tiers.map(tier => floor_to(step - 1, tier.width) + tier.width)
   rounded.filter(width => not @splits(start, end, width)).min() else panic("the widest splits none")
-}
-
-fn Model.check_query(self, history: History, start: Int, end: Int) {
-  @check_answer(history.query(start, end, quantiles), start, end, @resolution(start, end))
-}
-
-fn Model.check_step(self, history: History, start: Int, end: Int, step: Int) {
-  found = history.query_step(start, end, step, quantiles)
-  @check_answer(found, start, end, @resolution_near(start, end, step))
 }
 
 fn Model.check_answer(self, found: Answer, start: Int, end: Int, width: Int) {
@@ -215,48 +206,89 @@ fn tiers_of(shape: [(Factor, Extra)]) -> List<Tier> {
   tiers
 }
 
-fn run(kind: Kind, shape: [(Factor, Extra)], actions: [Action], max_leap: Int = 0) {
-  tiers = tiers_of(shape)
-  var history = History.new(Config { kind, tiers, edges, max_lead: 0, max_leap })
-  var model = Model { kind, tiers, max_leap }
-  play(edit history, edit model, actions)
+// A history and its model, which are given the same readings.
+type Trial { history: History, model: Model }
+
+fn Trial.new(config: Config) -> Trial {
+  Config { kind, tiers, max_leap, .. } = config
+  Trial {
+    history: History.new(config),
+    model: Model { kind, tiers, max_leap, edges: config.edges },
+  }
 }
 
-fn play(edit history: History, edit model: Model, actions: [Action]) {
+fn Trial.record(edit self, reading: Reading, may_leap: Bool = false) {
+  refusal = refusal_of(edit @history, reading, may_leap)
+  expect refusal == @model.refusal(reading, may_leap)
+  if refusal is not none { return }
+
+  if not @model.leaves_out(reading) { @model.rated.push(reading) }
+  @model.readings.push(reading)
+}
+
+// Records a reading with the clock at its time, and returns why it was refused, if it was.
+fn refusal_of(edit history: History, reading: Reading, may_leap: Bool) -> Refusal? {
+  Reading { time, nanos, value } = reading
+  history.record(time, value, time, nanos, may_leap) catch refusal { return refusal }
+  none
+}
+
+fn Trial.check_query(self, start: Int, end: Int) {
+  found = @history.query(start, end, quantiles)
+  @model.check_answer(found, start, end, @model.resolution(start, end))
+}
+
+fn Trial.check_step(self, start: Int, end: Int, step: Int) {
+  found = @history.query_step(start, end, step, quantiles)
+  @model.check_answer(found, start, end, @model.resolution_near(start, end, step))
+}
+
+fn Trial.restart(edit self, config: Config) {
+  var snapshot = decode(@history.save())
+  snapshot.adapt(config)
+  @history = History.new(config)
+  @history.restore(snapshot)
+
+  edit model = @model
+  if model.readings.map(each => each.time).max() is some(newest) {
+    starts = List.filled_by(model.tiers.size, at => {
+      floor_to(newest - model.tiers[at].keep, model.wider(at))
+    })
+
+    model.saved_starts.push(starts)
+  }
+
+  model.tiers = config.tiers
+  model.edges = config.edges
+  model.max_leap = config.max_leap
+}
+
+fn Trial.play(edit self, actions: [Action]) {
   for action in actions {
-    newest = model.readings.map(each => each.time).max() else -20
+    newest = @model.readings.map(each => each.time).max() else -20
     match action {
-      :soon(by, value) => record(edit history, edit model, Reading { time: newest + by, value })
-      :anywhen(by, value) => record(edit history, edit model, Reading { time: newest + by, value })
-      :confirmed(by, value) => {
-        record(edit history, edit model, Reading { time: newest + by, value }, may_leap: true)
-      }
+      :soon(by, value) => @record(Reading { time: newest + by, value })
+      :anywhen(by, value) => @record(Reading { time: newest + by, value })
+      :confirmed(by, value) => @record(Reading { time: newest + by, value }, may_leap: true)
       :query(back, length) => {
         start = newest - back.abs()
         end = start + length.abs() + 1
-        model.check_query(history, start, end)
-        model.check_step(history, start, end, 1 + (back * length).abs() % 97)
+        @check_query(start, end)
+        @check_step(start, end, 1 + (back * length).abs() % 97)
       }
     }
   }
 
-  last = model.readings.map(each => each.time).max() else 0
+  last = @model.readings.map(each => each.time).max() else 0
   for back in [0, 5, 20, 60, 100_000] {
-    model.check_query(history, last - back, last + 1)
-    for width in [1, 7, 12, 50] { model.check_step(history, last - back, last + 1, width) }
+    @check_query(last - back, last + 1)
+    for step in [1, 7, 12, 50] { @check_step(last - back, last + 1, step) }
   }
 }
 
-fn record(edit history: History, edit model: Model, reading: Reading, may_leap: Bool = false) {
-  wanted = model.refusal(reading, may_leap)
-  history.record(reading.time, reading.value, reading.time, reading.nanos, may_leap) catch refusal {
-    expect wanted == refusal
-    return
-  }
-
-  expect wanted is none
-  if not model.leaves_out(reading) { model.rated.push(reading) }
-  model.readings.push(reading)
+fn run(kind: Kind, shape: [(Factor, Extra)], actions: [Action], max_leap: Int = 0) {
+  var trial = Trial.new(Config { kind, tiers: tiers_of(shape), edges, max_lead: 0, max_leap })
+  trial.play(actions)
 }
 
 test "a history agrees with the model" (
@@ -290,55 +322,6 @@ test "a long, steady run agrees with the model" {
   run(each(Kind.all), [(2, 6), (3, 20), (2, 30), (2, 30)], actions)
 }
 
-// The proofs are about calls that return, and an overflow in `record` would lose the history. So
-// this has the longest spans that a tier may have, at each end of time.
-test "a history agrees with the model at its limits" (
-  kind: Kind,
-  arrivals: List<(Far, Near, Int)>,
-) {
-  origin = each(-time_limit, time_limit)
-  unit = each(1, 1 << 50)
-  tiers: List<Tier> = [
-    Tier { width: unit, keep: 2 * unit },
-    Tier { width: 3 * unit, keep: 7 * unit },
-    Tier { width: 15 * unit, keep: 16 * unit },
-  ]
-
-  var history = History.new(Config { kind, tiers, edges, max_lead: Int.max_value(), max_leap: 0 })
-  var model = Model { kind, tiers }
-  for (units, micros, value) in arrivals {
-    time = (origin + units * unit + micros).clamp(-time_limit, time_limit)
-    for extreme in [Int.max_value(), value, Int.min_value(), Int.max_value()] {
-      record(edit history, edit model, Reading { time, value: extreme })
-    }
-
-    model.check_query(history, time, time + 1)
-  }
-
-  model.check_query(history, -time_limit, time_limit + 1)
-  record(edit history, edit model, Reading { time: time_limit, value: 0 })
-  model.check_query(history, -time_limit, time_limit + 1)
-}
-
-fn restart(edit history: History, edit model: Model, config: Config) {
-  var snapshot = decode(history.save())
-  snapshot.adapt(config)
-  history = History.new(config)
-  history.restore(snapshot)
-
-  if model.readings.map(each => each.time).max() is some(newest) {
-    starts = List.filled_by(model.tiers.size, at => {
-      floor_to(newest - model.tiers[at].keep, model.wider(at))
-    })
-
-    model.saved_starts.push(starts)
-  }
-
-  model.tiers = config.tiers
-  model.edges = config.edges
-  model.max_leap = config.max_leap
-}
-
 type TierCount = Int where 1 <= it <= 3
 type Few = List<Action> where it.size <= 12
 
@@ -353,26 +336,25 @@ test "a history that's restored with other configs agrees with the model" (
   lives: Lives,
 ) {
   tiers = tiers_of(List.filled_by(tier_count, at => (factors[at], 0)))
-  var history = History.new(Config { kind, tiers, edges, max_lead: 0, max_leap: 0 })
-  var model = Model { kind, tiers }
+  var trial = Trial.new(Config { kind, tiers, edges, max_lead: 0, max_leap: 0 })
   for life in lives {
     config = Config {
       kind,
       tiers: tiers_of(List.filled_by(tier_count, at => (factors[at], life.keeps[at]))),
-      edges: life.picks.map(pick => model.edges[pick % model.edges.size]),
+      edges: life.picks.map(pick => trial.model.edges[pick % trial.model.edges.size]),
       max_lead: 0,
       max_leap: life.max_leap,
     }
 
-    restart(edit history, edit model, config)
-    play(edit history, edit model, [])
-    play(edit history, edit model, life.actions)
+    trial.restart(config)
+    trial.play([])
+    trial.play(life.actions)
   }
 }
 
-// Each has its time, counted from the one before, its nanoseconds and its value. They're drawn from
-// few, so that there are ties.
-type Arrivals = List<(Shift, Factor, Near)> where it.size <= 60
+// `by` is counted from the arrival before. The times are drawn from few, so that there are ties.
+data Arrival { by: Shift, nanos: Factor, value: Near, may_leap: Bool }
+type Arrivals = List<Arrival> where it.size <= 60
 type Shift = Int where -9 <= it <= 12
 
 // The model leaves some rates open, so this compares whole answers.
@@ -383,10 +365,11 @@ test "a history that's restored after every reading answers as one that never st
   tiers = tiers_of([(2, 4), (3, 8), (2, 12)])
   config = Config { kind, tiers, edges, max_lead: 0, max_leap: 10 }
   var steady = History.new(config), restarted = History.new(config), time = 0
-  for (by, nanos, value) in arrivals {
-    time += by
-    expect refusal_of(edit restarted, time, nanos, value)
-      == refusal_of(edit steady, time, nanos, value)
+  for arrival in arrivals {
+    time += arrival.by
+    reading = Reading { time, nanos: arrival.nanos, value: arrival.value }
+    expect refusal_of(edit restarted, reading, arrival.may_leap)
+      == refusal_of(edit steady, reading, arrival.may_leap)
 
     snapshot = decode(restarted.save())
     restarted = History.new(config)
@@ -397,55 +380,80 @@ test "a history that's restored after every reading answers as one that never st
   }
 }
 
-fn refusal_of(edit history: History, time: Int, nanos: Factor, value: Int) -> Refusal? {
-  history.record(time, value, time, nanos, may_leap: nanos == 4) catch refusal { return refusal }
-  none
+// The proofs are about calls that return, and an overflow in `record` would lose the history. So
+// the tests below are at each end of time, in units of a microsecond and in units so long that 16
+// are the most that a tier may keep.
+type Limit { origin: Int, unit: Int }
+
+fn each_limit() -> Limit {
+  Limit { origin: each(-time_limit, time_limit), unit: each(1, 1 << 50) }
 }
 
-type Leaps = List<(Far, Factor, Int)> where it.size <= 12
+// Returns a config with these finer tiers, and then one that's as long as the unit allows.
+fn Limit.config(self, kind: Kind, finer: [Tier]) -> Config {
+  tiers = copy finer + [Tier { width: 15 * @unit, keep: 16 * @unit }]
+  Config { kind, tiers, edges, max_lead: 0, max_leap: 0 }
+}
 
-test "a history at its limits is restored as the model says" (kind: Kind, arrivals: Leaps) {
-  origin = each(-time_limit, time_limit)
-  unit = each(1, 1 << 50)
-  var config = Config {
-    kind,
-    tiers: [Tier { width: unit, keep: 1 }, Tier { width: 15 * unit, keep: 16 * unit }],
-    edges: [Int.max_value(), 0, Int.min_value()],
-    max_lead: 0,
-    max_leap: 0,
+fn Limit.time(self, offset: Int) -> Int { (@origin + offset).clamp(-time_limit, time_limit) }
+
+fn Trial.record_all(edit self, time: Int, values: [Int]) {
+  for value in values { @record(Reading { time, value }) }
+}
+
+fn Trial.check_all_time(self) { @check_query(-time_limit, time_limit + 1) }
+
+test "a history agrees with the model at its limits" (
+  kind: Kind,
+  arrivals: List<(Far, Near, Int)>,
+) {
+  limit = each_limit()
+  unit = limit.unit
+  finer = [Tier { width: unit, keep: 2 * unit }, Tier { width: 3 * unit, keep: 7 * unit }]
+  var trial = Trial.new(Config { ..limit.config(kind, finer), max_lead: Int.max_value() })
+  for (units, micros, value) in arrivals {
+    time = limit.time(units * unit + micros)
+    trial.record_all(time, [Int.max_value(), value, Int.min_value(), Int.max_value()])
+    trial.check_query(time, time + 1)
   }
 
-  var history = History.new(config)
-  var model = Model { kind, tiers: config.tiers, edges: config.edges }
+  trial.check_all_time()
+  trial.record_all(time_limit, [0])
+  trial.check_all_time()
+}
+
+// Each has its units from the origin, a factor that the test varies something by, and its value.
+type FarReadings = List<(Far, Factor, Int)> where it.size <= 12
+
+test "a history at its limits is restored as the model says" (kind: Kind, arrivals: FarReadings) {
+  limit = each_limit()
+  var config = limit.config(kind, [Tier { width: limit.unit, keep: 1 }])
+  config.edges = [Int.max_value(), 0, Int.min_value()]
+  var trial = Trial.new(config)
   for (units, keep, value) in arrivals {
-    time = (origin + units * unit).clamp(-time_limit, time_limit)
-    for extreme in [value, value, value, Int.max_value(), Int.min_value()] {
-      record(edit history, edit model, Reading { time, value: extreme })
-    }
-
-    config.tiers[0].keep = keep * unit
-    config.tiers[1].keep = 4 * keep * unit
-    restart(edit history, edit model, config)
-    model.check_query(history, -time_limit, time_limit + 1)
+    time = limit.time(units * limit.unit)
+    trial.record_all(time, [value, value, value, Int.max_value(), Int.min_value()])
+    config.tiers[0].keep = keep * limit.unit
+    config.tiers[1].keep = 4 * keep * limit.unit
+    trial.restart(config)
+    trial.check_all_time()
   }
 }
 
-test "a step at the limits agrees with the model" (kind: Kind, arrivals: Leaps, any_step: Int) {
-  origin = each(-time_limit, time_limit)
-  unit = each(1, 1 << 50)
-  tiers: List<Tier> = [Tier { width: unit, keep: 1 }, Tier { width: 15 * unit, keep: 16 * unit }]
-  var history = History.new(Config { kind, tiers, edges, max_lead: 0, max_leap: 0 })
-  var model = Model { kind, tiers }
+test "a step at the limits agrees with the model" (
+  kind: Kind,
+  arrivals: FarReadings,
+  any_step: Int,
+) {
+  limit = each_limit()
+  var trial = Trial.new(limit.config(kind, [Tier { width: limit.unit, keep: 1 }]))
   for (units, parts, value) in arrivals {
-    time = (origin + units * unit / parts).clamp(-time_limit, time_limit)
-    for extreme in [value, Int.max_value()] {
-      record(edit history, edit model, Reading { time, value: extreme })
-    }
-
-    model.check_step(history, time, time + 1, max(1, any_step))
+    time = limit.time(units * limit.unit / parts)
+    trial.record_all(time, [value, Int.max_value()])
+    trial.check_step(time, time + 1, max(1, any_step))
   }
 
-  for step in [1, unit + 1, 1 << 54, time_limit - 1, time_limit + 1, Int.max_value()] {
-    model.check_step(history, -time_limit, time_limit + 1, step)
+  for step in [1, limit.unit + 1, 1 << 54, time_limit - 1, time_limit + 1, Int.max_value()] {
+    trial.check_step(-time_limit, time_limit + 1, step)
   }
 }
