@@ -1,6 +1,8 @@
-// What a query returns, and how it's drawn up from a history's buckets.
+// What a query returns, and how it's drawn up from a history's buckets. That has three stages, each
+// in a part of its own, with its proofs in another: the resolution, the groups and the points.
 
-part proofs/answer
+part resolution, groups, points
+part proofs/resolution, proofs/groups, proofs/points
 
 import ./bucket { Bucket }
 import ./counter { Rate, Sample, is_recorded_before }
@@ -311,225 +313,4 @@ pub fn answer(
 
   mark_missing(edit points, range.start, range.end)
   Answer { resolution, points }
-}
-
-// A wide bucket can't be split, so the widest that has readings in the range sets the resolution.
-// An empty one has lost no detail, so a young history answers even a year's range finely.
-fn resolution_for(rings: [Ring], range: Range) -> Width {
-  claim is_widest_with_readings(result, rings, range)
-
-  ring = rings.last_where(each => has_readings_in(each, range)) else rings[0]
-  ring.width
-}
-
-fn has_readings_in(ring: Ring, range: Range) -> Bool {
-  claim result == range.meets_readings_of(ring)
-
-  ring.size().any_below(place => {
-    start = ring.start + place * ring.width
-    start < range.end and range.start < start + ring.width and not ring.bucket(place).is_empty()
-  })
-}
-
-// Returns the step, unless it splits a bucket. It's then rounded up to a multiple of a ring's
-// width, for the finest ring with which it splits none. A multiple of the widest never does.
-fn resolution_near(
-  step: Width,
-  rings: [Ring],
-  asked: Range,
-  recorded: ProofOnly<List<Reading>>,
-) -> Width {
-  proved require widths_nest(rings)
-  proved require every at, ring in rings { ring.is_laid_out(recorded, end_of(rings, at)) }
-
-  claim asked.has_resolution_near(step, result, rings, recorded)
-
-  var width = step
-  for at, ring in rings {
-    invariant is_near(width, step, rings) and every fine in 0..at { width % rings[fine].width == 0 }
-    invariant every finer: Width {
-      if finer < width and is_near(finer, step, rings) { asked.is_split(finer, rings, recorded) }
-    }
-
-    if width % ring.width == 0 { continue }
-
-    range = widened(asked, width)
-    proof split_buckets_tell(rings, recorded, asked, width, range)
-    if not rings.any(each => has_split_bucket(each, range, width)) { return width }
-    spec before = width
-    width = step.round_up(ring.width)
-    proof no_width_is_skipped(step, rings, at, before, width)
-  }
-
-  proof multiple_splits_nothing(rings, recorded, asked, width)
-  width
-}
-
-// Whether a bucket has readings on both sides of a multiple of the width, within the range or at
-// one of its ends.
-fn has_split_bucket(ring: Ring, range: Range, width: Width) -> Bool {
-  claim result == range.splits_ring(ring, width)
-
-  ring.size().any_below(place => {
-    Summary { count, earliest, latest, .. } = ring.bucket(place).summary
-    count > 0
-      and earliest < range.end
-      and range.start <= latest
-      and earliest < latest.round_down(width)
-  })
-}
-
-fn widened(range: Range, width: Width) -> Range {
-  claim result.is_widening_of(range, width)
-
-  Range { start: range.start.round_down(width), end: range.end.round_up(width) }
-}
-
-fn expired_part(forgotten: Summary, range: Range, width: Width) -> Range? {
-  claim if result is some(part) and range.start % width == 0 and range.end % width == 0 {
-    part.start % width == 0 and part.end % width == 0
-  }
-
-  if forgotten.is_empty() { return none }
-  all = widened(Range { start: forgotten.earliest, end: forgotten.latest + 1 }, width)
-  part = Range { start: max(all.start, range.start), end: min(all.end, range.end) }
-  if part.start < part.end { part } else { none }
-}
-
-// Adds a gap from the last point, or from `start` if there are none yet, up to `end`.
-fn mark_missing(edit points: List<Point>, start: Int, end: Int) {
-  claim is_marked(points, old points, start, end)
-
-  reached = points.last()?.end else start
-  if reached < end {
-    points.push(Point { start: reached, end, content: :missing })
-  }
-}
-
-// Returns the readings in the range as buckets of this width, oldest first, with no empty ones.
-fn regrouped(
-  rings: [Ring],
-  range: Range,
-  width: Width,
-  recorded: ProofOnly<List<Reading>>,
-) -> List<Bucket> {
-  proved require range.fits(width, rings, recorded)
-
-  spec from = range.start
-
-  claim are_grouped(result, width, recorded, from, range.clamp(time_limit + 1))
-  claim every edges: List<Int> {
-    if rings.all(ring => ring.has_figures(edges)) { result.all(group => group.has_figures(edges)) }
-  }
-
-  var groups = List<Bucket>()
-  for at, ring in reverse rings {
-    // The groups have all the readings up to the end of the last ring that was visited.
-    invariant from <= range.clamp(end_of(rings, at))
-    invariant are_grouped(groups, width, recorded, from, range.clamp(end_of(rings, at)))
-
-    for place in 0..ring.size() {
-      // They also have all the readings from before this bucket.
-      invariant from <= range.reached(rings, at, place)
-      invariant are_grouped(groups, width, recorded, from, range.reached(rings, at, place))
-
-      bucket = ring.bucket(place)
-      time = bucket.summary.earliest
-      spec reached = range.reached(rings, at, place)
-      spec next = range.reached(rings, at, place + 1)
-      proof bucket_is_in_or_out(rings, at, place, recorded, range, width)
-      if bucket.is_empty() or not range.start <= time < range.end {
-        proof groups_pass_gap(groups, width, recorded, from, reached, next)
-        continue
-      }
-
-      // Its readings are all in one group, though the rest of its time needn't be.
-      spec end = bucket.summary.latest + 1
-      proof groups_pass_gap(groups, width, recorded, from, reached, time)
-      spec before = groups
-      if groups.last() is some(group) and group.summary.earliest >= time.round_down(width) {
-        proof last_group_is_before(groups, bucket, width, recorded, from, time, end)
-        groups[groups.size - 1].merge(bucket)
-        proof last_group_grows(before, bucket, groups, width, recorded, from, time, end)
-      } else {
-        groups.push(bucket)
-        proof new_group_follows(before, bucket, width, recorded, from, time, end)
-      }
-
-      proof groups_pass_gap(groups, width, recorded, from, end, next)
-    }
-
-    proof groups_pass_gap(
-      groups,
-      width,
-      recorded,
-      from,
-      range.reached(rings, at, ring.size()),
-      range.clamp(end_of(rings, at)),
-    )
-  }
-
-  groups
-}
-
-// Returns a counter's last sample before this time, among those that the rings still hold.
-fn sample_before(rings: [Ring], time: Int, recorded: ProofOnly<List<Reading>>) -> Sample? {
-  proved require every at, ring in rings { ring.is_laid_out(recorded, end_of(rings, at)) }
-
-  claim every edges: List<Int> {
-    if rings.all(ring => ring.has_figures(edges)) { is_recorded_before(result, recorded, time) }
-  }
-
-  for at, ring in rings {
-    for place in reverse 0..ring.size() {
-      spec end = min(ring.time_at(place + 1), end_of(rings, at))
-      proof trace_is_of_stretch(ring.bucket(place), recorded, ring.time_at(place), end)
-      if ring.bucket(place).trace is some(trace) and trace.last.time < time { return trace.last }
-    }
-  }
-
-  none
-}
-
-fn figures(
-  bucket: Bucket,
-  edges: [Int],
-  quantiles: [Quantile],
-  previous: Sample?,
-  recorded: ProofOnly<List<Reading>>,
-) -> Figures {
-  proved require bucket.summary.count > 0
-
-  claim result.summary == bucket.summary
-  claim if bucket.has_figures(edges) { result.describe(bucket.readings, edges, quantiles) }
-  claim if result.rate is some(rate) {
-    rate.is_not_negative()
-      and bucket.trace is some(trace)
-      and if trace.agrees_with(recorded)
-          and is_recorded_before(previous, recorded, trace.first.time) {
-            rate.has_no_false_spike(recorded)
-          }
-  }
-
-  percentiles = quantiles.map(quantile => percentile(bucket, edges, quantile))
-  rate = bucket.trace.map(trace => trace.rate(previous))
-  Figures { summary: bucket.summary, histogram: bucket.histogram, percentiles, rate }
-}
-
-fn percentile(bucket: Bucket, edges: [Int], quantile: Quantile) -> Bounds {
-  proved require bucket.summary.count > 0
-
-  claim if bucket.has_figures(edges) {
-    result.contain(bucket.readings, quantile) and result.are_tight(bucket.summary, edges)
-  }
-
-  rank = nearest_rank(bucket.summary.count, quantile)
-
-  // The bounds hold because the bucket's summary and histogram are true of its readings.
-  bounds = bucket.histogram.bounds_at(edges, bucket.summary, rank)
-  prove if bucket.has_figures(edges) { bounds.contain(bucket.readings, quantile) } by {
-    bounds_hold(bucket.readings, edges, bucket.summary, bucket.histogram, rank)
-  }
-
-  bounds
 }
