@@ -218,99 +218,17 @@ pub fn answer(
     point.has_true_status(recorded, oldest_time(rings), result.resolution)
   }
 
-  resolution = match step {
-    some(width) => resolution_near(width, rings, asked, recorded)
-    none => resolution_for(rings, asked)
-  }
-
-  prove if step is none {
-    asked.has_resolution(resolution, rings, recorded)
-      and not asked.is_split(resolution, rings, recorded)
-  } by {
-    resolution_is_finest(rings, forgotten, recorded, asked, resolution)
-    own_resolution_splits_nothing(rings, recorded, asked, resolution)
-  }
-
+  resolution = choose_resolution(rings, forgotten, asked, step, recorded)
   range = widened(asked, resolution)
-  var points = List<Point>()
-
-  spec oldest = oldest_time(rings)
-  proof expired_part_is_true(forgotten, recorded, oldest, range, resolution)
-
-  // A step that's expired may also have readings that the rings still hold, and those aren't shown.
-  var unexpired = copy range
-  if expired_part(forgotten.summary, range, resolution) is some(part) {
-    mark_missing(edit points, range.start, part.start)
-    points.push(Point { start: part.start, end: part.end, content: :expired })
-    unexpired.start = part.end
-  }
-
-  spec from = unexpired.start
   proof split_buckets_tell(rings, recorded, asked, resolution, range)
-  proof trace_is_of_stretch(forgotten, recorded, -time_limit, oldest)
-  var previous = sample_before(rings, unexpired.start, recorded) else forgotten.trace?.last
+
+  var points = List<Point>()
+  oldest: ProofOnly<Int> = proof_only(oldest_time(rings))
+  unexpired = mark_expired(edit points, forgotten, range, resolution, recorded, oldest)
   groups = regrouped(rings, unexpired, resolution, recorded)
-
-  // If there's a group, then all that has aged out is before it.
-  prove if not groups.is_empty() { forgotten.is_before(from) } by {
-    group_is_whole(groups, 0, resolution, recorded, unexpired, group_start(groups[0], resolution))
-    held_readings(forgotten, recorded, -time_limit, oldest)
-  }
-
-  for at, bucket in groups {
-    // The prover can find these two by itself, but only after a long search.
-    invariant every point in points { point.is_honest() }
-    invariant if has_figures {
-      every point in points { point.has_true_figures(recorded, edges, quantiles) }
-    }
-
-    // Each rate is measured from a reading that's before its group.
-    invariant if has_figures {
-      every point in points { point.has_no_false_spike(recorded) }
-    }
-
-    invariant if has_figures {
-      groups.is_empty()
-        or is_recorded_before(previous, recorded, end_before(groups, at, resolution, from))
-    }
-
-    // The points are right up to the last group that was drawn.
-    invariant are_drawn(
-      points,
-      range,
-      resolution,
-      recorded,
-      oldest,
-      end_before(groups, at, resolution, from),
-    )
-
-    start = bucket.summary.earliest.round_down(resolution)
-    proof group_is_whole(groups, at, resolution, recorded, unexpired, start)
-    proof trace_is_of_stretch(bucket, recorded, start, start + resolution)
-    found = figures(bucket, edges, quantiles, previous, recorded)
-    proof figures_are_of_stretch(
-      found,
-      bucket,
-      recorded,
-      start,
-      start + resolution,
-      edges,
-      quantiles,
-    )
-    spec before = points
-    mark_missing(edit points, range.start, start)
-    point = Point { start, end: start + resolution, content: :readings(found) }
-
-    // Saying this of the one new point saves a long search.
-    prove point.is_honest() and if has_figures { point.has_no_false_spike(recorded) }
-    spec next = end_before(groups, at, resolution, from)
-
-    // The points are now right up to the end of this one.
-    proof point_follows(before, points, point, range, resolution, recorded, oldest, next)
-    points.push(point)
-    previous = bucket.trace?.last
-  }
-
+  previous = sample_before(rings, forgotten, unexpired.start, recorded)
+  proof expired_is_before_groups(forgotten, groups, recorded, oldest, unexpired, resolution)
+  draw_groups(edit points, groups, previous, range, resolution, edges, quantiles, recorded, oldest)
   mark_missing(edit points, range.start, range.end)
   Answer { resolution, points }
 }

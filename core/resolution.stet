@@ -2,6 +2,29 @@
 
 part of answer
 
+fn choose_resolution(
+  rings: [Ring],
+  forgotten: Bucket,
+  asked: Range,
+  step: Width?,
+  recorded: ProofOnly<List<Reading>>,
+) -> Width {
+  proved require rings.size > 0 and widths_nest(rings) and are_laid_out(rings, forgotten, recorded)
+
+  claim not asked.is_split(result, rings, recorded)
+  claim match step {
+    some(width) => asked.has_resolution_near(width, result, rings, recorded)
+    none => asked.has_resolution(result, rings, recorded)
+  }
+
+  if step is some(width) { return resolution_near(width, rings, asked, recorded) }
+
+  resolution = resolution_for(rings, asked)
+  proof resolution_is_finest(rings, forgotten, recorded, asked, resolution)
+  proof own_resolution_splits_nothing(rings, recorded, asked, resolution)
+  resolution
+}
+
 // A wide bucket can't be split, so the widest that has readings in the range sets the resolution.
 // An empty one has lost no detail, so a young history answers even a year's range finely.
 fn resolution_for(rings: [Ring], range: Range) -> Width {

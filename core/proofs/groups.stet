@@ -238,22 +238,22 @@ proof fn group_is_whole(
   at: Int,
   width: Width,
   recorded: [Reading],
-  range: Range,
-  start: Int,
+  from: Int,
+  end: Int,
 ) {
-  spec from = range.start
+  spec to = Range { start: from, end }.clamp(time_limit + 1)
 
-  require are_grouped(groups, width, recorded, from, range.clamp(time_limit + 1)),
-    0 <= at < groups.size
-  require range.start <= range.end, range.end % width == 0
-  require start % width == 0, start <= groups[at].summary.earliest < start + width
+  require are_grouped(groups, width, recorded, from, to), 0 <= at < groups.size
+  require from <= end, end % width == 0
 
-  claim start == group_start(groups[at], width) and groups[at].summary.count > 0
-  claim end_before(groups, at, width, from) <= start and start + width <= range.end
+  spec start = group_start(groups[at], width)
+
+  claim groups[at].summary.count > 0
+  claim end_before(groups, at, width, from) <= start and start + width <= end
   claim (start + width) % width == 0
   claim is_gap(recorded, end_before(groups, at, width, from), start)
   claim groups[at].holds(recorded, start, start + width)
     and not is_gap(recorded, start, start + width)
 
-  held_readings(groups[at], recorded, start, min(start + width, range.clamp(time_limit + 1)))
+  held_readings(groups[at], recorded, start, min(start + width, to))
 }

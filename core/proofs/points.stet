@@ -3,6 +3,15 @@
 
 part of answer
 
+spec fn Point.is_true_to(self, recorded: [Reading], edges: [Int], quantiles: [Quantile]) -> Bool {
+  @has_true_figures(recorded, edges, quantiles) and @has_no_false_spike(recorded)
+}
+
+// Where the points end, or `start` if there are none yet.
+spec fn drawn_to(points: [Point], start: Int) -> Int {
+  if points.is_empty() { start } else { points[points.size - 1].end }
+}
+
 // Whether the points are right so far, and only a missing stretch is left before `next`.
 spec fn are_drawn(
   points: [Point],
@@ -12,7 +21,7 @@ spec fn are_drawn(
   oldest: Int,
   next: Int,
 ) -> Bool {
-  reached = if points.is_empty() { range.start } else { points[points.size - 1].end }
+  reached = drawn_to(points, range.start)
   are_joined(points, width)
     and (points.is_empty()
       or (points[0].start == range.start and points[points.size - 1].content is not :missing))
@@ -27,9 +36,23 @@ spec fn are_drawn(
       or is_gap(recorded, -time_limit, range.end))
 }
 
+// Whether the points are right so far, and the groups have the readings in the rest of the range.
+spec fn are_ready(
+  points: [Point],
+  groups: [Bucket],
+  range: Range,
+  width: Width,
+  recorded: [Reading],
+  oldest: Int,
+) -> Bool {
+  rest = Range { start: drawn_to(points, range.start), end: range.end }
+  are_drawn(points, range, width, recorded, oldest, rest.start)
+    and are_grouped(groups, width, recorded, rest.start, rest.clamp(time_limit + 1))
+}
+
 // Whether these are the points from before, and then any missing stretch up to `end`.
 spec fn is_marked(points: [Point], before: [Point], start: Int, end: Int) -> Bool {
-  reached = if before.is_empty() { start } else { before[before.size - 1].end }
+  reached = drawn_to(before, start)
   if reached >= end { return identical(points, before) }
   gap = points.last() else return false
   identical(points, before + [gap])
@@ -38,7 +61,7 @@ spec fn is_marked(points: [Point], before: [Point], start: Int, end: Int) -> Boo
     and gap.end == end
 }
 
-// With this lemma, the loop in `answer` doesn't need a long search.
+// With this lemma, the loop in `draw_groups` doesn't need a long search.
 proof fn point_follows(
   before: [Point],
   marked: [Point],
@@ -88,6 +111,28 @@ proof fn expired_part_is_true(
         forgotten.summary.earliest <= each.time <= forgotten.summary.latest
       }
     }
+  }
+}
+
+// If there's a group, then all that has aged out is before it.
+proof fn expired_is_before_groups(
+  forgotten: Bucket,
+  groups: [Bucket],
+  recorded: [Reading],
+  oldest: Int,
+  range: Range,
+  width: Width,
+) {
+  require forgotten.holds(recorded, -time_limit, oldest)
+  require range.start <= range.end, range.end % width == 0
+  require are_grouped(groups, width, recorded, range.start, range.clamp(time_limit + 1))
+  require is_gap(recorded, range.start, oldest)
+    or range.start == range.end
+    or is_gap(recorded, -time_limit, range.end)
+
+  claim if not groups.is_empty() { forgotten.is_before(range.start) } by {
+    group_is_whole(groups, 0, width, recorded, range.start, range.end)
+    held_readings(forgotten, recorded, -time_limit, oldest)
   }
 }
 
