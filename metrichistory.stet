@@ -37,15 +37,18 @@ pub type History {
   // Every reading that was ever accepted. It's only for claims, and takes no memory.
   recorded: ProofOnly<List<Reading>> = proof_only([]),
 }
+  // Every reading is counted once, in all of the buckets together, and nothing else is.
+  claim every each: Reading {
+    copies_in(@rings, @forgotten, each) == @recorded.count_of(each)
+  }
+
+  // The rings divide time among them, counting back from the newest reading.
   claim match @newest {
     some(time) => not @recorded.is_empty() and time == newest_time(@recorded)
     none => @recorded.is_empty()
   }
   claim widths_nest(@rings) and tiers_follow(@rings) and starts_descend(@rings)
   claim every ring in @rings { ring.is_aged_to(newest_time(@recorded)) }
-  claim every each: Reading {
-    copies_in(@rings, @forgotten, each) == @recorded.count_of(each)
-  }
   claim are_in_order(@rings, @forgotten)
 
   // A new history has both of these, so one that's never restored always has them.
@@ -62,8 +65,14 @@ spec fn History.has_figures(self) -> Bool { have_figures(@rings, @forgotten, @ed
 // Whether each tier reaches back all of its keep.
 spec fn History.is_full_grown(self) -> Bool { reach_their_keeps(@rings, newest_time(@recorded)) }
 
-// How many times this reading is counted, in all of the history's buckets.
-spec fn History.copies_of(self, reading: Reading) -> Int { copies_in(@rings, @forgotten, reading) }
+// Whether all that the two took from their configs is the same.
+spec fn History.has_settings_of(self, other: History) -> Bool {
+  @kind == other.kind
+    and @edges == other.edges
+    and @max_lead == other.max_lead
+    and @max_leap == other.max_leap
+    and have_same_tiers(@rings, other.rings)
+}
 
 // Whether this time is more than `max_leap` after every reading. The first is never a leap.
 spec fn History.is_leap(self, time: Int) -> Bool {
@@ -74,13 +83,10 @@ spec fn History.is_leap(self, time: Int) -> Bool {
 export fn History.new(config: Config) -> History fails ConfigProblem {
   claim succeeds == config.is_valid()
   claim if succeeds {
-    every each: Reading { result.copies_of(each) == 0 }
-  }
-
-  claim if succeeds {
     result.recorded.is_empty() and result.has_figures() and result.is_full_grown()
   }
 
+  // It has the config's settings.
   claim if succeeds { result.kind == config.kind and result.edges == config.edges }
   claim if succeeds {
     result.max_lead == config.max_lead and result.max_leap == config.max_leap
@@ -130,23 +136,15 @@ export fn History.record(
   nanos: Nanos = 0,
   may_leap: Bool = false,
 ) fails Refusal {
-  claim never allocates
-  claim if fails { identical(self, old self) }
-
+  // It's accepted unless there's a reason to refuse it, and the reason that's given is a true one.
   spec is_acceptable = -time_limit <= time <= min(time_limit, now + old @max_lead)
     and (old @rings).any(ring => ring.start <= time)
     and (old @kind == :gauge or value >= 0)
 
   claim succeeds == (is_acceptable and (may_leap or not (old self).is_leap(time)))
-
-  // A refusal's reason is a true one.
   claim if fails :time_out_of_range { not -time_limit <= time <= time_limit }
   claim if fails :in_the_future { time > now + @max_lead }
   claim if fails :negative_counter { @kind == :counter and value < 0 }
-  claim if fails :leap { @is_leap(time) and not may_leap }
-
-  // A leap is only given as the reason if there's no other.
-  claim if fails :leap { is_acceptable }
 
   // No reading is too old while some tier still has to keep its time.
   claim if fails :too_old {
@@ -155,45 +153,41 @@ export fn History.record(
     }
   }
 
-  // A tier only moves on when its keep says so, and so one that was restored grows into its keep.
-  claim every at, ring in @rings {
-    ring.start == max((old @rings)[at].start, ring.start_at(newest_time(@recorded)))
-  }
-
-  // Unless it's confirmed, no reading moves the history on by more than `max_leap`, or ages any
-  // tier further than that.
+  // A leap is only given as the reason if there's no other. Unless it's confirmed, no reading moves
+  // the history on by more than `max_leap`, or ages any tier further than that.
+  claim if fails :leap { @is_leap(time) and not may_leap and is_acceptable }
   claim if not may_leap and @max_leap > 0 and not (old @recorded).is_empty() {
     spec furthest = newest_time(old @recorded) + @max_leap
     newest_time(@recorded) <= furthest
       and if (old self).is_full_grown() { reach_their_keeps(@rings, furthest) }
   }
 
-  claim @kind == old @kind and @edges == old @edges and @max_lead == old @max_lead
-  claim @max_leap == old @max_leap
-  claim have_same_tiers(@rings, old @rings)
+  // The reading goes into a ring, and not straight to what's forgotten. By the type's claims, it's
+  // then counted once, and whatever was folded, no other is lost or counted twice.
   claim if succeeds {
-    @recorded == old @recorded + [Reading { time, nanos, value }]
+    spec added = Reading { time, nanos, value }
+    @recorded == old @recorded + [added] and @rings.any(ring => ring.copies_of(added) > 0)
   }
 
-  // It goes into a ring, and not straight to what's forgotten.
-  claim if succeeds {
-    @rings.any(ring => ring.copies_of(Reading { time, nanos, value }) > 0)
+  // A tier only moves on when its keep says so, and so one that was restored grows into its keep.
+  claim every at, ring in @rings {
+    ring.start == max((old @rings)[at].start, ring.start_at(newest_time(@recorded)))
   }
 
-  // The new reading is counted once, and whatever is folded, no other is lost or counted twice.
-  claim if succeeds {
-    every each: Reading {
-      @copies_of(each)
-        == (old self).copies_of(each) + if each == Reading { time, nanos, value } { 1 } else { 0 }
-    }
-  }
+  // A refusal changes nothing, and no reading changes the settings or takes memory.
+  claim if fails { identical(self, old self) }
+  claim @has_settings_of(old self)
+  claim never allocates
 
   reading = Reading { time: Time.of(time) else fail :time_out_of_range, nanos, value }
   if @refusal(reading, now, may_leap) is some(refusal) { fail refusal }
 
   // The widest goes first, so that each ring has room for what the finer ones fold into it.
   for at in reverse 0..@rings.size {
-    invariant every each: Reading { @copies_of(each) == (old self).copies_of(each) }
+    invariant every each: Reading {
+      copies_in(@rings, @forgotten, each) == @recorded.count_of(each)
+    }
+
     invariant have_same_tiers(@rings, old @rings)
     invariant every i in 0..at { @rings[i].start == (old @rings)[i].start }
     invariant every i in at..@rings.size {
@@ -374,9 +368,8 @@ export fn History.save(self) -> List<u8> {
 export fn History.restore(edit self, snapshot: Snapshot) {
   require @newest is none, @has_shape_of(snapshot)
 
+  claim @has_settings_of(old self)
   claim never allocates
-  claim @kind == old @kind and @edges == old @edges and have_same_tiers(@rings, old @rings)
-  claim @max_lead == old @max_lead and @max_leap == old @max_leap
 
   // No reading is lost or counted twice. The type's claims then put each in its own time.
   claim every each: Reading {
