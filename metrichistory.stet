@@ -231,52 +231,55 @@ fn History.refusal(self, reading: Reading, now: Int, may_leap: Bool) -> Refusal?
   none
 }
 
+spec fn is_good_range(start: Int, end: Int) -> Bool { -time_limit <= start < end <= time_limit + 1 }
+
+// What every answer promises, with a step or without. Its points cover the range. A stretch is
+// missing only if nothing was recorded in it, and has figures only if something was. A point's
+// count, total, extremes, histogram and percentiles are those of its readings. A counter that never
+// drops shows no reset, and no more growth than its readings do.
+spec fn History.is_true_answer(self, found: Answer, asked: Range, quantiles: [Quantile]) -> Bool {
+  found.covers(asked) and every point in found.points {
+    point.is_honest()
+      and point.has_true_status(@recorded, oldest_time(@rings), found.resolution)
+      and if @has_figures() {
+        point.has_true_figures(@recorded, @edges, quantiles) and point.has_no_false_spike(@recorded)
+      }
+  }
+}
+
+// Whether this tier reaches back to the time, or still has to keep it.
+spec fn History.keeps_in(self, ring: Ring, time: Int) -> Bool {
+  time >= ring.start or (@is_full_grown() and time >= newest_time(@recorded) - ring.keep)
+}
+
 // Describes the times from `start` up to, but not including, `end`.
 export fn History.query(self, start: Int, end: Int, quantiles: [Quantile]) -> Answer
     fails QueryProblem {
-  claim if succeeds { result.points.all(point => point.is_honest()) }
-  claim succeeds == (-time_limit <= start < end <= time_limit + 1)
+  claim succeeds == is_good_range(start, end)
   claim if fails :empty_range { end <= start }
   claim if fails :time_out_of_range { start < -time_limit or end > time_limit + 1 }
   claim never fails :bad_step
-  claim if succeeds { result.covers(Range { start, end }) }
 
-  // A point's count, total, extremes, histogram and percentiles are those of its readings.
-  claim if succeeds and @has_figures() {
-    every point in result.points { point.has_true_figures(@recorded, @edges, quantiles) }
-  }
-
-  // A counter that never drops shows no reset, and no more growth than its readings do.
-  claim if succeeds and @has_figures() {
-    every point in result.points { point.has_no_false_spike(@recorded) }
-  }
-
-  // A stretch is missing only if nothing was recorded in it, and has figures only if something was.
-  claim if succeeds {
-    every point in result.points {
-      point.has_true_status(@recorded, oldest_time(@rings), result.resolution)
-    }
-  }
-
-  claim if succeeds {
-    every point in result.points { point.is_on_its_side_of(oldest_time(@rings)) }
-  } by {
-    own_resolution_straddles_nothing(result, @rings, @recorded, Range { start, end })
-  }
-
+  claim if succeeds { @is_true_answer(result, Range { start, end }, quantiles) }
   claim if succeeds {
     Range { start, end }.has_resolution(result.resolution, @rings, @recorded)
   }
 
-  // A range that a tier has, or still has to keep, is answered at least as finely as its buckets.
+  // A range that a tier keeps is answered at least as finely as its buckets.
   claim if succeeds {
     every ring in @rings {
-      if start >= ring.start or (@is_full_grown() and start >= newest_time(@recorded) - ring.keep) {
-        result.resolution <= ring.width
-      }
+      if @keeps_in(ring, start) { result.resolution <= ring.width }
     }
   } by {
     recent_ranges_are_fine(@rings, @recorded, Range { start, end }, result.resolution)
+  }
+
+  // Only a missing point can straddle the start of the last tier. `query_step` can't promise this,
+  // since a step needn't begin where that tier does.
+  claim if succeeds {
+    every point in result.points { point.is_on_its_side_of(oldest_time(@rings)) }
+  } by {
+    own_resolution_straddles_nothing(result, @rings, @recorded, Range { start, end })
   }
 
   asked = checked_range(start, end)
@@ -288,38 +291,20 @@ export fn History.query(self, start: Int, end: Int, quantiles: [Quantile]) -> An
 // two steps, they're wider, and the answer's resolution says so.
 export fn History.query_step(self, start: Int, end: Int, step: Int, quantiles: [Quantile]) -> Answer
     fails QueryProblem {
-  spec is_range_good = -time_limit <= start < end <= time_limit + 1
-
-  claim succeeds == (is_range_good and step > 0)
+  claim succeeds == (is_good_range(start, end) and step > 0)
   claim if fails :empty_range { end <= start }
   claim if fails :time_out_of_range { start < -time_limit or end > time_limit + 1 }
-  claim if fails :bad_step { is_range_good }
+  claim if fails :bad_step { is_good_range(start, end) }
 
-  // All that's true of the points of `query` is true of these.
-  claim if succeeds { result.covers(Range { start, end }) }
-  claim if succeeds {
-    every point in result.points {
-      point.is_honest() and point.has_true_status(@recorded, oldest_time(@rings), result.resolution)
-    }
-  }
-
-  claim if succeeds and @has_figures() {
-    every point in result.points {
-      point.has_true_figures(@recorded, @edges, quantiles) and point.has_no_false_spike(@recorded)
-    }
-  }
-
+  claim if succeeds { @is_true_answer(result, Range { start, end }, quantiles) }
   claim if succeeds {
     Range { start, end }.has_resolution_near(step, result.resolution, @rings, @recorded)
   }
 
-  // A multiple of a tier's width is never rounded, if that tier has the range or has to keep it.
+  // A multiple of a tier's width is never rounded, if that tier keeps the widened range.
   claim if succeeds {
-    spec first = bucket_start(start, step)
     every ring in @rings {
-      if step % ring.width == 0
-          and (first >= ring.start
-            or (@is_full_grown() and first >= newest_time(@recorded) - ring.keep)) {
+      if step % ring.width == 0 and @keeps_in(ring, bucket_start(start, step)) {
         result.resolution == step
       }
     }

@@ -197,25 +197,20 @@ pub fn answer(
   proved require rings.size > 0 and are_laid_out(rings, forgotten, recorded)
   proved require widths_nest(rings) and asked.start < asked.end
 
-  spec has_figures = have_figures(rings, forgotten, edges)
-
   claim match step {
     some(width) => asked.has_resolution_near(width, result.resolution, rings, recorded)
     none => asked.has_resolution(result.resolution, rings, recorded)
   }
 
-  claim result.points.all(point => point.is_honest())
   claim result.covers(asked)
-  claim if has_figures {
-    every point in result.points { point.has_no_false_spike(recorded) }
-  }
-
-  claim if has_figures {
-    every point in result.points { point.has_true_figures(recorded, edges, quantiles) }
-  }
-
   claim every point in result.points {
-    point.has_true_status(recorded, oldest_time(rings), result.resolution)
+    point.is_honest() and point.has_true_status(recorded, oldest_time(rings), result.resolution)
+  }
+
+  claim if have_figures(rings, forgotten, edges) {
+    every point in result.points {
+      point.has_true_figures(recorded, edges, quantiles) and point.has_no_false_spike(recorded)
+    }
   }
 
   resolution = choose_resolution(rings, forgotten, asked, step, recorded)
