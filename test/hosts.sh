@@ -19,3 +19,10 @@ go mod init caller
 go mod edit -require metrichistory@v0.0.0 -replace metrichistory="$package"
 go mod vendor
 go build -mod=vendor .
+
+# README.md's first example has to print just what README.md shows.
+first_block() { sed -n "/^\`\`\`$1\$/,\$p" "$package/../README.md" | sed -e 1d -e '/^```$/,$d'; }
+first_block go > main.go
+first_block text > shown
+go run -mod=vendor . > printed
+diff shown printed

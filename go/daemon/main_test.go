@@ -82,9 +82,3 @@ func TestTheDaemonReadsItsOptions(t *testing.T) {
 		t.Fatalf("got error %v and %q, want its usage", err, usage)
 	}
 }
-
-func TestTheReadmeShowsThisDaemon(t *testing.T) {
-	if !bytes.Contains(must(os.ReadFile("../../README.md")), must(os.ReadFile("main.go"))) {
-		t.Fatal("README.md doesn't have main.go as it is now")
-	}
-}
