@@ -255,10 +255,10 @@ clock could then expire the whole history for good.
   next reading and with a later time than its last.
 - If a late reading lands between two others in one bucket, the rate is marked as a lower bound. It can
   be far too low: six hours with five resets, filled in late, can show a sixth of their growth.
-- If two readings have the same time, to the nanosecond, and the lower arrives later, it's left out of
-  the rate, which is marked as a lower bound. It counts in every other figure. A real reset then waits
-  for a later reading to show it. A bucket can't see such a tie strictly between its first and last
-  times, so there it's a late reading like any other.
+- Readings with the same time all count, in every figure but a rate. If two have the same time, to the
+  nanosecond, and the lower arrives later, it's left out of the rate, which is marked as a lower bound.
+  A real reset then waits for a later reading to show it. A bucket can't see such a tie strictly
+  between its first and last times, so there it's a late reading like any other.
 
 ### Answers
 - Without a step, a point can show readings from outside your range, even if the range only meets the
