@@ -1,5 +1,5 @@
-// How an answer's points are drawn, from its groups and the gaps between them. `oldest` is the
-// time that readings have aged out before, which only the claims need.
+// How an answer's points are drawn, from its groups and the gaps between them. Only the claims need
+// `oldest`, which is where the last tier begins. Readings from before it have aged out.
 
 part of answer
 

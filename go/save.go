@@ -157,7 +157,9 @@ func checkTierLengths(shape C.metrichistory_Shape) error {
 	return nil
 }
 
-func adapt(heap *C.metrichistory_Heap, snapshot *C.metrichistory_Snapshot, config *C.metrichistory_Config) error {
+func adapt(
+	heap *C.metrichistory_Heap, snapshot *C.metrichistory_Snapshot, config *C.metrichistory_Config,
+) error {
 	var result C.metrichistory_NothingOrMismatch
 	if err := call(func() C.metrichistory_TryStatus {
 		return C.metrichistory_try_Snapshot_adapt(heap, snapshot, config, &result)

@@ -389,7 +389,7 @@ fn each_limit() -> Limit {
   Limit { origin: each(-time_limit, time_limit), unit: each(1, 1 << 50) }
 }
 
-// Returns a config with these finer tiers, and then one that's as long as the unit allows.
+// Returns a config with these finer tiers, and then a last one that keeps 16 units.
 fn Limit.config(self, kind: Kind, finer: [Tier]) -> Config {
   tiers = copy finer + [Tier { width: 15 * @unit, keep: 16 * @unit }]
   Config { kind, tiers, edges, max_lead: 0, max_leap: 0 }
